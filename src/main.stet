@@ -1,0 +1,37 @@
+// Gauge Memory Rescue: retrieves stream gauges' stored readings during their short calls.
+import cli
+import net
+import system
+import tasks
+import server/listener
+import server/saved_state
+import ./queries
+import ./state { database }
+
+// Retrieves stream gauges' stored readings before they're overwritten.
+data Options is cli.Cli {
+  queries: net.Address,  // where hydrologists connect, by TCP
+  data: cli.File,        // the folder that holds the records
+}
+
+fn serve(queries_at: net.Address) {
+  has_listened = listener.serve(
+    queries_at.host,
+    queries_at.port,
+    queries.options,
+    port => Console.line("ready for queries on {queries_at.line_with_port(port)}"),
+    connection => queries.handle_connection(edit connection),
+    queries.send_goodbye,
+  )
+  if not has_listened { tasks.quit(1) }
+}
+
+// The exit code is 2 for a bad setting, 3 if the data is in use, 4 if it's damaged, and 1 for any
+// other failure.
+fn main() {
+  system.private_file_modes()
+  options = cli.read<Options>("gauge-rescue")
+  with saved_state.Store = database.open_in(options.data.path(), saved_state.Options {}) {
+    database.upkeep().run(() => serve(options.queries))
+  }
+}

@@ -1,0 +1,44 @@
+// The arithmetic of a gauge's circular memory.
+//
+// A gauge numbers its readings from 0, and its pages from 0, and neither number ever starts again.
+// Page p is written to slot p % slots, on trip p / slots around the memory. A slot's old page is
+// erased whole, as the first reading of its new page is recorded.
+must not panic
+
+// These limits are generous choices, as the spec gives none.
+pub const max_slots = 8_192
+pub const max_page_size = 256
+pub const max_count = 0xFFFF_FFFF
+
+// A number of readings, which is also the number of the reading that follows them.
+pub type Count = Int where 0 <= it <= max_count
+pub type PageNumber = Int where 0 <= it <= max_count
+pub type SlotCount = Int where 1 <= it <= max_slots
+pub type PageSize = Int where 1 <= it <= max_page_size
+
+pub data Memory {
+  id: u32,  // A gauge picks a new one whenever its memory is wiped.
+  slots: SlotCount,
+  page_size: PageSize,  // in readings
+}
+
+// The spec's own picture of the memory, for claims. After `recorded` readings, a page is held if
+// it has been begun, and the next page for its slot hasn't.
+pub spec fn holds(memory: Memory, page: Int, recorded: Int) -> Bool {
+  page >= 0 and page * memory.page_size < recorded <= (page + memory.slots) * memory.page_size
+}
+
+// The pages from `first` up to `end`, which isn't included.
+pub data Pages { first: PageNumber, end: PageNumber } where first <= end
+
+// Returns the pages that are in the memory after `recorded` readings. The last may be partly full.
+pub fn Memory.held_pages(self, recorded: Count) -> Pages {
+  claim every page: Int {
+    (result.first <= page < result.end) == holds(self, page, recorded)
+  }
+
+  claim result.end - result.first <= @slots
+
+  end = recorded.ceil_div(@page_size)
+  Pages { first: max(end - @slots, 0), end }
+}
