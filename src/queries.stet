@@ -43,7 +43,8 @@ fn list_gauges(state: State) -> Text {
   var reply = ""
   for row in state.gauges.all() {
     gauge = row.value()
-    reply.add("{row.key()} recorded {gauge.recorded} heard {to_the_second(gauge.heard_at)}\n")
+    reply.add("{row.key()} recorded {gauge.recorded} every {gauge.interval}s")
+    reply.add(" heard {to_the_second(gauge.heard_at)}\n")
   }
 
   reply + "END\n"

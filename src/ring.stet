@@ -42,3 +42,15 @@ pub fn Memory.held_pages(self, recorded: Count) -> Pages {
   end = recorded.ceil_div(@page_size)
   Pages { first: max(end - @slots, 0), end }
 }
+
+// Returns how many more readings can be recorded without erasing a page.
+pub fn Memory.readings_until_erased(self, page: PageNumber, recorded: Count) -> Int {
+  // That's the last moment at which the page is held.
+  claim if holds(self, page, recorded) {
+    result >= 0
+      and holds(self, page, recorded + result)
+      and not holds(self, page, recorded + result + 1)
+  }
+
+  (page + @slots) * @page_size - recorded
+}
