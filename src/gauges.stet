@@ -25,12 +25,32 @@ pub data Summary {
   peaks: List<Level>,
 }
 
+pub data Reading {
+  time: u32,  // seconds since 1970, by the gauge's clock
+  level: Level,
+}
+
+// The contents of one slot, as a gauge sends them.
+pub data Upload {
+  memory: Memory,
+  // The gauge takes this count after it has read the slot. So if the slot was reused meanwhile,
+  // the count shows that the readings may be a mix of two trips.
+  recorded: Count,
+  slot: u16,
+  trip: u32,
+  readings: List<Reading>,
+}
+
 // Why a summary or a page changed nothing.
 pub type Refusal =
   | other_memory  // It isn't the memory that the record was begun with.
   | went_back     // The gauge has already reported more readings.
   | repeated      // It's a copy of the latest summary, or of an earlier one.
   | wrong_peaks   // It leaves out a peak that we lack, or has more than the memory has pages.
+  | no_summary    // A page came before the gauge's first summary.
+  | not_held      // By the gauge's own count, the slot doesn't hold that page.
+  | wrong_size    // The page has no readings, or more than the gauge has recorded in it.
+  | conflict      // The page differs from readings that are already saved.
 
 pub type Gauge {
   pub readonly memory: Memory,
@@ -86,6 +106,16 @@ pub fn Gauge.take_summary(edit self, summary: Summary, flood_level: Level, now: 
   @heard_at = now
   @interval = summary.interval
   @flood_level = flood_level
+}
+
+// A page's count can be ahead of the latest summary's, and so show that older pages are gone.
+pub fn Gauge.take_count(edit self, recorded: Count, now: Moment) {
+  claim @memory == old @memory and @recorded == max(old @recorded, recorded)
+
+  if recorded > @recorded {
+    @recorded = recorded
+    @heard_at = now
+  }
 }
 
 // Returns a page's highest level, if the latest summary covers that page.

@@ -54,3 +54,31 @@ pub fn Memory.readings_until_erased(self, page: PageNumber, recorded: Count) -> 
 
   (page + @slots) * @page_size - recorded
 }
+
+// Returns the page that was written to a slot on a given trip, if it's there after `recorded`
+// readings.
+pub fn Memory.page_in(self, slot: u16, trip: u32, recorded: Count) -> PageNumber? {
+  spec written = trip * @slots + slot
+
+  claim (result is not none) == (slot < @slots and holds(self, written, recorded))
+  claim if result is some(page) { page == written }
+
+  // The harm: no page that has since been replaced is taken for the one in the slot.
+  claim if result is some(page) {
+    every later: Int {
+      if later >= page + @slots { later * @page_size >= recorded }
+    }
+  }
+
+  if slot >= @slots { return none }
+  page = Int(trip) * @slots + slot
+  held = @held_pages(recorded)
+  if held.first <= page < held.end { page } else { none }
+}
+
+// Returns how many readings a held page has after `recorded` readings.
+pub fn Memory.readings_in(self, page: PageNumber, recorded: Count) -> Int {
+  claim if holds(self, page, recorded) { 1 <= result <= @page_size }
+
+  min(recorded - page * @page_size, @page_size)
+}

@@ -1,5 +1,5 @@
 // Values that several modules' tests start from.
-import ./gauges { Level, Summary }
+import ./gauges { Level, Reading, Summary, Upload }
 import ./ring { Count, Memory }
 
 pub const small_memory = Memory { id: 7, slots: 4, page_size: 10 }
@@ -8,4 +8,20 @@ pub const flood_level: Level = 2_000
 // A summary of `small_memory`, which takes a reading each minute.
 pub fn summary(recorded: Count, peaks: [Level], serial: u32 = 1) -> Summary {
   Summary { memory: small_memory, recorded, serial, interval: 60, peaks: copy peaks }
+}
+
+// Each reading's time and level come from its number, so a misfiled one is noticed.
+pub fn readings(first: Int, count: Size) -> List<Reading> {
+  List.filled_by(count, i => Reading { time: u32((first + i) * 60), level: u16(100 + first + i) })
+}
+
+// The first `count` readings of one of `small_memory`'s pages.
+pub fn upload(page: Int, count: Size, recorded: Count) -> Upload {
+  Upload {
+    memory: small_memory,
+    recorded,
+    slot: u16(page % 4),
+    trip: u32(page / 4),
+    readings: readings(page * 10, count),
+  }
 }

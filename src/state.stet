@@ -1,9 +1,16 @@
 // The stored data, and the rules that every change to it has to follow.
 import server/saved_state
 import server/store
-import ./gauges { Gauge, Level, Name, Summary }
+import ./gauges { Gauge, Level, Name, Reading, Refusal, Summary, Upload }
+import ./ring { PageNumber }
 
-pub type State { pub readonly gauges: store.Table<Name, Gauge> = store.Table() }
+// A page's first readings. It has fewer than a full page if the gauge was still writing it.
+pub data Page { readings: List<Reading> }
+
+pub type State {
+  pub readonly gauges: store.Table<Name, Gauge> = store.Table(),
+  pub readonly pages: store.Table<(Name, PageNumber), Page> = store.Table(),
+}
 
 pub State is store.Tables
 
@@ -19,7 +26,17 @@ pub State is saved_state.Stored {
       now is some(later) and later.memory == earlier.memory and later.recorded >= earlier.recorded
     })
 
-    tx.guard_rule("a gauge keeps its memory, and its count never goes back", only_moves_on)
+    kept_moving_on =
+      tx.keeps_rule("a gauge keeps its memory, and its count never goes back", only_moves_on)
+    proved require kept_moving_on
+
+    only_grows = after.pages.all_changes(before.pages, (_, was, now) => {
+      earlier = was else return true
+      now is some(later) and later.readings.first_items(earlier.readings.size) == earlier.readings
+    })
+
+    kept_readings = tx.keeps_rule("a saved reading is never changed or dropped", only_grows)
+    proved require kept_readings
   }
 }
 
@@ -33,4 +50,49 @@ pub fn State.take_summary(
   var gauge = @gauges.get(name) else return @gauges.insert(name, Gauge(summary, flood_level, now))
   gauge.take_summary(summary, flood_level, now)
   @gauges.put(name, gauge)
+}
+
+// Files a page under the trip that the gauge found in the slot, whichever trip it was asked for.
+// A refusal is returned and isn't a failure, because the gauge's count is worth saving even then.
+pub fn State.take_upload(edit self, name: Name, upload: Upload, now: Moment) -> Refusal? {
+  // **Trips.** Only the page of the upload's own slot and trip can change, and only if the slot
+  // still held that page when the gauge had finished reading it.
+  spec own_page = upload.trip * upload.memory.slots + upload.slot
+
+  claim every other: Name {
+    every page: PageNumber {
+      if @pages.row((other, page)) != (old @pages).row((other, page)) {
+        other == name
+          and page == own_page
+          and @gauges.row(name)?.memory == upload.memory
+          and ring.holds(upload.memory, page, upload.recorded)
+          and @pages.row((other, page))?.readings == upload.readings
+      }
+    }
+  }
+
+  var gauge = @gauges.get(name) else return :no_summary
+  if upload.memory != gauge.memory { return :other_memory }
+  if upload.recorded > gauge.recorded {
+    gauge.take_count(upload.recorded, now)
+    @gauges.put(name, gauge)
+  }
+
+  page = upload.memory.page_in(upload.slot, upload.trip, upload.recorded) else return :not_held
+  size = upload.readings.size
+  if not (1 <= size <= upload.memory.readings_in(page, upload.recorded)) { return :wrong_size }
+
+  if @pages.get((name, page)) is some(saved) {
+    shared = min(size, saved.readings.size)
+    if upload.readings[..shared] != saved.readings[..shared] { return :conflict }
+    if size == shared { return none }
+  }
+
+  @pages.put((name, page), Page { readings: upload.readings })
+  none
+}
+
+// Returns how many of a page's readings are saved.
+pub fn State.saved_count(self, name: Name, page: PageNumber) -> Size {
+  @pages.read((name, page), saved => saved.readings.size) else 0
 }

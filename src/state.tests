@@ -1,0 +1,87 @@
+import ./ring { Memory }
+import ./samples { flood_level, readings, small_memory, summary, upload }
+
+// The gauge holds pages 0 to 3, and the last has five readings.
+fn sample() -> State {
+  var state = State()
+  state.take_summary("weir", summary(35, [1, 2, 3, 4]), flood_level, Moment.epoch())
+  state
+}
+
+fn State.file(edit self, sent: Upload) -> Refusal? { @take_upload("weir", sent, Moment.epoch()) }
+
+fn State.saved(self, page: PageNumber) -> List<Reading>? { @pages.get(("weir", page))?.readings }
+
+test "a page that replaced the one that was asked for is filed as itself" {
+  var state = sample()
+  expect state.file(upload(4, 2, recorded: 42)) is none
+  expect state.saved(0) is none and state.saved(4) == readings(40, 2)
+}
+
+test "a page whose slot was reused while it was read isn't filed, but its count is kept" {
+  var state = sample()
+  torn = Upload { ..upload(0, 10, recorded: 41), readings: readings(40, 1) + readings(1, 9) }
+  expect state.file(torn) == :not_held
+  expect state.pages.size() == 0 and state.gauges.get("weir")?.recorded == 41
+}
+
+test "a page that was read in time is filed, even if news of its overwriting came first" {
+  var state = sample()
+  state.take_summary("weir", summary(41, [4, 5]), flood_level, Moment.epoch())
+  expect state.file(upload(0, 10, recorded: 40)) is none
+  expect state.saved(0) == readings(0, 10) and state.gauges.get("weir")?.recorded == 41
+}
+
+test "a page that's still being written grows, and a late copy doesn't shrink it" {
+  var state = sample()
+  for count in [5, 8, 8, 5] {
+    expect state.file(upload(3, count, recorded: 30 + count)) is none
+  }
+
+  expect state.saved(3) == readings(30, 8)
+}
+
+test "a page that differs from what's saved is refused" {
+  var state = sample()
+  expect state.file(upload(3, 5, recorded: 35)) is none
+  different = Upload { ..upload(3, 0, recorded: 38), readings: readings(70, each(3, 5, 8)) }
+  expect state.file(different) == :conflict
+  expect state.saved(3) == readings(30, 5)
+}
+
+test "a page that can't be in the gauge's memory is refused" {
+  var state = sample()
+  expect state.file(upload(0, 0, recorded: 35)) == :wrong_size
+  expect state.file(upload(0, 11, recorded: 35)) == :wrong_size
+  expect state.file(upload(3, 6, recorded: 35)) == :wrong_size
+  expect state.file(upload(4, 1, recorded: 35)) == :not_held
+
+  wiped = Upload { ..upload(0, 10, recorded: 36), memory: Memory { ..small_memory, id: 8 } }
+  expect state.file(wiped) == :other_memory
+  expect state.take_upload("ford", upload(0, 10, recorded: 35), Moment.epoch()) == :no_summary
+  expect state.pages.size() == 0 and state.gauges.get("weir")?.recorded == 35
+}
+
+// Returns whether the store's rules allow an edit, once half of page 3 is saved.
+fn is_allowed(make_edit: fn(edit State)) -> Bool {
+  var before = sample()
+  expect before.file(upload(3, 5, recorded: 35)) is none
+
+  var after = copy before, tx = saved_state.fake_tx("", Moment.epoch())
+  make_edit(edit after)
+  saved_state.run_rules(before, after, edit tx)
+  tx.broken_rule is none
+}
+
+test "the store refuses to change or drop a saved reading" {
+  expect is_allowed(state => state.pages.put(("weir", 3), Page { readings: readings(30, 6) }))
+  expect not is_allowed(state => state.pages.put(("weir", 3), Page { readings: readings(30, 4) }))
+  expect not is_allowed(state => state.pages.put(("weir", 3), Page { readings: readings(70, 6) }))
+  expect not is_allowed(state => state.pages.remove(("weir", 3)))
+}
+
+test "the store refuses to turn a gauge's count back" {
+  earlier = Gauge(summary(5, [1]), flood_level, Moment.epoch())
+  expect not is_allowed(state => state.gauges.put("weir", earlier))
+  expect not is_allowed(state => state.gauges.remove("weir"))
+}
