@@ -2,6 +2,7 @@
 import server/saved_state
 import server/store
 import ./gauges { Gauge, Level, Name, Reading, Refusal, Summary, Upload }
+import ./plan { Missing }
 import ./ring { PageNumber }
 
 // A page's first readings. It has fewer than a full page if the gauge was still writing it.
@@ -95,4 +96,40 @@ pub fn State.take_upload(edit self, name: Name, upload: Upload, now: Moment) -> 
 // Returns how many of a page's readings are saved.
 pub fn State.saved_count(self, name: Name, page: PageNumber) -> Size {
   @pages.read((name, page), saved => saved.readings.size) else 0
+}
+
+// A page is lacking if the gauge holds it, and the first of its readings that isn't saved has been
+// recorded.
+spec fn State.lacks(self, name: Name, page: PageNumber) -> Bool {
+  gauge = @gauges.row(name) else return false
+  saved = @pages.row((name, page))?.readings.size else 0
+  ring.holds(gauge.memory, page, gauge.recorded)
+    and saved < gauge.memory.page_size
+    and page * gauge.memory.page_size + saved < gauge.recorded
+}
+
+// Returns the pages in which a gauge holds readings that aren't saved. Call it only in the change
+// that takes a summary, since a later count may include pages whose peaks aren't known.
+pub fn State.missing_pages(self, name: Name) -> List<Missing> {
+  claim every page: PageNumber { result.any(it => it.page == page) == @lacks(name, page) }
+  claim every it in result {
+    @gauges.row(name) is some(known) and it.is_flood == (it.peak >= known.flood_level)
+  }
+
+  gauge = @gauges.get(name) else panic("the summary has been taken")
+  held = gauge.memory.held_pages(gauge.recorded)
+  var missing = List<Missing>()
+  for page in held.first..held.end {
+    if @saved_count(name, page) < gauge.memory.readings_in(page, gauge.recorded) {
+      peak = gauge.peak(page) else panic("the summary covers every page that's held")
+      missing.push(Missing {
+        page,
+        peak,
+        is_flood: gauge.is_flood(peak),
+        safe_for: gauge.safe_for(page),
+      })
+    }
+  }
+
+  missing
 }

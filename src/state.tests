@@ -62,6 +62,20 @@ test "a page that can't be in the gauge's memory is refused" {
   expect state.pages.size() == 0 and state.gauges.get("weir")?.recorded == 35
 }
 
+test "a page is missing while the gauge holds a reading of it that isn't saved" {
+  var state = sample()
+  expect state.file(upload(2, 10, recorded: 35)) is none
+  expect state.file(upload(3, 5, recorded: 35)) is none
+  expect state.missing_pages("weir").map(it => it.page) == [0, 1]
+
+  state.take_summary("weir", summary(42, [2_000, 5]), flood_level, Moment.epoch())
+  expect state.missing_pages("weir") == [
+    Missing { page: 1, peak: 2, is_flood: false, safe_for: 8m },
+    Missing { page: 3, peak: 2_000, is_flood: true, safe_for: 28m },
+    Missing { page: 4, peak: 5, is_flood: false, safe_for: 38m },
+  ]
+}
+
 // Returns whether the store's rules allow an edit, once half of page 3 is saved.
 fn is_allowed(make_edit: fn(edit State)) -> Bool {
   var before = sample()

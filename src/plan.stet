@@ -1,0 +1,103 @@
+// Decides which pages to ask a gauge for, and in what order.
+import ./gauges { Level }
+import ./ring { PageNumber }
+
+// A gauge sends a summary again after each batch, so this limits the size of a burst, and not how
+// much a call can fetch.
+pub const max_batch_size = 16
+
+// A page that has readings which the gauge holds and we lack.
+pub data Missing {
+  page: PageNumber,
+  peak: Level,
+  is_flood: Bool,
+  safe_for: Duration,  // How long it's predicted to last.
+}
+
+pub type PageMillis = Int where 1 <= it <= 0xFFFF_FFFF
+
+// What's left of a call, by the gauge's estimate.
+pub data Call { millis_left: u32, millis_per_page: PageMillis }
+
+fn Call.time_left(self) -> Duration { Duration.from_ms(@millis_left) }
+
+fn Call.pages_left(self) -> Size { Int(@millis_left) / @millis_per_page }
+
+// The most urgent comes first.
+type Urgency = endangered_flood | flood | endangered | routine
+
+table urgency_of(is_flood: Bool, is_endangered: Bool) -> Urgency {
+  true  | true  => :endangered_flood
+  true  | false => :flood
+  false | true  => :endangered
+  false | false => :routine
+}
+
+// Returns a page's place in Urgency. It's endangered if it may vanish within the next `danger`.
+fn Missing.rank(self, danger: Duration) -> Int { Int(urgency_of(@is_flood, @safe_for <= danger)) }
+
+// Among equally urgent pages, the highest flood is worth most, and then the oldest page.
+fn is_worth_more(a: Missing, b: Missing, danger: Duration) -> Bool {
+  if a.rank(danger) != b.rank(danger) { return a.rank(danger) < b.rank(danger) }
+  if a.is_flood and a.peak != b.peak { return a.peak > b.peak }
+  a.page < b.page
+}
+
+// Among equally urgent pages, one that may not outlast the call is sent before one that will.
+fn is_due_sooner(a: Missing, b: Missing, call: Call, danger: Duration) -> Bool {
+  if a.rank(danger) != b.rank(danger) { return a.rank(danger) < b.rank(danger) }
+  min(a.safe_for, call.time_left()) < min(b.safe_for, call.time_left())
+}
+
+// Returns the `count` pages that are worth most, best first.
+fn choose(missing: [Missing], count: Size, danger: Duration) -> List<Missing> {
+  claim result.size == min(count, missing.size)
+  claim every chosen in result { missing.has(chosen) }
+  claim every chosen in result {
+    every other in missing {
+      if is_worth_more(other, chosen, danger) { result.has(other) }
+    }
+  }
+
+  var pages = copy missing
+  pages.sort_with((a, b) => is_worth_more(a, b, danger))
+  pages.truncate(count)
+  pages
+}
+
+// Returns the pages to ask for next, in order. `horizon` is how long after this call a page has to
+// last, so as not to be endangered.
+pub fn next_batch(missing: [Missing], call: Call, horizon: Duration) -> List<Missing> {
+  // **Time.** A request fits in the call, and is empty only if nothing is missing or nothing fits.
+  claim result.size * call.millis_per_page <= call.millis_left
+  claim result.is_empty() == (missing.is_empty() or call.millis_left < call.millis_per_page)
+  claim result.size <= max_batch_size
+  claim every asked in result { missing.has(asked) }
+
+  // **Floods first.** Ahead of any routine page in a request is every missing flood page.
+  claim every at, asked in result {
+    every other in missing {
+      if other.is_flood and not asked.is_flood { result[..at].has(other) }
+    }
+  }
+
+  // Among flood pages, and among routine ones, a page that can wait never passes an endangered one.
+  spec limit = Duration.from_ms(call.millis_left) + horizon
+
+  claim every at, asked in result {
+    every other in missing {
+      if other.is_flood == asked.is_flood and other.safe_for <= limit < asked.safe_for {
+        result[..at].has(other)
+      }
+    }
+  }
+
+  danger = call.time_left() + horizon
+  var pages = choose(missing, call.pages_left(), danger)
+  pages.sort_with((a, b) => is_due_sooner(a, b, call, danger))
+
+  // Half of the time is kept back. If a flood page is lost on the way, it can then be asked for
+  // again before lesser pages have used up the call.
+  pages.truncate(min(call.pages_left().ceil_div(2), max_batch_size))
+  pages
+}

@@ -1,0 +1,78 @@
+const horizon = 48h
+
+fn routine(page: PageNumber, safe_for: Duration) -> Missing {
+  Missing { page, peak: 500 + u16(page), is_flood: false, safe_for }
+}
+
+fn flood(page: PageNumber, safe_for: Duration, peak: Level) -> Missing {
+  Missing { page, peak, is_flood: true, safe_for }
+}
+
+// A page takes a second to send.
+fn call_of(seconds: Int) -> Call {
+  Call { millis_left: u32(seconds * 1_000), millis_per_page: 1_000 }
+}
+
+fn batch(missing: [Missing], seconds: Int) -> List<PageNumber> {
+  next_batch(missing, call_of(seconds), horizon).map(asked => asked.page)
+}
+
+// Returns the pages that a whole call fetches, if none is lost on the way.
+fn whole_call(missing: [Missing], seconds: Int) -> List<PageNumber> {
+  var fetched = List<PageNumber>()
+  loop {
+    pages = batch(missing.filter(it => not fetched.has(it.page)), seconds - fetched.size)
+    if pages.is_empty() { return fetched }
+    fetched.extend(pages)
+  }
+}
+
+test "endangered floods come first, then other floods, endangered pages and the rest" {
+  missing = [
+    routine(1, 1h),
+    flood(2, 2h, 2_100),
+    flood(3, 3h, 2_900),
+    routine(4, 4h),
+    routine(5, 50h),
+    flood(6, 60h, 2_200),
+    flood(7, 70h, 3_500),
+    routine(8, 80h),
+  ]
+  best_first: List<PageNumber> = [3, 2, 7, 6, 1, 4, 5, 8]
+  seconds = each(0..20)
+  expect whole_call(missing, seconds) == best_first.first_items(seconds)
+  expect whole_call(missing.reversed(), seconds) == best_first.first_items(seconds)
+}
+
+test "a flood that's about to vanish goes ahead of a higher one, if there's time for both" {
+  missing = [flood(1, 0s, 2_100), flood(2, 1h, 2_900), flood(3, 2h, 2_500)]
+  expect whole_call(missing, 3) == [1, 2, 3]
+  expect whole_call(missing, 2) == [2, 3]
+}
+
+test "of two equal peaks, the older comes first" {
+  expect whole_call([flood(2, 2h, 2_500), flood(1, 1h, 2_500)], 1) == [1]
+}
+
+test "the horizon counts from the end of the call" {
+  expect batch([flood(1, 48h + 1s, 2_100), flood(2, 49h, 2_900)], 1) == [1]
+  expect batch([flood(1, 48h + 2s, 2_100), flood(2, 49h, 2_900)], 1) == [2]
+}
+
+test "a batch takes half of the time that's left, up to its limit" {
+  missing = List.filled_by(100, page => routine(page, 1h))
+  expect [0, 1, 2, 9, 32, 1_000].map(seconds => batch(missing, seconds).size)
+    == [0, 1, 1, 5, 16, 16]
+}
+
+test "a call fetches as many pages as fit, each once, and no endangered flood beats a higher one" (
+  peaks: List<u8>,
+  seconds: u8,
+) {
+  missing = List.filled_by(peaks.size, page => flood(page, 1s * page, peaks[page]))
+  fetched = whole_call(missing, seconds)
+  expect Set.of(fetched).size == min(peaks.size, seconds) and fetched.size == Set.of(fetched).size
+
+  highest = peaks.sorted().last_items(fetched.size)
+  expect fetched.map(page => peaks[page]).sorted() == highest
+}
