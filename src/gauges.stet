@@ -41,16 +41,20 @@ pub data Upload {
   readings: List<Reading>,
 }
 
-// Why a summary or a page changed nothing.
-pub type Refusal =
+// Why a summary changed nothing.
+pub type SummaryRefusal =
   | other_memory  // It isn't the memory that the record was begun with.
   | went_back     // The gauge has already reported more readings.
   | repeated      // It's a copy of the latest summary, or of an earlier one.
   | wrong_peaks   // It leaves out a peak that we lack, or has more than the memory has pages.
-  | no_summary    // A page came before the gauge's first summary.
+
+// Why a page wasn't filed.
+pub type UploadRefusal =
+  | no_summary    // It came before the gauge's first summary.
+  | other_memory  // It isn't from the memory that the record was begun with.
   | not_held      // By the gauge's own count, the slot doesn't hold that page.
-  | wrong_size    // The page has no readings, or more than the gauge has recorded in it.
-  | conflict      // The page differs from readings that are already saved.
+  | wrong_size    // It has no readings, or more than the gauge has recorded in it.
+  | conflict      // It differs from readings that are already saved.
 
 pub type Gauge {
   pub readonly memory: Memory,
@@ -87,17 +91,17 @@ pub fn Gauge.take_summary(edit self, summary: Summary, flood_level: Level, now: 
   claim @memory == old @memory and @recorded >= old @recorded
   claim if succeeds { @memory == summary.memory and @recorded == summary.recorded }
 
-  if summary.memory != @memory { fail Refusal.other_memory }
-  if summary.recorded < @recorded { fail Refusal.went_back }
+  if summary.memory != @memory { fail SummaryRefusal.other_memory }
+  if summary.recorded < @recorded { fail SummaryRefusal.went_back }
 
   // The count is compared first, so a gauge that forgets its serial number is heard again after
   // its next reading.
-  if (summary.recorded, summary.serial) <= (@summarized, @serial) { fail Refusal.repeated }
+  if (summary.recorded, summary.serial) <= (@summarized, @serial) { fail SummaryRefusal.repeated }
 
   held = @memory.held_pages(summary.recorded)
   first_given = held.end - summary.peaks.size
   first_needed = max(held.first, @summarized / @memory.page_size)
-  if not (held.first <= first_given <= first_needed) { fail Refusal.wrong_peaks }
+  if not (held.first <= first_given <= first_needed) { fail SummaryRefusal.wrong_peaks }
 
   for index, peak in summary.peaks { @peaks[(first_given + index) % @memory.slots] = peak }
   @recorded = summary.recorded

@@ -1,7 +1,7 @@
 // The stored data, and the rules that every change to it has to follow.
 import server/saved_state
 import server/store
-import ./gauges { Gauge, Level, Name, Reading, Refusal, Summary, Upload }
+import ./gauges { Gauge, Level, Name, Reading, Summary, Upload, UploadRefusal }
 import ./plan { Missing }
 import ./ring { PageNumber }
 
@@ -55,7 +55,7 @@ pub fn State.take_summary(
 
 // Files a page under the trip that the gauge found in the slot, whichever trip it was asked for.
 // A refusal is returned and isn't a failure, because the gauge's count is worth saving even then.
-pub fn State.take_upload(edit self, name: Name, upload: Upload, now: Moment) -> Refusal? {
+pub fn State.take_upload(edit self, name: Name, upload: Upload, now: Moment) -> UploadRefusal? {
   // **Trips.** Only the page of the upload's own slot and trip can change, and only if the slot
   // still held that page when the gauge had finished reading it.
   spec own_page = upload.trip * upload.memory.slots + upload.slot

@@ -8,7 +8,9 @@ fn sample() -> State {
   state
 }
 
-fn State.file(edit self, sent: Upload) -> Refusal? { @take_upload("weir", sent, Moment.epoch()) }
+fn State.file(edit self, sent: Upload) -> UploadRefusal? {
+  @take_upload("weir", sent, Moment.epoch())
+}
 
 fn State.saved(self, page: PageNumber) -> List<Reading>? { @pages.get(("weir", page))?.readings }
 

@@ -1,0 +1,115 @@
+// The datagrams' format, which PROTOCOL.md describes. Each number's range is checked here.
+import cursor { Cursor }
+import sha256
+import ./gauges { Interval, Level, Reading, Summary, Upload }
+import ./plan { Call, PageMillis }
+import ./ring { Memory, PageNumber, PageSize, SlotCount }
+
+const magic = "GMR1"
+const header_size = 9
+const signature_size = 32
+
+// The longest datagram is a summary of the largest memory.
+pub const max_datagram_size = header_size + 28 + 2 * ring.max_slots + signature_size
+
+table Kind | code: u8 {
+  summary  | 1
+  page     | 2
+  request  | 3
+  refusal  | 4
+}
+
+pub type Message = summary(Summary, Call) | upload(Upload)
+
+// The datagram has the wrong length, an unknown kind or a number that's out of range.
+pub data Malformed {}
+
+// A datagram that's signed with its gauge's key. Nothing else can be decoded.
+pub check Signed { kind: u8, body: [u8] }
+
+// Returns the gauge that a datagram says it's from, which only its signature can confirm.
+pub fn claimed_gauge(datagram: [u8]) -> u32? {
+  if datagram.starts_with(magic) { datagram.be32(5) } else { none }
+}
+
+pub fn verify(datagram: [u8], key: [u8]) -> Signed? {
+  end = datagram.size - signature_size
+  if end < header_size or not sha256.verify(key, datagram[..end], datagram[end..]) { return none }
+  Signed { kind: datagram[4], body: datagram[header_size..end] }
+}
+
+pub fn decode(signed: Signed) -> Message fails Malformed {
+  var body = cursor.new(signed.body)
+  read_message(signed.kind, edit body) catch cursor.Error(_) { fail Malformed {} }
+}
+
+fn read_message(kind: u8, edit body: Cursor) -> Message {
+  if kind == Kind.summary.code { return read_summary(edit body) }
+  if kind == Kind.page.code { return :upload(read_upload(edit body)) }
+  fail Malformed {}
+}
+
+fn read_memory(edit body: Cursor) -> Memory {
+  id = body.be32()
+  slots = SlotCount.of(body.be16()) else fail Malformed {}
+  page_size = PageSize.of(body.be16()) else fail Malformed {}
+  Memory { id, slots, page_size }
+}
+
+fn read_summary(edit body: Cursor) -> Message {
+  memory = read_memory(edit body)
+  recorded = body.be32()
+  serial = body.be32()
+  interval = Interval.of(body.be32()) else fail Malformed {}
+  millis_left = body.be32()
+  millis_per_page = PageMillis.of(body.be32()) else fail Malformed {}
+  var peaks = List<Level>()
+  while not body.is_at_end() { peaks.push(body.be16()) }
+
+  :summary(
+    Summary { memory, recorded, serial, interval, peaks },
+    Call { millis_left, millis_per_page },
+  )
+}
+
+fn read_upload(edit body: Cursor) -> Upload {
+  memory = read_memory(edit body)
+  recorded = body.be32()
+  slot = body.be16()
+  trip = body.be32()
+  var readings = List<Reading>()
+  while not body.is_at_end() {
+    time = body.be32()
+    readings.push(Reading { time, level: body.be16() })
+  }
+
+  Upload { memory, recorded, slot, trip, readings }
+}
+
+pub table Refusal | code: u8 {
+  other_memory    | 1
+  went_back       | 2
+  wrong_peaks     | 3
+  cannot_save     | 4
+}
+
+// What the server says to a summary.
+pub type Answer = request(List<PageNumber>) | refused(Refusal)
+
+// Returns the signed datagram that answers a summary.
+pub fn encode_answer(gauge_id: u32, summary: Summary, answer: Answer, key: [u8]) -> List<u8> {
+  var bytes = copy magic.bytes
+  bytes.push(if answer is :request(_) { Kind.request.code } else { Kind.refusal.code })
+  bytes.put_be32(gauge_id)
+  bytes.put_be32(summary.serial)
+  match answer {
+    :request(pages) => for page in pages {
+      bytes.put_be16(u16(page % summary.memory.slots))
+      bytes.put_be32(u32(page / summary.memory.slots))
+    }
+    :refused(refusal) => bytes.push(refusal.code)
+  }
+
+  bytes.extend(sha256.hmac(key, bytes).to_send())
+  bytes
+}
