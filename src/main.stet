@@ -1,16 +1,19 @@
 // Gauge Memory Rescue: retrieves stream gauges' stored readings during their short calls.
 import cli
 import net
+import settings
 import system
 import tasks
 import server/listener
 import server/saved_state
 import ./queries
 import ./state { database }
+import ./stations
 
 // Retrieves stream gauges' stored readings before they're overwritten.
 data Options is cli.Cli {
   queries: net.Address,  // where hydrologists connect, by TCP
+  gauges: cli.File,      // the JSON file that lists the gauges
   data: cli.File,        // the folder that holds the records
 }
 
@@ -31,6 +34,8 @@ fn serve(queries_at: net.Address) {
 fn main() {
   system.private_file_modes()
   options = cli.read<Options>("gauge-rescue")
+  known = settings.load(() => stations.read(cli.given<Options>().gauges.path()))
+  Log.line("{known.size} gauges may call")
   with saved_state.Store = database.open_in(options.data.path(), saved_state.Options {}) {
     database.upkeep().run(() => serve(options.queries))
   }
