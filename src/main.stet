@@ -6,25 +6,38 @@ import system
 import tasks
 import server/listener
 import server/saved_state
+import ./calls
 import ./queries
 import ./state { database }
-import ./stations
+import ./stations { Stations }
 
 // Retrieves stream gauges' stored readings before they're overwritten.
 data Options is cli.Cli {
-  queries: net.Address,  // where hydrologists connect, by TCP
-  gauges: cli.File,      // the JSON file that lists the gauges
-  data: cli.File,        // the folder that holds the records
+  calls: net.Address,       // where gauges call, by UDP
+  queries: net.Address,     // where hydrologists connect, by TCP
+  gauges: cli.File,         // the JSON file that lists the gauges
+  data: cli.File,           // the folder that holds the records
+  horizon: Duration = 48h,  // a page is endangered if it may vanish this soon after a call
 }
 
-fn serve(queries_at: net.Address) {
+fn serve(calls_at: net.Address, queries_at: net.Address, known: Stations, horizon: Duration) {
+  socket = net.listen_udp(calls_at.host, calls_at.port)
   has_listened = listener.serve(
     queries_at.host,
     queries_at.port,
     queries.options,
-    port => Console.line("ready for queries on {queries_at.line_with_port(port)}"),
+    port => Console.line(
+      "ready for calls on {calls_at}, and queries on {queries_at.line_with_port(port)}"
+    ),
     connection => queries.handle_connection(edit connection),
     queries.send_goodbye,
+    background: () => {
+      calls.serve(socket, known, horizon)
+      if not tasks.is_canceled() {
+        Log.line("the gauges' socket failed")
+        tasks.quit(1)
+      }
+    },
   )
   if not has_listened { tasks.quit(1) }
 }
@@ -35,8 +48,7 @@ fn main() {
   system.private_file_modes()
   options = cli.read<Options>("gauge-rescue")
   known = settings.load(() => stations.read(cli.given<Options>().gauges.path()))
-  Log.line("{known.size} gauges may call")
   with saved_state.Store = database.open_in(options.data.path(), saved_state.Options {}) {
-    database.upkeep().run(() => serve(options.queries))
+    database.upkeep().run(() => serve(options.calls, options.queries, known, options.horizon))
   }
 }
