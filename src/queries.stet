@@ -3,13 +3,24 @@
 import net
 import time
 import server/listener
+import ./gauges { Gauge, Level, Name, Reading }
+import ./record { Span }
+import ./ring { Count }
 import ./state { database, State }
 
 const max_line_size = 256
 
+// A longer record is sent in parts. Each but the last ends with MORE and the next reading's number.
+const max_record_lines = 8_192
+const max_record_bytes = 100 * max_record_lines
+
 pub const options: listener.Options = listener.Options { idle_timeout: 5m, shutdown_timeout: 4s }
 
-type Query = gauges
+// Both ends are included.
+data Range { first: Count = 0, last: Count = ring.max_count } where first <= last
+
+type Detail = coverage | readings
+type Query = gauges | record(Detail, name: Text, Range)
 
 pub fn handle_connection(edit connection: listener.Connection) {
   loop {
@@ -18,6 +29,7 @@ pub fn handle_connection(edit connection: listener.Connection) {
 
     // A bad line closes the connection, since the client may be speaking some other protocol.
     query = parse(line) else return connection.send("ERR bad query\n")
+    connection.reserve_memory(max_record_bytes)
     reply = answer(database.state(), query)
     connection.send(reply)
   }
@@ -27,15 +39,38 @@ pub fn handle_connection(edit connection: listener.Connection) {
 pub fn send_goodbye(_socket: net.Conn, _reason: listener.EndReason) {}
 
 fn parse(line: [u8]) -> Query? {
-  match (try line.utf8()).words().list() {
+  words = (try line.utf8()).words().list()
+  match words {
     ["GAUGES"] => :gauges
+    ["COVERAGE", name, ..] => :record(:coverage, name, try parse_range(words[2..]))
+    ["RECORD", name, ..] => :record(:readings, name, try parse_range(words[2..]))
     else => none
   }
 }
 
+fn parse_range(words: [Str]) -> Range? {
+  match words {
+    [] => Range {}
+    [first] => Range { first: try parse_count(first) }
+    [first_word, last_word] => {
+      first = try parse_count(first_word)
+      last = try parse_count(last_word)
+      if first <= last { Range { first, last } } else { none }
+    }
+    else => none
+  }
+}
+
+fn parse_count(word: Str) -> Count? { Count.of(try word.parse_digits(10)) }
+
 fn answer(state: State, query: Query) -> Text {
   match query {
     :gauges => list_gauges(state)
+    :record(detail, word, range) => {
+      name = Name.of(word) else return "ERR unknown gauge\n"
+      gauge = state.gauges.get(name) else return "ERR unknown gauge\n"
+      list_record(state, name, gauge, detail, range)
+    }
   }
 }
 
@@ -48,6 +83,76 @@ fn list_gauges(state: State) -> Text {
   }
 
   reply + "END\n"
+}
+
+// A reading that the gauge hasn't reported yet has no number, so it isn't listed.
+fn list_record(state: State, name: Name, gauge: Gauge, detail: Detail, range: Range) -> Text {
+  end = min(range.last + 1, gauge.recorded)
+  if range.first >= end { return "END\n" }
+
+  lines_per_span = match detail {
+    :coverage => 1
+    :readings => gauge.memory.page_size
+  }
+
+  spans = record.spans(state, name, gauge, range.first, end, max_record_lines / lines_per_span)
+  lines = match detail {
+    :coverage => merge(spans).map(span => "{describe(gauge, span)}\n")
+    :readings => spans.map(span => describe_in_full(state, name, gauge, span))
+  }
+
+  next = spans[spans.size - 1].end
+  lines.join("") + if next < end { "MORE {next}\n" } else { "END\n" }
+}
+
+// Joins neighboring spans that have the same status.
+fn merge(spans: [Span]) -> List<Span> {
+  var merged = List<Span>()
+  for span in spans {
+    if merged.last() is some(last) and last.status == span.status {
+      merged[merged.size - 1].end = span.end
+    } else {
+      merged.push(span)
+    }
+  }
+
+  merged
+}
+
+// A retrievable span's time is that of its oldest page.
+fn describe(gauge: Gauge, span: Span) -> Text {
+  line = "{span.first}-{span.end - 1} {span.status.name}"
+  if span.status is not :retrievable { return line }
+
+  page = span.first / gauge.memory.page_size
+  "{line} until {to_the_second(gauge.heard_at + gauge.safe_for(page))}"
+}
+
+// Returns a line for each reading of a saved span, and one line for any other span.
+fn describe_in_full(state: State, name: Name, gauge: Gauge, span: Span) -> Text {
+  page = span.first / gauge.memory.page_size
+  match span.status {
+    :lost => "{describe(gauge, span)}\n"
+    :retrievable => match gauge.peak(page) {
+      some(peak) => "{describe(gauge, span)} peak {peak}{flood_mark(gauge, peak)}\n"
+      none => "{describe(gauge, span)}\n"
+    }
+    :saved => {
+      saved = state.pages.get((name, page)) else panic("a saved span has a page")
+      var lines = ""
+      for number in span.first..span.end {
+        Reading { time: seconds, level } = saved.readings[number % gauge.memory.page_size]
+        taken_at = to_the_second(Moment.from_seconds(seconds))
+        lines.add("{number} saved {taken_at} {level}{flood_mark(gauge, level)}\n")
+      }
+
+      lines
+    }
+  }
+}
+
+fn flood_mark(gauge: Gauge, level: Level) -> Str {
+  if gauge.is_flood(level) { " flood" } else { "" }
 }
 
 fn to_the_second(moment: Moment) -> Text { time.Timestamp.of(moment).format_fixed(0) }

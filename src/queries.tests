@@ -1,4 +1,6 @@
-import ./samples { flood_level, summary }
+import ./gauges { Summary }
+import ./ring { Memory }
+import ./samples { flood_level, summary, upload }
 
 test "gauges are listed by name" {
   var state = State()
@@ -10,4 +12,79 @@ test "gauges are listed by name" {
     "weir recorded 15 every 60s heard 1970-01-01T00:00:01Z",
     "END",
   ]
+}
+
+// Pages 0 to 2 are gone, but 1 and 2 were saved. Of pages 3 to 6, only a part of 6 is saved.
+fn sample() -> State {
+  var state = State()
+  state.take_summary("weir", summary(65, [1, 2_500, 3, 4]), flood_level: 162, now: Moment.epoch())
+  for (page, count) in [(1, 10), (2, 10), (6, 3)] {
+    expect state.take_upload("weir", upload(page, count, page * 10 + count), Moment.epoch()) is none
+  }
+
+  state
+}
+
+fn reply(state: State, line: Str) -> List<Text> {
+  answer(state, parse(line) else panic("it's a query")).lines().map(it => "{it}")
+}
+
+test "coverage has a line for each run of one status" {
+  expect reply(sample(), "COVERAGE weir") == [
+    "0-9 lost",
+    "10-29 saved",
+    "30-59 retrievable until 1970-01-01T00:05:00Z",
+    "60-62 saved",
+    "63-64 retrievable until 1970-01-01T00:35:00Z",
+    "END",
+  ]
+}
+
+test "a record has each saved reading, and each retrievable page's peak" {
+  expect reply(sample(), "RECORD weir 28") == [
+    "28 saved 1970-01-01T00:28:00Z 128",
+    "29 saved 1970-01-01T00:29:00Z 129",
+    "30-39 retrievable until 1970-01-01T00:05:00Z peak 1",
+    "40-49 retrievable until 1970-01-01T00:15:00Z peak 2500 flood",
+    "50-59 retrievable until 1970-01-01T00:25:00Z peak 3",
+    "60 saved 1970-01-01T01:00:00Z 160",
+    "61 saved 1970-01-01T01:01:00Z 161",
+    "62 saved 1970-01-01T01:02:00Z 162 flood",
+    "63-64 retrievable until 1970-01-01T00:35:00Z peak 4",
+    "END",
+  ]
+  expect reply(sample(), "RECORD weir 9 10")
+    == ["9-9 lost", "10 saved 1970-01-01T00:10:00Z 110", "END"]
+}
+
+test "a page that no summary has covered has no peak" {
+  var state = sample()
+  expect state.take_upload("weir", upload(5, 10, recorded: 72), Moment.epoch()) is none
+  expect reply(state, "RECORD weir 70") == ["70-71 retrievable until 1970-01-01T00:38:00Z", "END"]
+}
+
+test "readings that haven't been reported aren't listed, and nor is an unknown gauge" {
+  expect reply(sample(), "RECORD weir 65") == ["END"]
+  expect reply(sample(), "RECORD weir 4294967295 4294967295") == ["END"]
+  expect reply(sample(), each("RECORD ford", "COVERAGE Weir")) == ["ERR unknown gauge"]
+}
+
+test "a bad range isn't a query" {
+  expect parse("RECORD weir {each("2 1", "-1", "x", "4294967296", "1 2 3")}") is none
+}
+
+test "the largest memory's record comes in parts, and its times are still dates" {
+  memory = Memory { id: 1, slots: ring.max_slots, page_size: ring.max_page_size }
+  peaks = List.filled(ring.max_slots, Level(65_535))
+  var state = State()
+  largest = Summary { memory, recorded: ring.max_count, serial: 1, interval: 86_400, peaks }
+  state.take_summary("weir", largest, flood_level, Moment.epoch())
+
+  expect reply(state, "COVERAGE weir") == [
+    "0-4292870143 lost",
+    "4292870144-4294967039 retrievable until 1970-01-02T00:00:00Z",
+    "MORE 4294967040",
+  ]
+  expect reply(state, "RECORD weir 4294967040")
+    == ["4294967040-4294967294 retrievable until 7711-02-10T00:00:00Z peak 65535 flood", "END"]
 }
