@@ -1,5 +1,9 @@
 // These tests run the real main on a simulated network, disk and clock.
-import server/scenarios { checkpoint, send_sigterm, udp_connect_to, write_bytes }
+import tasks
+import time
+import server/scenarios {
+  checkpoint, kill, power_loss, send_sigterm, set_disk_fault, start, udp_connect_to, write_bytes,
+}
 import /demo/simulated { Answer, Gauge, Reading }
 
 with scenarios
@@ -47,8 +51,13 @@ fn transmit(datagram: [u8], link: Str = "radio") -> List<u8> {
 
 // Sends a summary that has time for so many pages.
 fn Gauge.summarize(edit self, pages: Int, link: Str = "radio") -> Answer? {
-  reply = transmit(@summary(u32(pages * 1_000), 1_000), link)
-  @read_answer(reply)
+  var reply = transmit(@summary(u32(pages * 1_000), 1_000), link)
+  while not reply.is_empty() {
+    if @read_answer(reply) is some(answer) { return answer }
+    reply = transmit([], link)  // That was a late answer to an earlier summary.
+  }
+
+  none
 }
 
 // Returns the numbers of the pages that a summary is answered with.
@@ -138,6 +147,229 @@ test "a copy of a summary is ignored, and a late one or another memory's is refu
 
     gauge.memory_id = 2
     expect gauge.summarize(9) == :refusal(1)
+  })
+}
+
+// Returns a gauge's coverage, without the predicted times.
+fn coverage(name: Str = "weir", connection: Str = "desk") -> Text {
+  ask("COVERAGE {name}", connection).map(line => line.cut_text(" until").0).join(", ")
+}
+
+test "a page that's overwritten during the call is lost, and its replacement is saved" {
+  with_server(() => {
+    var gauge = new_gauge()
+    gauge.add(32)
+    expect gauge.wanted(1) == [0]
+    gauge.add(2)
+    gauge.send_page(0)
+    expect coverage() == "0-3 lost, 4-31 retrievable, 32-33 saved, END"
+    expect ask("RECORD weir 32 32") == ["32 saved 1970-01-01T00:32:00Z 500", "END"]
+  })
+}
+
+test "a call carries on after a power failure" {
+  with_server(() => {
+    var gauge = flooded_gauge()
+    expect gauge.call(3) == [7, 6, 2]
+    power_loss()
+    start([])
+    expect coverage()
+      == "0-7 lost, 8-11 saved, 12-23 retrievable, 24-31 saved, 32-37 retrievable, END"
+    expect gauge.call(100) == [3, 4, 5, 8, 9]
+  })
+}
+
+test "while the disk is full, a gauge is told so, and nothing unsaved is shown as saved" {
+  with_server(() => {
+    var gauge = flooded_gauge()
+    expect gauge.wanted(1) == [7]
+    set_disk_fault(:full)
+    gauge.send_page(7)
+    expect gauge.summarize(1) == :refusal(4)
+    expect coverage() == "0-7 lost, 8-37 retrievable, END"
+
+    set_disk_fault(:ok)
+    expect gauge.call(1) == [7]
+  })
+}
+
+test "a wiped gauge gets a new record under a new name, and its old one stays" {
+  with_server(() => {
+    var gauge = flooded_gauge(), wiped = new_gauge()
+    _ = gauge.call(100)
+    wiped.memory_id = 2
+    wiped.add(50)
+    wiped.send_page(9)
+    expect wiped.summarize(9) == :refusal(1)
+
+    send_sigterm()
+    scenarios.write_file("gauges.json", "[{entry(1, "weir-2", key_of(1))}]")
+    start([])
+    _ = wiped.call(100)
+    expect coverage("weir") == "0-7 lost, 8-37 saved, END"
+    expect coverage("weir-2") == "0-19 lost, 20-49 saved, END"
+  })
+}
+
+test "gauges that call at once keep their own records, while a hydrologist reads" {
+  with_server(() => {
+    (asked, _) = simulate(
+      only: [],
+      () => tasks.all(
+        () => tasks.map([u32(1), 2], id => {
+          var gauge = flooded_gauge(id)
+          gauge.call(id + 1, "radio-{id}")
+        }),
+        () => for _ in 0..3 { expect ask("GAUGES").last() == "END" },
+      ),
+    )
+    expect asked[0] == [7, 6] and asked[1] == [7, 6, 2]
+    expect coverage("weir") == "0-7 lost, 8-23 retrievable, 24-31 saved, 32-37 retrievable, END"
+    expect coverage("ford").starts_with("0-7 lost, 8-11 saved, 12-23 retrievable, 24-31 saved")
+  })
+}
+
+test "one slot's datagrams from two trips, arriving at once, are each filed as their own" {
+  with_server(() => {
+    var gauge = new_gauge(), datagrams = List<List<u8>>()
+    gauge.add(32)
+    expect gauge.wanted(1) == [0]
+    datagrams.push(gauge.page(0))
+    for _ in 0..2 {
+      gauge.add(2)
+      datagrams.push(gauge.page(0))
+    }
+
+    datagrams.push(gauge.summary(0, 1_000))
+    _ = simulate(only: [], () => tasks.map_index(4, i => transmit(datagrams[i], "radio-{i}")))
+    expect coverage() == "0-3 saved, 4-31 retrievable, 32-35 saved, END"
+    expect ask("RECORD weir 0 0") == ["0 saved 1970-01-01T00:00:00Z 500", "END"]
+  })
+}
+
+// This runs many times, with a crash, a power loss or a failing disk at each write in turn.
+test "whatever fails, a page that's no longer asked for is saved, and a later call gets the rest" {
+  with_server(() => {
+    var gauge = flooded_gauge()
+    expect gauge.call(1) == [7]
+    answer = simulate(() => {
+      _ = transmit(gauge.page(6))
+      gauge.summarize(1)
+    })
+
+    power_loss()
+    start([])
+    was_confirmed = answer is some(:request([wanted])) and wanted.slot != 6
+    is_saved = coverage().contains(" 24-31 saved")
+    expect is_saved or (coverage().contains(" 28-31 saved") and not was_confirmed)
+
+    _ = gauge.call(100)
+    expect coverage() == "0-7 lost, 8-37 saved, END"
+  })
+}
+
+type Burst = Int where 1 <= it <= 40
+type Slot = Int where 0 <= it < 8
+type PagesLeft = Int where 0 <= it <= 12
+
+type Step =
+  | record(Burst, is_flood: Bool)
+  | summarize(PagesLeft)
+  | send(Slot)
+  | delay(Slot)
+  | deliver_delayed
+  | crash
+
+type Steps = List<Step> where it.size <= 20
+
+// A page on its way: the readings from `first` up to `end`, and the gauge's count at the time.
+data Sent { bytes: List<u8>, first: Int, end: Int, recorded: Int }
+
+// What the server should know, a reading at a time.
+type Model { levels: List<u16> = [], reported: Int = 0, saved: Set<Int> = Set() }
+
+// Reading n is overwritten when the page that's eight after its own begins.
+fn Model.status(self, number: Int) -> Str {
+  if @saved.has(number) { return "saved" }
+  if @reported > number - number % 4 + 32 { "lost" } else { "retrievable" }
+}
+
+fn Model.read_slot(self, gauge: Gauge, slot: Int) -> Sent? {
+  first = try List.filled_by(@levels.size, n => n).last_where(n => n % 32 == slot * 4)
+  end = min(first + 4, @levels.size)
+  Sent { bytes: gauge.page(u16(slot)), first, end, recorded: @levels.size }
+}
+
+fn Model.deliver(edit self, sent: Sent) {
+  expect transmit(sent.bytes).is_empty()
+  @reported = max(@reported, sent.recorded)
+  for number in sent.first..sent.end { @saved.add(number) }
+}
+
+fn Model.is_flood(self, page: Int) -> Bool {
+  @levels[page * 4..].first_items(4).any(level => level >= 2_000)
+}
+
+fn Model.check_request(self, asked: [Int], pages_left: Int) {
+  var missing = Set<Int>()
+  for number in 0..@reported {
+    if @status(number) == "retrievable" { missing.add(number / 4) }
+  }
+
+  expect asked.size == min(missing.size, (pages_left + 1) / 2) and Set.of(asked).size == asked.size
+  for at, page in asked {
+    expect missing.has(page)
+    expect @is_flood(page) or missing.all(other => not @is_flood(other) or asked[..at].has(other))
+  }
+}
+
+fn Model.check_record(self) {
+  var next = 0
+  for line in ask("RECORD weir") {
+    if line == "END" { break }
+    words = line.words().list()
+    (first, last) = words[0].cut('-')
+    expect first == "{next}"
+    end = ((last else first).to_int() else panic("it's a number")) + 1
+    for number in next..end { expect words[1] == @status(number) }
+    if words[1] == "saved" {
+      expect time.parse(words[2])?.seconds() == next * 60 and words[3] == "{@levels[next]}"
+    }
+
+    next = end
+  }
+
+  expect next == @reported
+}
+
+test "the server agrees with a plain list of readings, however pages are delayed" (steps: Steps) {
+  with_server(() => {
+    var gauge = new_gauge(), model = Model {}, delayed = List<Sent>()
+    expect gauge.call(1) == []
+    model.check_record()
+    for step in steps {
+      match step {
+        :record(count, is_flood) => for _ in 0..count {
+          level = u16(model.levels.size + if is_flood { 2_000 } else { 0 })
+          gauge.add(1, level)
+          model.levels.push(level)
+        }
+        :summarize(pages_left) => {
+          model.reported = model.levels.size
+          model.check_request(gauge.wanted(pages_left), pages_left)
+        }
+        :send(slot) => if model.read_slot(gauge, slot) is some(sent) { model.deliver(sent) }
+        :delay(slot) => if model.read_slot(gauge, slot) is some(sent) { delayed.push(sent) }
+        :deliver_delayed => if delayed.pop() is some(sent) { model.deliver(sent) }
+        :crash => {
+          kill()
+          start([])
+          scenarios.close("desk")
+        }
+      }
+
+      model.check_record()
+    }
   })
 }
 
