@@ -5,3 +5,6 @@ limits src/main.stet
   may listen on $--calls, $--queries
   may edit $--data
   may read $--gauges, $BACKUP_SENT
+
+limits demo/main.stet
+  may connect to $--server

@@ -17,7 +17,7 @@ pub type Gauge {
   slots: List<Slot>,
   newest: Size = 0,  // The slot that's being written.
   trip: u32 = 0,
-  serial: u32 = 0,
+  pub serial: u32 = 0,
   full_pages_reported: Size = 0,
   full_pages_confirmed: Size = 0,  // The server has these pages' peaks.
 }

@@ -1,0 +1,114 @@
+// Checks the built server, for what a simulation can't show: real sockets, the largest memory, many
+// gauges at once and a real kill. It's run in an empty folder, with PROGRAM and a free PORT set.
+import exec
+import io
+import net
+import settings
+import tasks
+import server/listener
+import /demo/radio
+import /demo/simulated { Gauge, Reading }
+
+const largest_slots = 8_192
+const largest_page_size = 256
+const small_gauges = 100
+
+fn key_of(id: Int) -> Text { "the secret key of gauge {id}" }
+
+fn write_gauges() {
+  entries = List.filled_by(small_gauges + 1, id => {
+    "\{\"id\": {id}, \"name\": \"g{id}\", \"key\": \"{key_of(id)}\", \"flood_level\": 2000}"
+  })
+
+  io.save("gauges.json", "[{entries.join(", ")}]")
+}
+
+// Calls use the same port number as queries, but by UDP.
+fn start_server(port: net.Port) -> exec.Child {
+  program = Env.get("PROGRAM") else panic("PROGRAM isn't set")
+  address = "127.0.0.1:{port}"
+  command = exec.any_program(program, [
+    "--calls",
+    address,
+    "--queries",
+    address,
+    "--gauges",
+    "gauges.json",
+    "--data",
+    "data",
+  ])
+  :started(server) = exec.start(command, exec.Start { output: :pipe, error: :inherit })
+    else panic("the server didn't start")
+  if Exec.stream(server, :output)?.next() is none { panic("the server didn't start") }
+  server
+}
+
+// The water is low, apart from a flood in one reading.
+fn level_of(number: Int) -> u16 {
+  if number == 1_000_000 { 3_000 } else { u16(number % 1_999) }
+}
+
+// Records one and a quarter trips around the memory, and then calls until everything is fetched.
+// Returns the first slot that was asked for.
+fn record_and_call(port: net.Port, id: Int, slots: u16, page_size: u16) -> u16 {
+  var gauge = Gauge(u32(id), key_of(id), slots, page_size)
+  for number in 0..Int(slots) * page_size * 5 / 4 {
+    gauge.record(Reading { time: u32(number), level: level_of(number) })
+  }
+
+  :ok(socket) = Udp.connect("127.0.0.1", port) else panic("there's no socket")
+  radio.call(edit gauge, socket, pages: 65_535)[0].slot
+}
+
+// Returns a reply's lines, including its last.
+fn ask(edit connection: listener.Connection, query: Str) -> List<Text> {
+  connection.send("{query}\n")
+  var lines = List<Text>()
+  loop {
+    line = connection.read_line(256).utf8_lossy()
+    lines.push(line)
+    if not line.bytes[0].is_digit() { return lines }
+  }
+}
+
+fn check_largest_record(edit connection: listener.Connection) {
+  var next = 524_288
+  loop {
+    lines = ask(edit connection, "RECORD g0 {next}")
+    for line in lines[..lines.size - 1] {
+      words = line.words().list()
+      if words[0] != "{next}" or words[1] != "saved" or words[3] != "{level_of(next)}" {
+        panic("a reading is wrong or out of order")
+      }
+
+      next += 1
+    }
+
+    if lines.last() != "MORE {next}" { break }
+  }
+
+  if next != 2_621_440 { panic("the largest record is incomplete") }
+}
+
+fn main() {
+  port = settings.port("PORT") else panic("PORT isn't set")
+  write_gauges()
+  first_server = start_server(port)
+
+  first_slot = record_and_call(port, 0, largest_slots, largest_page_size)
+  if first_slot != 1_000_000 / largest_page_size { panic("the flood wasn't asked for first") }
+  _ = tasks.map_index(small_gauges, i => record_and_call(port, i + 1, 64, 32))
+
+  _ = exec.stop(first_server, :kill, 10s)
+  server = start_server(port)
+  socket = net.connect("127.0.0.1", port)
+  var connection = listener.wrap_outgoing(socket.id(), 30s)
+  check_largest_record(edit connection)
+  for id in 1..=small_gauges {
+    if ask(edit connection, "COVERAGE g{id}") != ["0-511 lost", "512-2559 saved", "END"] {
+      panic("a small gauge's record is incomplete")
+    }
+  }
+
+  if exec.stop(server, :term, 10s) is not :exited(0) { panic("the server didn't stop cleanly") }
+}
