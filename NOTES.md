@@ -13,3 +13,16 @@
 4. A gauge is asked only for pages that it holds and we lack, and for no more than its call has time for.
 5. A saved reading is never changed or dropped, even by a crash.
 6. Nobody but the gauge itself can add to its record, or have its readings marked as lost.
+
+## Other rules
+- A lost reading becomes saved if its page was read in time and arrives late. It never becomes retrievable again.
+- A page that was only partly saved when it was overwritten keeps that part, and the rest is lost.
+- A page is filed even if it wasn't asked for.
+- A page that disagrees with readings that are already saved is logged and discarded, and goes on being requested while the gauge holds it.
+- A page that may vanish during the call is sent ahead of equally urgent ones, but never takes the place of a higher peak.
+- One request takes at most half of the call's remaining pages, rounded up, so that there's time to ask again for a flood page that's lost on the way.
+- A gauge's signed count is believed, however far it jumps. A false one marks readings as lost, and later calls are refused until the gauge gets a new name.
+- A reading's time is kept as the gauge gave it, even if its clock was wrong. Predicted times use the server's clock.
+- A new flood level applies to a gauge's whole record, from its next summary on.
+- A gauge that's taken off the list can't call, but its record can still be read.
+- A retrievable page that no summary has covered yet is listed without a peak.

@@ -1,2 +1,68 @@
 # Gauge Memory Rescue
-A UDP server that retrieves stream gauges' stored readings during short calls. SPEC.md describes it, and NOTES.md has its rules.
+A UDP server that retrieves stream gauges' stored readings during their short calls. A gauge says what its circular memory holds and how fast it's recording. The server predicts when each missing page will be overwritten, and asks for what the call has time for, in this order:
+
+1. flood pages that are endangered, the highest peak first
+2. other flood pages, the highest peak first
+3. routine pages that are endangered, the oldest first
+4. other routine pages, the oldest first
+
+PROTOCOL.md is for whoever programs a gauge, and NOTES.md has the open questions and the finer rules.
+
+## Try it
+Build the server and a simulated gauge, and start the server:
+
+    stet build -o tmp/gauge-rescue
+    stet build demo/main.stet -o tmp/demo-gauge
+    tmp/gauge-rescue --calls 127.0.0.1:7700 --queries 127.0.0.1:7701 --gauges demo/gauges.json --data data
+
+In another bash shell, have the gauge call after a 20-day outage with two floods, and see what was rescued:
+
+    $ tmp/demo-gauge --server 127.0.0.1:7700 --days 20 --pages 18
+    recorded 2382 readings, and was asked for pages: 28 27 29 26 30 25 59 31 58 24 60 57 32 61 23 56 11 12
+    $ exec 3<> /dev/tcp/127.0.0.1/7701
+    $ echo 'COVERAGE ash-bridge' >&3; sed '/^END/q' <&3
+    0-351 lost
+    352-415 saved
+    416-735 retrievable until 2027-01-08T05:11:05Z
+    736-1055 saved
+    1056-1791 retrievable until 2027-01-14T21:11:05Z
+    1792-1983 saved
+    1984-2381 retrievable until 2027-01-24T13:11:05Z
+    END
+
+## Running it
+The file in `--gauges` lists the gauges, as demo/gauges.json does, and is read at startup. Each has the `id` that it sends, the `name` that its record is kept under, a random `key` of at least 16 bytes, and a `flood_level` in millimeters. A page is a flood page if its peak is at that level or above. It's endangered if it may vanish within `--horizon` (48h by default) of the call's end.
+
+Records are saved in `--data`, and are also all held in memory. Queries need no sign-in, so give `--queries` an address that only those who may read the records can reach.
+
+## Queries
+A query is one line, by TCP. The first and last reading numbers are optional, and both are included.
+
+| Query | Its reply has a line for each |
+|-|-|
+| `GAUGES` | gauge that has called: `ash-bridge recorded 2382 every 900s heard TIME` |
+| `COVERAGE name first last` | run of readings with one status, as above |
+| `RECORD name first last` | saved reading: `900 saved TIME 3380 flood`<br>retrievable page: `416-447 retrievable until TIME peak 600`<br>lost run: `0-351 lost` |
+
+Lines are in the order of the readings' numbers, and the last is `END`. A long reply ends with `MORE n` instead, so ask again from reading n. An `until` is the earliest that the line's first reading will be overwritten, if the gauge keeps its latest rate. The errors are `ERR unknown gauge`, and `ERR bad query`, which closes the connection.
+
+## What's proved
+- **No page is filed as the one it replaced.** A page is saved only under the slot and trip that came with it, and only if the slot still held that trip after the gauge had read it. This trusts the gauge to report its trip and count truthfully.
+- **Every reading number is exactly one of saved, retrievable or lost.** The runs that a reply is made from have no gap or overlap, and each reading's status matches the saved pages and the gauge's count. Writing the runs out as text is only tested.
+- **Every missing flood page comes before any routine page in a request,** and an endangered page before one of its own kind that can wait. Keeping each page's peak, and turning the readings that it has left into a time, are only tested.
+- A request names only pages that the gauge holds and we lack, and fits in the time that the gauge gave. It's empty only if nothing is missing or no page fits.
+- No change to the store alters or drops a saved reading, or turns a gauge's count back. The store also checks both at run time.
+
+The rest is only tested: that higher peaks come first, the datagrams' format and signatures, that each datagram reaches the right rule, and that saved pages survive crashes, power failures and a failing disk. The whole server is compared with a plain model, and the built one is run with the largest memory and with 100 gauges at once. Signatures use Stet's own HMAC, which no cryptographer has reviewed.
+
+## The code
+| In src/ | |
+|-|-|
+| ring, gauges | a circular memory's arithmetic, and what's known of each gauge |
+| plan | which pages to ask for |
+| state, record | the saved tables, filing pages, and each reading's status |
+| wire, calls | the gauges' datagrams, and the UDP loop |
+| queries | the hydrologists' side |
+| stations, main | the list of gauges, and startup |
+
+demo/ has the simulated gauge, which the tests also use.

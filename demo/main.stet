@@ -11,7 +11,7 @@ const key = "for the demo only, not a secret"
 
 const slots = 64
 const page_size = 32
-const first_day = 1_798_761_600  // 2027-01-01, in seconds
+const first_day = 1_796_083_200  // 2026-12-01, in seconds
 const day = 86_400
 
 type Days = Int where 0 <= it <= 3_650
