@@ -18,6 +18,7 @@
 - A lost reading becomes saved if its page was read in time and arrives late. It never becomes retrievable again.
 - A page that was only partly saved when it was overwritten keeps that part, and the rest is lost.
 - A page is filed even if it wasn't asked for.
+- A summary is answered only after the pages that arrived ahead of it have been filed, so none of them is asked for again. A page that the network delays past the summary may be.
 - A page that disagrees with readings that are already saved is logged and discarded, and goes on being requested while the gauge holds it.
 - A page that may vanish during the call is sent ahead of equally urgent ones, but never takes the place of a higher peak.
 - One request takes at most half of the call's remaining pages, rounded up, so that there's time to ask again for a flood page that's lost on the way.

@@ -61,7 +61,7 @@ The rest is only tested: that higher peaks come first, the datagrams' format and
 | ring, gauges | a circular memory's arithmetic, and what's known of each gauge |
 | plan | which pages to ask for |
 | state, record | the saved tables, filing pages, and each reading's status |
-| wire, calls | the gauges' datagrams, and the UDP loop |
+| wire, calls, arrivals | the gauges' datagrams, the UDP loop, and the order that they came in |
 | queries | the hydrologists' side |
 | stations, main | the list of gauges, and startup |
 

@@ -1,44 +1,48 @@
-// The gauges' side. Each datagram is one change to the store, and nothing else is remembered about
-// a call, so one can carry on through lost datagrams or a restart of the server.
+// The gauges' side. Each datagram is one change to the store, and once that's made nothing else is
+// remembered about it, so a call can carry on through lost datagrams or a restart of the server.
 import error
 import net
 import tasks
 import server/rules
+import ./arrivals { Arrivals, Place }
 import ./gauges { Summary, SummaryRefusal, Upload }
 import ./plan { Call }
 import ./state { database }
 import ./stations { Station, Stations }
-import ./wire { Answer, Refusal }
+import ./wire { Answer, Message, Refusal }
 
-data Datagram { sender: net.Peer, bytes: List<u8> }
+// A datagram that a gauge has signed.
+type Received { sender: net.Peer, station: Station, message: Message, place: Place }
 
 // Gives each datagram a task of its own, until it's canceled or the socket fails.
 pub fn serve(socket: net.Socket, known: Stations, horizon: Duration) {
-  tasks.workers<Datagram>(
-    limits: tasks.request_limits,
-    () => next_datagram(socket),
-    datagram => {
-      reply = respond(datagram.bytes, known, horizon) else return
-
-      // If this is lost, the gauge sends another summary.
-      _ = Udp.reply(socket, datagram.sender, reply)
-    },
-  )
+  with Arrivals = arrivals.Lines() {
+    tasks.workers<Received>(
+      limits: tasks.request_limits,
+      () => receive(socket, known),
+      received => respond(socket, received, horizon),
+    )
+  }
 }
 
-fn next_datagram(socket: net.Socket) -> tasks.Next<Datagram> {
+// Only one task at a time runs this, so datagrams take their places in the order that they came.
+fn receive(socket: net.Socket, known: Stations) -> tasks.Next<Received> {
   var bytes = List<u8>()
 
   // A longer datagram is dropped.
   match Udp.receive(socket, edit bytes, wire.max_datagram_size) {
-    :ok(_, sender) => :ok(Datagram { sender, bytes })
+    :ok(_, sender) => {
+      (station, message) = authenticate(bytes, known) else return :not_yet
+      place = Arrivals.join(station.id)
+      :ok(Received { sender, station, message, place })
+    }
     :refused | :timed_out => :not_yet
     :closed | :canceled | :malformed => :done
   }
 }
 
 // A stranger gets no reply, since its address may be forged, and can't fill the log either.
-fn respond(datagram: [u8], known: Stations, horizon: Duration) -> List<u8>? {
+fn authenticate(datagram: [u8], known: Stations) -> (Station, Message)? {
   station = try known.get(try wire.claimed_gauge(datagram))
   signed = try wire.verify(datagram, station.key.expose())
   message = wire.decode(signed) catch wire.Malformed(_) {
@@ -46,14 +50,23 @@ fn respond(datagram: [u8], known: Stations, horizon: Duration) -> List<u8>? {
     return none
   }
 
+  (station, message)
+}
+
+fn respond(socket: net.Socket, take received: Received, horizon: Duration) {
+  Received { sender, station, message, place } = take received
   match message {
+    // A page keeps its place until it's saved. It doesn't wait for its turn, so that a batch of
+    // pages can share one write to the disk.
+    :upload(upload) => file_upload(station, upload)
     :summary(summary, call) => {
-      answer = try answer_summary(station, summary, call, horizon)
-      wire.encode_answer(station.id, summary, answer, station.key.expose())
-    }
-    :upload(upload) => {
-      file_upload(station, upload)
-      none
+      // If it overtook a page that came ahead of it, that page would be asked for again.
+      if not place.wait_for_turn() { return }
+      answer = answer_summary(station, summary, call, horizon) else return
+      reply = wire.encode_answer(station.id, summary, answer, station.key.expose())
+
+      // If this is lost, the gauge sends another summary.
+      _ = Udp.reply(socket, sender, reply)
     }
   }
 }

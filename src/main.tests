@@ -4,6 +4,7 @@ import time
 import server/scenarios {
   checkpoint, kill, power_loss, send_sigterm, set_disk_fault, start, udp_connect_to, write_bytes,
 }
+import /demo/radio
 import /demo/simulated { Answer, Gauge, Reading }
 
 with scenarios
@@ -244,6 +245,17 @@ test "one slot's datagrams from two trips, arriving at once, are each filed as t
     _ = simulate(only: [], () => tasks.map_index(4, i => transmit(datagrams[i], "radio-{i}")))
     expect coverage() == "0-3 saved, 4-31 retrievable, 32-35 saved, END"
     expect ask("RECORD weir 0 0") == ["0 saved 1970-01-01T00:00:00Z 500", "END"]
+  })
+}
+
+// The store may save overlapping changes in either order, and this tries many of those orders.
+test "a page that arrives just ahead of a summary isn't asked for again" {
+  with_server(() => {
+    var gauge = Gauge(1, key_of(1), slots: 18, page_size: 256)
+    gauge.add(18 * 256)
+    :ok(socket) = Udp.connect("127.0.0.1", 8091) else panic("there's no socket")
+    asked = simulate(only: [], () => radio.call(edit gauge, socket, pages: 100))
+    expect asked.map(it => Int(it.slot)) == List.filled_by(18, page => page)
   })
 }
 

@@ -7,7 +7,7 @@ import settings
 import tasks
 import server/listener
 import /demo/radio
-import /demo/simulated { Gauge, Reading }
+import /demo/simulated { Gauge, Reading, Wanted }
 
 const largest_slots = 8_192
 const largest_page_size = 256
@@ -49,15 +49,15 @@ fn level_of(number: Int) -> u16 {
 }
 
 // Records one and a quarter trips around the memory, and then calls until everything is fetched.
-// Returns the first slot that was asked for.
-fn record_and_call(port: net.Port, id: Int, slots: u16, page_size: u16) -> u16 {
+// Returns the pages that were asked for.
+fn record_and_call(port: net.Port, id: Int, slots: u16, page_size: u16) -> List<Wanted> {
   var gauge = Gauge(u32(id), key_of(id), slots, page_size)
   for number in 0..Int(slots) * page_size * 5 / 4 {
     gauge.record(Reading { time: u32(number), level: level_of(number) })
   }
 
   :ok(socket) = Udp.connect("127.0.0.1", port) else panic("there's no socket")
-  radio.call(edit gauge, socket, pages: 65_535)[0].slot
+  radio.call(edit gauge, socket, pages: 65_535)
 }
 
 // Returns a reply's lines, including its last.
@@ -95,8 +95,11 @@ fn main() {
   write_gauges()
   first_server = start_server(port)
 
-  first_slot = record_and_call(port, 0, largest_slots, largest_page_size)
-  if first_slot != 1_000_000 / largest_page_size { panic("the flood wasn't asked for first") }
+  asked = record_and_call(port, 0, largest_slots, largest_page_size)
+  if asked[0].slot != 1_000_000 / largest_page_size { panic("the flood wasn't asked for first") }
+
+  // One gauge's batch fits in the socket's buffer, so nothing was lost on the way.
+  if asked.size != largest_slots { panic("a page was asked for twice") }
   _ = tasks.map_index(small_gauges, i => record_and_call(port, i + 1, 64, 32))
 
   _ = exec.stop(first_server, :kill, 10s)
