@@ -112,9 +112,15 @@ pub fn Gauge.take_summary(edit self, summary: Summary, flood_level: Level, now: 
   @flood_level = flood_level
 }
 
+// What a page's count should do. A higher one is kept with its time, and the rest stays as it was.
+pub spec fn Gauge.with_count(self, recorded: Count, now: Moment) -> Gauge {
+  if recorded > @recorded { Gauge { ..self, recorded, heard_at: now } } else { self }
+}
+
 // A page's count can be ahead of the latest summary's, and so show that older pages are gone.
 pub fn Gauge.take_count(edit self, recorded: Count, now: Moment) {
   claim @memory == old @memory and @recorded == max(old @recorded, recorded)
+  claim self == (old self).with_count(recorded, now)
 
   if recorded > @recorded {
     @recorded = recorded

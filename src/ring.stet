@@ -80,5 +80,8 @@ pub fn Memory.page_in(self, slot: u16, trip: u32, recorded: Count) -> PageNumber
 pub fn Memory.readings_in(self, page: PageNumber, recorded: Count) -> Int {
   claim if holds(self, page, recorded) { 1 <= result <= @page_size }
 
+  // It counts the places in the page whose readings have been recorded.
+  claim every place in 0..@page_size { (place < result) == (page * @page_size + place < recorded) }
+
   min(recorded - page * @page_size, @page_size)
 }

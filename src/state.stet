@@ -53,6 +53,23 @@ pub fn State.take_summary(
   @gauges.put(name, gauge)
 }
 
+// A page is good if it's from the memory on record, its slot still held it by its own count, and
+// its readings fit in it, had been recorded, and agree with those that are saved.
+spec fn State.is_good(self, name: Name, upload: Upload) -> Bool {
+  memory = upload.memory
+  page = upload.trip * memory.slots + upload.slot
+  @gauges.row(name)?.memory == memory
+    and upload.slot < memory.slots
+    and ring.holds(memory, page, upload.recorded)
+    and 1 <= upload.readings.size <= memory.page_size
+    and page * memory.page_size + upload.readings.size <= upload.recorded
+    and if @pages.row((name, page)) is some(saved) {
+      saved.readings.is_prefix_of(upload.readings) or upload.readings.is_prefix_of(saved.readings)
+    } else {
+      true
+    }
+}
+
 // Files a page under the trip that the gauge found in the slot, whichever trip it was asked for.
 // A refusal is returned and isn't a failure, because the gauge's count is worth saving even then.
 pub fn State.take_upload(edit self, name: Name, upload: Upload, now: Moment) -> UploadRefusal? {
@@ -70,6 +87,22 @@ pub fn State.take_upload(edit self, name: Name, upload: Upload, now: Moment) -> 
           and @pages.row((other, page))?.readings == upload.readings
       }
     }
+  }
+
+  // **A good page is saved,** with all of its readings, and any other is refused.
+  claim (result is none) == (old self).is_good(name, upload)
+  claim if result is none {
+    @pages.row((name, own_page)) is some(saved) and upload.readings.is_prefix_of(saved.readings)
+  } else {
+    @pages.contents() == (old @pages).contents()
+  }
+
+  // **A higher count is kept,** even from a refused page, unless that's from another memory.
+  claim @gauges.differs_only_at(old @gauges, name)
+  claim if (old @gauges).row(name) is some(was) and was.memory == upload.memory {
+    @gauges.row(name) == was.with_count(upload.recorded, now)
+  } else {
+    @gauges.row(name) == (old @gauges).row(name)
   }
 
   var gauge = @gauges.get(name) else return :no_summary
