@@ -69,8 +69,65 @@ pub type Gauge {
 
 pub Gauge is store.Row
 
+// The peak that a summary gives for a page, if any. Its last peak is for its newest reading's page.
+pub spec fn Summary.peak_given(self, page: Int) -> Level? {
+  newest = (@recorded - 1).floor_div(@memory.page_size)
+  @peaks.get(@peaks.size - 1 - (newest - page))
+}
+
+// The peak that the gauge has reported for a page, once `summary` follows what was `known` of it.
+// One that the summary leaves out is the same page's earlier peak, if that page was already full.
+// Pages are numbered across trips, so a slot's peak from another trip doesn't count.
+pub spec fn reported_peak(known: Gauge?, summary: Summary, page: PageNumber) -> Level? {
+  if summary.peak_given(page) is some(peak) { return peak }
+  earlier = known else return none
+  if (page + 1) * earlier.memory.page_size <= earlier.summarized {
+    earlier.peak(page)
+  } else {
+    none
+  }
+}
+
+// A summary is good if it's a new one from the same memory, leaves no held page's peak unknown, and
+// has no peak to spare.
+pub spec fn is_good_summary(known: Gauge?, summary: Summary) -> Bool {
+  is_new = match known {
+    none => summary.recorded > 0 or summary.serial > 0
+    some(earlier) => summary.memory == earlier.memory
+      and summary.recorded >= earlier.recorded
+      and (summary.recorded > earlier.summarized or summary.serial > earlier.serial)
+  }
+
+  held = summary.memory.held_pages(summary.recorded)
+  is_new
+    and summary.peaks.size <= held.end - held.first
+    and every page in held.first..held.end { reported_peak(known, summary, page) is not none }
+}
+
+// The gauge has all that `summary` said, and has a peak for just the pages that it holds.
+pub spec fn Gauge.has_taken(self, known: Gauge?, summary: Summary, now: Moment) -> Bool {
+  @memory == summary.memory
+    and @recorded == summary.recorded
+    and @summarized == summary.recorded
+    and @serial == summary.serial
+    and @interval == summary.interval
+    and @heard_at == now
+    and every page: PageNumber {
+      if ring.holds(summary.memory, page, summary.recorded) {
+        @peak(page) is not none and @peak(page) == reported_peak(known, summary, page)
+      } else {
+        @peak(page) is none
+      }
+    }
+}
+
 // Begins a record with a gauge's first summary.
 pub fn Gauge.new(summary: Summary, flood_level: Level, now: Moment) -> Gauge {
+  claim succeeds == is_good_summary(none, summary)
+  claim if succeeds {
+    result.has_taken(none, summary, now) and result.flood_level == flood_level
+  }
+
   var gauge = Gauge {
     memory: summary.memory,
     recorded: 0,
@@ -91,6 +148,14 @@ pub fn Gauge.take_summary(edit self, summary: Summary, flood_level: Level, now: 
   claim @memory == old @memory and @recorded >= old @recorded
   claim if succeeds { @memory == summary.memory and @recorded == summary.recorded }
 
+  // **Peaks.** Each held page has the peak that was reported for it, on its own trip.
+  claim succeeds == is_good_summary(old self, summary)
+  claim if succeeds {
+    @has_taken(old self, summary, now) and @flood_level == flood_level
+  }
+
+  claim if fails { self == old self }
+
   if summary.memory != @memory { fail SummaryRefusal.other_memory }
   if summary.recorded < @recorded { fail SummaryRefusal.went_back }
 
@@ -101,9 +166,26 @@ pub fn Gauge.take_summary(edit self, summary: Summary, flood_level: Level, now: 
   held = @memory.held_pages(summary.recorded)
   first_given = held.end - summary.peaks.size
   first_needed = max(held.first, @summarized / @memory.page_size)
+  prove every page: Int {
+    summary.peak_given(page) == summary.peaks.get(page - first_given)
+  }
+
+  prove if first_needed < first_given { reported_peak(self, summary, first_needed) is none }
   if not (held.first <= first_given <= first_needed) { fail SummaryRefusal.wrong_peaks }
 
-  for index, peak in summary.peaks { @peaks[(first_given + index) % @memory.slots] = peak }
+  for index, peak in summary.peaks {
+    invariant every page in held.first..first_given {
+      @peaks[page % @memory.slots] == (old @peaks)[page % @memory.slots]
+    }
+
+    invariant every page in first_given..first_given + index {
+      @peaks[page % @memory.slots] == summary.peaks[page - first_given]
+    }
+
+    proof ring.slots_differ(@memory, held.first, first_given + index)
+    @peaks[(first_given + index) % @memory.slots] = peak
+  }
+
   @recorded = summary.recorded
   @summarized = summary.recorded
   @serial = summary.serial
@@ -136,8 +218,17 @@ pub fn Gauge.peak(self, page: PageNumber) -> Level? {
 
 pub fn Gauge.is_flood(self, peak: Level) -> Bool { peak >= @flood_level }
 
+// How long it takes to record all of the readings before the one that erases a page.
+pub spec fn seconds_left(memory: Memory, recorded: Int, interval: Int, page: Int) -> Int {
+  ((page + memory.slots) * memory.page_size - recorded) * interval
+}
+
 // Predicts how long after `heard_at` a held page is safe, if the gauge keeps its current rate. The
 // next reading may be due at any moment, so the page may last for up to one interval more.
 pub fn Gauge.safe_for(self, page: PageNumber) -> Duration {
+  claim if ring.holds(@memory, page, @recorded) {
+    result.micros() == 1_000_000 * seconds_left(@memory, @recorded, @interval, page)
+  }
+
   Duration.from_seconds(@interval) * @memory.readings_until_erased(page, @recorded)
 }

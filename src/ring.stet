@@ -85,3 +85,10 @@ pub fn Memory.readings_in(self, page: PageNumber, recorded: Count) -> Int {
 
   min(recorded - page * @page_size, @page_size)
 }
+
+// Pages that are less than a trip apart are in different slots.
+pub proof fn slots_differ(memory: Memory, first: Int, page: Int) {
+  require 0 <= first <= page < first + memory.slots
+
+  claim every earlier in first..page { earlier % memory.slots != page % memory.slots }
+}

@@ -48,6 +48,17 @@ pub fn State.take_summary(
   flood_level: Level,
   now: Moment,
 ) {
+  spec known = (old @gauges).row(name)
+
+  claim succeeds == gauges.is_good_summary(known, summary)
+  claim if succeeds {
+    @gauges.row(name) is some(gauge)
+      and gauge.has_taken(known, summary, now)
+      and gauge.flood_level == flood_level
+  }
+
+  claim @gauges.differs_only_at(old @gauges, name) and identical(@pages, old @pages)
+
   var gauge = @gauges.get(name) else return @gauges.insert(name, Gauge(summary, flood_level, now))
   gauge.take_summary(summary, flood_level, now)
   @gauges.put(name, gauge)
@@ -147,6 +158,14 @@ pub fn State.missing_pages(self, name: Name) -> List<Missing> {
   claim every page: PageNumber { result.any(it => it.page == page) == @lacks(name, page) }
   claim every it in result {
     @gauges.row(name) is some(known) and it.is_flood == (it.peak >= known.flood_level)
+  }
+
+  // Each has its own peak, and its time at the gauge's latest rate.
+  claim every it in result {
+    @gauges.row(name) is some(known)
+      and known.peak(it.page) == it.peak
+      and it.safe_for.micros()
+        == 1_000_000 * gauges.seconds_left(known.memory, known.recorded, known.interval, it.page)
   }
 
   gauge = @gauges.get(name) else panic("the summary has been taken")
