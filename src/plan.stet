@@ -49,6 +49,12 @@ fn is_due_sooner(a: Missing, b: Missing, call: Call, danger: Duration) -> Bool {
   min(a.safe_for, call.time_left()) < min(b.safe_for, call.time_left())
 }
 
+pub spec fn has_no_repeats(pages: [Missing]) -> Bool {
+  every at in 0..pages.size {
+    every earlier in 0..at { pages[earlier].page != pages[at].page }
+  }
+}
+
 // Returns the `count` pages that are worth most, best first.
 fn choose(missing: [Missing], count: Size, danger: Duration) -> List<Missing> {
   claim result.size == min(count, missing.size)
@@ -59,10 +65,39 @@ fn choose(missing: [Missing], count: Size, danger: Duration) -> List<Missing> {
     }
   }
 
+  claim if has_no_repeats(missing) { has_no_repeats(result) }
+  claim every at in 0..result.size {
+    every later in at..result.size { not is_worth_more(result[later], result[at], danger) }
+  }
+
+  claim every chosen in result {
+    missing.count(other => is_worth_more(other, chosen, danger)) < count
+  }
+
   var pages = copy missing
   pages.sort_with((a, b) => is_worth_more(a, b, danger))
+  prove every at in 0..pages.size {
+    missing.count(other => is_worth_more(other, pages[at], danger)) <= at
+  } by {
+    prove pages[at..].count(other => is_worth_more(other, pages[at], danger)) == 0
+    prove pages.count(other => is_worth_more(other, pages[at], danger)) <= at
+  }
+
   pages.truncate(count)
   pages
+}
+
+// Both pages are floods or neither is, and both may vanish within `limit` or neither may.
+pub spec fn are_equally_urgent(a: Missing, b: Missing, limit: Duration) -> Bool {
+  a.is_flood == b.is_flood and (a.safe_for <= limit) == (b.safe_for <= limit)
+}
+
+// The order that README.md gives, for claims: floods, then endangered pages, then the highest
+// flood, and then the oldest page.
+pub spec fn outranks(a: Missing, b: Missing, limit: Duration) -> Bool {
+  if a.is_flood != b.is_flood { return a.is_flood }
+  if not are_equally_urgent(a, b, limit) { return a.safe_for <= limit }
+  if a.is_flood and a.peak != b.peak { a.peak > b.peak } else { a.page < b.page }
 }
 
 // Returns the pages to ask for next, in order. `horizon` is how long after this call a page has to
@@ -72,7 +107,9 @@ pub fn next_batch(missing: [Missing], call: Call, horizon: Duration) -> List<Mis
   claim result.size * call.millis_per_page <= call.millis_left
   claim result.is_empty() == (missing.is_empty() or call.millis_left < call.millis_per_page)
   claim result.size <= max_batch_size
+  claim result.size <= (call.millis_left / call.millis_per_page).ceil_div(2)
   claim every asked in result { missing.has(asked) }
+  claim if has_no_repeats(missing) { has_no_repeats(result) }
 
   // **Floods first.** Ahead of any routine page in a request is every missing flood page.
   claim every at, asked in result {
@@ -90,6 +127,22 @@ pub fn next_batch(missing: [Missing], call: Call, horizon: Duration) -> List<Mis
         result[..at].has(other)
       }
     }
+  }
+
+  // **Peaks.** A page passes a higher flood, or anything else that outranks it, only if they're
+  // equally urgent, and it may vanish both sooner and during this call.
+  claim every at, asked in result {
+    every other in missing {
+      if outranks(other, asked, limit) and not result[..at].has(other) {
+        are_equally_urgent(other, asked, limit)
+          and asked.safe_for < min(other.safe_for, Duration.from_ms(call.millis_left))
+      }
+    }
+  }
+
+  // Even then it takes no page's place. The call has time for it and for all that outrank it.
+  claim every asked in result {
+    missing.count(other => outranks(other, asked, limit)) < call.millis_left / call.millis_per_page
   }
 
   danger = call.time_left() + horizon
