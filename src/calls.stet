@@ -7,6 +7,7 @@ import server/rules
 import ./arrivals { Arrivals, Place }
 import ./gauges { Summary, SummaryRefusal, Upload }
 import ./plan { Call }
+import ./request
 import ./state { database }
 import ./stations { Station, Stations }
 import ./wire { Answer, Message, Refusal }
@@ -72,9 +73,16 @@ fn respond(socket: net.Socket, take received: Received, horizon: Duration) {
 }
 
 fn answer_summary(station: Station, summary: Summary, call: Call, horizon: Duration) -> Answer? {
-  batch = database.change(rules.no_caller(), (state, tx) => {
-    state.take_summary(station.name, summary, station.flood_level, tx.now)
-    plan.next_batch(state.missing_pages(station.name), call, horizon)
+  pages = database.change(rules.no_caller(), (state, tx) => {
+    request.for_summary(
+      edit state,
+      station.name,
+      summary,
+      station.flood_level,
+      call,
+      horizon,
+      tx.now,
+    )
   }) catch e {
     match e {
       SummaryRefusal(reason) => {
@@ -89,7 +97,7 @@ fn answer_summary(station: Station, summary: Summary, call: Call, horizon: Durat
     }
   }
 
-  :request(batch.map(missing => missing.page))
+  :request(pages)
 }
 
 table refusal_to_send(reason: SummaryRefusal) -> Refusal? {

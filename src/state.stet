@@ -144,7 +144,7 @@ pub fn State.saved_count(self, name: Name, page: PageNumber) -> Size {
 
 // A page is lacking if the gauge holds it, and the first of its readings that isn't saved has been
 // recorded.
-spec fn State.lacks(self, name: Name, page: PageNumber) -> Bool {
+pub spec fn State.lacks(self, name: Name, page: PageNumber) -> Bool {
   gauge = @gauges.row(name) else return false
   saved = @pages.row((name, page))?.readings.size else 0
   ring.holds(gauge.memory, page, gauge.recorded)
@@ -152,10 +152,19 @@ spec fn State.lacks(self, name: Name, page: PageNumber) -> Bool {
     and page * gauge.memory.page_size + saved < gauge.recorded
 }
 
+// All of a gauge's lacking pages, oldest first.
+pub spec fn State.lacking_pages(self, name: Name) -> [Int] {
+  gauge = @gauges.row(name) else return []
+  held = gauge.memory.held_pages(gauge.recorded)
+  range_list(held.first, held.end).filter(page => @lacks(name, page))
+}
+
 // Returns the pages in which a gauge holds readings that aren't saved. Call it only in the change
 // that takes a summary, since a later count may include pages whose peaks aren't known.
 pub fn State.missing_pages(self, name: Name) -> List<Missing> {
   claim every page: PageNumber { result.any(it => it.page == page) == @lacks(name, page) }
+  claim plan.has_no_repeats(result)
+  claim result.map(it => Int(it.page)) == @lacking_pages(name)
   claim every it in result {
     @gauges.row(name) is some(known) and it.is_flood == (it.peak >= known.flood_level)
   }
@@ -172,6 +181,10 @@ pub fn State.missing_pages(self, name: Name) -> List<Missing> {
   held = gauge.memory.held_pages(gauge.recorded)
   var missing = List<Missing>()
   for page in held.first..held.end {
+    invariant plan.has_no_repeats(missing) and every it in missing { it.page < page }
+    invariant missing.map(it => Int(it.page))
+      == range_list(held.first, page).filter(it => @lacks(name, it))
+
     if @saved_count(name, page) < gauge.memory.readings_in(page, gauge.recorded) {
       peak = gauge.peak(page) else panic("the summary covers every page that's held")
       missing.push(Missing {

@@ -1,0 +1,102 @@
+// From a gauge's summary to the pages that it's asked for. The claims here start from what the
+// gauge said and what's saved, so they also cover the code that feeds the plan.
+import ./gauges { Level, Name, Summary }
+import ./plan { Call, Missing }
+import ./ring { PageNumber }
+import ./state { State }
+
+// A held page as the gauge reported it, given what was saved `before` its summary.
+spec fn as_reported(
+  before: State,
+  name: Name,
+  summary: Summary,
+  flood_level: Level,
+  page: PageNumber,
+) -> Missing {
+  peak = gauges.reported_peak(before.gauges.row(name), summary, page) else 0
+  seconds = gauges.seconds_left(summary.memory, summary.recorded, summary.interval, page)
+  Missing { page, peak, is_flood: peak >= flood_level, safe_for: Duration.from_seconds(seconds) }
+}
+
+// Takes a summary, and returns the pages to ask for, in order.
+pub fn for_summary(
+  edit state: State,
+  name: Name,
+  summary: Summary,
+  flood_level: Level,
+  call: Call,
+  horizon: Duration,
+  now: Moment,
+) -> List<PageNumber> {
+  spec before = old state
+  spec time_left = Duration.from_ms(call.millis_left)
+  spec limit = time_left + horizon
+
+  // A good summary always gets a request, and becomes what's known of the gauge.
+  claim succeeds == gauges.is_good_summary(before.gauges.row(name), summary)
+  claim if succeeds {
+    state.gauges.row(name) is some(gauge) and gauge.has_taken(before.gauges.row(name), summary, now)
+  }
+
+  claim state.gauges.differs_only_at(before.gauges, name) and identical(state.pages, before.pages)
+
+  // It names only pages that the gauge holds and we lack, and each of them once.
+  claim if succeeds {
+    every at, page in result { state.lacks(name, page) and not result[..at].has(page) }
+  }
+
+  // It fits in the call, and is empty only if nothing is lacking or no page fits.
+  claim if succeeds { result.size * call.millis_per_page <= call.millis_left }
+  claim if succeeds and result.is_empty() and call.millis_per_page <= call.millis_left {
+    every page: PageNumber { not state.lacks(name, page) }
+  }
+
+  // **The order.** Ahead of each page is every lacking page that outranks it, unless they're
+  // equally urgent, and this one may vanish both sooner and during the call.
+  claim if succeeds {
+    every at, page in result {
+      every skipped: PageNumber {
+        asked = as_reported(before, name, summary, flood_level, page)
+        other = as_reported(before, name, summary, flood_level, skipped)
+        if state.lacks(name, skipped) and not result[..at].has(skipped) {
+          not plan.outranks(other, asked, limit)
+            or (plan.are_equally_urgent(other, asked, limit)
+              and asked.safe_for < min(other.safe_for, time_left))
+        }
+      }
+    }
+  }
+
+  // Even then it takes no page's place. The call has time for it and for all that outrank it.
+  claim if succeeds {
+    every page in result {
+      asked = as_reported(before, name, summary, flood_level, page)
+      state.lacking_pages(name).count(other => {
+        plan.outranks(as_reported(before, name, summary, flood_level, other), asked, limit)
+      }) < call.millis_left / call.millis_per_page
+    }
+  }
+
+  // The harm: no time goes to low water while a flood that the gauge reported is still to be asked
+  // for.
+  claim if succeeds {
+    every at, page in result {
+      every flood: PageNumber {
+        if state.lacks(name, flood)
+            and gauges.reported_peak(before.gauges.row(name), summary, flood) is some(high)
+            and gauges.reported_peak(before.gauges.row(name), summary, page) is some(low)
+            and low < flood_level <= high {
+          result[..at].has(flood)
+        }
+      }
+    }
+  }
+
+  state.take_summary(name, summary, flood_level, now)
+  missing = state.missing_pages(name)
+  prove every it in missing {
+    it == as_reported(before, name, summary, flood_level, it.page)
+  }
+
+  plan.next_batch(missing, call, horizon).map(asked => asked.page)
+}
