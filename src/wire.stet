@@ -38,7 +38,45 @@ pub fn verify(datagram: [u8], key: [u8]) -> Signed? {
   Signed { kind: datagram[4], body: datagram[header_size..end] }
 }
 
+// The unsigned number in `size` bytes, for claims.
+spec fn number_at(bytes: [u8], at: Int, size: Int) -> Int {
+  if 0 <= at <= at + size <= bytes.size { big_endian(bytes[at..at + size]) } else { -1 }
+}
+
+spec fn begins_with_memory(body: [u8], memory: Memory) -> Bool {
+  number_at(body, 0, 4) == memory.id
+    and number_at(body, 4, 2) == memory.slots
+    and number_at(body, 6, 2) == memory.page_size
+}
+
+// The two tables in PROTOCOL.md: each of a message's numbers is the one at its place in the body.
+pub spec fn spells(kind: u8, body: [u8], message: Message) -> Bool {
+  match message {
+    :summary(summary, call) => kind == 1
+      and begins_with_memory(body, summary.memory)
+      and number_at(body, 8, 4) == summary.recorded
+      and number_at(body, 12, 4) == summary.serial
+      and number_at(body, 16, 4) == summary.interval
+      and number_at(body, 20, 4) == call.millis_left
+      and number_at(body, 24, 4) == call.millis_per_page
+      and body.size == 28 + 2 * summary.peaks.size
+      and every i, peak in summary.peaks { number_at(body, 28 + 2 * i, 2) == peak }
+    :upload(upload) => kind == 2
+      and begins_with_memory(body, upload.memory)
+      and number_at(body, 8, 4) == upload.recorded
+      and number_at(body, 12, 2) == upload.slot
+      and number_at(body, 14, 4) == upload.trip
+      and body.size == 18 + 6 * upload.readings.size
+      and every i, reading in upload.readings {
+        number_at(body, 18 + 6 * i, 4) == reading.time
+          and number_at(body, 22 + 6 * i, 2) == reading.level
+      }
+  }
+}
+
 pub fn decode(signed: Signed) -> Message fails Malformed {
+  claim if succeeds { spells(signed.kind, signed.body, result) }
+
   var body = cursor.new(signed.body)
   read_message(signed.kind, edit body) catch cursor.Error(_) { fail Malformed {} }
 }
@@ -96,8 +134,27 @@ pub table Refusal | code: u8 {
 // What the server says to a summary.
 pub type Answer = request(List<PageNumber>) | refused(Refusal)
 
+// The datagram is a request that answers `summary`, and has each page's slot and trip, in order.
+pub spec fn asks_for(datagram: [u8], summary: Summary, pages: [PageNumber]) -> Bool {
+  number_at(datagram, 4, 1) == 3
+    and number_at(datagram, 9, 4) == summary.serial
+    and datagram.size == 13 + 6 * pages.size + 32
+    and every i, page in pages {
+      slot = number_at(datagram, 13 + 6 * i, 2)
+      trip = number_at(datagram, 15 + 6 * i, 4)
+      slot < summary.memory.slots and trip * summary.memory.slots + slot == page
+    }
+}
+
+pub spec fn is_refusal(datagram: [u8]) -> Bool { number_at(datagram, 4, 1) == 4 }
+
 // Returns the signed datagram that answers a summary.
 pub fn encode_answer(gauge_id: u32, summary: Summary, answer: Answer, key: [u8]) -> List<u8> {
+  claim match answer {
+    :request(pages) => asks_for(result, summary, pages)
+    :refused(_) => is_refusal(result)
+  }
+
   var bytes = copy magic.bytes
   bytes.push(if answer is :request(_) { Kind.request.code } else { Kind.refusal.code })
   bytes.put_be32(gauge_id)
