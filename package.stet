@@ -5,6 +5,7 @@ limits src/main.stet
   may listen on $--calls, $--queries
   may edit $--data
   may read $--gauges, $BACKUP_SENT
+  nobody may use saved_state.Tx.skip_proof
 
 limits demo/main.stet
   may connect to $--server

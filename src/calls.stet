@@ -4,6 +4,7 @@ import error
 import net
 import tasks
 import server/rules
+import server/saved_state
 import ./arrivals { Arrivals, Place }
 import ./gauges { Summary, SummaryRefusal, Upload }
 import ./plan { Call }
@@ -12,8 +13,12 @@ import ./state { database }
 import ./stations { Station, Stations }
 import ./wire { Answer, Message, Refusal }
 
-// A datagram that a gauge has signed.
-type Received { sender: net.Peer, station: Station, message: Message, place: Place }
+// A message, and the gauge that it's from.
+type Authentic { station: Station, message: Message, datagram: ProofOnly<List<u8>> }
+  // **Only the gauge.** It was read from a datagram that's signed with that gauge's key.
+  claim wire.attests(@datagram, @station.key.expose(), @message)
+
+type Received { sender: net.Peer, authentic: Authentic, place: Place }
 
 // Gives each datagram a task of its own, until it's canceled or the socket fails.
 pub fn serve(socket: net.Socket, known: Stations, horizon: Duration) {
@@ -33,9 +38,9 @@ fn receive(socket: net.Socket, known: Stations) -> tasks.Next<Received> {
   // A longer datagram is dropped.
   match Udp.receive(socket, edit bytes, wire.max_datagram_size) {
     :ok(_, sender) => {
-      (station, message) = authenticate(bytes, known) else return :not_yet
-      place = Arrivals.join(station.id)
-      :ok(Received { sender, station, message, place })
+      authentic = authenticate(bytes, known) else return :not_yet
+      place = Arrivals.join(authentic.station.id)
+      :ok(Received { sender, authentic, place })
     }
     :refused | :timed_out => :not_yet
     :closed | :canceled | :malformed => :done
@@ -43,7 +48,14 @@ fn receive(socket: net.Socket, known: Stations) -> tasks.Next<Received> {
 }
 
 // A stranger gets no reply, since its address may be forged, and can't fill the log either.
-fn authenticate(datagram: [u8], known: Stations) -> (Station, Message)? {
+fn authenticate(datagram: [u8], known: Stations) -> Authentic? {
+  claim if result is some(it) {
+    it.datagram == datagram
+      and datagram.be32(5) is some(id)
+      and known.get(id) is some(listed)
+      and identical(it.station, listed)
+  }
+
   station = try known.get(try wire.claimed_gauge(datagram))
   signed = try wire.verify(datagram, station.key.expose())
   message = wire.decode(signed) catch wire.Malformed(_) {
@@ -51,11 +63,42 @@ fn authenticate(datagram: [u8], known: Stations) -> (Station, Message)? {
     return none
   }
 
-  (station, message)
+  Authentic { station, message, datagram: proof_only(copy datagram) }
 }
 
 fn respond(socket: net.Socket, take received: Received, horizon: Duration) {
-  Received { sender, station, message, place } = take received
+  spec from = (old received).authentic.station
+  spec said = (old received).authentic.message
+
+  // The store is given just what the gauge signed, under that gauge's name.
+  claim before state.State.take_upload(_, name, upload, _) {
+    name == from.name and said == :upload(upload)
+  }
+
+  claim before request.for_summary(_, name, summary, flood_level, call, given_horizon, _) {
+    name == from.name
+      and said == :summary(summary, call)
+      and flood_level == from.flood_level
+      and given_horizon == horizon
+  }
+
+  // **What's sent** is the request that was planned for this summary, unless that change failed.
+  claim before Udp.reply(_, _, datagram) {
+    said is :summary(summary, _)
+      and ((any request.for_summary(_, _, _, _, _, _, _) returned pages {
+        wire.asks_for(datagram, summary, pages)
+      }) or (wire.is_refusal(datagram) and saved_state.Database.change failed _))
+  }
+
+  // Nothing is dropped: each page goes to the store, and each answer is sent.
+  claim if said is :upload(_) { saved_state.Database.change called }
+  claim after answer_summary(_, _, _, _) returned some(_) { Udp.reply called }
+
+  // A summary is planned only once the pages that came ahead of it have left the line.
+  claim before answer_summary(_, _, _, _) { Place.wait_for_turn returned true }
+
+  Received { sender, authentic, place } = take received
+  Authentic { station, message, .. } = authentic
   match message {
     // A page keeps its place until it's saved. It doesn't wait for its turn, so that a batch of
     // pages can share one write to the disk.
@@ -73,6 +116,8 @@ fn respond(socket: net.Socket, take received: Received, horizon: Duration) {
 }
 
 fn answer_summary(station: Station, summary: Summary, call: Call, horizon: Duration) -> Answer? {
+  claim if saved_state.Database.change never failed { result is some(:request(_)) }
+
   pages = database.change(rules.no_caller(), (state, tx) => {
     request.for_summary(
       edit state,

@@ -11,6 +11,10 @@ import ./queries
 import ./state { database }
 import ./stations { Stations }
 
+// Nothing changes a record or sends a datagram but the response to a gauge's signed message.
+claim never uses saved_state.Database.change except [calls.respond]
+claim never uses Udp.reply except [calls.respond]
+
 // Retrieves stream gauges' stored readings before they're overwritten.
 data Options is cli.Cli {
   calls: net.Address,       // where gauges call, by UDP

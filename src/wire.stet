@@ -32,7 +32,18 @@ pub fn claimed_gauge(datagram: [u8]) -> u32? {
   if datagram.starts_with(magic) { datagram.be32(5) } else { none }
 }
 
+// The datagram has a header, and ends with the HMAC of all the rest.
+spec fn is_signed(datagram: [u8], key: [u8]) -> Bool {
+  end = datagram.size - 32
+  end >= 9 and key.size > 0 and sha256.hmac_of(key, datagram[..end]) == datagram[end..]
+}
+
 pub fn verify(datagram: [u8], key: [u8]) -> Signed? {
+  claim (result is not none) == is_signed(datagram, key)
+  claim if result is some(signed) {
+    signed.kind == datagram[4] and signed.body == datagram[9..datagram.size - 32]
+  }
+
   end = datagram.size - signature_size
   if end < header_size or not sha256.verify(key, datagram[..end], datagram[end..]) { return none }
   Signed { kind: datagram[4], body: datagram[header_size..end] }
@@ -50,7 +61,7 @@ spec fn begins_with_memory(body: [u8], memory: Memory) -> Bool {
 }
 
 // The two tables in PROTOCOL.md: each of a message's numbers is the one at its place in the body.
-pub spec fn spells(kind: u8, body: [u8], message: Message) -> Bool {
+spec fn spells(kind: u8, body: [u8], message: Message) -> Bool {
   match message {
     :summary(summary, call) => kind == 1
       and begins_with_memory(body, summary.memory)
@@ -72,6 +83,11 @@ pub spec fn spells(kind: u8, body: [u8], message: Message) -> Bool {
           and number_at(body, 22 + 6 * i, 2) == reading.level
       }
   }
+}
+
+// The holder of `key` has signed this very message.
+pub spec fn attests(datagram: [u8], key: [u8], message: Message) -> Bool {
+  is_signed(datagram, key) and spells(datagram[4], datagram[9..datagram.size - 32], message)
 }
 
 pub fn decode(signed: Signed) -> Message fails Malformed {
