@@ -107,12 +107,17 @@ fn respond(socket: net.Socket, take received: Received, horizon: Duration) {
       // If it overtook a page that came ahead of it, that page would be asked for again.
       if not place.wait_for_turn() { return }
       answer = answer_summary(station, summary, call, horizon) else return
-      reply = wire.encode_answer(station.id, summary, answer, station.key.expose())
 
       // If this is lost, the gauge sends another summary.
-      _ = Udp.reply(socket, sender, reply)
+      _ = Udp.reply(socket, sender, sign_answer(station, summary, answer))
     }
   }
+}
+
+fn sign_answer(station: Station, summary: Summary, answer: Answer) -> List<u8> {
+  claim result == wire.encode_answer(station.id, summary, answer, station.key.expose())
+
+  wire.encode_answer(station.id, summary, answer, station.key.expose())
 }
 
 fn answer_summary(station: Station, summary: Summary, call: Call, horizon: Duration) -> Answer? {

@@ -15,6 +15,9 @@ import ./stations { Stations }
 claim never uses saved_state.Database.change except [calls.respond]
 claim never uses Udp.reply except [calls.respond]
 
+// Once the keys are loaded, they're read only to check a signature or to make one.
+claim never uses settings.Secret.expose except [calls.authenticate, calls.sign_answer]
+
 // Retrieves stream gauges' stored readings before they're overwritten.
 data Options is cli.Cli {
   calls: net.Address,       // where gauges call, by UDP

@@ -1,4 +1,5 @@
 // These tests run the real main on a simulated network, disk and clock.
+import sha256
 import tasks
 import time
 import server/scenarios {
@@ -149,6 +150,46 @@ test "a copy of a summary is ignored, and a late one or another memory's is refu
     gauge.memory_id = 2
     expect gauge.summarize(9) == :refusal(1)
   })
+}
+
+// Returns what others can see of a call, of each way to be turned away, and of the queries. It
+// leaves out the signatures, and the times, since two runs may differ by a moment.
+fn overheard(key: Str) -> List<List<u8>> {
+  var heard = List<List<u8>>()
+  gauges = "[{entry(1, "weir", key)}]"
+  scenarios.run(main, settings: arguments.words().list(), files: [("gauges.json", gauges)], () => {
+    since = checkpoint()
+    var gauge = Gauge(1, key, 8, 4), earlier = copy gauge, forger = Gauge(1, key_of(2), 8, 4)
+    gauge.add(38)
+    var wiped = copy gauge
+    wiped.memory_id = 2
+    summary = gauge.summary(9_000, 1_000)
+    malformed = concat([summary[..20], sha256.hmac(key, summary[..20]).to_send()[..]])
+    turned_away = [
+      summary,
+      malformed,
+      wiped.page(3),
+      wiped.summary(9_000, 1_000),
+      earlier.summary(9_000, 1_000),
+      forger.summary(9_000, 1_000),
+    ]
+    for datagram in [summary, gauge.page(2)][..] + turned_away[..] {
+      reply = transmit(datagram)
+      heard.push(copy reply[..max(reply.size - 32, 0)])
+    }
+
+    for line in ask("GAUGES") + ask("COVERAGE weir") + ask("RECORD weir") + since.log_lines() {
+      heard.push(concat([line.words().filter(word => time.parse(word) is none).join(" ")]))
+    }
+
+    expect since.was_logged("malformed") and scenarios.count_writes_containing(key) == 0
+  })
+
+  heard
+}
+
+test "no reply or log line depends on a gauge's key, apart from its signature" {
+  expect overheard("one key, for one run") == overheard("a longer and quite different secret")
 }
 
 // Returns a gauge's coverage, without the predicted times.
@@ -414,5 +455,6 @@ test "the server doesn't start with a bad list of gauges" {
   scenarios.run(main, autostart: false, files: [("gauges.json", gauges)], () => {
     ran = scenarios.run_command(arguments)
     expect ran.exit_code == 2 and ran.stderr.contains(complaint)
+    expect not ran.stderr.contains("secret key") and not ran.stderr.contains("short")
   })
 }

@@ -152,12 +152,16 @@ pub type Answer = request(List<PageNumber>) | refused(Refusal)
 
 // The datagram is a request that answers `summary`, and has each page's slot and trip, in order.
 pub spec fn asks_for(datagram: [u8], summary: Summary, pages: [PageNumber]) -> Bool {
-  number_at(datagram, 4, 1) == 3
-    and number_at(datagram, 9, 4) == summary.serial
-    and datagram.size == 13 + 6 * pages.size + 32
+  datagram.size >= 32 and is_unsigned_request(datagram[..datagram.size - 32], summary, pages)
+}
+
+spec fn is_unsigned_request(bytes: [u8], summary: Summary, pages: [PageNumber]) -> Bool {
+  number_at(bytes, 4, 1) == 3
+    and number_at(bytes, 9, 4) == summary.serial
+    and bytes.size == 13 + 6 * pages.size
     and every i, page in pages {
-      slot = number_at(datagram, 13 + 6 * i, 2)
-      trip = number_at(datagram, 15 + 6 * i, 4)
+      slot = number_at(bytes, 13 + 6 * i, 2)
+      trip = number_at(bytes, 15 + 6 * i, 4)
       slot < summary.memory.slots and trip * summary.memory.slots + slot == page
     }
 }
@@ -171,6 +175,18 @@ pub fn encode_answer(gauge_id: u32, summary: Summary, answer: Answer, key: [u8])
     :refused(_) => is_refusal(result)
   }
 
+  // The key goes into the signature, and into nothing else.
+  claim is_signed(result, key)
+  claim result[..result.size - 32] == unsigned_answer(gauge_id, summary, answer)
+
+  var bytes = unsigned_answer(gauge_id, summary, answer)
+  bytes.extend(sha256.hmac(key, bytes).to_send())
+  bytes
+}
+
+fn unsigned_answer(gauge_id: u32, summary: Summary, answer: Answer) -> List<u8> {
+  claim if answer is :request(pages) { is_unsigned_request(result, summary, pages) }
+
   var bytes = copy magic.bytes
   bytes.push(if answer is :request(_) { Kind.request.code } else { Kind.refusal.code })
   bytes.put_be32(gauge_id)
@@ -183,6 +199,5 @@ pub fn encode_answer(gauge_id: u32, summary: Summary, answer: Answer, key: [u8])
     :refused(refusal) => bytes.push(refusal.code)
   }
 
-  bytes.extend(sha256.hmac(key, bytes).to_send())
   bytes
 }
