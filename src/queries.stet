@@ -4,7 +4,7 @@ import net
 import time
 import server/listener
 import ./gauges { Gauge, Level, Name, Reading }
-import ./record { Span }
+import ./record { Detail, Span }
 import ./ring { Count }
 import ./state { database, State }
 
@@ -19,7 +19,6 @@ pub const options: listener.Options = listener.Options { idle_timeout: 5m, shutd
 // Both ends are included.
 data Range { first: Count = 0, last: Count = ring.max_count } where first <= last
 
-type Detail = coverage | readings
 type Query = gauges | record(Detail, name: Text, Range)
 
 pub fn handle_connection(edit connection: listener.Connection) {
@@ -85,38 +84,20 @@ fn list_gauges(state: State) -> Text {
   reply + "END\n"
 }
 
-// A reading that the gauge hasn't reported yet has no number, so it isn't listed.
 fn list_record(state: State, name: Name, gauge: Gauge, detail: Detail, range: Range) -> Text {
-  end = min(range.last + 1, gauge.recorded)
-  if range.first >= end { return "END\n" }
-
   lines_per_span = match detail {
     :coverage => 1
     :readings => gauge.memory.page_size
   }
 
-  spans = record.spans(state, name, gauge, range.first, end, max_record_lines / lines_per_span)
-  lines = match detail {
-    :coverage => merge(spans).map(span => "{describe(gauge, span)}\n")
-    :readings => spans.map(span => describe_in_full(state, name, gauge, span))
-  }
+  max_spans = max_record_lines / lines_per_span
+  listing = record.listing(state, name, gauge, detail, range.first, range.last, max_spans)
+  lines = listing.spans.map(span => match detail {
+    :coverage => "{describe(gauge, span)}\n"
+    :readings => describe_in_full(state, name, gauge, span)
+  })
 
-  next = spans[spans.size - 1].end
-  lines.join("") + if next < end { "MORE {next}\n" } else { "END\n" }
-}
-
-// Joins neighboring spans that have the same status.
-fn merge(spans: [Span]) -> List<Span> {
-  var merged = List<Span>()
-  for span in spans {
-    if merged.last() is some(last) and last.status == span.status {
-      merged[merged.size - 1].end = span.end
-    } else {
-      merged.push(span)
-    }
-  }
-
-  merged
+  lines.join("") + if listing.more_from is some(next) { "MORE {next}\n" } else { "END\n" }
 }
 
 // A retrievable span's time is that of its oldest page.

@@ -6,8 +6,7 @@ import ./state { State }
 
 pub type Status = saved | retrievable | lost
 
-// The readings from `first` up to `end`, which isn't included. Only a lost span can have more than
-// one page's readings.
+// The readings from `first` up to `end`, which isn't included.
 pub data Span { first: Count, end: Count, status: Status } where first < end
 
 // What the three words mean, for one reading. Each is defined without the other two's help, apart
@@ -24,8 +23,119 @@ spec fn has_status(state: State, name: Name, gauge: Gauge, number: Count, status
     and (status is :lost) == (is_overwritten and not is_saved)
 }
 
+// Whether a reply shows just the runs of one status, or each page's readings or peak as well.
+pub type Detail = coverage | readings
+
+// What one reply lists, and the reading to ask from again if that isn't all of its range.
+pub data Listing { spans: List<Span>, more_from: Count? }
+
+spec fn is_unbroken(spans: [Span]) -> Bool {
+  every i in 1..spans.size { spans[i].first == spans[i - 1].end }
+}
+
+// The spans go from `first` up to `end` with no gap or overlap, and have their readings' status.
+spec fn lists(state: State, name: Name, gauge: Gauge, spans: [Span], first: Int, end: Int) -> Bool {
+  spans.size >= 1
+    and spans[0].first == first
+    and spans[spans.size - 1].end == end
+    and is_unbroken(spans)
+    and every span in spans {
+      every number in span.first..span.end { has_status(state, name, gauge, number, span.status) }
+    }
+}
+
+// Only a lost span can have more than one page's readings, until spans are merged.
+spec fn is_one_page_or_lost(gauge: Gauge, span: Span) -> Bool {
+  size = gauge.memory.page_size
+  span.status is :lost or span.end <= (span.first / size + 1) * size
+}
+
+// Returns what to list of the readings from `first` to `last`, which is included. A reading that
+// the gauge hasn't reported yet has no number, so it isn't listed.
+pub fn listing(
+  state: State,
+  name: Name,
+  gauge: Gauge,
+  detail: Detail,
+  first: Count,
+  last: Count,
+  max_spans: Size,
+) -> Listing {
+  require max_spans >= 1
+
+  // **Every reading once, over all of a reply's parts.** Each part lists at least one reading, and
+  // either ends the range or says to go on from just where it stopped.
+  spec wanted_end = min(last + 1, gauge.recorded)
+
+  claim if first >= wanted_end {
+    result.spans.is_empty() and result.more_from is none
+  } else if result.more_from is some(next) {
+    first < next < wanted_end and lists(state, name, gauge, result.spans, first, next)
+  } else {
+    lists(state, name, gauge, result.spans, first, wanted_end)
+  }
+
+  claim result.spans.size <= max_spans
+  claim match detail {
+    :coverage => every i in 1..result.spans.size {
+      result.spans[i].status != result.spans[i - 1].status
+    }
+    :readings => every span in result.spans { is_one_page_or_lost(gauge, span) }
+  }
+
+  end = min(last + 1, gauge.recorded)
+  if first >= end { return Listing { spans: [], more_from: none } }
+
+  found = spans(state, name, gauge, first, end, max_spans)
+  next = found[found.size - 1].end
+  Listing {
+    spans: match detail {
+      :coverage => merge(found)
+      :readings => found
+    },
+    more_from: if next < end { next } else { none },
+  }
+}
+
+// The runs cover what the spans do, with the same statuses, and no two neighbors could be joined.
+spec fn is_merged(runs: [Span], spans: [Span]) -> Bool {
+  if spans.is_empty() { return runs.is_empty() }
+  1 <= runs.size <= spans.size
+    and runs[0].first == spans[0].first
+    and runs[runs.size - 1].end == spans[spans.size - 1].end
+    and is_unbroken(runs)
+    and (every i in 1..runs.size { runs[i].status != runs[i - 1].status })
+    and every run in runs {
+      every number in run.first..run.end {
+        any span in spans {
+          span.first <= number < span.end and span.status == run.status
+        }
+      }
+    }
+}
+
+// Joins neighboring spans that have the same status.
+fn merge(spans: [Span]) -> List<Span> {
+  proved require is_unbroken(spans)
+
+  claim is_merged(result, spans)
+
+  var merged = List<Span>()
+  for done, span in spans {
+    invariant is_merged(merged, spans[..done])
+
+    if merged.last() is some(last) and last.status == span.status {
+      merged[merged.size - 1].end = span.end
+    } else {
+      merged.push(span)
+    }
+  }
+
+  merged
+}
+
 // Returns the spans from `first` up to `end`, in order. It stops early once it has `max_spans`.
-pub fn spans(
+fn spans(
   state: State,
   name: Name,
   gauge: Gauge,
@@ -45,6 +155,8 @@ pub fn spans(
     every number in span.first..span.end { has_status(state, name, gauge, number, span.status) }
   }
 
+  claim every span in result { is_one_page_or_lost(gauge, span) }
+
   var found = List<Span>(), next = first
   while next < end and found.size < max_spans {
     span = span_at(state, name, gauge, next, end)
@@ -58,7 +170,7 @@ pub fn spans(
 fn span_at(state: State, name: Name, gauge: Gauge, first: Count, end: Count) -> Span {
   require first < end <= gauge.recorded
 
-  claim result.first == first and result.end <= end
+  claim result.first == first and result.end <= end and is_one_page_or_lost(gauge, result)
   claim every number in first..result.end { has_status(state, name, gauge, number, result.status) }
 
   size = gauge.memory.page_size
