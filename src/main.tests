@@ -325,8 +325,30 @@ type Burst = Int where 1 <= it <= 40
 type Slot = Int where 0 <= it < 8
 type PagesLeft = Int where 0 <= it <= 12
 
+// The flood level is 2,000.
+type Water = low | nearly_flood | just_flood | rising_flood | falling_flood
+
+fn Water.level(self, number: Int) -> u16 {
+  match self {
+    :low => u16(number)
+    :nearly_flood => 1_999
+    :just_flood => 2_000
+    :rising_flood => u16(2_000 + number)
+    :falling_flood => u16(4_000 - number)
+  }
+}
+
+// At the first, pages vanish during a call. At the last two, only some are within the horizon.
+table Pace    | interval: u32 {
+  each_second | 1
+  each_minute | 60
+  six_hourly  | 21_600
+  daily       | 86_400
+}
+
 type Step =
-  | record(Burst, is_flood: Bool)
+  | record(Burst, Water)
+  | set_pace(Pace)
   | summarize(PagesLeft)
   | send(Slot)
   | delay(Slot)
@@ -339,7 +361,13 @@ type Steps = List<Step> where it.size <= 20
 data Sent { bytes: List<u8>, first: Int, end: Int, recorded: Int }
 
 // What the server should know, a reading at a time.
-type Model { levels: List<u16> = [], reported: Int = 0, saved: Set<Int> = Set() }
+type Model {
+  levels: List<u16> = [],
+  saved: Set<Int> = Set(),
+  reported: Int = 0,    // The highest count in any datagram.
+  summarized: Int = 0,  // The count in the latest summary.
+  interval: Int = 60,   // The rate in the latest summary.
+}
 
 // Reading n is overwritten when the page that's eight after its own begins.
 fn Model.status(self, number: Int) -> Str {
@@ -359,14 +387,26 @@ fn Model.deliver(edit self, sent: Sent) {
   for number in sent.first..sent.end { @saved.add(number) }
 }
 
-fn Model.is_flood(self, page: Int) -> Bool {
-  @levels[page * 4..].first_items(4).any(level => level >= 2_000)
+// A page's highest level as of the latest summary, if it had been begun by then.
+fn Model.peak(self, page: Int) -> u16? {
+  if page * 4 >= @summarized { return none }
+  @levels[page * 4..@summarized].first_items(4).max()
+}
+
+fn Model.is_flood(self, page: Int) -> Bool { @peak(page) is some(peak) and peak >= 2_000 }
+
+fn Model.seconds_left(self, page: Int) -> Int { (page * 4 + 32 - @reported) * @interval }
+
+// The line of README.md's list that a page belongs to. A page takes a second to send.
+fn Model.urgency(self, page: Int, pages_left: Int) -> Int {
+  is_endangered = @seconds_left(page) <= pages_left + 48 * 3_600
+  (if @is_flood(page) { 1 } else { 3 }) + if is_endangered { 0 } else { 1 }
 }
 
 fn Model.check_request(self, asked: [Int], pages_left: Int) {
-  var missing = Set<Int>()
+  var missing = List<Int>()
   for number in 0..@reported {
-    if @status(number) == "retrievable" { missing.add(number / 4) }
+    if @status(number) == "retrievable" { missing.push_unique(number / 4) }
   }
 
   expect asked.size == min(missing.size, (pages_left + 1) / 2) and Set.of(asked).size == asked.size
@@ -374,6 +414,31 @@ fn Model.check_request(self, asked: [Int], pages_left: Int) {
     expect missing.has(page)
     expect @is_flood(page) or missing.all(other => not @is_flood(other) or asked[..at].has(other))
   }
+
+  // The sorts are stable, so the oldest comes first where nothing else decides.
+  by_worth = missing.sorted_by(page => {
+    height = if @is_flood(page) { Int(@peak(page) else 0) } else { 0 }
+    (@urgency(page, pages_left), -height)
+  })
+
+  by_deadline = by_worth.first_items(pages_left)
+    .sorted_by(page => (@urgency(page, pages_left), min(@seconds_left(page), pages_left)))
+  expect asked == by_deadline.first_items(asked.size)
+}
+
+fn Model.record(edit self, edit gauge: Gauge, count: Int, water: Water) {
+  for _ in 0..count {
+    level = water.level(@levels.size)
+    gauge.add(1, level)
+    @levels.push(level)
+  }
+}
+
+fn Model.summarize(edit self, edit gauge: Gauge, pages_left: Int) {
+  @reported = @levels.size
+  @summarized = @levels.size
+  @interval = gauge.interval
+  @check_request(gauge.wanted(pages_left), pages_left)
 }
 
 fn Model.check_record(self) {
@@ -402,15 +467,9 @@ test "the server agrees with a plain list of readings, however pages are delayed
     model.check_record()
     for step in steps {
       match step {
-        :record(count, is_flood) => for _ in 0..count {
-          level = u16(model.levels.size + if is_flood { 2_000 } else { 0 })
-          gauge.add(1, level)
-          model.levels.push(level)
-        }
-        :summarize(pages_left) => {
-          model.reported = model.levels.size
-          model.check_request(gauge.wanted(pages_left), pages_left)
-        }
+        :record(count, water) => model.record(edit gauge, count, water)
+        :set_pace(pace) => gauge.interval = pace.interval
+        :summarize(pages_left) => model.summarize(edit gauge, pages_left)
         :send(slot) => if model.read_slot(gauge, slot) is some(sent) { model.deliver(sent) }
         :delay(slot) => if model.read_slot(gauge, slot) is some(sent) { delayed.push(sent) }
         :deliver_delayed => if delayed.pop() is some(sent) { model.deliver(sent) }
@@ -422,6 +481,21 @@ test "the server agrees with a plain list of readings, however pages are delayed
       }
 
       model.check_record()
+    }
+  })
+}
+
+type Hydrograph = List<Water> where 4 <= it.size <= 12
+
+// Generated steps seldom leave many floods missing at once, so this gives each page its own water.
+test "requests come in the plain model's order, at any pace" (pages: Hydrograph, last: Burst) {
+  with_server(() => {
+    var gauge = new_gauge(), model = Model {}
+    for water in pages { model.record(edit gauge, 4, water) }
+    model.record(edit gauge, last % 4, :low)
+    for pace in Pace.all {
+      gauge.interval = pace.interval
+      for pages_left in [1, 2, 3, 5, 16] { model.summarize(edit gauge, pages_left) }
     }
   })
 }
