@@ -7,7 +7,7 @@ import tasks
 import server/listener
 import server/saved_state
 import ./calls
-import ./queries
+import ./queries { LineLimit }
 import ./state { database }
 import ./stations { Stations }
 
@@ -27,7 +27,13 @@ data Options is cli.Cli {
   horizon: Duration = 48h,  // a page is endangered if it may vanish this soon after a call
 }
 
-fn serve(calls_at: net.Address, queries_at: net.Address, known: Stations, horizon: Duration) {
+fn serve(
+  calls_at: net.Address,
+  queries_at: net.Address,
+  known: Stations,
+  horizon: Duration,
+  max_lines: LineLimit,
+) {
   socket = net.listen_udp(calls_at.host, calls_at.port)
   has_listened = listener.serve(
     queries_at.host,
@@ -36,7 +42,7 @@ fn serve(calls_at: net.Address, queries_at: net.Address, known: Stations, horizo
     port => Console.line(
       "ready for calls on {calls_at}, and queries on {queries_at.line_with_port(port)}"
     ),
-    connection => queries.handle_connection(edit connection),
+    connection => queries.handle_connection(edit connection, max_lines),
     queries.send_goodbye,
     background: () => {
       calls.serve(socket, known, horizon)
@@ -51,11 +57,14 @@ fn serve(calls_at: net.Address, queries_at: net.Address, known: Stations, horizo
 
 // The exit code is 2 for a bad setting, 3 if the data is in use, 4 if it's damaged, and 1 for any
 // other failure.
-fn main() {
+fn main() { run(queries.max_record_lines) }
+
+fn run(max_lines: LineLimit) {
   system.private_file_modes()
   options = cli.read<Options>("gauge-rescue")
   known = settings.load(() => stations.read(cli.given<Options>().gauges.path()))
   with saved_state.Store = database.open_in(options.data.path(), saved_state.Options {}) {
-    database.upkeep().run(() => serve(options.calls, options.queries, known, options.horizon))
+    database.upkeep()
+      .run(() => serve(options.calls, options.queries, known, options.horizon, max_lines))
   }
 }

@@ -18,10 +18,12 @@ fn entry(id: Int, name: Str, key: Str) -> Text {
 
 fn key_of(id: Int) -> Text { "the secret key of gauge {id}" }
 
-fn with_server(scenario: fn()) {
+fn with_server(scenario: fn()) { with_program(main, scenario) }
+
+fn with_program(program: concurrent fn() -> u8, scenario: fn()) {
   gauges = "[{entry(1, "weir", key_of(1))}, {entry(2, "ford", key_of(2))}]"
   scenarios.run(
-    main,
+    program,
     settings: arguments.words().list(),
     files: [("gauges.json", gauges)],
     scenario,
@@ -324,6 +326,7 @@ test "whatever fails, a page that's no longer asked for is saved, and a later ca
 type Burst = Int where 1 <= it <= 40
 type Slot = Int where 0 <= it < 8
 type PagesLeft = Int where 0 <= it <= 12
+type Back = Int where 0 <= it <= 50
 
 // The flood level is 2,000.
 type Water = low | nearly_flood | just_flood | rising_flood | falling_flood
@@ -353,6 +356,7 @@ type Step =
   | send(Slot)
   | delay(Slot)
   | deliver_delayed
+  | read_range(Back, Burst)  // It begins so far back from the newest reading, and is so long.
   | crash
 
 type Steps = List<Step> where it.size <= 20
@@ -367,6 +371,8 @@ type Model {
   reported: Int = 0,    // The highest count in any datagram.
   summarized: Int = 0,  // The count in the latest summary.
   interval: Int = 60,   // The rate in the latest summary.
+  heard_at: Int = 0,    // The second of the latest summary, or of a page that raised the count.
+  max_lines: Int = queries.max_record_lines,
 }
 
 // Reading n is overwritten when the page that's eight after its own begins.
@@ -381,8 +387,16 @@ fn Model.read_slot(self, gauge: Gauge, slot: Int) -> Sent? {
   Sent { bytes: gauge.page(u16(slot)), first, end, recorded: @levels.size }
 }
 
+// Waits for a new second to begin, so that a datagram that's sent at once arrives within it.
+fn next_second() -> Int {
+  _ = tasks.sleep(1s - Duration.from_ms(Clock.now().ms() % 1_000))
+  Clock.now().seconds()
+}
+
 fn Model.deliver(edit self, sent: Sent) {
+  now = next_second()
   expect transmit(sent.bytes).is_empty()
+  if sent.recorded > @reported { @heard_at = now }
   @reported = max(@reported, sent.recorded)
   for number in sent.first..sent.end { @saved.add(number) }
 }
@@ -438,51 +452,109 @@ fn Model.summarize(edit self, edit gauge: Gauge, pages_left: Int) {
   @reported = @levels.size
   @summarized = @levels.size
   @interval = gauge.interval
+  @heard_at = next_second()
   @check_request(gauge.wanted(pages_left), pages_left)
 }
 
-fn Model.check_record(self) {
-  var next = 0
-  for line in ask("RECORD weir") {
-    if line == "END" { break }
-    words = line.words().list()
-    (first, last) = words[0].cut('-')
-    expect first == "{next}"
-    end = ((last else first).to_int() else panic("it's a number")) + 1
-    for number in next..end { expect words[1] == @status(number) }
-    if words[1] == "saved" {
-      expect time.parse(words[2])?.seconds() == next * 60 and words[3] == "{@levels[next]}"
-    }
+fn date(seconds: Int) -> Text {
+  time.Timestamp.of(Moment.from_seconds(seconds)).format_fixed(0)
+}
 
-    next = end
+fn with_mark(level: u16) -> Text {
+  if level >= 2_000 { "{level} flood" } else { "{level}" }
+}
+
+// The line for some readings that have one status.
+fn Model.line(self, verb: Str, numbers: [Int]) -> Text {
+  first = numbers[0]
+  run = "{first}-{numbers[numbers.size - 1]} {@status(first)}"
+  until = "until {date(@heard_at + @seconds_left(first / 4))}"
+  match (verb, @status(first), @peak(first / 4)) {
+    ("RECORD", "saved", _) => "{first} saved {date(first * 60)} {with_mark(@levels[first])}"
+    ("RECORD", "retrievable", some(peak)) => "{run} {until} peak {with_mark(peak)}"
+    (_, "retrievable", _) => "{run} {until}"
+    else => run
   }
+}
 
-  expect next == @reported
+// The lines for the readings from `first` up to `end`. Neighbors that are alike share a line.
+fn Model.lines(self, verb: Str, first: Int, end: Int) -> List<Text> {
+  numbers = List.filled_by(max(end - first, 0), i => first + i)
+  numbers
+    .chunks_by(number => match (verb, @status(number)) {
+      ("RECORD", "saved") => "reading {number}"
+      ("RECORD", "retrievable") => "page {number / 4}"
+      (_, status) => "{status}"
+    })
+    .map(alike => @line(verb, alike))
+}
+
+// Asks both kinds of query about a range, follows each MORE, and compares every line.
+fn Model.check_replies(self, first: Int = 0, last: Int? = none) {
+  end = if last is some(number) { min(number + 1, @reported) } else { @reported }
+  for verb in ["RECORD", "COVERAGE"] {
+    var from = first
+    loop {
+      range = if last is some(number) {
+        "{from} {number}"
+      } else if from > 0 {
+        "{from}"
+      } else {
+        ""
+      }
+
+      var lines = ask("{verb} weir {range}")
+      ending = lines.pop() else panic("there's no reply")
+      next = ending.strip_prefix("MORE ")?.to_int()
+      expect lines == @lines(verb, from, next else end) and lines.size <= @max_lines
+      if next is not some(more) {
+        expect ending == "END"
+        break
+      }
+
+      // The model's records are far too short to need parts at the real limit.
+      expect from < more < end and @max_lines < queries.max_record_lines
+      from = more
+    }
+  }
+}
+
+fn main_with_limit(max_lines: LineLimit) -> u8 {
+  run(max_lines) catch _ { return 1 }
+  0
 }
 
 test "the server agrees with a plain list of readings, however pages are delayed" (steps: Steps) {
-  with_server(() => {
-    var gauge = new_gauge(), model = Model {}, delayed = List<Sent>()
-    expect gauge.call(1) == []
-    model.check_record()
-    for step in steps {
-      match step {
-        :record(count, water) => model.record(edit gauge, count, water)
-        :set_pace(pace) => gauge.interval = pace.interval
-        :summarize(pages_left) => model.summarize(edit gauge, pages_left)
-        :send(slot) => if model.read_slot(gauge, slot) is some(sent) { model.deliver(sent) }
-        :delay(slot) => if model.read_slot(gauge, slot) is some(sent) { delayed.push(sent) }
-        :deliver_delayed => if delayed.pop() is some(sent) { model.deliver(sent) }
-        :crash => {
-          kill()
-          start([])
-          scenarios.close("desk")
+  max_lines = each(queries.max_record_lines, 4, 9)
+  with_program(
+    () => main_with_limit(max_lines),
+    () => {
+      var gauge = new_gauge(), model = Model { max_lines }, delayed = List<Sent>()
+      model.summarize(edit gauge, 1)
+      model.check_replies()
+      for step in steps {
+        match step {
+          :record(count, water) => model.record(edit gauge, count, water)
+          :set_pace(pace) => gauge.interval = pace.interval
+          :summarize(pages_left) => model.summarize(edit gauge, pages_left)
+          :send(slot) => if model.read_slot(gauge, slot) is some(sent) { model.deliver(sent) }
+          :delay(slot) => if model.read_slot(gauge, slot) is some(sent) { delayed.push(sent) }
+          :deliver_delayed => if delayed.pop() is some(sent) { model.deliver(sent) }
+          :read_range(back, length) => {
+            first = max(model.reported - back, 0)
+            model.check_replies(first, last: first + length - 1)
+          }
+          :crash => {
+            kill()
+            start([])
+            scenarios.close("desk")
+          }
         }
-      }
 
-      model.check_record()
-    }
-  })
+        model.check_replies()
+      }
+    },
+  )
 }
 
 type Hydrograph = List<Water> where 4 <= it.size <= 12

@@ -11,7 +11,10 @@ import ./state { database, State }
 const max_line_size = 256
 
 // A longer record is sent in parts. Each but the last ends with MORE and the next reading's number.
-const max_record_lines = 8_192
+// Tests pass a lower limit, to get parts from a small memory.
+pub const max_record_lines = 8_192
+pub type LineLimit = Int where 1 <= it <= max_record_lines
+
 const max_record_bytes = 100 * max_record_lines
 
 pub const options: listener.Options = listener.Options { idle_timeout: 5m, shutdown_timeout: 4s }
@@ -21,7 +24,7 @@ data Range { first: Count = 0, last: Count = ring.max_count } where first <= las
 
 type Query = gauges | record(Detail, name: Text, Range)
 
-pub fn handle_connection(edit connection: listener.Connection) {
+pub fn handle_connection(edit connection: listener.Connection, max_lines: LineLimit) {
   loop {
     connection.mark_idle()  // A shutdown doesn't wait for a connection that is between queries.
     line = connection.read_line(max_line_size)
@@ -29,7 +32,7 @@ pub fn handle_connection(edit connection: listener.Connection) {
     // A bad line closes the connection, since the client may be speaking some other protocol.
     query = parse(line) else return connection.send("ERR bad query\n")
     connection.reserve_memory(max_record_bytes)
-    reply = answer(database.state(), query)
+    reply = answer(database.state(), query, max_lines)
     connection.send(reply)
   }
 }
@@ -62,13 +65,13 @@ fn parse_range(words: [Str]) -> Range? {
 
 fn parse_count(word: Str) -> Count? { Count.of(try word.parse_digits(10)) }
 
-fn answer(state: State, query: Query) -> Text {
+fn answer(state: State, query: Query, max_lines: LineLimit = max_record_lines) -> Text {
   match query {
     :gauges => list_gauges(state)
     :record(detail, word, range) => {
       name = Name.of(word) else return "ERR unknown gauge\n"
       gauge = state.gauges.get(name) else return "ERR unknown gauge\n"
-      list_record(state, name, gauge, detail, range)
+      list_record(state, name, gauge, detail, range, max_lines)
     }
   }
 }
@@ -84,13 +87,20 @@ fn list_gauges(state: State) -> Text {
   reply + "END\n"
 }
 
-fn list_record(state: State, name: Name, gauge: Gauge, detail: Detail, range: Range) -> Text {
+fn list_record(
+  state: State,
+  name: Name,
+  gauge: Gauge,
+  detail: Detail,
+  range: Range,
+  max_lines: LineLimit,
+) -> Text {
   lines_per_span = match detail {
     :coverage => 1
     :readings => gauge.memory.page_size
   }
 
-  max_spans = max_record_lines / lines_per_span
+  max_spans = max(max_lines / lines_per_span, 1)
   listing = record.listing(state, name, gauge, detail, range.first, range.last, max_spans)
   lines = listing.spans.map(span => match detail {
     :coverage => "{describe(gauge, span)}\n"
