@@ -12,8 +12,8 @@ with scenarios
 
 const arguments = "--calls 127.0.0.1:8091 --queries 127.0.0.1:8090 --gauges gauges.json --data data"
 
-fn entry(id: Int, name: Str, key: Str) -> Text {
-  `{"flood_level": 2000, ` + "\"id\": {id}, \"name\": \"{name}\", \"key\": \"{key}\"" + `}`
+fn entry(id: Int, name: Str, key: Str, flood_level: Int = 2_000) -> Text {
+  "\{\"id\": {id}, \"name\": \"{name}\", \"key\": \"{key}\", \"flood_level\": {flood_level}}"
 }
 
 fn key_of(id: Int) -> Text { "the secret key of gauge {id}" }
@@ -116,6 +116,17 @@ test "a faster rate puts a flood in danger, and so ahead of a higher one" {
     expect gauge.wanted(1) == [7]
     gauge.interval = 9_000
     expect gauge.wanted(1) == [6]
+  })
+}
+
+test "the operator's horizon decides which pages are endangered" {
+  // Page 6 has 18 minutes to go, and page 7 has 22.
+  (horizon, first_page) = each(("17m", 7), ("18m", 6), ("22m", 7))
+  settings = "{arguments} --horizon {horizon}"
+  gauges = "[{entry(1, "weir", key_of(1))}]"
+  scenarios.run(main, settings: settings.words().list(), files: [("gauges.json", gauges)], () => {
+    var gauge = flooded_gauge()
+    expect gauge.wanted(1) == [first_page]
   })
 }
 
@@ -237,6 +248,60 @@ test "while the disk is full, a gauge is told so, and nothing unsaved is shown a
   })
 }
 
+fn restart_with(entries: [Text]) {
+  send_sigterm()
+  scenarios.write_file("gauges.json", "[{entries.join(", ")}]")
+  start([])
+}
+
+test "each gauge has its own flood level, and a new one applies from its next summary" {
+  with_server(() => {
+    var weir = flooded_gauge(1), ford = flooded_gauge(2)
+    expect weir.call(2) == [7, 6]
+    restart_with([entry(1, "weir", key_of(1), 2_101), entry(2, "ford", key_of(2), 2_901)])
+    expect ask("RECORD weir 24 24") == ["24 saved 1970-01-01T00:24:00Z 2100 flood", "END"]
+
+    expect weir.call(0) == [] and ford.call(1) == [2]
+    expect ask("RECORD weir 27 28")
+      == ["27 saved 1970-01-01T00:27:00Z 2100", "28 saved 1970-01-01T00:28:00Z 2900 flood", "END"]
+  })
+}
+
+test "a gauge that's off the list can't call, but its record can be read" {
+  with_server(() => {
+    var gauge = flooded_gauge()
+    expect gauge.call(1) == [7]
+    restart_with([entry(2, "ford", key_of(2))])
+    gauge.add(40)
+    gauge.send_page(6)
+    expect gauge.summarize(9) is none
+    expect coverage() == "0-7 lost, 8-27 retrievable, 28-31 saved, 32-37 retrievable, END"
+  })
+}
+
+test "with a new key, a copy of a wiped memory's summary can't begin the new record" {
+  with_server(() => {
+    var gauge = flooded_gauge(), wiped = Gauge(1, "the key that came after", 8, 4)
+    wiped.memory_id = 2
+    wiped.add(5)
+    overheard_summary = gauge.summary(9_000, 1_000)
+    expect not transmit(overheard_summary).is_empty()
+
+    restart_with([entry(1, "weir-2", "the key that came after")])
+    expect transmit(overheard_summary).is_empty()
+    expect wiped.call(9) == [0, 1] and coverage("weir-2") == "0-4 saved, END"
+  })
+}
+
+test "a record of the largest pages comes in parts of 32 pages" {
+  with_server(() => {
+    var gauge = Gauge(1, key_of(1), slots: 33, page_size: 256)
+    gauge.add(32 * 256 + 1)
+    expect gauge.call(0) == []
+    expect ask("RECORD weir").last() == "MORE 8192" and ask("RECORD weir 256").last() == "END"
+  })
+}
+
 test "a wiped gauge gets a new record under a new name, and its old one stays" {
   with_server(() => {
     var gauge = flooded_gauge(), wiped = new_gauge()
@@ -246,9 +311,7 @@ test "a wiped gauge gets a new record under a new name, and its old one stays" {
     wiped.send_page(9)
     expect wiped.summarize(9) == :refusal(1)
 
-    send_sigterm()
-    scenarios.write_file("gauges.json", "[{entry(1, "weir-2", key_of(1))}]")
-    start([])
+    restart_with([entry(1, "weir-2", key_of(1))])
     _ = wiped.call(100)
     expect coverage("weir") == "0-7 lost, 8-37 saved, END"
     expect coverage("weir-2") == "0-19 lost, 20-49 saved, END"
