@@ -90,8 +90,11 @@ fn respond(socket: net.Socket, take received: Received, horizon: Duration) {
       }) or (wire.is_refusal(datagram) and saved_state.Database.change failed _))
   }
 
-  // Nothing is dropped: each page goes to the store, and each answer is sent.
-  claim if said is :upload(_) { saved_state.Database.change called }
+  // Each page is offered for filing, unless the store fails, and each answer is sent.
+  claim if said is :upload(_) {
+    state.State.take_upload called or saved_state.Database.change failed _
+  }
+
   claim after answer_summary(_, _, _, _) returned some(_) { Udp.reply called }
 
   // A summary is planned only once the pages that came ahead of it have left the line.

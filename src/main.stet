@@ -10,9 +10,11 @@ import ./calls
 import ./queries { LineLimit }
 import ./state { database }
 import ./stations { Stations }
+import ./request
 
 // Nothing changes a record or sends a datagram but the response to a gauge's signed message.
 claim never uses saved_state.Database.change except [calls.respond]
+claim never uses state.State.take_summary except [request.for_summary]
 claim never uses Udp.reply except [calls.respond]
 
 // Once the keys are loaded, they're read only to check a signature or to make one.
