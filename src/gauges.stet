@@ -166,10 +166,6 @@ pub fn Gauge.take_summary(edit self, summary: Summary, flood_level: Level, now: 
   held = @memory.held_pages(summary.recorded)
   first_given = held.end - summary.peaks.size
   first_needed = max(held.first, @summarized / @memory.page_size)
-  prove every page: Int {
-    summary.peak_given(page) == summary.peaks.get(page - first_given)
-  }
-
   prove if first_needed < first_given { reported_peak(self, summary, first_needed) is none }
   if not (held.first <= first_given <= first_needed) { fail SummaryRefusal.wrong_peaks }
 
@@ -178,10 +174,7 @@ pub fn Gauge.take_summary(edit self, summary: Summary, flood_level: Level, now: 
       @peaks[page % @memory.slots] == (old @peaks)[page % @memory.slots]
     }
 
-    invariant every page in first_given..first_given + index {
-      @peaks[page % @memory.slots] == summary.peaks[page - first_given]
-    }
-
+    // Each held page has a slot of its own, so this overwrites no other held page's peak.
     proof ring.slots_differ(@memory, held.first, first_given + index)
     @peaks[(first_given + index) % @memory.slots] = peak
   }

@@ -8,9 +8,9 @@ import server/listener
 import server/saved_state
 import ./calls
 import ./queries { LineLimit }
+import ./request
 import ./state { database }
 import ./stations { Stations }
-import ./request
 
 // Nothing changes a record or sends a datagram but the response to a gauge's signed message.
 claim never uses saved_state.Database.change except [calls.respond]

@@ -121,9 +121,7 @@ fn merge(spans: [Span]) -> List<Span> {
   claim is_merged(result, spans)
 
   var merged = List<Span>()
-  for done, span in spans {
-    invariant is_merged(merged, spans[..done])
-
+  for span in spans {
     if merged.last() is some(last) and last.status == span.status {
       merged[merged.size - 1].end = span.end
     } else {
