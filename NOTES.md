@@ -5,12 +5,13 @@
 - **How soon is "about to be overwritten"?** The spec doesn't say. A page is endangered if, at the current rate, it may be gone within 48 hours of the call's end. The operator can change that time.
 - **Is a page lost once its predicted time has passed?** Not until the gauge shows it, since the river may have fallen and the gauge slowed down. Till then it's retrievable, with a time that's in the past.
 - **What if a gauge's memory is wiped or replaced?** Its reading numbers start again, so its calls are refused until the operator gives it a new name, which begins a new record. The old record stays as its last call left it, even the part that's retrievable.
+- **Can a wiped gauge keep its key?** It's allowed, but give it a new one along with its new name. A datagram doesn't say which record it's for, so with the old key, a late or replayed summary from before the wipe could begin the new record with the old memory, and the gauge would be refused again. Ruling that out would take a change to the protocol.
 
 ## Rules that must always hold
 1. A page from a later trip around the memory is never filed as the earlier page it replaced.
 2. Every reading number is exactly one of saved, retrievable or lost.
 3. Endangered flood pages are always requested before routine ones.
-4. A gauge is asked only for pages that it holds and we lack, and for no more than its call has time for.
+4. A gauge is asked only for pages that it holds and we lack, once each in a request, and for no more than its call has time for.
 5. A saved reading is never changed or dropped, even by a crash.
 6. Nobody but the gauge itself can add to its record, or have its readings marked as lost.
 
@@ -18,7 +19,7 @@
 - A lost reading becomes saved if its page was read in time and arrives late. It never becomes retrievable again.
 - A page that was only partly saved when it was overwritten keeps that part, and the rest is lost.
 - A page is filed even if it wasn't asked for.
-- A summary is answered only after the pages that arrived ahead of it have been filed, so none of them is asked for again. A page that the network delays past the summary may be.
+- A summary is answered only after the pages that arrived ahead of it have been filed, so it doesn't ask again for what they brought. A page that the network delays past the summary may be asked for again.
 - A page that disagrees with readings that are already saved is logged and discarded, and goes on being requested while the gauge holds it.
 - A page that may vanish during the call is sent ahead of equally urgent ones, but never takes the place of a higher peak.
 - One request takes at most half of the call's remaining pages, rounded up, so that there's time to ask again for a flood page that's lost on the way.

@@ -47,19 +47,41 @@ A query is one line, by TCP. The first and last reading numbers are optional, an
 Lines are in the order of the readings' numbers, and the last is `END`. A long reply ends with `MORE n` instead, so ask again from reading n. An `until` is the earliest that the line's first reading will be overwritten, if the gauge keeps its latest rate. The errors are `ERR unknown gauge`, and `ERR bad query`, which closes the connection.
 
 ## What's proved
-- **No page is filed as the one it replaced.** A page is saved only under the slot and trip that came with it, and only if the slot still held that trip after the gauge had read it. This trusts the gauge to report its trip and count truthfully.
-- **Every reading number is exactly one of saved, retrievable or lost.** The runs that a reply is made from have no gap or overlap, and each reading's status matches the saved pages and the gauge's count. Writing the runs out as text is only tested.
-- **Every missing flood page comes before any routine page in a request,** and an endangered page before one of its own kind that can wait. Keeping each page's peak, and turning the readings that it has left into a time, are only tested.
-- A request names only pages that the gauge holds and we lack, and fits in the time that the gauge gave. It's empty only if nothing is missing or no page fits.
+The proofs take a gauge's signed word for its trips, counts, peaks and rate. They assume that Stet's store keeps the rows that it's given, and they cover the calls that return, so they don't rule out a panic, which would end just one datagram's or query's work.
+
+**Filing**
+- **No page is filed as the one it replaced.** A page is saved only under the slot and trip that came with it, and only if the slot still held that trip after the gauge had read it.
+- A page that's held, fits and agrees with what's saved is filed with all of its readings, unless the store fails. A page's higher count is kept even if the page is refused, unless it's from another memory.
 - No change to the store alters or drops a saved reading, or turns a gauge's count back. The store also checks both at run time.
 
-The rest is only tested: that higher peaks come first, the datagrams' format and signatures, that each datagram reaches the right rule, and that saved pages survive crashes, power failures and a failing disk. The whole server is compared with a plain model, and the built one is run with the largest memory and with 100 gauges at once. Signatures use Stet's own HMAC, which no cryptographer has reviewed.
+**Requests.** These start from the summary's bytes and what's saved, and end at the slots and trips in the datagram that's sent.
+- Each page is judged by the peak that the gauge reported for it on that trip, and by its time at the latest rate.
+- **Every missing flood page comes before any routine page,** and an endangered page before one of its own kind that can wait.
+- The rest of the order above holds too, with one exception: a page that may vanish during the call can go ahead of equally urgent ones that will last longer. Even then, the call has time for it and for every page that outranks it.
+- A request names only pages that the gauge holds and we lack, names each once, and fits in the time that the gauge gave. It's empty only if nothing is missing or no page fits.
+- A new, complete summary of the memory on record is refused only if the store fails.
+
+**Records**
+- **Every reading number is exactly one of saved, retrievable or lost.** The runs that a reply is written from have no gap or overlap, even after COVERAGE has joined them, and each reading's status matches the saved pages and the gauge's count. They cover the range that was asked for, or stop just where `MORE` says to go on. Reading the query and writing the runs out as text, with their `until` times and peaks, are only tested.
+
+**Keys**
+- A record is changed only by a message that's signed with that gauge's key, and each of its numbers is read from where PROTOCOL.md puts it. That doesn't say who sent it, so a copy of a signed datagram counts too (see NOTES.md on wiped gauges). Signatures use Stet's own HMAC, which no cryptographer has reviewed.
+- Once the keys are loaded, they're read only to check or make a signature, and the rest of an answer doesn't depend on them.
+
+## What's only tested
+- That a well-formed datagram is accepted, which code a refusal has, and that an answer goes back to its sender with the gauge's id.
+- That a page which arrives just ahead of a summary isn't asked for again.
+- That a request is as long as it may be, and so that a whole call fetches all that it has time for.
+- That the operator's keys, flood levels and horizon are the ones used, that predicted times start from when the gauge was heard, and that no key reaches the log or the disk.
+- That saved pages survive crashes, power failures and a failing disk.
+
+The whole server is compared with a plain model: each request's exact order, and every line of COVERAGE and RECORD, by range and in parts. The built one is run with the largest memory and with 100 gauges at once.
 
 ## The code
 | In src/ | |
 |-|-|
 | ring, gauges | a circular memory's arithmetic, and what's known of each gauge |
-| plan | which pages to ask for |
+| plan, request | which pages to ask for, and the claims from a summary to its request |
 | state, record | the saved tables, filing pages, and each reading's status |
 | wire, calls, arrivals | the gauges' datagrams, the UDP loop, and the order that they came in |
 | queries | the hydrologists' side |
