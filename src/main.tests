@@ -149,6 +149,20 @@ test "a stranger gets no reply, and changes nothing" {
   })
 }
 
+// Sends 500 copies of a datagram at once.
+fn send_burst(datagram: [u8]) {
+  :ok(socket) = Udp.connect("127.0.0.1", 8091) else panic("there's no socket")
+  for _ in 0..500 { expect Udp.write(socket, datagram) is :sent }
+}
+
+test "a stranger's noise doesn't keep a gauge from being answered" {
+  with_server(() => {
+    var gauge = flooded_gauge()
+    send_burst("x")
+    expect gauge.wanted(1) == [7]
+  })
+}
+
 test "a copy of a summary is ignored, and a late one or another memory's is refused" {
   with_server(() => {
     var gauge = flooded_gauge()
