@@ -163,6 +163,54 @@ test "a stranger's noise doesn't keep a gauge from being answered" {
   })
 }
 
+// All that someone without a key can send: bytes of their own, or a datagram that they overheard.
+type Noise =
+  | any_bytes
+  | too_long
+  | unlisted_gauge
+  | wrong_key
+  | malformed
+  | servers_answer
+  | latest_summary
+  | earlier_summary
+  | saved_page
+  | refused_page
+
+// Has a gauge call, so that there's something to overhear, and returns the datagram.
+fn Noise.prepare(self, bytes: [u8]) -> List<u8> {
+  var gauge = flooded_gauge(2), wiped = copy gauge
+  wiped.memory_id = 2
+  earlier = gauge.summary(0, 1_000)
+  gauge.add(1)
+  latest = gauge.summary(1_000, 1_000)
+  reply = transmit(latest, "overheard")
+  gauge.send_page(7, "overheard")
+  match self {
+    :any_bytes => copy bytes
+    :too_long => List.filled(20_000, u8(0))
+    :unlisted_gauge => new_gauge(3).page(0)
+    :wrong_key => Gauge(2, key_of(1), 8, 4).page(0)
+    :malformed => concat([latest[..20], sha256.hmac(key_of(2), latest[..20]).to_send()[..]])
+    :servers_answer => reply
+    :latest_summary => latest
+    :earlier_summary => earlier
+    :saved_page => gauge.page(7)
+    :refused_page => wiped.page(7)
+  }
+}
+
+// Work takes no time here, so this looks for a wait. A gauge gives its answer 200 ms to come.
+test "no burst that can be sent without a key holds up another gauge's call" (
+  noise: Noise,
+  bytes: List<u8>,
+) {
+  with_server(() => {
+    var gauge = flooded_gauge(1)
+    send_burst(noise.prepare(bytes))
+    expect gauge.call(1) == [7]
+  })
+}
+
 test "a copy of a summary is ignored, and a late one or another memory's is refused" {
   with_server(() => {
     var gauge = flooded_gauge()
