@@ -33,21 +33,24 @@ pub fn serve(socket: net.Socket, known: Stations, horizon: Duration) {
 
 // Only one task at a time runs this, so datagrams take their places in the order that they came.
 fn receive(socket: net.Socket, known: Stations) -> tasks.Next<Received> {
-  var bytes = List<u8>()
+  loop {
+    var bytes = List<u8>()
 
-  // A longer datagram is dropped.
-  match Udp.receive(socket, edit bytes, wire.max_datagram_size) {
-    :ok(_, sender) => {
-      authentic = authenticate(bytes, known) else return :not_yet
-      place = Arrivals.join(authentic.station.id)
-      :ok(Received { sender, authentic, place })
+    // A longer datagram is dropped.
+    match Udp.receive(socket, edit bytes, wire.max_datagram_size) {
+      :ok(_, sender) => {
+        // The pool pauses after a :not_yet, so noise has to be skipped here, or it would pile up.
+        authentic = authenticate(bytes, known) else continue
+        place = Arrivals.join(authentic.station.id)
+        return :ok(Received { sender, authentic, place })
+      }
+      :refused | :timed_out => return :not_yet
+      :closed | :canceled | :malformed => return :done
     }
-    :refused | :timed_out => :not_yet
-    :closed | :canceled | :malformed => :done
   }
 }
 
-// A stranger gets no reply, since its address may be forged, and can't fill the log either.
+// What isn't signed gets no reply, since its address may be forged, and isn't logged either.
 fn authenticate(datagram: [u8], known: Stations) -> Authentic? {
   claim if result is some(it) {
     it.datagram == datagram
