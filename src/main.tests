@@ -119,6 +119,25 @@ test "a faster rate puts a flood in danger, and so ahead of a higher one" {
   })
 }
 
+test "on a slow link, a lower flood isn't fetched while the highest is overwritten" {
+  with_server(() => {
+    // Page 0 may vanish at once, and page 1 in 20 s. A page takes 30 s to send.
+    var gauge = new_gauge()
+    gauge.interval = 5
+    gauge.add(4, level: 2_100)
+    gauge.add(4, level: 3_900)
+    gauge.add(24)
+    reply = transmit(gauge.summary(120_000, 30_000))
+    some(:request(wanted)) = gauge.read_answer(reply) else panic("there's no request")
+    for asked in wanted {
+      gauge.send_page(asked.slot)
+      gauge.add(6)
+    }
+
+    expect ask("RECORD weir 4 4") == ["4 saved 1970-01-01T00:04:00Z 3900 flood", "END"]
+  })
+}
+
 test "the operator's horizon decides which pages are endangered" {
   // Page 6 has 18 minutes to go, and page 7 has 22.
   (horizon, first_page) = each(("17m", 7), ("18m", 6), ("22m", 7))
