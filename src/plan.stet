@@ -100,6 +100,11 @@ pub spec fn outranks(a: Missing, b: Missing, limit: Duration) -> Bool {
   if a.is_flood and a.peak != b.peak { a.peak > b.peak } else { a.page < b.page }
 }
 
+// The page is predicted to be there still, once so many pages have been sent.
+pub spec fn outlasts(page: Missing, sent: Int, call: Call) -> Bool {
+  page.safe_for.micros() >= 1_000 * sent * call.millis_per_page
+}
+
 // Returns the pages to ask for next, in order. `horizon` is how long after this call a page has to
 // last, so as not to be endangered.
 pub fn next_batch(missing: [Missing], call: Call, horizon: Duration) -> List<Missing> {
@@ -143,6 +148,18 @@ pub fn next_batch(missing: [Missing], call: Call, horizon: Duration) -> List<Mis
   // Even then it takes no page's place. The call has time for it and for all that outrank it.
   claim every asked in result {
     missing.count(other => outranks(other, asked, limit)) < call.millis_left / call.millis_per_page
+  }
+
+  // The harm: a page is never overwritten while it waits behind one that it outranks. Once it has
+  // been passed, it outlasts the sending of each page that's ahead of it.
+  claim every at, asked in result {
+    every other in missing {
+      every sent in at + 1..result.size + 1 {
+        if outranks(other, asked, limit) and not result[..sent].has(other) {
+          outlasts(other, sent, call)
+        }
+      }
+    }
   }
 
   danger = call.time_left() + horizon

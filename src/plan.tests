@@ -76,3 +76,41 @@ test "a call fetches as many pages as fit, each once, and no endangered flood be
   highest = peaks.sorted().last_items(fetched.size)
   expect fetched.map(page => peaks[page]).sorted() == highest
 }
+
+// Returns the pages that a whole call saves, if each is overwritten as early as predicted.
+fn saved_in_time(missing: [Missing], seconds: Int) -> List<PageNumber> {
+  var saved = List<PageNumber>(), spent = 0
+  loop {
+    still_held = missing
+      .filter(it => not saved.has(it.page) and it.safe_for >= 1s * spent)
+      .map(it => Missing { ..it, safe_for: it.safe_for - 1s * spent })
+    pages = batch(still_held, seconds - spent)
+    if pages.is_empty() { return saved }
+    for page in pages {
+      if missing[page].safe_for >= 1s * spent { saved.push(page) }
+      spent += 1
+    }
+  }
+}
+
+type Tenths = Int where 0 <= it <= 30
+type CallSeconds = Int where 0 <= it <= 40
+
+// A page takes ten tenths of a second to send, and `fill` is how long the gauge takes to fill one.
+test "however slow the link, a call saves the highest floods that can be sent in order" (
+  peaks: List<u8>,
+  first_lasts: Tenths,
+  fill: Tenths,
+  seconds: CallSeconds,
+) {
+  missing = List.filled_by(peaks.size, page => {
+    flood(page, 100ms * (first_lasts + page * fill), peaks[page])
+  })
+
+  saved = saved_in_time(missing, seconds)
+  for turn, it in missing.sorted_by(it => -Int(it.peak)).first_items(seconds) {
+    // A link that keeps up with the gauge has time for them all, if the oldest go first.
+    if fill < 10 and it.safe_for < 1s * turn { break }
+    expect saved.has(it.page)
+  }
+}
