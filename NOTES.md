@@ -21,7 +21,7 @@
 - A page is filed even if it wasn't asked for.
 - A summary is answered only after the pages that arrived ahead of it have been filed, so it doesn't ask again for what they brought. A page that the network delays past the summary may be asked for again.
 - A page that disagrees with readings that are already saved is logged and discarded, and goes on being requested while the gauge holds it.
-- A page that may vanish during the call is sent ahead of equally urgent ones, but never takes the place of a higher peak.
+- A page that may vanish during the call is sent ahead of equally urgent ones, but never takes the place of a higher peak, or makes one wait past its predicted time.
 - One request takes at most half of the call's remaining pages, rounded up, so that there's time to ask again for a flood page that's lost on the way.
 - A gauge's signed count is believed, however far it jumps. A false one marks readings as lost, and later calls are refused until the gauge gets a new name.
 - A reading's time is kept as the gauge gave it, even if its clock was wrong. Predicted times use the server's clock.

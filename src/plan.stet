@@ -43,15 +43,20 @@ fn is_worth_more(a: Missing, b: Missing, danger: Duration) -> Bool {
   a.page < b.page
 }
 
-// Among equally urgent pages, one that may not outlast the call is sent before one that will.
+// Among equally urgent pages, one that may not outlast the call is due before one that will.
 fn is_due_sooner(a: Missing, b: Missing, call: Call, danger: Duration) -> Bool {
-  if a.rank(danger) != b.rank(danger) { return a.rank(danger) < b.rank(danger) }
-  min(a.safe_for, call.time_left()) < min(b.safe_for, call.time_left())
+  a.rank(danger) == b.rank(danger) and a.safe_for < min(b.safe_for, call.time_left())
 }
 
 pub spec fn has_no_repeats(pages: [Missing]) -> Bool {
   every at in 0..pages.size {
     every earlier in 0..at { pages[earlier].page != pages[at].page }
+  }
+}
+
+spec fn is_best_first(pages: [Missing], danger: Duration) -> Bool {
+  every at in 0..pages.size {
+    every later in at..pages.size { not is_worth_more(pages[later], pages[at], danger) }
   }
 }
 
@@ -66,10 +71,7 @@ fn choose(missing: [Missing], count: Size, danger: Duration) -> List<Missing> {
   }
 
   claim if has_no_repeats(missing) { has_no_repeats(result) }
-  claim every at in 0..result.size {
-    every later in at..result.size { not is_worth_more(result[later], result[at], danger) }
-  }
-
+  claim is_best_first(result, danger)
   claim every chosen in result {
     missing.count(other => is_worth_more(other, chosen, danger)) < count
   }
@@ -87,6 +89,62 @@ fn choose(missing: [Missing], count: Size, danger: Duration) -> List<Missing> {
   pages
 }
 
+// The page is predicted to be there still, once so many pages have been sent.
+pub spec fn outlasts(page: Missing, sent: Int, call: Call) -> Bool {
+  page.safe_for.micros() >= 1_000 * sent * call.millis_per_page
+}
+
+fn Missing.can_wait_for(self, pages: Size, call: Call) -> Bool {
+  claim result == outlasts(self, pages, call)
+
+  pages <= @safe_for.micros().floor_div(1_000 * call.millis_per_page)
+}
+
+// Wherever a page is behind a lesser one, that one is due sooner, and this one's turn is in time.
+spec fn is_fair(pages: [Missing], call: Call, danger: Duration) -> Bool {
+  every later in 0..pages.size {
+    every at in 0..later {
+      if is_worth_more(pages[later], pages[at], danger) {
+        is_due_sooner(pages[at], pages[later], call, danger) and outlasts(pages[later], later, call)
+      }
+    }
+  }
+}
+
+// Takes pages that are best first, and moves each ahead of the better ones that are due later, for
+// as long as those can afford the wait. On a slow link, they may not.
+fn hurry(edit pages: List<Missing>, call: Call, danger: Duration) {
+  proved require is_best_first(pages, danger)
+
+  claim is_permutation(pages, old pages) and is_fair(pages, call, danger)
+  claim if has_no_repeats(old pages) { has_no_repeats(pages) }
+
+  for next in 1..pages.size {
+    invariant is_permutation(pages, old pages) and is_fair(pages, call, danger)
+    invariant if has_no_repeats(old pages) { has_no_repeats(pages) }
+    invariant every later in next..pages.size {
+      every i in 0..later { not is_worth_more(pages[later], pages[i], danger) }
+    }
+
+    var at = next
+    while at > 0
+        and is_due_sooner(pages[at], pages[at - 1], call, danger)
+        and pages[at - 1].can_wait_for(at, call) {
+      invariant 0 <= at <= next
+      invariant is_permutation(pages, old pages) and is_fair(pages, call, danger)
+      invariant if has_no_repeats(old pages) { has_no_repeats(pages) }
+      invariant every later in next + 1..pages.size {
+        every i in 0..later { not is_worth_more(pages[later], pages[i], danger) }
+      }
+
+      invariant every i in 0..at { not is_worth_more(pages[at], pages[i], danger) }
+
+      pages.swap(at - 1, at)
+      at -= 1
+    }
+  }
+}
+
 // Both pages are floods or neither is, and both may vanish within `limit` or neither may.
 pub spec fn are_equally_urgent(a: Missing, b: Missing, limit: Duration) -> Bool {
   a.is_flood == b.is_flood and (a.safe_for <= limit) == (b.safe_for <= limit)
@@ -98,11 +156,6 @@ pub spec fn outranks(a: Missing, b: Missing, limit: Duration) -> Bool {
   if a.is_flood != b.is_flood { return a.is_flood }
   if not are_equally_urgent(a, b, limit) { return a.safe_for <= limit }
   if a.is_flood and a.peak != b.peak { a.peak > b.peak } else { a.page < b.page }
-}
-
-// The page is predicted to be there still, once so many pages have been sent.
-pub spec fn outlasts(page: Missing, sent: Int, call: Call) -> Bool {
-  page.safe_for.micros() >= 1_000 * sent * call.millis_per_page
 }
 
 // Returns the pages to ask for next, in order. `horizon` is how long after this call a page has to
@@ -164,7 +217,7 @@ pub fn next_batch(missing: [Missing], call: Call, horizon: Duration) -> List<Mis
 
   danger = call.time_left() + horizon
   var pages = choose(missing, call.pages_left(), danger)
-  pages.sort_with((a, b) => is_due_sooner(a, b, call, danger))
+  hurry(edit pages, call, danger)
 
   // Half of the time is kept back. If a flood page is lost on the way, it can then be asked for
   // again before lesser pages have used up the call.

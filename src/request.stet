@@ -77,6 +77,23 @@ pub fn for_summary(
     }
   }
 
+  // Nor is a page that it passes predicted to be overwritten while the pages ahead of it are sent.
+  claim if succeeds {
+    every at, page in result {
+      every skipped: PageNumber {
+        every sent in at + 1..result.size + 1 {
+          asked = as_reported(before, name, summary, flood_level, page)
+          other = as_reported(before, name, summary, flood_level, skipped)
+          if state.lacks(name, skipped)
+              and plan.outranks(other, asked, limit)
+              and not result[..sent].has(skipped) {
+            plan.outlasts(other, sent, call)
+          }
+        }
+      }
+    }
+  }
+
   // The harm: no time goes to low water while a flood that the gauge reported is still to be asked
   // for.
   claim if succeeds {
@@ -98,5 +115,22 @@ pub fn for_summary(
     it == as_reported(before, name, summary, flood_level, it.page)
   }
 
-  plan.next_batch(missing, call, horizon).map(asked => asked.page)
+  batch = plan.next_batch(missing, call, horizon)
+  pages = batch.map(asked => asked.page)
+
+  // These steps carry the plan's claims over to the pages' numbers, and spare a long search.
+  prove every at, page in pages {
+    batch[at] == as_reported(before, name, summary, flood_level, page)
+  }
+
+  prove every page: PageNumber {
+    reported = as_reported(before, name, summary, flood_level, page)
+    if state.lacks(name, page) {
+      missing.has(reported) and every sent in 0..pages.size + 1 {
+        batch[..sent].has(reported) == pages[..sent].has(page)
+      }
+    }
+  }
+
+  pages
 }
