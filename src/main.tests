@@ -246,6 +246,17 @@ test "a copy of a summary is ignored, and a late one or another memory's is refu
   })
 }
 
+test "a copy of a summary is ignored, even after a page has raised the count" {
+  with_server(() => {
+    var gauge = flooded_gauge()
+    summary = gauge.summary(9_000, 1_000)
+    expect gauge.read_answer(transmit(summary)) is some(:request(_))
+    gauge.add(1)
+    gauge.send_page(7)
+    expect gauge.read_answer(transmit(summary)) == none
+  })
+}
+
 // Returns what others can see of a call, of each way to be turned away, and of the queries. It
 // leaves out the signatures, and the times, since two runs may differ by a moment.
 fn overheard(key: Str) -> List<List<u8>> {
