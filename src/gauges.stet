@@ -156,6 +156,14 @@ pub fn Gauge.take_summary(edit self, summary: Summary, flood_level: Level, now: 
 
   claim if fails { self == old self }
 
+  // **Copies.** What PROTOCOL.md calls a copy is ignored, whatever pages have come since, and
+  // nothing else is.
+  spec is_copy = summary.memory == old @memory
+    and summary.recorded == old @summarized
+    and summary.serial <= old @serial
+
+  claim (fails SummaryRefusal.repeated) == is_copy
+
   if summary.memory != @memory { fail SummaryRefusal.other_memory }
   if summary.recorded < @recorded { fail SummaryRefusal.went_back }
 

@@ -712,6 +712,31 @@ test "the server agrees with a plain list of readings, however pages are delayed
   )
 }
 
+// What a gauge does between a request and its next summary, or the network does to it.
+type Event = take_readings(Burst) | send_page(Slot) | summarize | repeat_all
+type Events = List<Event> where it.size <= 12
+
+test "no copy of a gauge's own datagrams gets an answer that it would act on" (events: Events) {
+  with_server(() => {
+    var gauge = flooded_gauge(), sent = List<List<u8>>()
+    for event in [Event.summarize][..] + events[..] + [Event.repeat_all][..] {
+      match event {
+        :take_readings(count) => gauge.add(count)
+        :send_page(slot) => {
+          sent.push(gauge.page(u16(slot)))
+          gauge.send_page(slot)
+        }
+        :summarize => {
+          summary = gauge.summary(9_000, 1_000)
+          expect gauge.read_answer(transmit(summary)) is some(:request(_))
+          sent.push(summary)
+        }
+        :repeat_all => for datagram in sent { expect gauge.read_answer(transmit(datagram)) == none }
+      }
+    }
+  })
+}
+
 type Hydrograph = List<Water> where 4 <= it.size <= 12
 
 // Generated steps seldom leave many floods missing at once, so this gives each page its own water.
