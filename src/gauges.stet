@@ -45,7 +45,7 @@ pub data Upload {
 pub type SummaryRefusal =
   | other_memory  // It isn't the memory that the record was begun with.
   | went_back     // The gauge has already reported more readings.
-  | repeated      // It's a copy of the latest summary, or of an earlier one.
+  | repeated      // It's a copy of the latest summary, or of an earlier one with the same count.
   | wrong_peaks   // It leaves out a peak that we lack, or has more than the memory has pages.
 
 // Why a page wasn't filed.
@@ -165,11 +165,11 @@ pub fn Gauge.take_summary(edit self, summary: Summary, flood_level: Level, now: 
   claim (fails SummaryRefusal.repeated) == is_copy
 
   if summary.memory != @memory { fail SummaryRefusal.other_memory }
-  if summary.recorded < @recorded { fail SummaryRefusal.went_back }
 
-  // The count is compared first, so a gauge that forgets its serial number is heard again after
-  // its next reading.
-  if (summary.recorded, summary.serial) <= (@summarized, @serial) { fail SummaryRefusal.repeated }
+  // A copy is looked for first, since a page may have raised the count after the original came. A
+  // gauge that forgets its serial number is heard again after its next reading.
+  if summary.recorded == @summarized and summary.serial <= @serial { fail SummaryRefusal.repeated }
+  if summary.recorded < @recorded { fail SummaryRefusal.went_back }
 
   held = @memory.held_pages(summary.recorded)
   first_given = held.end - summary.peaks.size
