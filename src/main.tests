@@ -314,6 +314,17 @@ test "a page that's overwritten during the call is lost, and its replacement is 
   })
 }
 
+test "a flood that came after the latest summary isn't listed with that summary's low peak" {
+  with_server(() => {
+    var gauge = new_gauge()
+    gauge.add(29)
+    expect gauge.wanted(1) == [0]
+    gauge.add(2, level: 3_500)
+    gauge.send_page(0)
+    expect not ask("RECORD weir 29 30")[0].contains("peak 500")
+  })
+}
+
 test "a call carries on after a power failure" {
   with_server(() => {
     var gauge = flooded_gauge()
