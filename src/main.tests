@@ -655,6 +655,15 @@ fn Model.lines(self, verb: Str, first: Int, end: Int) -> List<Text> {
     .map(alike => @line(verb, alike))
 }
 
+// The harm: a line's peak hides a higher reading. This goes by the river, and not by the summaries.
+fn Model.check_peak(self, line: Str) {
+  [run, "retrievable", "until", _, "peak", peak, ..] = line.words().list() else return
+  (first, last) = run.cut('-')
+  (some(from), some(to), some(listed)) =
+    (first.to_int(), last?.to_int(), peak.to_int()) else panic("the line is garbled")
+  expect @levels[from..to + 1].all(level => level <= listed)
+}
+
 // Asks both kinds of query about a range, follows each MORE, and compares every line.
 fn Model.check_replies(self, first: Int = 0, last: Int? = none) {
   end = if last is some(number) { min(number + 1, @reported) } else { @reported }
@@ -671,6 +680,7 @@ fn Model.check_replies(self, first: Int = 0, last: Int? = none) {
 
       var lines = ask("{verb} weir {range}")
       ending = lines.pop() else panic("there's no reply")
+      for line in lines { @check_peak(line) }
       next = ending.strip_prefix("MORE ")?.to_int()
       expect lines == @lines(verb, from, next else end) and lines.size <= @max_lines
       if next is not some(more) {
@@ -721,6 +731,22 @@ test "the server agrees with a plain list of readings, however pages are delayed
       }
     },
   )
+}
+
+// Generated steps seldom end a call just so.
+test "the record is right when a call breaks off after a page" (
+  before: (Burst, Water),
+  after: (Burst, Water),
+  slot: Slot,
+) {
+  with_server(() => {
+    var gauge = new_gauge(), model = Model {}
+    model.record(edit gauge, before.0, before.1)
+    model.summarize(edit gauge, 1)
+    model.record(edit gauge, after.0, after.1)
+    if model.read_slot(gauge, slot) is some(sent) { model.deliver(sent) }
+    model.check_replies()
+  })
 }
 
 // What a gauge does between a request and its next summary, or the network does to it.
