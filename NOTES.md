@@ -27,4 +27,4 @@
 - A reading's time is kept as the gauge gave it, even if its clock was wrong. Predicted times use the server's clock.
 - A new flood level applies to a gauge's whole record, from its next summary on.
 - A gauge that's taken off the list can't call, but its record can still be read.
-- A retrievable page that no summary has covered yet is listed without a peak.
+- Retrievable readings that no summary has covered yet are listed without a peak, so a page that has grown since the latest summary may take two lines.

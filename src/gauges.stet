@@ -211,6 +211,9 @@ pub fn Gauge.take_count(edit self, recorded: Count, now: Moment) {
   }
 }
 
+// Returns the first reading that the peaks don't cover, because it came after the latest summary.
+pub fn Gauge.peaks_end(self) -> Count { @summarized }
+
 // Returns a page's highest level, if the latest summary covers that page.
 pub fn Gauge.peak(self, page: PageNumber) -> Level? {
   covered = @memory.held_pages(@summarized)

@@ -322,6 +322,9 @@ test "a flood that came after the latest summary isn't listed with that summary'
     gauge.add(2, level: 3_500)
     gauge.send_page(0)
     expect not ask("RECORD weir 29 30")[0].contains("peak 500")
+    [summarized, later, _] = ask("RECORD weir 28") else panic("the page has two lines")
+    expect summarized.starts_with("28-28 retrievable") and summarized.ends_with("peak 500")
+    expect later.starts_with("29-30 retrievable") and not later.contains("peak")
   })
 }
 
@@ -637,7 +640,8 @@ fn Model.line(self, verb: Str, numbers: [Int]) -> Text {
   until = "until {date(@heard_at + @seconds_left(first / 4))}"
   match (verb, @status(first), @peak(first / 4)) {
     ("RECORD", "saved", _) => "{first} saved {date(first * 60)} {with_mark(@levels[first])}"
-    ("RECORD", "retrievable", some(peak)) => "{run} {until} peak {with_mark(peak)}"
+    ("RECORD", "retrievable", some(peak)) if first < @summarized =>
+      "{run} {until} peak {with_mark(peak)}"
     (_, "retrievable", _) => "{run} {until}"
     else => run
   }
@@ -649,7 +653,7 @@ fn Model.lines(self, verb: Str, first: Int, end: Int) -> List<Text> {
   numbers
     .chunks_by(number => match (verb, @status(number)) {
       ("RECORD", "saved") => "reading {number}"
-      ("RECORD", "retrievable") => "page {number / 4}"
+      ("RECORD", "retrievable") => "page {number / 4}, summarized: {number < @summarized}"
       (_, status) => "{status}"
     })
     .map(alike => @line(verb, alike))

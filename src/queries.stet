@@ -124,9 +124,10 @@ fn describe_in_full(state: State, name: Name, gauge: Gauge, span: Span) -> Text 
   page = span.first / gauge.memory.page_size
   match span.status {
     :lost => "{describe(gauge, span)}\n"
-    :retrievable => match gauge.peak(page) {
-      some(peak) => "{describe(gauge, span)} peak {peak}{flood_mark(gauge, peak)}\n"
-      none => "{describe(gauge, span)}\n"
+    :retrievable if span.end > gauge.peaks_end() => "{describe(gauge, span)}\n"
+    :retrievable => {
+      peak = gauge.peak(page) else panic("a summary covers the pages that were held at the time")
+      "{describe(gauge, span)} peak {peak}{flood_mark(gauge, peak)}\n"
     }
     :saved => {
       saved = state.pages.get((name, page)) else panic("a saved span has a page")

@@ -183,7 +183,10 @@ fn span_at(state: State, name: Name, gauge: Gauge, first: Count, end: Count) -> 
 
   oldest_held = gauge.memory.held_pages(gauge.recorded).first
   if page >= oldest_held {
-    return Span { first, end: min((page + 1) * size, end), status: :retrievable }
+    // The page's peak isn't for the readings that came after the latest summary, so they go apart.
+    page_end = min((page + 1) * size, end)
+    span_end = if first < gauge.peaks_end() { min(page_end, gauge.peaks_end()) } else { page_end }
+    return Span { first, end: span_end, status: :retrievable }
   }
 
   next_page = min(next_saved_page(state, name, page) else oldest_held, oldest_held)
