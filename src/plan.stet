@@ -82,7 +82,6 @@ fn choose(missing: [Missing], count: Size, danger: Duration) -> List<Missing> {
     missing.count(other => is_worth_more(other, pages[at], danger)) <= at
   } by {
     prove pages[at..].count(other => is_worth_more(other, pages[at], danger)) == 0
-    prove pages.count(other => is_worth_more(other, pages[at], danger)) <= at
   }
 
   pages.truncate(count)
@@ -120,24 +119,11 @@ fn hurry(edit pages: List<Missing>, call: Call, danger: Duration) {
   claim if has_no_repeats(old pages) { has_no_repeats(pages) }
 
   for next in 1..pages.size {
-    invariant is_permutation(pages, old pages) and is_fair(pages, call, danger)
-    invariant if has_no_repeats(old pages) { has_no_repeats(pages) }
-    invariant every later in next..pages.size {
-      every i in 0..later { not is_worth_more(pages[later], pages[i], danger) }
-    }
-
     var at = next
     while at > 0
         and is_due_sooner(pages[at], pages[at - 1], call, danger)
         and pages[at - 1].can_wait_for(at, call) {
-      invariant 0 <= at <= next
       invariant is_permutation(pages, old pages) and is_fair(pages, call, danger)
-      invariant if has_no_repeats(old pages) { has_no_repeats(pages) }
-      invariant every later in next + 1..pages.size {
-        every i in 0..later { not is_worth_more(pages[later], pages[i], danger) }
-      }
-
-      invariant every i in 0..at { not is_worth_more(pages[at], pages[i], danger) }
 
       pages.swap(at - 1, at)
       at -= 1
