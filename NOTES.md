@@ -1,11 +1,17 @@
 # Notes
 
 ## Open questions
-- **Which comes first: a flood page that can wait, or a routine page that's about to be overwritten?** The spec asks for both first, and values flood peaks most. The flood page wins, because a gauge in a flood may never call again. So a short call can lose a routine page to save a flood page that a later call could have fetched.
+- **Which comes first: a flood page that can wait, or a routine page that's about to be overwritten?** The spec asks for both first, and values flood peaks most. The flood page wins, because a gauge in a flood may never call again. So a short call can lose a routine page to save a flood page that a later call could have fetched. So can a call that has time for both, if the routine page vanishes while the floods are being sent.
 - **How soon is "about to be overwritten"?** The spec doesn't say. A page is endangered if, at the current rate, it may be gone within 48 hours of the call's end. The operator can change that time.
 - **Is a page lost once its predicted time has passed?** Not until the gauge shows it, since the river may have fallen and the gauge slowed down. Till then it's retrievable, with a time that's in the past.
 - **What if a gauge's memory is wiped or replaced?** Its reading numbers start again, so its calls are refused until the operator gives it a new name, which begins a new record. The old record stays as its last call left it, even the part that's retrievable.
 - **Can a wiped gauge keep its key?** It's allowed, but give it a new one along with its new name. A datagram doesn't say which record it's for, so with the old key, a late or replayed summary from before the wipe could begin the new record with the old memory, and the gauge would be refused again. Ruling that out would take a change to the protocol.
+- **Should a flood page that's still being written be fetched more than once in a call?** It is, whenever it has a new reading. With a reading and a page every 10 seconds, it took four of a call's eight pages, while routine pages went unfetched. The alternative is to put it last once it has been sent, which bends rule 3.
+- **Should a page be asked for if it's predicted to be gone before its turn?** It is, since the gauge may slow down, and rule 3 has no exception. The turn is wasted if it has gone. The alternative is to give the turn to a page that will still be there.
+- **What if a page disagrees with its saved readings,** as when a gauge corrects their times? It's logged and discarded, and goes on being requested while the gauge holds it. If it's a flood page, it takes a place in every request, and all of a one-page call. Its later readings end up lost. The alternatives are to keep just its new readings, or to stop asking for it.
+- **Should a count that's impossibly high be believed?** A gauge's signed count is, however far it jumps. One false count marks readings as lost, and later calls are refused until the gauge gets a new name. The alternative is to refuse a jump of more than a reading a second, which makes calls depend on the server's clock.
+- **What should happen when the server's memory is full?** Pages are logged and discarded, but summaries can still be saved, so a gauge spends its call sending the same pages and never gets code 4. The alternatives are to keep pages on disk only, or to refuse calls a little before the limit, which would also stop lost readings from being shown as lost.
+- **Should the log be limited?** Each copy of an overheard datagram that's refused writes a line, so an eavesdropper can grow the log by about 40 bytes a datagram. A limit would also hide real refusals, so for now, keep the log off the disk that has the records.
 
 ## Rules that must always hold
 1. A page from a later trip around the memory is never filed as the earlier page it replaced.
@@ -20,11 +26,10 @@
 - A page that was only partly saved when it was overwritten keeps that part, and the rest is lost.
 - A page is filed even if it wasn't asked for.
 - A summary is answered only after the pages that arrived ahead of it have been filed, so it doesn't ask again for what they brought. A page that the network delays past the summary may be asked for again.
-- A page that disagrees with readings that are already saved is logged and discarded, and goes on being requested while the gauge holds it.
 - A page that may vanish during the call is sent ahead of equally urgent ones, but never takes the place of a higher peak, or makes one wait past its predicted time.
 - One request takes at most half of the call's remaining pages, rounded up, so that there's time to ask again for a flood page that's lost on the way.
-- A gauge's signed count is believed, however far it jumps. A false one marks readings as lost, and later calls are refused until the gauge gets a new name.
 - A reading's time is kept as the gauge gave it, even if its clock was wrong. Predicted times use the server's clock.
 - A new flood level applies to a gauge's whole record, from its next summary on.
 - A gauge that's taken off the list can't call, but its record can still be read.
 - Retrievable readings that no summary has covered yet are listed without a peak, so a page that has grown since the latest summary may take two lines.
+- A query that's over 256 bytes, or has no line ending, gets no reply, and its connection is closed.

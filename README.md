@@ -33,7 +33,7 @@ In another bash shell, have the gauge call after a 20-day outage with two floods
 ## Running it
 The file in `--gauges` lists the gauges, as demo/gauges.json does, and is read at startup. Each has the `id` that it sends, the `name` that its record is kept under, a random `key` of at least 16 bytes, and a `flood_level` in millimeters. A page is a flood page if its peak is at that level or above. It's endangered if it may vanish within `--horizon` (48h by default) of the call's end.
 
-Records are saved in `--data`, and are also all held in memory. Queries need no sign-in, so give `--queries` an address that only those who may read the records can reach.
+Records are saved in `--data`, and are also all held in memory, at about 7 bytes a reading or more. Once three quarters of `STET_MEMORY` (by default, the machine's memory) is in use, no more pages are saved, and only the log says so. Queries need no sign-in, so give `--queries` an address that only those who may read the records can reach.
 
 ## Queries
 A query is one line, by TCP. The first and last reading numbers are optional, and both are included.
@@ -42,9 +42,9 @@ A query is one line, by TCP. The first and last reading numbers are optional, an
 |-|-|
 | `GAUGES` | gauge that has called: `ash-bridge recorded 2382 every 900s heard TIME` |
 | `COVERAGE name first last` | run of readings with one status, as above |
-| `RECORD name first last` | saved reading: `900 saved TIME 3380 flood`<br>retrievable page: `416-447 retrievable until TIME peak 600`<br>lost run: `0-351 lost` |
+| `RECORD name first last` | saved reading: `900 saved TIME 3380 flood`<br>retrievable page: `416-447 retrievable until TIME peak 600` (without the peak, for readings that came after the latest summary)<br>lost run: `0-351 lost` |
 
-Lines are in the order of the readings' numbers, and the last is `END`. A long reply ends with `MORE n` instead, so ask again from reading n. An `until` is the earliest that the line's first reading will be overwritten, if the gauge keeps its latest rate. The errors are `ERR unknown gauge`, and `ERR bad query`, which closes the connection.
+Lines are in the order of the readings' numbers, and the last is `END`. A long reply ends with `MORE n` instead, so ask again from reading n. An `until` is the earliest that the line's first reading will be overwritten, if the gauge keeps its latest rate. It counts from when the gauge's datagram arrived, so any delay on the way makes it that much too late. The errors are `ERR unknown gauge`, and `ERR bad query`, which closes the connection.
 
 ## What's proved
 The proofs take a gauge's signed word for its trips, counts, peaks and rate. They assume that Stet's store keeps the rows that it's given, and they cover the calls that return, so they don't rule out a panic, which would end just one datagram's or query's work.
@@ -57,9 +57,9 @@ The proofs take a gauge's signed word for its trips, counts, peaks and rate. The
 **Requests.** These start from the summary's bytes and what's saved, and end at the slots and trips in the datagram that's sent.
 - Each page is judged by the peak that the gauge reported for it on that trip, and by its time at the latest rate.
 - **Every missing flood page comes before any routine page,** and an endangered page before one of its own kind that can wait.
-- The rest of the order above holds too, with one exception: a page that may vanish during the call can go ahead of equally urgent ones that will last longer. Even then, the call has time for it and for every page that outranks it.
+- The rest of the order above holds too, with one exception: a page that may vanish during the call can go ahead of equally urgent ones that will last longer. Even then, the call has time for it and for every page that outranks it, and a page that it passes is predicted to last for as long as this request keeps it waiting.
 - A request names only pages that the gauge holds and we lack, names each once, and fits in the time that the gauge gave. It's empty only if nothing is missing or no page fits.
-- A new, complete summary of the memory on record is refused only if the store fails.
+- A new, complete summary of the memory on record is refused only if the store fails. A copy of the latest one is recognized and changes nothing, whatever pages have come since.
 
 **Records**
 - **Every reading number is exactly one of saved, retrievable or lost.** The runs that a reply is written from have no gap or overlap, even after COVERAGE has joined them, and each reading's status matches the saved pages and the gauge's count. They cover the range that was asked for, or stop just where `MORE` says to go on. Reading the query and writing the runs out as text, with their `until` times and peaks, are only tested.
@@ -69,9 +69,11 @@ The proofs take a gauge's signed word for its trips, counts, peaks and rate. The
 - Once the keys are loaded, they're read only to check or make a signature, and the rest of an answer doesn't depend on them.
 
 ## What's only tested
-- That a well-formed datagram is accepted, which code a refusal has, and that an answer goes back to its sender with the gauge's id.
+- That a well-formed datagram is accepted, which code a refusal has, that a copy gets no answer, and that an answer goes back to its sender with the gauge's id.
 - That a page which arrives just ahead of a summary isn't asked for again.
 - That a request is as long as it may be, and so that a whole call fetches all that it has time for.
+- That a flood page which is about to vanish is moved ahead when there's room, and that over a whole call on a slow link, the highest floods aren't lost to lower ones.
+- That a burst of noise or of overheard datagrams doesn't hold up a gauge's call. Traffic that arrives faster than one core can check it still would.
 - That the operator's keys, flood levels and horizon are the ones used, that predicted times start from when the gauge was heard, and that no key reaches the log or the disk.
 - That saved pages survive crashes, power failures and a failing disk.
 
