@@ -41,6 +41,11 @@ pub fn Gauge.record(edit self, reading: Reading) {
   @recorded += 1
 }
 
+// Changes a reading that's still held, as when the gauge corrects its clock.
+pub fn Gauge.correct(edit self, number: Size, reading: Reading) {
+  @slots[number / @page_size % @slots.size].readings[number % @page_size] = reading
+}
+
 fn Gauge.begin_datagram(self, kind: u8) -> List<u8> {
   var bytes = copy "GMR1".bytes
   bytes.push(kind)

@@ -18,6 +18,10 @@ fn entry(id: Int, name: Str, key: Str, flood_level: Int = 2_000) -> Text {
 
 fn key_of(id: Int) -> Text { "the secret key of gauge {id}" }
 
+fn signed(bytes: [u8], id: Int) -> List<u8> {
+  concat([bytes, sha256.hmac(key_of(id), bytes).to_send()[..]])
+}
+
 fn with_server(scenario: fn()) { with_program(main, scenario) }
 
 fn with_program(program: concurrent fn() -> u8, scenario: fn()) {
@@ -209,7 +213,7 @@ fn Noise.prepare(self, bytes: [u8]) -> List<u8> {
     :too_long => List.filled(20_000, u8(0))
     :unlisted_gauge => new_gauge(3).page(0)
     :wrong_key => Gauge(2, key_of(1), 8, 4).page(0)
-    :malformed => concat([latest[..20], sha256.hmac(key_of(2), latest[..20]).to_send()[..]])
+    :malformed => signed(latest[..20], 2)
     :servers_answer => reply
     :latest_summary => latest
     :earlier_summary => earlier
@@ -326,6 +330,79 @@ test "a flood that came after the latest summary isn't listed with that summary'
     expect summarized.starts_with("28-28 retrievable") and summarized.ends_with("peak 500")
     expect later.starts_with("29-30 retrievable") and not later.contains("peak")
   })
+}
+
+fn with_gauge_g(scenario: fn()) {
+  gauges = "[{entry(1, "g", key_of(1))}, {entry(2, "ford", key_of(2))}]"
+  scenarios.run(
+    main,
+    settings: arguments.words().list(),
+    files: [("gauges.json", gauges)],
+    scenario,
+  )
+}
+
+// A reading every 900 seconds from 2023-11-14T22:13:20Z, by a clock that's so many seconds ahead.
+fn quarter_hourly(number: Int, level: u16, ahead: Int = 60) -> Reading {
+  Reading { time: u32(1_700_000_000 + number * 900 + ahead), level }
+}
+
+// Gauge g corrects its clock in the middle of a flood's page. Returns its first summary.
+fn rescue_corrected_crest() -> List<u8> {
+  var gauge = Gauge(1, key_of(1), slots: 8, page_size: 4)
+  for number in 0..28 { gauge.record(quarter_hourly(number, 500, ahead: 0)) }
+  gauge.record(quarter_hourly(28, 2_500, ahead: 0))
+  gauge.record(quarter_hourly(29, 2_800, ahead: 0))
+  var at_first = copy gauge
+  expect gauge.call(1) == [7]
+
+  gauge.correct(28, quarter_hourly(28, 2_500))
+  gauge.correct(29, quarter_hourly(29, 2_800))
+  gauge.record(quarter_hourly(30, 3_400))
+  gauge.record(quarter_hourly(31, 3_100))
+  since = checkpoint()
+  expect gauge.call(1) == [7]
+  flood: List<Text> = [
+    "28 saved 2023-11-15T05:13:20Z 2500 flood",
+    "29 saved 2023-11-15T05:28:20Z 2800 flood",
+    "30 saved 2023-11-15T05:44:20Z 3400 flood",
+    "31 saved 2023-11-15T05:59:20Z 3100 flood",
+    "END",
+  ]
+  expect ask("RECORD g 28") == flood
+  expect since.log_lines() == [`"g": slot 7 of trip 0 disagreed with its saved readings`]
+
+  expect gauge.call(10) == [0, 1, 2, 3, 4, 5, 6]
+  expect ask("COVERAGE g") == ["0-31 saved", "END"]
+
+  // This time it has nothing new.
+  gauge.correct(28, quarter_hourly(28, 2_501))
+  gauge.send_page(7)
+  expect ask("RECORD g 28") == flood
+  send_sigterm()
+  start([])
+  scenarios.close("desk")
+  expect ask("RECORD g 28") == flood
+
+  // Slot 0 is reused while it's being read, so this page is refused whole.
+  for number in 32..34 { gauge.record(quarter_hourly(number, 500)) }
+  expect gauge.call(1) == [8]
+  for number in 34..65 { gauge.record(quarter_hourly(number, 500)) }
+  var torn = copy gauge.page(0)[..23]
+  torn.put_be32(1)
+  for number in 32..36 {
+    torn.put_be32(quarter_hourly(number, 900).time)
+    torn.put_be16(900)
+  }
+
+  expect transmit(signed(torn, 1)).is_empty()
+  expect since.was_logged("slot 0 of trip 1 was refused: not_held")
+  expect ask("COVERAGE g 0 35") == ["0-33 saved", "34-35 lost", "END"]
+  at_first.summary(1_000, 1_000)
+}
+
+test "a crest is saved from a page whose earlier times were corrected, and other pages follow" {
+  with_gauge_g(() => { _ = rescue_corrected_crest() })
 }
 
 test "a call carries on after a power failure" {
