@@ -595,11 +595,17 @@ table Pace    | interval: u32 {
   daily       | 86_400
 }
 
+type Place = Int where 0 <= it < 4
+
+// What a gauge adds to the times and levels of a page's readings, from one of them on.
+data Correction { from: Place = 0, seconds: u8 = 0, millimeters: u8 = 0 }
+
 type Step =
   | record(Burst, Water)
   | set_pace(Pace)
   | summarize(PagesLeft)
   | send(Slot)
+  | send_corrected(Slot, Correction)
   | delay(Slot)
   | deliver_delayed
   | read_range(Back, Burst)  // It begins so far back from the newest reading, and is so long.
@@ -607,13 +613,13 @@ type Step =
 
 type Steps = List<Step> where it.size <= 20
 
-// A page on its way: the readings from `first` up to `end`, and the gauge's count at the time.
-data Sent { bytes: List<u8>, first: Int, end: Int, recorded: Int }
+// A page on its way: its readings by their numbers, and the gauge's count at the time.
+data Sent { bytes: List<u8>, readings: Map<Int, Reading>, recorded: Int }
 
 // What the server should know, a reading at a time.
 type Model {
   levels: List<u16> = [],
-  saved: Set<Int> = Set(),
+  saved: Map<Int, Reading> = Map(),
   reported: Int = 0,    // The highest count in any datagram.
   summarized: Int = 0,  // The count in the latest summary.
   interval: Int = 60,   // The rate in the latest summary.
@@ -627,10 +633,27 @@ fn Model.status(self, number: Int) -> Str {
   if @reported > number - number % 4 + 32 { "lost" } else { "retrievable" }
 }
 
-fn Model.read_slot(self, gauge: Gauge, slot: Int) -> Sent? {
+// A correction shows in just this datagram, so one page can be sent in many versions.
+fn Model.read_slot(
+  self,
+  take gauge: Gauge,
+  slot: Int,
+  correction: Correction = Correction {},
+) -> Sent? {
   first = try List.filled_by(@levels.size, n => n).last_where(n => n % 32 == slot * 4)
-  end = min(first + 4, @levels.size)
-  Sent { bytes: gauge.page(u16(slot)), first, end, recorded: @levels.size }
+  var readings = Map<Int, Reading>()
+  for number in first..min(first + 4, @levels.size) {
+    var reading = Reading { time: u32(number * 60), level: @levels[number] }
+    if number - first >= correction.from {
+      reading.time += correction.seconds
+      reading.level += correction.millimeters
+      gauge.correct(number, reading)
+    }
+
+    readings[number] = reading
+  }
+
+  Sent { bytes: gauge.page(u16(slot)), readings, recorded: @levels.size }
 }
 
 // Waits for a new second to begin, so that a datagram that's sent at once arrives within it.
@@ -644,7 +667,9 @@ fn Model.deliver(edit self, sent: Sent) {
   expect transmit(sent.bytes).is_empty()
   if sent.recorded > @reported { @heard_at = now }
   @reported = max(@reported, sent.recorded)
-  for number in sent.first..sent.end { @saved.add(number) }
+  for number, reading in sent.readings {
+    if not @saved.has(number) { @saved[number] = reading }
+  }
 }
 
 // A page's highest level as of the latest summary, if it had been begun by then.
@@ -716,7 +741,8 @@ fn Model.line(self, verb: Str, numbers: [Int]) -> Text {
   run = "{first}-{numbers[numbers.size - 1]} {@status(first)}"
   until = "until {date(@heard_at + @seconds_left(first / 4))}"
   match (verb, @status(first), @peak(first / 4)) {
-    ("RECORD", "saved", _) => "{first} saved {date(first * 60)} {with_mark(@levels[first])}"
+    ("RECORD", "saved", _) =>
+      "{first} saved {date(@saved[first].time)} {with_mark(@saved[first].level)}"
     ("RECORD", "retrievable", some(peak)) if first < @summarized =>
       "{run} {until} peak {with_mark(peak)}"
     (_, "retrievable", _) => "{run} {until}"
@@ -795,6 +821,10 @@ test "the server agrees with a plain list of readings, however pages are delayed
           :set_pace(pace) => gauge.interval = pace.interval
           :summarize(pages_left) => model.summarize(edit gauge, pages_left)
           :send(slot) => if model.read_slot(gauge, slot) is some(sent) { model.deliver(sent) }
+          :send_corrected(slot, correction) => if model.read_slot(gauge, slot, correction)
+              is some(sent) {
+            model.deliver(sent)
+          }
           :delay(slot) => if model.read_slot(gauge, slot) is some(sent) { delayed.push(sent) }
           :deliver_delayed => if delayed.pop() is some(sent) { model.deliver(sent) }
           :read_range(back, length) => {
@@ -827,6 +857,39 @@ test "the record is right when a call breaks off after a page" (
     model.record(edit gauge, after.0, after.1)
     if model.read_slot(gauge, slot) is some(sent) { model.deliver(sent) }
     model.check_replies()
+  })
+}
+
+type Versions = List<(Place, Correction)> where 2 <= it.size <= 5
+
+// Generated steps seldom send one page several times, so this sends versions of a page that's
+// growing, each after so many more readings. They may arrive in reverse.
+test "each reading is saved as it first arrived, however its page is corrected" (
+  versions: Versions,
+  is_reversed: Bool,
+) {
+  with_server(() => {
+    var gauge = new_gauge(), model = Model {}, on_the_way = List<Sent>()
+    model.record(edit gauge, 1, :rising_flood)
+    model.summarize(edit gauge, 1)
+    for (count, correction) in versions {
+      model.record(edit gauge, count, :rising_flood)
+      on_the_way.push(model.read_slot(gauge, 0, correction) else panic("the slot has a page"))
+    }
+
+    if is_reversed { on_the_way.reverse() }
+    for sent in on_the_way {
+      disagrees = sent.readings.any((number, reading) => {
+        model.saved.get(number) is some(saved) and saved != reading
+      })
+
+      since = checkpoint()
+      model.deliver(sent)
+      model.check_replies()
+      expect since.was_logged("slot 0 of trip 0 disagreed") == disagrees
+    }
+
+    model.summarize(edit gauge, 1)
   })
 }
 

@@ -65,7 +65,7 @@ pub fn State.take_summary(
 }
 
 // A page is good if it's from the memory on record, its slot still held it by its own count, and
-// its readings fit in it, had been recorded, and agree with those that are saved.
+// its readings fit in it and had been recorded. What's already saved of it makes no difference.
 spec fn State.is_good(self, name: Name, upload: Upload) -> Bool {
   memory = upload.memory
   page = upload.trip * memory.slots + upload.slot
@@ -74,11 +74,10 @@ spec fn State.is_good(self, name: Name, upload: Upload) -> Bool {
     and ring.holds(memory, page, upload.recorded)
     and 1 <= upload.readings.size <= memory.page_size
     and page * memory.page_size + upload.readings.size <= upload.recorded
-    and if @pages.row((name, page)) is some(saved) {
-      saved.readings.is_prefix_of(upload.readings) or upload.readings.is_prefix_of(saved.readings)
-    } else {
-      true
-    }
+}
+
+spec fn State.saved_readings(self, name: Name, page: Int) -> [Reading] {
+  if @pages.row((name, page)) is some(saved) { saved.readings } else { [] }
 }
 
 // Files a page under the trip that the gauge found in the slot, whichever trip it was asked for.
@@ -95,17 +94,28 @@ pub fn State.take_upload(edit self, name: Name, upload: Upload, now: Moment) -> 
           and page == own_page
           and @gauges.row(name)?.memory == upload.memory
           and ring.holds(upload.memory, page, upload.recorded)
-          and @pages.row((other, page))?.readings == upload.readings
       }
     }
   }
 
-  // **A good page is saved,** with all of its readings, and any other is refused.
-  claim (result is none) == (old self).is_good(name, upload)
-  claim if result is none {
-    @pages.row((name, own_page)) is some(saved) and upload.readings.is_prefix_of(saved.readings)
+  // **A good page is filed.** Its saved readings stay as they are, and the rest are saved as the
+  // gauge gave them. Any other page is refused whole.
+  spec was_good = (old self).is_good(name, upload)
+  spec had = (old self).saved_readings(name, own_page)
+
+  claim (result is none) == was_good
+  claim if was_good {
+    has = @saved_readings(name, own_page)
+    has.size == max(had.size, upload.readings.size)
+      and had.is_prefix_of(has)
+      and every at in had.size..has.size { has[at] == upload.readings[at] }
   } else {
     @pages.contents() == (old @pages).contents()
+  }
+
+  // The harm: a gauge has sent all that it's known to hold of a page, and is asked for it again.
+  claim if was_good and @gauges.row(name) is some(known) and @lacks(name, own_page) {
+    upload.readings.size < known.memory.readings_in(own_page, known.recorded)
   }
 
   // **A higher count is kept,** even from a refused page, unless that's from another memory.
