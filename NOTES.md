@@ -8,7 +8,6 @@
 - **Can a wiped gauge keep its key?** It's allowed, but give it a new one along with its new name. A datagram doesn't say which record it's for, so with the old key, a late or replayed summary from before the wipe could begin the new record with the old memory, and the gauge would be refused again. Ruling that out would take a change to the protocol.
 - **Should a flood page that's still being written be fetched more than once in a call?** It is, whenever it has a new reading. With a reading and a page every 10 seconds, it took four of a call's eight pages, while routine pages went unfetched. The alternative is to put it last once it has been sent, which bends rule 3.
 - **Should a page be asked for if it's predicted to be gone before its turn?** It is, since the gauge may slow down, and rule 3 has no exception. The turn is wasted if it has gone. The alternative is to give the turn to a page that will still be there.
-- **What if a page disagrees with its saved readings,** as when a gauge corrects their times? It's logged and discarded, and goes on being requested while the gauge holds it. If it's a flood page, it takes a place in every request, and all of a one-page call. Its later readings end up lost. The alternatives are to keep just its new readings, or to stop asking for it.
 - **Should a count that's impossibly high be believed?** A gauge's signed count is, however far it jumps. One false count marks readings as lost, and later calls are refused until the gauge gets a new name. The alternative is to refuse a jump of more than a reading a second, which makes calls depend on the server's clock.
 - **What should happen when the server's memory is full?** Pages are logged and discarded, but summaries can still be saved, so a gauge spends its call sending the same pages and never gets code 4. The alternatives are to keep pages on disk only, or to refuse calls a little before the limit, which would also stop lost readings from being shown as lost.
 - **Should the log be limited?** Each copy of an overheard datagram that's refused writes a line, so an eavesdropper can grow the log by about 40 bytes a datagram. A limit would also hide real refusals, so for now, keep the log off the disk that has the records.
@@ -20,11 +19,14 @@
 4. A gauge is asked only for pages that it holds and we lack, once each in a request, and for no more than its call has time for.
 5. A saved reading is never changed or dropped, even by a crash.
 6. Nobody but the gauge itself can add to its record, or have its readings marked as lost.
+7. Once a good page has been filed, we lack none of the readings that it brought.
 
 ## Other rules
 - A lost reading becomes saved if its page was read in time and arrives late. It never becomes retrievable again.
 - A page that was only partly saved when it was overwritten keeps that part, and the rest is lost.
 - A page is filed even if it wasn't asked for.
+- A page that disagrees with its saved readings, in times or in levels, is still a good page. The saved readings stay, those beyond them are saved as the gauge gave them, and the log names the gauge, slot and trip. Like any other page, it's requested again only when the gauge holds readings in it that we lack.
+- A page that's refused is refused whole.
 - A summary is answered only after the pages that arrived ahead of it have been filed, so it doesn't ask again for what they brought. A page that the network delays past the summary may be asked for again.
 - A page that may vanish during the call is sent ahead of equally urgent ones, but never takes the place of a higher peak, or makes one wait past its predicted time.
 - One request takes at most half of the call's remaining pages, rounded up, so that there's time to ask again for a flood page that's lost on the way.

@@ -53,6 +53,8 @@ A summary with the same count as the last, and no higher a serial number, is a c
 
 If the page that was asked for has been overwritten, the gauge may send the one that replaced it, with that one's trip. If the slot was reused while it was being read, the count shows it, and the server discards the readings. The newest page may be partly full.
 
+A saved reading can't be corrected. If a page disagrees with what the server has saved of it, only the readings beyond those are saved.
+
 ### Request (kind 3)
 | Bytes | Field |
 |-|-|

@@ -51,7 +51,7 @@ The proofs take a gauge's signed word for its trips, counts, peaks and rate. The
 
 **Filing**
 - **No page is filed as the one it replaced.** A page is saved only under the slot and trip that came with it, and only if the slot still held that trip after the gauge had read it.
-- A page that's held, fits and agrees with what's saved is filed with all of its readings, unless the store fails. A page's higher count is kept even if the page is refused, unless it's from another memory.
+- **A page that's held and fits leaves none of its readings unsaved,** unless the store fails. Those that were already saved stay as they are, even if the page disagrees with them, and the rest are saved as the gauge gave them. Any other page is refused whole. A page's higher count is kept even if the page is refused, unless it's from another memory.
 - No change to the store alters or drops a saved reading, or turns a gauge's count back. The store also checks both at run time.
 
 **Requests.** These start from the summary's bytes and what's saved, and end at the slots and trips in the datagram that's sent.

@@ -165,14 +165,17 @@ table refusal_to_send(reason: SummaryRefusal) -> Refusal? {
 
 // A page that isn't saved is still missing, so the next request names it again.
 fn file_upload(station: Station, upload: Upload) {
-  refusal = database.change(
+  filing = database.change(
     rules.no_caller(),
     (state, tx) => state.take_upload(station.name, upload, tx.now),
   ) catch e {
     return Log.line("{station.name}: can't save a page: {e}")
   }
 
-  if refusal is some(reason) {
-    Log.line("{station.name}: slot {upload.slot} of trip {upload.trip} was refused: {reason.name}")
+  page: LogLine = "slot {upload.slot} of trip {upload.trip}"
+  match filing {
+    :filed => {}
+    :disagreed => Log.line("{station.name}: {page} disagreed with its saved readings")
+    :refused(reason) => Log.line("{station.name}: {page} was refused: {reason.name}")
   }
 }

@@ -54,7 +54,12 @@ pub type UploadRefusal =
   | other_memory  // It isn't from the memory that the record was begun with.
   | not_held      // By the gauge's own count, the slot doesn't hold that page.
   | wrong_size    // It has no readings, or more than the gauge has recorded in it.
-  | conflict      // It differs from readings that are already saved.
+
+// What became of a page.
+pub type Filing =
+  | filed
+  | disagreed  // It differs from its saved readings, so only those beyond them were filed.
+  | refused(UploadRefusal)
 
 pub type Gauge {
   pub readonly memory: Memory,

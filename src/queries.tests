@@ -19,7 +19,8 @@ fn sample() -> State {
   var state = State()
   state.take_summary("weir", summary(65, [1, 2_500, 3, 4]), flood_level: 162, now: Moment.epoch())
   for (page, count) in [(1, 10), (2, 10), (6, 3)] {
-    expect state.take_upload("weir", upload(page, count, page * 10 + count), Moment.epoch()) is none
+    expect state.take_upload("weir", upload(page, count, page * 10 + count), Moment.epoch())
+      == :filed
   }
 
   state
@@ -59,7 +60,7 @@ test "a record has each saved reading, and each retrievable page's peak" {
 
 test "a page that no summary has covered has no peak" {
   var state = sample()
-  expect state.take_upload("weir", upload(5, 10, recorded: 72), Moment.epoch()) is none
+  expect state.take_upload("weir", upload(5, 10, recorded: 72), Moment.epoch()) == :filed
   expect reply(state, "RECORD weir 70") == ["70-71 retrievable until 1970-01-01T00:38:00Z", "END"]
 }
 

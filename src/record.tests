@@ -10,10 +10,10 @@ fn sample() -> State {
   }
 
   for (page, count) in [(2, 10), (3, 4), (11, 10), (13, 2)] {
-    expect state.take_upload("weir", upload(page, count, page * 10 + count), now) is none
+    expect state.take_upload("weir", upload(page, count, page * 10 + count), now) == :filed
   }
 
-  expect state.take_upload("weir-2", upload(5, 10, 60), now) is none
+  expect state.take_upload("weir-2", upload(5, 10, 60), now) == :filed
   state
 }
 

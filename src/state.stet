@@ -1,7 +1,7 @@
 // The stored data, and the rules that every change to it has to follow.
 import server/saved_state
 import server/store
-import ./gauges { Gauge, Level, Name, Reading, Summary, Upload, UploadRefusal }
+import ./gauges { Filing, Gauge, Level, Name, Reading, Summary, Upload }
 import ./plan { Missing }
 import ./ring { PageNumber }
 
@@ -82,7 +82,7 @@ spec fn State.saved_readings(self, name: Name, page: Int) -> [Reading] {
 
 // Files a page under the trip that the gauge found in the slot, whichever trip it was asked for.
 // A refusal is returned and isn't a failure, because the gauge's count is worth saving even then.
-pub fn State.take_upload(edit self, name: Name, upload: Upload, now: Moment) -> UploadRefusal? {
+pub fn State.take_upload(edit self, name: Name, upload: Upload, now: Moment) -> Filing {
   // **Trips.** Only the page of the upload's own slot and trip can change, and only if the slot
   // still held that page when the gauge had finished reading it.
   spec own_page = upload.trip * upload.memory.slots + upload.slot
@@ -103,7 +103,7 @@ pub fn State.take_upload(edit self, name: Name, upload: Upload, now: Moment) -> 
   spec was_good = (old self).is_good(name, upload)
   spec had = (old self).saved_readings(name, own_page)
 
-  claim (result is none) == was_good
+  claim (result is not :refused(_)) == was_good
   claim if was_good {
     has = @saved_readings(name, own_page)
     has.size == max(had.size, upload.readings.size)
@@ -112,6 +112,11 @@ pub fn State.take_upload(edit self, name: Name, upload: Upload, now: Moment) -> 
   } else {
     @pages.contents() == (old @pages).contents()
   }
+
+  claim (result is :disagreed)
+    == (was_good
+      and not had.is_prefix_of(upload.readings)
+      and not upload.readings.is_prefix_of(had))
 
   // The harm: a gauge has sent all that it's known to hold of a page, and is asked for it again.
   claim if was_good and @gauges.row(name) is some(known) and @lacks(name, own_page) {
@@ -126,25 +131,28 @@ pub fn State.take_upload(edit self, name: Name, upload: Upload, now: Moment) -> 
     @gauges.row(name) == (old @gauges).row(name)
   }
 
-  var gauge = @gauges.get(name) else return :no_summary
-  if upload.memory != gauge.memory { return :other_memory }
+  var gauge = @gauges.get(name) else return :refused(:no_summary)
+  if upload.memory != gauge.memory { return :refused(:other_memory) }
   if upload.recorded > gauge.recorded {
     gauge.take_count(upload.recorded, now)
     @gauges.put(name, gauge)
   }
 
-  page = upload.memory.page_in(upload.slot, upload.trip, upload.recorded) else return :not_held
+  page =
+    upload.memory.page_in(upload.slot, upload.trip, upload.recorded) else return :refused(:not_held)
   size = upload.readings.size
-  if not (1 <= size <= upload.memory.readings_in(page, upload.recorded)) { return :wrong_size }
-
-  if @pages.get((name, page)) is some(saved) {
-    shared = min(size, saved.readings.size)
-    if upload.readings[..shared] != saved.readings[..shared] { return :conflict }
-    if size == shared { return none }
+  if not (1 <= size <= upload.memory.readings_in(page, upload.recorded)) {
+    return :refused(:wrong_size)
   }
 
-  @pages.put((name, page), Page { readings: upload.readings })
-  none
+  saved = @pages.get((name, page)) else Page { readings: [] }
+  shared = min(size, saved.readings.size)
+  agrees = upload.readings[..shared] == saved.readings[..shared]
+  if size > shared {
+    @pages.put((name, page), Page { readings: saved.readings[..] + upload.readings[shared..] })
+  }
+
+  if agrees { :filed } else { :disagreed }
 }
 
 // Returns how many of a page's readings are saved.

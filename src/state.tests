@@ -8,66 +8,66 @@ fn sample() -> State {
   state
 }
 
-fn State.file(edit self, sent: Upload) -> UploadRefusal? {
-  @take_upload("weir", sent, Moment.epoch())
-}
+fn State.file(edit self, sent: Upload) -> Filing { @take_upload("weir", sent, Moment.epoch()) }
 
 fn State.saved(self, page: PageNumber) -> List<Reading>? { @pages.get(("weir", page))?.readings }
 
 test "a page that replaced the one that was asked for is filed as itself" {
   var state = sample()
-  expect state.file(upload(4, 2, recorded: 42)) is none
+  expect state.file(upload(4, 2, recorded: 42)) == :filed
   expect state.saved(0) is none and state.saved(4) == readings(40, 2)
 }
 
 test "a page whose slot was reused while it was read isn't filed, but its count is kept" {
   var state = sample()
   torn = Upload { ..upload(0, 10, recorded: 41), readings: readings(40, 1) + readings(1, 9) }
-  expect state.file(torn) == :not_held
+  expect state.file(torn) == :refused(:not_held)
   expect state.pages.size() == 0 and state.gauges.get("weir")?.recorded == 41
 }
 
 test "a page that was read in time is filed, even if news of its overwriting came first" {
   var state = sample()
   state.take_summary("weir", summary(41, [4, 5]), flood_level, Moment.epoch())
-  expect state.file(upload(0, 10, recorded: 40)) is none
+  expect state.file(upload(0, 10, recorded: 40)) == :filed
   expect state.saved(0) == readings(0, 10) and state.gauges.get("weir")?.recorded == 41
 }
 
 test "a page that's still being written grows, and a late copy doesn't shrink it" {
   var state = sample()
   for count in [5, 8, 8, 5] {
-    expect state.file(upload(3, count, recorded: 30 + count)) is none
+    expect state.file(upload(3, count, recorded: 30 + count)) == :filed
   }
 
   expect state.saved(3) == readings(30, 8)
 }
 
-test "a page that differs from what's saved is refused" {
+test "a page that differs from what's saved adds only the readings beyond it" {
   var state = sample()
-  expect state.file(upload(3, 5, recorded: 35)) is none
-  different = Upload { ..upload(3, 0, recorded: 38), readings: readings(70, each(3, 5, 8)) }
-  expect state.file(different) == :conflict
-  expect state.saved(3) == readings(30, 5)
+  expect state.file(upload(3, 5, recorded: 35)) == :filed
+  (sent, added) = each((3, 0), (5, 0), (8, 3))
+  different = Upload { ..upload(3, 0, recorded: 38), readings: readings(70, sent) }
+  expect state.file(different) == :disagreed
+  expect state.saved(3) == readings(30, 5) + readings(75, added)
 }
 
 test "a page that can't be in the gauge's memory is refused" {
   var state = sample()
-  expect state.file(upload(0, 0, recorded: 35)) == :wrong_size
-  expect state.file(upload(0, 11, recorded: 35)) == :wrong_size
-  expect state.file(upload(3, 6, recorded: 35)) == :wrong_size
-  expect state.file(upload(4, 1, recorded: 35)) == :not_held
+  expect state.file(upload(0, 0, recorded: 35)) == :refused(:wrong_size)
+  expect state.file(upload(0, 11, recorded: 35)) == :refused(:wrong_size)
+  expect state.file(upload(3, 6, recorded: 35)) == :refused(:wrong_size)
+  expect state.file(upload(4, 1, recorded: 35)) == :refused(:not_held)
 
   wiped = Upload { ..upload(0, 10, recorded: 36), memory: Memory { ..small_memory, id: 8 } }
-  expect state.file(wiped) == :other_memory
-  expect state.take_upload("ford", upload(0, 10, recorded: 35), Moment.epoch()) == :no_summary
+  expect state.file(wiped) == :refused(:other_memory)
+  expect state.take_upload("ford", upload(0, 10, recorded: 35), Moment.epoch())
+    == :refused(:no_summary)
   expect state.pages.size() == 0 and state.gauges.get("weir")?.recorded == 35
 }
 
 test "a page is missing while the gauge holds a reading of it that isn't saved" {
   var state = sample()
-  expect state.file(upload(2, 10, recorded: 35)) is none
-  expect state.file(upload(3, 5, recorded: 35)) is none
+  expect state.file(upload(2, 10, recorded: 35)) == :filed
+  expect state.file(upload(3, 5, recorded: 35)) == :filed
   expect state.missing_pages("weir").map(it => it.page) == [0, 1]
 
   state.take_summary("weir", summary(42, [2_000, 5]), flood_level, Moment.epoch())
@@ -81,7 +81,7 @@ test "a page is missing while the gauge holds a reading of it that isn't saved" 
 // Returns whether the store's rules allow an edit, once half of page 3 is saved.
 fn is_allowed(make_edit: fn(edit State)) -> Bool {
   var before = sample()
-  expect before.file(upload(3, 5, recorded: 35)) is none
+  expect before.file(upload(3, 5, recorded: 35)) == :filed
 
   var after = copy before, tx = saved_state.fake_tx("", Moment.epoch())
   make_edit(edit after)
