@@ -3,7 +3,8 @@ import sha256
 import tasks
 import time
 import server/scenarios {
-  checkpoint, kill, power_loss, send_sigterm, set_disk_fault, start, udp_connect_to, write_bytes,
+  checkpoint, kill, power_loss, send_sigterm, set_disk_fault, start, udp_connect_to, wait,
+  write_bytes,
 }
 import /demo/radio
 import /demo/simulated { Answer, Gauge, Reading }
@@ -172,10 +173,10 @@ test "a stranger gets no reply, and changes nothing" {
   })
 }
 
-// Sends 500 copies of a datagram at once.
-fn send_burst(datagram: [u8]) {
+// Sends copies of a datagram, all at once.
+fn send_burst(datagram: [u8], copies: Int = 500) {
   :ok(socket) = Udp.connect("127.0.0.1", 8091) else panic("there's no socket")
-  for _ in 0..500 { expect Udp.write(socket, datagram) is :sent }
+  for _ in 0..copies { expect Udp.write(socket, datagram) is :sent }
 }
 
 test "a stranger's noise doesn't keep a gauge from being answered" {
@@ -347,8 +348,9 @@ fn quarter_hourly(number: Int, level: u16, ahead: Int = 60) -> Reading {
   Reading { time: u32(1_700_000_000 + number * 900 + ahead), level }
 }
 
-// Gauge g corrects its clock in the middle of a flood's page. Returns its first summary.
-fn rescue_corrected_crest() -> List<u8> {
+// Gauge g corrects its clock in the middle of a flood's page. Returns what a stranger overheard:
+// its first summary, and one of the server's answers.
+fn rescue_corrected_crest() -> (List<u8>, List<u8>) {
   var gauge = Gauge(1, key_of(1), slots: 8, page_size: 4)
   for number in 0..28 { gauge.record(quarter_hourly(number, 500, ahead: 0)) }
   gauge.record(quarter_hourly(28, 2_500, ahead: 0))
@@ -398,11 +400,41 @@ fn rescue_corrected_crest() -> List<u8> {
   expect transmit(signed(torn, 1)).is_empty()
   expect since.was_logged("slot 0 of trip 1 was refused: not_held")
   expect ask("COVERAGE g 0 35") == ["0-33 saved", "34-35 lost", "END"]
-  at_first.summary(1_000, 1_000)
+  (at_first.summary(1_000, 1_000), transmit(gauge.summary(0, 1_000)))
 }
 
 test "a crest is saved from a page whose earlier times were corrected, and other pages follow" {
   with_gauge_g(() => { _ = rescue_corrected_crest() })
+}
+
+test "replays get ten lines a minute for each gauge and reason, and are answered as ever" {
+  with_gauge_g(() => {
+    (first_summary, answer) = rescue_corrected_crest()
+    malformed = `"g": a signed datagram is malformed`
+    var since = checkpoint()
+    send_burst(answer, copies: 100)
+    wait(1s)
+    expect since.log_lines().size == 10 and since.log_lines().all(line => line == malformed)
+
+    since = checkpoint()
+    var listener = Gauge(1, key_of(1), 8, 4)
+    listener.serial = 1
+    for _ in 0..12 {
+      expect listener.read_answer(transmit(first_summary)) == :refusal(2)
+    }
+
+    expect since.log_lines().size == 10
+    expect since.log_lines().all(line => line == `"g": a summary was refused: went_back`)
+
+    since = checkpoint()
+    expect transmit(signed(new_gauge(2).page(0)[..20], 2)).is_empty()
+    expect since.log_lines() == [`"ford": a signed datagram is malformed`]
+
+    since = checkpoint()
+    wait(1m)
+    expect transmit(answer).is_empty()
+    expect since.log_lines() == ["{malformed} (90 like it were left out)"]
+  })
 }
 
 test "a call carries on after a power failure" {
