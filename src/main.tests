@@ -950,6 +950,145 @@ test "no copy of a gauge's own datagrams gets an answer that it would act on" (e
   })
 }
 
+// The datagrams that a gauge on record can have logged, and the reason that's in each one's line.
+table Fault       | reason: Str {
+  cut_short       | "malformed"
+  servers_answer  | "malformed"
+  earlier_summary | "went_back"
+  spare_peak      | "wrong_peaks"
+  wiped_summary   | "other_memory"
+  wiped_page      | "other_memory"
+  reused_slot     | "not_held"
+  unknown_slot    | "not_held"
+  empty_page      | "wrong_size"
+  corrected_page  | "disagreed"
+}
+
+// Has a gauge call, and returns a datagram of its own for each fault.
+fn faulty_datagrams(id: u32) -> Map<Fault, List<u8>> {
+  var gauge = flooded_gauge(id), wiped = copy gauge
+  wiped.memory_id = 2
+  earlier = gauge.summary(0, 1_000)
+  gauge.add(1)
+  reply = transmit(gauge.summary(0, 1_000))
+  gauge.send_page(7)
+  gauge.correct(28, Reading { time: 0, level: 0 })
+  next = gauge.summary(0, 1_000)
+  page = gauge.page(7)
+  Map.of(
+    Fault.all,
+    fault => (
+      fault,
+      match fault {
+        :cut_short => signed(page[..20], id)
+        :servers_answer => copy reply
+        :earlier_summary => copy earlier
+        :spare_peak => signed(concat([next[..next.size - 32], [0, 0]]), id)
+        :wiped_summary => wiped.summary(0, 1_000)
+        :wiped_page => wiped.page(7)
+        :reused_slot => signed(concat([page[..21], [0, 0], page[23..page.size - 32]]), id)
+        :unknown_slot => signed(concat([page[..21], [0, 8], page[23..page.size - 32]]), id)
+        :empty_page => signed(page[..27], id)
+        :corrected_page => copy page
+      },
+    ),
+  )
+}
+
+// Each is a multiple of 7 seconds, so that no burst comes just as a minute ends.
+table Pause | seconds: Int {
+  brief     | 7
+  half      | 28
+  nearly    | 56
+  over      | 63
+}
+
+type Copies = Int where 1 <= it <= 15
+data Replay { is_second_fault: Bool, is_ford: Bool, copies: Copies, pause: Pause }
+type Replays = List<Replay> where it.size <= 12
+
+// One gauge's datagrams for one reason: when each came, and whether it got a line.
+type History = List<(Int, Bool)>
+
+// Returns none if a datagram should get no line, and otherwise how many its line should own up to.
+fn expected_line(earlier: History, second: Int) -> Int? {
+  var began = -60
+  for (came, _) in earlier {
+    if came >= began + 60 { began = came }
+  }
+
+  if second < began + 60 and earlier.count(((came, _)) => came >= began) >= 10 { return none }
+  earlier.size - 1 - (earlier.find_last_where(((_, was_written)) => was_written) else -1)
+}
+
+// Two faults are drawn for each run, so that they come up often enough to reach the limit.
+test "the log has just the lines that the limit allows, whatever is replayed and when" (
+  faults: (Fault, Fault),
+  replays: Replays,
+) {
+  with_server(() => {
+    (weir, ford) = (faulty_datagrams(1), faulty_datagrams(2))
+    var histories = Map<(Text, Text), History>(), second = 0
+    for replay in replays {
+      fault = if replay.is_second_fault { faults.1 } else { faults.0 }
+      name = if replay.is_ford { "ford" } else { "weir" }
+      edit history = histories.get_or_insert((name, fault.reason), [])
+      var expected = List<Int>()
+      for _ in 0..replay.copies {
+        line = expected_line(history, second)
+        history.push((second, line is not none))
+        if line is some(left_out) { expected.push(left_out) }
+      }
+
+      since = checkpoint()
+      send_burst(if replay.is_ford { ford[fault] } else { weir[fault] }, replay.copies)
+      wait(Duration.from_seconds(replay.pause.seconds))
+      second += replay.pause.seconds
+      lines = since.log_lines()
+      expect lines.all(line => line.contains(name) and line.contains(fault.reason))
+      expect lines.map(line => left_out_by(line)) == expected
+    }
+  })
+}
+
+fn left_out_by(line: Str) -> Int {
+  note = line.cut('(').1 else return 0
+  note.cut(' ').0.to_int() else panic("the line is garbled")
+}
+
+test "the pages of a gauge that has sent no summary get ten lines, whatever their slots" {
+  with_server(() => {
+    gauge = flooded_gauge()
+    wait(1s)  // Startup has lines of its own.
+    since = checkpoint()
+    for page in 0..16 { gauge.send_page(page) }
+    expect since.log_lines().size == 10
+    expect since.log_lines().all(line => line.ends_with("no_summary"))
+  })
+}
+
+test "while the disk fails, replays get ten lines a minute, and each summary gets its refusal" {
+  with_server(() => {
+    var gauge = flooded_gauge()
+    expect gauge.wanted(1) == [7]
+    since = checkpoint()
+    set_disk_fault(each(:full, :error))
+    for _ in 0..12 { expect gauge.summarize(1) == :refusal(4) }
+    expect since.log_lines().count(line => line.contains("can't save")) == 10
+
+    // The store has said its own piece by now, and doesn't repeat it for each datagram.
+    later = checkpoint()
+    send_burst(gauge.page(7), copies: 100)
+    wait(1s)
+    expect later.log_lines() == []
+
+    wait(1m)
+    gauge.send_page(7)
+    expect later.log_lines().filter(line => line.contains("can't save")).map(it => left_out_by(it))
+      == [102]
+  })
+}
+
 type Hydrograph = List<Water> where 4 <= it.size <= 12
 
 // Generated steps seldom leave many floods missing at once, so this gives each page its own water.
