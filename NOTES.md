@@ -10,7 +10,7 @@
 - **Should a page be asked for if it's predicted to be gone before its turn?** It is, since the gauge may slow down, and rule 3 has no exception. The turn is wasted if it has gone. The alternative is to give the turn to a page that will still be there.
 - **Should a count that's impossibly high be believed?** A gauge's signed count is, however far it jumps. One false count marks readings as lost, and later calls are refused until the gauge gets a new name. The alternative is to refuse a jump of more than a reading a second, which makes calls depend on the server's clock.
 - **What should happen when the server's memory is full?** Pages are logged and discarded, but summaries can still be saved, so a gauge spends its call sending the same pages and never gets code 4. The alternatives are to keep pages on disk only, or to refuse calls a little before the limit, which would also stop lost readings from being shown as lost.
-- **Should the log be limited?** Each copy of an overheard datagram that's refused writes a line, so an eavesdropper can grow the log by about 40 bytes a datagram. A limit would also hide real refusals, so for now, keep the log off the disk that has the records.
+- **Do a summary and a page that fail in the same way have one reason in the log's limit, or two?** One, since only the reason is meant to count. So `other_memory` is one reason for both, and so is any failure to save. A burst of such pages can then keep a summary's line out of that minute. The alternative is to count them apart, which allows twice the lines for those two reasons.
 
 ## Rules that must always hold
 1. A page from a later trip around the memory is never filed as the earlier page it replaced.
@@ -20,6 +20,7 @@
 5. A saved reading is never changed or dropped, even by a crash.
 6. Nobody but the gauge itself can add to its record, or have its readings marked as lost.
 7. Once a good page has been filed, we lack none of the readings that it brought.
+8. No stream of datagrams makes the log grow faster than the limit in README.md.
 
 ## Other rules
 - A lost reading becomes saved if its page was read in time and arrives late. It never becomes retrievable again.

@@ -35,6 +35,13 @@ The file in `--gauges` lists the gauges, as demo/gauges.json does, and is read a
 
 Records are saved in `--data`, and are also all held in memory, at about 7 bytes a reading or more. Once three quarters of `STET_MEMORY` (by default, the machine's memory) is in use, no more pages are saved, and only the log says so. Queries need no sign-in, so give `--queries` an address that only those who may read the records can reach.
 
+### The log
+The log goes to standard error. A signed datagram gets a line if it's malformed or refused, disagrees with saved readings, or can't be saved. Anyone can replay one that they overheard, so **each gauge gets at most 10 lines a minute for each reason.** The first is written at once and begins the minute, and the first after that minute begins the next. If any were left out, the next line that's written for that gauge and reason says how many, though a restart forgets the count:
+
+    "ash-bridge": a signed datagram is malformed (90 like it were left out)
+
+The reasons are `malformed`, `disagreed`, a failure to save, and each of the refusals: `other_memory`, `went_back`, `wrong_peaks`, `no_summary`, `not_held` and `wrong_size`. Slots, trips and other details don't make a new reason. Only the log is limited, so every datagram is still filed and answered.
+
 ## Queries
 A query is one line, by TCP. The first and last reading numbers are optional, and both are included.
 
@@ -68,7 +75,12 @@ The proofs take a gauge's signed word for its trips, counts, peaks and rate. The
 - A record is changed only by a message that's signed with that gauge's key, and each of its numbers is read from where PROTOCOL.md puts it. That doesn't say who sent it, so a copy of a signed datagram counts too (see NOTES.md on wiped gauges). Signatures use Stet's own HMAC, which no cryptographer has reviewed.
 - Once the keys are loaded, they're read only to check or make a signature, and the rest of an answer doesn't depend on them.
 
+**The log**
+- **A line is left out just when its gauge and reason have had 10 in the current minute,** and each one that's left out is counted once, for the next that's written. However the datagrams are timed, no 60 seconds have more than 20 such lines, from the end of one minute and the start of the next.
+- The code that handles datagrams has no other way to write to the log. That leaves out the lines that Stet's own libraries write, about the disk, the memory or a panic.
+
 ## What's only tested
+- That each datagram's line is counted under the right gauge and reason, by a clock that doesn't go back, and what the line says. Also that a failing disk doesn't make the store log each datagram.
 - That a well-formed datagram is accepted, which code a refusal has, that a copy gets no answer, and that an answer goes back to its sender with the gauge's id.
 - That a page which arrives just ahead of a summary isn't asked for again.
 - That a request is as long as it may be, and so that a whole call fetches all that it has time for.
@@ -86,6 +98,7 @@ The whole server is compared with a plain model: each request's exact order, and
 | plan, request | which pages to ask for, and the claims from a summary to its request |
 | state, record | the saved tables, filing pages, and each reading's status |
 | wire, calls, arrivals | the gauges' datagrams, the UDP loop, and the order that they came in |
+| troubles | the log's lines about datagrams, and their limit |
 | queries | the hydrologists' side |
 | stations, main | the list of gauges, and startup |
 

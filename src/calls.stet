@@ -6,11 +6,12 @@ import tasks
 import server/rules
 import server/saved_state
 import ./arrivals { Arrivals, Place }
-import ./gauges { Summary, SummaryRefusal, Upload }
+import ./gauges { Summary, SummaryRefusal, Upload, UploadRefusal }
 import ./plan { Call }
 import ./request
 import ./state { database }
 import ./stations { Station, Stations }
+import ./troubles { Reason, Troubles }
 import ./wire { Answer, Message, Refusal }
 
 // A message, and the gauge that it's from.
@@ -22,7 +23,10 @@ type Received { sender: net.Peer, authentic: Authentic, place: Place }
 
 // Gives each datagram a task of its own, until it's canceled or the socket fails.
 pub fn serve(socket: net.Socket, known: Stations, horizon: Duration) {
-  with Arrivals = arrivals.Lines() {
+  // No datagram gets a line past the log's limit. The store words its own lines, about the disk.
+  claim never uses Log except [troubles.report, saved_state.Database.change]
+
+  with Arrivals = arrivals.Lines(), Troubles = troubles.Tallies() {
     tasks.workers<Received>(
       limits: tasks.request_limits,
       () => receive(socket, known),
@@ -62,7 +66,7 @@ fn authenticate(datagram: [u8], known: Stations) -> Authentic? {
   station = try known.get(try wire.claimed_gauge(datagram))
   signed = try wire.verify(datagram, station.key.expose())
   message = wire.decode(signed) catch wire.Malformed(_) {
-    Log.line("{station.name}: a signed datagram is malformed")
+    troubles.report(station, :malformed, "a signed datagram is malformed")
     return none
   }
 
@@ -142,12 +146,12 @@ fn answer_summary(station: Station, summary: Summary, call: Call, horizon: Durat
   }) catch e {
     match e {
       SummaryRefusal(reason) => {
-        refusal = try refusal_to_send(reason)
-        Log.line("{station.name}: a summary was refused: {reason.name}")
+        (refusal, trouble) = try turn_away(reason)
+        troubles.report(station, trouble, "a summary was refused: {reason.name}")
         return :refused(refusal)
       }
       error.Error(failure) => {
-        Log.line("{station.name}: can't save a summary: {failure}")
+        troubles.report(station, :cannot_save, "can't save a summary: {failure}")
         return :refused(:cannot_save)
       }
     }
@@ -156,10 +160,11 @@ fn answer_summary(station: Station, summary: Summary, call: Call, horizon: Durat
   :request(pages)
 }
 
-table refusal_to_send(reason: SummaryRefusal) -> Refusal? {
-  :other_memory => :other_memory
-  :went_back    => :went_back
-  :wrong_peaks  => :wrong_peaks
+// What the gauge is told, and the reason that the log's line is counted under.
+table turn_away(reason: SummaryRefusal) -> (Refusal, Reason)? {
+  :other_memory => (:other_memory, :other_memory)
+  :went_back    => (:went_back, :went_back)
+  :wrong_peaks  => (:wrong_peaks, :wrong_peaks)
   :repeated     => none  // The first copy has had its answer.
 }
 
@@ -169,13 +174,21 @@ fn file_upload(station: Station, upload: Upload) {
     rules.no_caller(),
     (state, tx) => state.take_upload(station.name, upload, tx.now),
   ) catch e {
-    return Log.line("{station.name}: can't save a page: {e}")
+    return troubles.report(station, :cannot_save, "can't save a page: {e}")
   }
 
   page: LogLine = "slot {upload.slot} of trip {upload.trip}"
   match filing {
     :filed => {}
-    :disagreed => Log.line("{station.name}: {page} disagreed with its saved readings")
-    :refused(reason) => Log.line("{station.name}: {page} was refused: {reason.name}")
+    :disagreed => troubles.report(station, :disagreed, "{page} disagreed with its saved readings")
+    :refused(reason) =>
+      troubles.report(station, counted_under(reason), "{page} was refused: {reason.name}")
   }
+}
+
+table counted_under(reason: UploadRefusal) -> Reason {
+  :no_summary   => :no_summary
+  :other_memory => :other_memory
+  :not_held     => :not_held
+  :wrong_size   => :wrong_size
 }
