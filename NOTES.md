@@ -1,15 +1,6 @@
 # Notes
 
 ## Open questions
-- **Which comes first: a flood page that can wait, or a routine page that's about to be overwritten?** The spec asks for both first, and values flood peaks most. The flood page wins, because a gauge in a flood may never call again. So a short call can lose a routine page to save a flood page that a later call could have fetched. So can a call that has time for both, if the routine page vanishes while the floods are being sent.
-- **How soon is "about to be overwritten"?** The spec doesn't say. A page is endangered if, at the current rate, it may be gone within 48 hours of the call's end. The operator can change that time.
-- **Is a page lost once its predicted time has passed?** Not until the gauge shows it, since the river may have fallen and the gauge slowed down. Till then it's retrievable, with a time that's in the past.
-- **What if a gauge's memory is wiped or replaced?** Its reading numbers start again, so its calls are refused until the operator gives it a new name, which begins a new record. The old record stays as its last call left it, even the part that's retrievable.
-- **Can a wiped gauge keep its key?** It's allowed, but give it a new one along with its new name. A datagram doesn't say which record it's for, so with the old key, a late or replayed summary from before the wipe could begin the new record with the old memory, and the gauge would be refused again. Ruling that out would take a change to the protocol.
-- **Should a flood page that's still being written be fetched more than once in a call?** It is, whenever it has a new reading. With a reading and a page every 10 seconds, it took four of a call's eight pages, while routine pages went unfetched. The alternative is to put it last once it has been sent, which bends rule 3.
-- **Should a page be asked for if it's predicted to be gone before its turn?** It is, since the gauge may slow down, and rule 3 has no exception. The turn is wasted if it has gone. The alternative is to give the turn to a page that will still be there.
-- **Should a count that's impossibly high be believed?** A gauge's signed count is, however far it jumps. One false count marks readings as lost, and later calls are refused until the gauge gets a new name. The alternative is to refuse a jump of more than a reading a second, which makes calls depend on the server's clock.
-- **What should happen when the server's memory is full?** Pages are logged and discarded, but summaries can still be saved, so a gauge spends its call sending the same pages and never gets code 4. The alternatives are to keep pages on disk only, or to refuse calls a little before the limit, which would also stop lost readings from being shown as lost.
 - **Do a summary and a page that fail in the same way have one reason in the log's limit, or two?** One, since only the reason is meant to count. So `other_memory` is one reason for both, and so is any failure to save. A burst of such pages can then keep a summary's line out of that minute. The alternative is to count them apart, which allows twice the lines for those two reasons.
 
 ## Rules that must always hold
@@ -23,6 +14,14 @@
 8. No stream of datagrams makes the log grow faster than the limit in README.md.
 
 ## Other rules
+- A flood page that can wait goes before an endangered routine page, even if the routine page is lost by it.
+- A page is endangered if, at the current rate, it may be gone within the horizon of the call's end. The horizon is 48 hours by default.
+- A page is lost only once the gauge shows it. Till then it's retrievable, even with a time that's in the past, and it's requested even if it's predicted to be gone before its turn.
+- A flood page that's still growing may be fetched more than once in a call, whenever it has a new reading.
+- A signed count is believed, however far it jumps. So one false count marks readings as lost, and later calls are refused until the gauge gets a new name.
+- For now, a wiped gauge needs a new name, which begins a new record, and its calls are refused until it has one. The old record stays as its last call left it, even the part that's retrievable.
+- A wiped gauge should also have a new key. With the old one, a late or replayed summary from before the wipe could begin the new record with the old memory, and the gauge would be refused again.
+- With the server's memory full, pages are discarded and logged, as README.md warns. Summaries can still be saved, so a gauge goes on being asked for those pages, and doesn't get code 4.
 - A lost reading becomes saved if its page was read in time and arrives late. It never becomes retrievable again.
 - A page that was only partly saved when it was overwritten keeps that part, and the rest is lost.
 - A page is filed even if it wasn't asked for.
