@@ -198,6 +198,7 @@ type Noise =
   | latest_summary
   | earlier_summary
   | saved_page
+  | disagreeing_page
   | refused_page
 
 // Has a gauge call, so that there's something to overhear, and returns the datagram.
@@ -219,6 +220,10 @@ fn Noise.prepare(self, bytes: [u8]) -> List<u8> {
     :latest_summary => latest
     :earlier_summary => earlier
     :saved_page => gauge.page(7)
+    :disagreeing_page => {
+      gauge.correct(28, Reading { time: 0, level: 0 })
+      gauge.page(7)
+    }
     :refused_page => wiped.page(7)
   }
 }
@@ -566,6 +571,23 @@ test "one slot's datagrams from two trips, arriving at once, are each filed as t
     _ = simulate(only: [], () => tasks.map_index(4, i => transmit(datagrams[i], "radio-{i}")))
     expect coverage() == "0-3 saved, 4-31 retrievable, 32-35 saved, END"
     expect ask("RECORD weir 0 0") == ["0 saved 1970-01-01T00:00:00Z 500", "END"]
+  })
+}
+
+test "of two versions of a page that arrive at once, one is saved first and the other adds to it" {
+  with_server(() => {
+    var gauge = new_gauge()
+    gauge.add(1)
+    expect gauge.wanted(1) == [0]
+    shorter = gauge.page(0)
+    gauge.correct(0, Reading { time: 0, level: 600 })
+    gauge.add(1, level: 700)
+    datagrams = [shorter, gauge.page(0)]
+    _ = simulate(only: [], () => tasks.map_index(2, i => transmit(datagrams[i], "radio-{i}")))
+    [first, second, _] = ask("RECORD weir") else panic("the page has two readings")
+    expect first.ends_with(" 500") or first.ends_with(" 600")
+    expect second == "1 saved 1970-01-01T00:01:00Z 700"
+    expect gauge.wanted(1) == []
   })
 }
 
