@@ -123,6 +123,7 @@ fn hurry(edit pages: List<Missing>, call: Call, danger: Duration) {
     while at > 0
         and is_due_sooner(pages[at], pages[at - 1], call, danger)
         and pages[at - 1].can_wait_for(at, call) {
+      // Each swap keeps the order fair. The prover can find this itself, but it's why this works.
       invariant is_permutation(pages, old pages) and is_fair(pages, call, danger)
 
       pages.swap(at - 1, at)
