@@ -58,7 +58,7 @@ The proofs take a gauge's signed word for its trips, counts, peaks and rate. The
 
 **Filing**
 - **No page is filed as the one it replaced.** A page is saved only under the slot and trip that came with it, and only if the slot still held that trip after the gauge had read it.
-- **A page that's held and fits leaves none of its readings unsaved,** unless the store fails. Those that were already saved stay as they are, even if the page disagrees with them, and the rest are saved as the gauge gave them. Any other page is refused whole. A page's higher count is kept even if the page is refused, unless it's from another memory.
+- **A good page leaves none of its readings unsaved,** unless the store fails. A page is good if it's from the memory on record, is held and fits. Readings that were already saved stay as they are, even if the page disagrees with them, and the rest are saved as the gauge gave them. Any other page is refused whole. A page's higher count is kept even if the page is refused, unless it's from another memory.
 - No change to the store alters or drops a saved reading, or turns a gauge's count back. The store also checks both at run time.
 
 **Requests.** These start from the summary's bytes and what's saved, and end at the slots and trips in the datagram that's sent.
@@ -76,7 +76,7 @@ The proofs take a gauge's signed word for its trips, counts, peaks and rate. The
 - Once the keys are loaded, they're read only to check or make a signature, and the rest of an answer doesn't depend on them.
 
 **The log**
-- **A line is left out just when its gauge and reason have had 10 in the current minute,** and each one that's left out is counted once, for the next that's written. However the datagrams are timed, no 60 seconds have more than 20 such lines, from the end of one minute and the start of the next.
+- **A line is left out just when its gauge and reason have had 10 in the current minute,** and each one that's left out is counted once, for the next that's written. However the datagrams are timed, no 60 seconds have more than 20 lines for one gauge and reason. That's the end of one minute and the start of the next.
 - The code that handles datagrams has no other way to write to the log. That leaves out the lines that Stet's own libraries write, about the disk, the memory or a panic.
 
 ## What's only tested
