@@ -1,7 +1,7 @@
 # Notes
 
 ## Open questions
-- **Do a summary and a page that fail in the same way have one reason in the log's limit, or two?** One, since only the reason is meant to count. So `other_memory` is one reason for both, and so is any failure to save. A burst of such pages can then keep a summary's line out of that minute. The alternative is to count them apart, which allows twice the lines for those two reasons.
+- **Should `FLOODS` alone list a gauge that can no longer call?** It does, since the ticket says "each gauge". So the old record of a wiped gauge, or one that's off the list, stays at the top of the reply for good if its last call left a crest retrievable. The alternative is to list only the gauges in `--gauges`, which would also hide one that was taken off by mistake and still holds its crest.
 
 ## Rules that must always hold
 1. A page from a later trip around the memory is never filed as the earlier page it replaced.
@@ -12,6 +12,8 @@
 6. Nobody but the gauge itself can add to its record, or have its readings marked as lost.
 7. Once a good page has been filed, we lack none of the readings that it brought.
 8. No stream of datagrams makes the log grow faster than the limit in README.md.
+9. FLOODS never hides a flood. Every reading is in exactly one listed flood or unknown run, or else its saved level, or failing that the peak that covers it, is below the flood level.
+10. A reported peak outlasts overwriting and crashes, and is never shown for another trip's page, or for readings that it doesn't cover.
 
 ## Other rules
 - A flood page that can wait goes before an endangered routine page, even if the routine page is lost by it.
@@ -34,4 +36,9 @@
 - A new flood level applies to a gauge's whole record, from its next summary on.
 - A gauge that's taken off the list can't call, but its record can still be read.
 - Retrievable readings that no summary has covered yet are listed without a peak, so a page that has grown since the latest summary may take two lines.
+- A page's latest peak is saved before its summary gets a request, and is kept even if it's low or the page is saved. A summary that's refused leaves no peaks.
+- Lost readings that a peak covers get a line for each page in RECORD. Other lost readings stay in runs, and COVERAGE joins them all.
+- A flood is made of whole pages, as far as their readings are known, so it can include saved readings that are below the flood level. An unknown reading ends it.
+- `FLOODS` alone orders gauges by `until` as it's printed, to the second, and is never sent in parts.
+- A summary and a page that fail in the same way share one reason in the log's limit.
 - A query that's over 256 bytes, or has no line ending, gets no reply, and its connection is closed.
