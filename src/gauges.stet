@@ -1,6 +1,6 @@
 // What the server knows of one gauge, from its calls.
 import server/store
-import ./ring { Count, Memory, PageNumber }
+import ./ring { Count, Memory, PageNumber, Pages }
 
 pub type Name = Text where is_name(it), "has to be 1 to 64 lower-case letters, digits or dashes"
 
@@ -29,6 +29,10 @@ pub data Reading {
   time: u32,  // seconds since 1970, by the gauge's clock
   level: Level,
 }
+
+// A page's highest level as of some summary. It covers that page's readings up to `end`, which
+// isn't included.
+pub data Peak { level: Level, end: Count }
 
 // The contents of one slot, as a gauge sends them.
 pub data Upload {
@@ -219,10 +223,19 @@ pub fn Gauge.take_count(edit self, recorded: Count, now: Moment) {
 // Returns the first reading that the peaks don't cover, because it came after the latest summary.
 pub fn Gauge.peaks_end(self) -> Count { @summarized }
 
+// Returns the pages that were held at the latest summary.
+pub fn Gauge.summarized_pages(self) -> Pages { @memory.held_pages(@summarized) }
+
 // Returns a page's highest level, if the latest summary covers that page.
 pub fn Gauge.peak(self, page: PageNumber) -> Level? {
-  covered = @memory.held_pages(@summarized)
+  covered = @summarized_pages()
   if covered.first <= page < covered.end { @peaks[page % @memory.slots] } else { none }
+}
+
+// The same, with the readings that it covers.
+pub fn Gauge.summarized_peak(self, page: PageNumber) -> Peak? {
+  level = try @peak(page)
+  Peak { level, end: min((page + 1) * @memory.page_size, @summarized) }
 }
 
 pub fn Gauge.is_flood(self, peak: Level) -> Bool { peak >= @flood_level }

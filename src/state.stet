@@ -1,7 +1,7 @@
 // The stored data, and the rules that every change to it has to follow.
 import server/saved_state
 import server/store
-import ./gauges { Filing, Gauge, Level, Name, Reading, Summary, Upload }
+import ./gauges { Filing, Gauge, Level, Name, Peak, Reading, Summary, Upload }
 import ./plan { Missing }
 import ./ring { PageNumber }
 
@@ -11,6 +11,8 @@ pub data Page { readings: List<Reading> }
 pub type State {
   pub readonly gauges: store.Table<Name, Gauge> = store.Table(),
   pub readonly pages: store.Table<(Name, PageNumber), Page> = store.Table(),
+  // The peaks of pages that were gone by their gauge's latest summary. The Gauge has the others.
+  old_peaks: store.Table<(Name, PageNumber), Peak> = store.Table(),
 }
 
 pub State is store.Tables
@@ -38,6 +40,10 @@ pub State is saved_state.Stored {
 
     kept_readings = tx.keeps_rule("a saved reading is never changed or dropped", only_grows)
     proved require kept_readings
+
+    only_adds = after.old_peaks.all_changes(before.old_peaks, (_, was, _) => was is none)
+    kept_peaks = tx.keeps_rule("an overwritten page's peak is never changed or dropped", only_adds)
+    proved require kept_peaks
   }
 }
 
@@ -59,9 +65,23 @@ pub fn State.take_summary(
 
   claim @gauges.differs_only_at(old @gauges, name) and identical(@pages, old @pages)
 
-  var gauge = @gauges.get(name) else return @gauges.insert(name, Gauge(summary, flood_level, now))
+  earlier = @gauges.get(name) else return @gauges.insert(name, Gauge(summary, flood_level, now))
+  var gauge = copy earlier
   gauge.take_summary(summary, flood_level, now)
+
+  // The gauge has dropped the peaks of the pages that have been overwritten since its last summary.
+  had = earlier.summarized_pages()
+  for page in had.first..min(had.end, gauge.summarized_pages().first) {
+    peak = earlier.summarized_peak(page) else panic("a summary covers every page that's held")
+    @old_peaks.insert((name, page), peak)
+  }
+
   @gauges.put(name, gauge)
+}
+
+// Returns the latest peak that was reported for a page, even if the page has been overwritten.
+pub fn State.peak(self, name: Name, gauge: Gauge, page: PageNumber) -> Peak? {
+  gauge.summarized_peak(page) else @old_peaks.get((name, page))
 }
 
 // A page is good if it's from the memory on record, its slot still held it by its own count, and

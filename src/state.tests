@@ -78,10 +78,46 @@ test "a page is missing while the gauge holds a reading of it that isn't saved" 
   ]
 }
 
-// Returns whether the store's rules allow an edit, once half of page 3 is saved.
+fn State.hear(edit self, recorded: Int, peaks: [Level], serial: u32 = 1) {
+  @take_summary("weir", summary(recorded, peaks, serial), flood_level, Moment.epoch())
+}
+
+// Each page's peak, and the first reading that it doesn't cover.
+fn State.first_peaks(self, pages: Size) -> Text {
+  gauge = @gauges.get("weir") else panic("the sample has it")
+  List
+    .filled_by(pages, page => match @peak("weir", gauge, page) {
+      some(peak) => "{peak.level} to {peak.end}"
+      none => "none"
+    })
+    .join(", ")
+}
+
+test "a page keeps its latest peak when it's overwritten, and its slot's next page has its own" {
+  var state = sample()
+  state.hear(35, [12, 13, 14], serial: 2)
+  state.hear(52, [24, 25, 26])
+  expect state.first_peaks(7) == "1 to 10, 12 to 20, 13 to 30, 24 to 40, 25 to 50, 26 to 52, none"
+}
+
+test "after a long outage, a peak covers just what it did, and unreported pages have none" {
+  var state = sample()
+  state.hear(81, [6, 7, 8, 9])
+  expect state.first_peaks(6) == "1 to 10, 2 to 20, 3 to 30, 4 to 35, none, 6 to 60"
+}
+
+test "neither a page's count nor a refused summary changes a peak" {
+  var state = sample()
+  expect state.file(upload(7, 10, recorded: 81)) == :filed
+  expect state.hear(90, [9]) fails :wrong_peaks
+  expect state.first_peaks(5) == "1 to 10, 2 to 20, 3 to 30, 4 to 35, none"
+}
+
+// Returns whether the store's rules allow an edit, once half of page 3 is saved and page 0 is gone.
 fn is_allowed(make_edit: fn(edit State)) -> Bool {
   var before = sample()
   expect before.file(upload(3, 5, recorded: 35)) == :filed
+  before.hear(41, [4, 5])
 
   var after = copy before, tx = saved_state.fake_tx("", Moment.epoch())
   make_edit(edit after)
@@ -100,4 +136,11 @@ test "the store refuses to turn a gauge's count back" {
   earlier = Gauge(summary(5, [1]), flood_level, Moment.epoch())
   expect not is_allowed(state => state.gauges.put("weir", earlier))
   expect not is_allowed(state => state.gauges.remove("weir"))
+}
+
+test "the store refuses to change or drop an overwritten page's peak" {
+  peak = Peak { level: 9, end: 10 }
+  expect is_allowed(state => state.old_peaks.put(("weir", 1), Peak { ..peak, end: 20 }))
+  expect not is_allowed(state => state.old_peaks.put(("weir", 0), peak))
+  expect not is_allowed(state => state.old_peaks.remove(("weir", 0)))
 }
