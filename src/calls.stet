@@ -3,6 +3,7 @@
 import error
 import net
 import tasks
+import server/config
 import server/rules
 import server/saved_state
 import ./arrivals { Arrivals, Place }
@@ -133,7 +134,11 @@ fn sign_answer(station: Station, summary: Summary, answer: Answer) -> List<u8> {
 fn answer_summary(station: Station, summary: Summary, call: Call, horizon: Duration) -> Answer? {
   claim if saved_state.Database.change never failed { result is some(:request(_)) }
 
+  // A summary adds a little, in peaks, and should be saved even when pages no longer fit in memory.
+  // The store's reserve isn't asked for otherwise, so that a full disk still turns a gauge away.
+  is_memory_short = not config.has_memory_for_growth()
   pages = database.change(rules.no_caller(), (state, tx) => {
+    if is_memory_short { tx.allow_when_full() }
     request.for_summary(
       edit state,
       station.name,

@@ -1,5 +1,6 @@
 // Checks the built server, for what a simulation can't show: real sockets, the largest memory, many
-// gauges at once and a real kill. It's run in an empty folder, with PROGRAM and a free PORT set.
+// gauges at once, a real kill and a full memory. It's run in an empty folder, with PROGRAM and a
+// free PORT set.
 import exec
 import io
 import net
@@ -24,7 +25,7 @@ fn write_gauges() {
 }
 
 // Calls use the same port number as queries, but by UDP.
-fn start_server(port: net.Port) -> exec.Child {
+fn start_server(port: net.Port, folder: Str = "data", memory: Setting = "2G") -> exec.Child {
   program = Env.get("PROGRAM") else panic("PROGRAM isn't set")
   address = "127.0.0.1:{port}"
   command = exec.any_program(program, [
@@ -35,10 +36,15 @@ fn start_server(port: net.Port) -> exec.Child {
     "--gauges",
     "gauges.json",
     "--data",
-    "data",
+    folder,
   ])
-  :started(server) = exec.start(command, exec.Start { output: :pipe, error: :inherit })
-    else panic("the server didn't start")
+  limit = exec.EnvVar { name: "STET_MEMORY", value: memory }
+  :started(server) = exec.start(command, exec.Start {
+    output: :pipe,
+    error: :inherit,
+    settings: [limit],
+  }) else panic("the server didn't start")
+
   if Exec.stream(server, :output)?.next() is none { panic("the server didn't start") }
   server
 }
@@ -48,16 +54,23 @@ fn level_of(number: Int) -> u16 {
   if number == 1_000_000 { 3_000 } else { u16(number % 1_999) }
 }
 
+fn record(edit gauge: Gauge, count: Int) {
+  for _ in 0..count {
+    gauge.record(Reading { time: gauge.recorded, level: level_of(gauge.recorded) })
+  }
+}
+
+fn call(edit gauge: Gauge, port: net.Port, pages: u16) -> List<Wanted> {
+  :ok(socket) = Udp.connect("127.0.0.1", port) else panic("there's no socket")
+  radio.call(edit gauge, socket, pages)
+}
+
 // Records one and a quarter trips around the memory, and then calls until everything is fetched.
 // Returns the pages that were asked for.
 fn record_and_call(port: net.Port, id: Int, slots: u16, page_size: u16) -> List<Wanted> {
   var gauge = Gauge(u32(id), key_of(id), slots, page_size)
-  for number in 0..Int(slots) * page_size * 5 / 4 {
-    gauge.record(Reading { time: u32(number), level: level_of(number) })
-  }
-
-  :ok(socket) = Udp.connect("127.0.0.1", port) else panic("there's no socket")
-  radio.call(edit gauge, socket, pages: 65_535)
+  record(edit gauge, Int(slots) * page_size * 5 / 4)
+  call(edit gauge, port, pages: 65_535)
 }
 
 // Returns a reply's lines, including its last.
@@ -90,6 +103,26 @@ fn check_largest_record(edit connection: listener.Connection) {
   if next != 2_621_440 { panic("the largest record is incomplete") }
 }
 
+// A call fails if it's refused, so this shows that peaks are still saved once pages no longer are.
+fn check_full_memory(port: net.Port) {
+  server = start_server(port, "full", memory: "48M")
+  var gauge = Gauge(0, key_of(0), slots: 32, page_size: largest_page_size)
+  var trips_refused = 0
+  for _ in 0..2_000 {
+    record(edit gauge, 32 * largest_page_size)
+
+    // A page that's discarded is asked for again.
+    if call(edit gauge, port, pages: 33).size == 33 { trips_refused += 1 }
+    if trips_refused == 10 { return stop(server) }
+  }
+
+  panic("the memory never filled up")
+}
+
+fn stop(take server: exec.Child) {
+  if exec.stop(server, :term, 10s) is not :exited(0) { panic("the server didn't stop cleanly") }
+}
+
 fn main() {
   port = settings.port("PORT") else panic("PORT isn't set")
   write_gauges()
@@ -113,5 +146,6 @@ fn main() {
     }
   }
 
-  if exec.stop(server, :term, 10s) is not :exited(0) { panic("the server didn't stop cleanly") }
+  stop(server)
+  check_full_memory(port)
 }
