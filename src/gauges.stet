@@ -220,9 +220,6 @@ pub fn Gauge.take_count(edit self, recorded: Count, now: Moment) {
   }
 }
 
-// Returns the first reading that the peaks don't cover, because it came after the latest summary.
-pub fn Gauge.peaks_end(self) -> Count { @summarized }
-
 // Returns the pages that were held at the latest summary.
 pub fn Gauge.summarized_pages(self) -> Pages { @memory.held_pages(@summarized) }
 

@@ -674,6 +674,8 @@ data Sent { bytes: List<u8>, readings: Map<Int, Reading>, recorded: Int }
 type Model {
   levels: List<u16> = [],
   saved: Map<Int, Reading> = Map(),
+  // The peak that covers each reading, if one does.
+  peaks: Map<Int, u16> = Map(),
   reported: Int = 0,    // The highest count in any datagram.
   summarized: Int = 0,  // The count in the latest summary.
   interval: Int = 60,   // The rate in the latest summary.
@@ -777,6 +779,12 @@ fn Model.summarize(edit self, edit gauge: Gauge, pages_left: Int) {
   @reported = @levels.size
   @summarized = @levels.size
   @interval = gauge.interval
+  for number in 0..@reported {
+    if @reported <= number - number % 4 + 32 {
+      @peaks[number] = @peak(number / 4) else panic("it's been begun")
+    }
+  }
+
   @heard_at = next_second()
   @check_request(gauge.wanted(pages_left), pages_left)
 }
@@ -794,11 +802,11 @@ fn Model.line(self, verb: Str, numbers: [Int]) -> Text {
   first = numbers[0]
   run = "{first}-{numbers[numbers.size - 1]} {@status(first)}"
   until = "until {date(@heard_at + @seconds_left(first / 4))}"
-  match (verb, @status(first), @peak(first / 4)) {
+  match (verb, @status(first), @peaks.get(first)) {
     ("RECORD", "saved", _) =>
       "{first} saved {date(@saved[first].time)} {with_mark(@saved[first].level)}"
-    ("RECORD", "retrievable", some(peak)) if first < @summarized =>
-      "{run} {until} peak {with_mark(peak)}"
+    ("RECORD", "retrievable", some(peak)) => "{run} {until} peak {with_mark(peak)}"
+    ("RECORD", "lost", some(peak)) => "{run} peak {with_mark(peak)}"
     (_, "retrievable", _) => "{run} {until}"
     else => run
   }
@@ -811,6 +819,7 @@ fn Model.lines(self, verb: Str, first: Int, end: Int) -> List<Text> {
     .chunks_by(number => match (verb, @status(number)) {
       ("RECORD", "saved") => "reading {number}"
       ("RECORD", "retrievable") => "page {number / 4}, summarized: {number < @summarized}"
+      ("RECORD", "lost") if @peaks.has(number) => "lost page {number / 4}"
       (_, status) => "{status}"
     })
     .map(alike => @line(verb, alike))
@@ -818,8 +827,8 @@ fn Model.lines(self, verb: Str, first: Int, end: Int) -> List<Text> {
 
 // The harm: a line's peak hides a higher reading. This goes by the river, and not by the summaries.
 fn Model.check_peak(self, line: Str) {
-  [run, "retrievable", "until", _, "peak", peak, ..] = line.words().list() else return
-  (first, last) = run.cut('-')
+  peak = line.cut_text(" peak ").1?.cut(' ').0 else return
+  (first, last) = line.cut(' ').0.cut('-')
   (some(from), some(to), some(listed)) =
     (first.to_int(), last?.to_int(), peak.to_int()) else panic("the line is garbled")
   expect @levels[from..to + 1].all(level => level <= listed)

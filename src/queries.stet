@@ -121,15 +121,13 @@ fn describe(gauge: Gauge, span: Span) -> Text {
 
 // Returns a line for each reading of a saved span, and one line for any other span.
 fn describe_in_full(state: State, name: Name, gauge: Gauge, span: Span) -> Text {
-  page = span.first / gauge.memory.page_size
   match span.status {
-    :lost => "{describe(gauge, span)}\n"
-    :retrievable if span.end > gauge.peaks_end() => "{describe(gauge, span)}\n"
-    :retrievable => {
-      peak = gauge.peak(page) else panic("a summary covers the pages that were held at the time")
+    :lost | :retrievable => {
+      peak = span.peak else return "{describe(gauge, span)}\n"
       "{describe(gauge, span)} peak {peak}{flood_mark(gauge, peak)}\n"
     }
     :saved => {
+      page = span.first / gauge.memory.page_size
       saved = state.pages.get((name, page)) else panic("a saved span has a page")
       var lines = ""
       for number in span.first..span.end {

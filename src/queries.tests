@@ -64,6 +64,32 @@ test "a page that no summary has covered has no peak" {
   expect reply(state, "RECORD weir 70") == ["70-71 retrievable until 1970-01-01T00:38:00Z", "END"]
 }
 
+// Pages 3 to 6 have now been overwritten too, and 7 and 8 came and went between two summaries.
+fn after_outage() -> State {
+  var state = sample()
+  state.take_summary("weir", summary(125, [1, 2, 3, 4]), flood_level: 162, now: Moment.epoch())
+  state
+}
+
+test "a record has a line for each lost page's peak, for just the readings that it covers" {
+  expect reply(after_outage(), "RECORD weir 30 89") == [
+    "30-39 lost peak 1",
+    "40-49 lost peak 2500 flood",
+    "50-59 lost peak 3",
+    "60 saved 1970-01-01T01:00:00Z 160",
+    "61 saved 1970-01-01T01:01:00Z 161",
+    "62 saved 1970-01-01T01:02:00Z 162 flood",
+    "63-64 lost peak 4",
+    "65-89 lost",
+    "END",
+  ]
+}
+
+test "lost pages' peaks don't divide coverage, even into parts" {
+  query = parse("COVERAGE weir 30 89") else panic("it's a query")
+  expect answer(after_outage(), query, max_lines: 3) == "30-59 lost\n60-62 saved\n63-89 lost\nEND\n"
+}
+
 test "readings that haven't been reported aren't listed, and nor is an unknown gauge" {
   expect reply(sample(), "RECORD weir 65") == ["END"]
   expect reply(sample(), "RECORD weir 4294967295 4294967295") == ["END"]

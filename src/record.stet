@@ -1,13 +1,13 @@
 // Divides a gauge's reading numbers into those that are saved, retrievable and lost. A status is
 // never stored. It's worked out from the saved pages and the gauge's count, so it can't go stale.
-import ./gauges { Gauge, Name }
-import ./ring { Count, PageNumber }
+import ./gauges { Gauge, Level, Name }
+import ./ring { Count }
 import ./state { State }
 
 pub type Status = saved | retrievable | lost
 
-// The readings from `first` up to `end`, which isn't included.
-pub data Span { first: Count, end: Count, status: Status } where first < end
+// The readings from `first` up to `end`, which isn't included, and the peak to show for them.
+pub data Span { first: Count, end: Count, status: Status, peak: Level? = none } where first < end
 
 // What the three words mean, for one reading. Each is defined without the other two's help, apart
 // from "not saved", so the claims also show that exactly one of them is true.
@@ -86,7 +86,7 @@ pub fn listing(
   end = min(last + 1, gauge.recorded)
   if first >= end { return Listing { spans: [], more_from: none } }
 
-  found = spans(state, name, gauge, first, end, max_spans)
+  found = spans(state, name, gauge, detail, first, end, max_spans)
   next = found[found.size - 1].end
   Listing {
     spans: match detail {
@@ -114,7 +114,7 @@ spec fn is_merged(runs: [Span], spans: [Span]) -> Bool {
     }
 }
 
-// Joins neighboring spans that have the same status.
+// Joins neighboring spans that have the same status. No one page's peak is for such a run.
 fn merge(spans: [Span]) -> List<Span> {
   proved require is_unbroken(spans)
 
@@ -125,7 +125,7 @@ fn merge(spans: [Span]) -> List<Span> {
     if merged.last() is some(last) and last.status == span.status {
       merged[merged.size - 1].end = span.end
     } else {
-      merged.push(span)
+      merged.push(Span { ..span, peak: none })
     }
   }
 
@@ -137,6 +137,7 @@ fn spans(
   state: State,
   name: Name,
   gauge: Gauge,
+  detail: Detail,
   first: Count,
   end: Count,
   max_spans: Size,
@@ -157,7 +158,7 @@ fn spans(
 
   var found = List<Span>(), next = first
   while next < end and found.size < max_spans {
-    span = span_at(state, name, gauge, next, end)
+    span = span_at(state, name, gauge, detail, next, end)
     found.push(span)
     next = span.end
   }
@@ -165,7 +166,14 @@ fn spans(
   found
 }
 
-fn span_at(state: State, name: Name, gauge: Gauge, first: Count, end: Count) -> Span {
+fn span_at(
+  state: State,
+  name: Name,
+  gauge: Gauge,
+  detail: Detail,
+  first: Count,
+  end: Count,
+) -> Span {
   require first < end <= gauge.recorded
 
   claim result.first == first and result.end <= end and is_one_page_or_lost(gauge, result)
@@ -182,26 +190,24 @@ fn span_at(state: State, name: Name, gauge: Gauge, first: Count, end: Count) -> 
   }
 
   oldest_held = gauge.memory.held_pages(gauge.recorded).first
-  if page >= oldest_held {
-    // The page's peak isn't for the readings that came after the latest summary, so they go apart.
-    page_end = min((page + 1) * size, end)
-    span_end = if first < gauge.peaks_end() { min(page_end, gauge.peaks_end()) } else { page_end }
-    return Span { first, end: span_end, status: :retrievable }
+  status: Status = if page >= oldest_held { :retrievable } else { :lost }
+  page_end = min((page + 1) * size, end)
+
+  // COVERAGE steps over lost pages at once, whatever their peaks, so that its parts stay long.
+  shows_peaks = detail is :readings or status is :retrievable
+
+  // A page's peak isn't for the readings that came after its summary, so they go apart.
+  if shows_peaks and state.peak(name, gauge, page) is some(peak) and first < peak.end {
+    return Span { first, end: min(peak.end, page_end), status, peak: peak.level }
   }
 
-  next_page = min(next_saved_page(state, name, page) else oldest_held, oldest_held)
-  Span { first, end: min(next_page * size, end), status: :lost }
-}
+  if status is :retrievable { return Span { first, end: page_end, status } }
 
-// This steps over a long outage at once.
-fn next_saved_page(state: State, name: Name, after: PageNumber) -> PageNumber? {
-  claim if result is some(next) { next > after }
-  claim every page: PageNumber {
-    if page > after and state.pages.row((name, page)) is not none {
-      result is some(next) and next <= page
-    }
+  next_page = if shows_peaks {
+    state.next_known_page(name, gauge, page)
+  } else {
+    state.next_saved_page(name, page)
   }
 
-  var later = state.pages.all().under(name).after((name, after))
-  (try later.next()).key().1
+  Span { first, end: min(min(next_page else oldest_held, oldest_held) * size, end), status }
 }

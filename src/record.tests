@@ -20,7 +20,7 @@ fn sample() -> State {
 fn listed(first: Count, end: Count, max_spans: Size = 100) -> Text {
   state = sample()
   gauge = state.gauges.get("weir") else panic("the sample has it")
-  spans(state, "weir", gauge, first, end, max_spans)
+  spans(state, "weir", gauge, :readings, first, end, max_spans)
     .map(span => "{span.first}..{span.end} {span.status.name}")
     .join(", ")
 }

@@ -180,6 +180,37 @@ pub fn State.saved_count(self, name: Name, page: PageNumber) -> Size {
   @pages.read((name, page), saved => saved.readings.size) else 0
 }
 
+// Returns a gauge's first page after `after` that has a row. This steps over a long outage at once.
+fn next_row<V: Copy + Owned>(
+  rows: store.Table<(Name, PageNumber), V>,
+  name: Name,
+  after: PageNumber,
+) -> PageNumber? {
+  claim if result is some(next) { next > after }
+  claim every page: PageNumber {
+    if page > after and rows.row((name, page)) is not none { result is some(next) and next <= page }
+  }
+
+  var later = rows.all().under(name).after((name, after))
+  (try later.next()).key().1
+}
+
+pub fn State.next_saved_page(self, name: Name, after: PageNumber) -> PageNumber? {
+  next_row(@pages, name, after)
+}
+
+// Returns the first page after `after` that has saved readings or a peak.
+pub fn State.next_known_page(self, name: Name, gauge: Gauge, after: PageNumber) -> PageNumber? {
+  summarized = gauge.summarized_pages()
+  next = max(after + 1, summarized.first)
+  next_summarized: PageNumber? = if next < summarized.end { next } else { none }
+  lower(lower(next_row(@pages, name, after), next_row(@old_peaks, name, after)), next_summarized)
+}
+
+fn lower(a: PageNumber?, b: PageNumber?) -> PageNumber? {
+  if a is some(x) and b is some(y) { min(x, y) } else { a else b }
+}
+
 // A page is lacking if the gauge holds it, and the first of its readings that isn't saved has been
 // recorded.
 pub spec fn State.lacks(self, name: Name, page: PageNumber) -> Bool {
