@@ -195,6 +195,15 @@ fn next_row<V: Copy + Owned>(
   (try later.next()).key().1
 }
 
+fn previous_row<V: Copy + Owned>(
+  rows: store.Table<(Name, PageNumber), V>,
+  name: Name,
+  before: PageNumber,
+) -> PageNumber? {
+  var earlier = rows.all().under(name).before((name, before)).reversed()
+  (try earlier.next()).key().1
+}
+
 pub fn State.next_saved_page(self, name: Name, after: PageNumber) -> PageNumber? {
   next_row(@pages, name, after)
 }
@@ -205,6 +214,24 @@ pub fn State.next_known_page(self, name: Name, gauge: Gauge, after: PageNumber) 
   next = max(after + 1, summarized.first)
   next_summarized: PageNumber? = if next < summarized.end { next } else { none }
   lower(lower(next_row(@pages, name, after), next_row(@old_peaks, name, after)), next_summarized)
+}
+
+// Returns the last page before `before` that has saved readings or a peak.
+pub fn State.previous_known_page(
+  self,
+  name: Name,
+  gauge: Gauge,
+  before: PageNumber,
+) -> PageNumber? {
+  summarized = gauge.summarized_pages()
+  previous = min(before, summarized.end) - 1
+  previous_summarized: PageNumber? = if previous >= summarized.first { previous } else { none }
+  stored = higher(previous_row(@pages, name, before), previous_row(@old_peaks, name, before))
+  higher(stored, previous_summarized)
+}
+
+fn higher(a: PageNumber?, b: PageNumber?) -> PageNumber? {
+  if a is some(x) and b is some(y) { max(x, y) } else { a else b }
 }
 
 fn lower(a: PageNumber?, b: PageNumber?) -> PageNumber? {
