@@ -442,6 +442,92 @@ test "replays get ten lines a minute for each gauge and reason, and are answered
   })
 }
 
+// Records a reading an hour from 2026-03-01T00:00:00Z, up to a count. Those not given are 500.
+fn Gauge.record_hourly(edit self, count: Int, levels: [(Int, u16)]) {
+  for number in Int(@recorded)..count {
+    level = levels.first_where(it => it.0 == number)?.1 else 500
+    @record(Reading { time: u32(1_772_323_200 + number * 3_600), level })
+  }
+}
+
+// Sends a summary with no time for pages, and returns the second in which it arrived.
+fn Gauge.report(edit self) -> Int {
+  heard_at = next_second()
+  expect @wanted(0) == []
+  heard_at
+}
+
+fn until(heard_at: Int, hours: Int) -> Text { "until {date(heard_at + hours * 3_600)}" }
+
+test "a season's floods are listed with their crests, as pages are saved, overwritten and late" {
+  with_gauge_g(() => {
+    var gauge = new_gauge()
+    gauge.interval = 3_600
+    gauge.record_hourly(38, [(9, 1_500), (14, 2_600), (17, 3_400), (25, 2_000), (37, 2_400)])
+    var heard_at = gauge.report()
+    expect ask("FLOODS g") == [
+      "0-7 unknown",
+      "12-19 crest 3400 retrievable {until(heard_at, 10)}",
+      "24-27 crest 2000 retrievable {until(heard_at, 18)}",
+      "36-37 crest 2400 retrievable {until(heard_at, 30)}",
+      "END",
+    ]
+
+    late_page = gauge.page(6)
+    heard_at = next_second()
+    expect gauge.wanted(1) == [4]
+    gauge.send_page(4)
+    expect ask("FLOODS g 19 24") == [
+      "12-19 crest 3400 saved 17 2026-03-01T17:00:00Z",
+      "24-27 crest 2000 retrievable {until(heard_at, 18)} after 2026-03-01T19:00:00Z",
+      "END",
+    ]
+
+    gauge.record_hourly(74, [(38, 5_000), (61, 3_000), (65, 3_000)])
+    _ = gauge.report()
+    for page in [11, 16] { gauge.send_page(page) }
+    restart_with([entry(1, "g", key_of(1))])
+    scenarios.close("desk")
+    expect ask("FLOODS g") == [
+      "0-7 unknown before 2026-03-01T16:00:00Z",
+      "12-19 crest 3400 saved 17 2026-03-01T17:00:00Z",
+      "24-27 crest 2000 lost after 2026-03-01T19:00:00Z before 2026-03-02T20:00:00Z",
+      "36-37 crest 2400 lost after 2026-03-01T19:00:00Z before 2026-03-02T20:00:00Z",
+      "38-43 unknown after 2026-03-01T19:00:00Z before 2026-03-02T20:00:00Z",
+      "60-67 crest 3000 saved 65 2026-03-03T17:00:00Z",
+      "END",
+    ]
+
+    expect ask("RECORD g 4 15")
+      == ["4-7 lost", "8-11 lost peak 1500", "12-15 lost peak 2600 flood", "END"]
+    expect ask("RECORD g 36 43") == ["36-37 lost peak 2400 flood", "38-43 lost", "END"]
+    expect ask("COVERAGE g 0 15") == ["0-15 lost", "END"]
+
+    expect transmit(late_page).is_empty()
+    expect ask("FLOODS g 24 24") == ["24-27 crest 2000 saved 25 2026-03-02T01:00:00Z", "END"]
+
+    restart_with([entry(1, "g", key_of(1), 1_500)])
+    scenarios.close("desk")
+    expect ask("FLOODS g 8 8") == ["END"]
+    _ = gauge.report()
+    expect ask("FLOODS g 8 8") == ["8-19 crest 3400 saved 17 2026-03-01T17:00:00Z", "END"]
+
+    gauge.record_hourly(75, [(74, 4_000)])
+    gauge.send_page(12)
+    expect ask("FLOODS g 68") == ["74-74 unknown after 2026-03-03T19:00:00Z", "END"]
+    gauge.send_page(18)
+    expect ask("FLOODS g 68") == ["72-74 crest 4000 saved 74 2026-03-04T02:00:00Z", "END"]
+
+    gauge.record_hourly(76, [(75, 4_200)])
+    heard_at = gauge.report()
+    expect ask("FLOODS g 68")
+      == ["72-75 crest 4200 retrievable {until(heard_at, 28)} after 2026-03-04T02:00:00Z", "END"]
+    expect ask("FLOODS g 76") == ["END"]
+    expect ask("FLOODS nope") == ["ERR unknown gauge"]
+    expect ask("FLOODS g 5 4") == ["ERR bad query"]
+  })
+}
+
 test "a call carries on after a power failure" {
   with_server(() => {
     var gauge = flooded_gauge()
@@ -797,17 +883,18 @@ fn with_mark(level: u16) -> Text {
   if level >= 2_000 { "{level} flood" } else { "{level}" }
 }
 
+fn Model.until(self, number: Int) -> Text { "until {date(@heard_at + @seconds_left(number / 4))}" }
+
 // The line for some readings that have one status.
 fn Model.line(self, verb: Str, numbers: [Int]) -> Text {
   first = numbers[0]
   run = "{first}-{numbers[numbers.size - 1]} {@status(first)}"
-  until = "until {date(@heard_at + @seconds_left(first / 4))}"
   match (verb, @status(first), @peaks.get(first)) {
     ("RECORD", "saved", _) =>
       "{first} saved {date(@saved[first].time)} {with_mark(@saved[first].level)}"
-    ("RECORD", "retrievable", some(peak)) => "{run} {until} peak {with_mark(peak)}"
+    ("RECORD", "retrievable", some(peak)) => "{run} {@until(first)} peak {with_mark(peak)}"
     ("RECORD", "lost", some(peak)) => "{run} peak {with_mark(peak)}"
-    (_, "retrievable", _) => "{run} {until}"
+    (_, "retrievable", _) => "{run} {@until(first)}"
     else => run
   }
 }

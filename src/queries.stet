@@ -1,11 +1,13 @@
 // The hydrologists' side: a query is one line, and its reply is some lines and then a last one
 // that begins with END, MORE or ERR. No query changes anything.
+import cores
 import net
 import time
 import server/listener
+import ./floods { Line }
 import ./gauges { Gauge, Level, Name, Reading }
 import ./record { Detail, Span }
-import ./ring { Count }
+import ./ring { Count, PageNumber }
 import ./state { database, State }
 
 const max_line_size = 256
@@ -15,14 +17,15 @@ const max_line_size = 256
 pub const max_record_lines = 8_192
 pub type LineLimit = Int where 1 <= it <= max_record_lines
 
-const max_record_bytes = 100 * max_record_lines
+// The longest line is that of a flood with three times.
+const max_record_bytes = 128 * max_record_lines
 
 pub const options: listener.Options = listener.Options { idle_timeout: 5m, shutdown_timeout: 4s }
 
 // Both ends are included.
 data Range { first: Count = 0, last: Count = ring.max_count } where first <= last
 
-type Query = gauges | record(Detail, name: Text, Range)
+type Query = gauges | record(Detail, name: Text, Range) | floods(name: Text, Range)
 
 pub fn handle_connection(edit connection: listener.Connection, max_lines: LineLimit) {
   loop {
@@ -32,7 +35,14 @@ pub fn handle_connection(edit connection: listener.Connection, max_lines: LineLi
     // A bad line closes the connection, since the client may be speaking some other protocol.
     query = parse(line) else return connection.send("ERR bad query\n")
     connection.reserve_memory(max_record_bytes)
-    reply = answer(database.state(), query, max_lines)
+    state = database.state()
+    reply = match query {
+      :gauges | :record(_, _, _) => answer(state, query, max_lines)
+
+      // A limit on lines doesn't limit this work, so it's done in turns with the gauges' calls.
+      :floods(_, _) => cores.compute(() => answer(state, query, max_lines)) else return
+    }
+
     connection.send(reply)
   }
 }
@@ -46,6 +56,7 @@ fn parse(line: [u8]) -> Query? {
     ["GAUGES"] => :gauges
     ["COVERAGE", name, ..] => :record(:coverage, name, try parse_range(words[2..]))
     ["RECORD", name, ..] => :record(:readings, name, try parse_range(words[2..]))
+    ["FLOODS", name, ..] => :floods(name, try parse_range(words[2..]))
     else => none
   }
 }
@@ -69,11 +80,26 @@ fn answer(state: State, query: Query, max_lines: LineLimit = max_record_lines) -
   match query {
     :gauges => list_gauges(state)
     :record(detail, word, range) => {
-      name = Name.of(word) else return "ERR unknown gauge\n"
-      gauge = state.gauges.get(name) else return "ERR unknown gauge\n"
+      (name, gauge) = find_gauge(state, word) else return "ERR unknown gauge\n"
       list_record(state, name, gauge, detail, range, max_lines)
     }
+    :floods(word, range) => {
+      (name, gauge) = find_gauge(state, word) else return "ERR unknown gauge\n"
+      listing = floods.listing(state, name, gauge, range.first, range.last, max_lines)
+      lines = listing.lines.map(line => "{describe_flood(state, name, gauge, line)}\n")
+      lines.join("") + last_line(listing.more_from)
+    }
   }
+}
+
+fn find_gauge(state: State, word: Str) -> (Name, Gauge)? {
+  name = try Name.of(word)
+  gauge = try state.gauges.get(name)
+  (name, gauge)
+}
+
+fn last_line(more_from: Count?) -> Text {
+  if more_from is some(next) { "MORE {next}\n" } else { "END\n" }
 }
 
 fn list_gauges(state: State) -> Text {
@@ -107,7 +133,7 @@ fn list_record(
     :readings => describe_in_full(state, name, gauge, span)
   })
 
-  lines.join("") + if listing.more_from is some(next) { "MORE {next}\n" } else { "END\n" }
+  lines.join("") + last_line(listing.more_from)
 }
 
 // A retrievable span's time is that of its oldest page.
@@ -115,8 +141,12 @@ fn describe(gauge: Gauge, span: Span) -> Text {
   line = "{span.first}-{span.end - 1} {span.status.name}"
   if span.status is not :retrievable { return line }
 
-  page = span.first / gauge.memory.page_size
-  "{line} until {to_the_second(gauge.heard_at + gauge.safe_for(page))}"
+  "{line} until {to_the_second(until(gauge, span.first))}"
+}
+
+// The earliest that a retrievable reading will be overwritten.
+fn until(gauge: Gauge, number: Count) -> Moment {
+  gauge.heard_at + gauge.safe_for(number / gauge.memory.page_size)
 }
 
 // Returns a line for each reading of a saved span, and one line for any other span.
@@ -127,19 +157,43 @@ fn describe_in_full(state: State, name: Name, gauge: Gauge, span: Span) -> Text 
       "{describe(gauge, span)} peak {peak}{flood_mark(gauge, peak)}\n"
     }
     :saved => {
-      page = span.first / gauge.memory.page_size
-      saved = state.pages.get((name, page)) else panic("a saved span has a page")
+      saved = state.readings_of(name, span.first / gauge.memory.page_size)
       var lines = ""
       for number in span.first..span.end {
-        Reading { time: seconds, level } = saved.readings[number % gauge.memory.page_size]
-        taken_at = to_the_second(Moment.from_seconds(seconds))
-        lines.add("{number} saved {taken_at} {level}{flood_mark(gauge, level)}\n")
+        reading = saved[number % gauge.memory.page_size]
+        lines.add(
+          "{number} saved {taken_at(reading)} {reading.level}{flood_mark(gauge, reading.level)}\n"
+        )
       }
 
       lines
     }
   }
 }
+
+fn describe_flood(state: State, name: Name, gauge: Gauge, line: Line) -> Text {
+  size = gauge.memory.page_size
+  numbers = "{line.first}-{line.end - 1}"
+  crest = line.crest else return "{numbers} unknown{dates(state, name, line.first / size)}"
+
+  page = crest.number / size
+  "{numbers} crest {crest.level} {crest.status.name}" + match crest.status {
+    :saved => " {crest.number} {taken_at(state.readings_of(name, page)[crest.number % size])}"
+    :retrievable => " until {to_the_second(until(gauge, crest.number))}{dates(state, name, page)}"
+    :lost => dates(state, name, page)
+  }
+}
+
+// Dates a run of unsaved readings that begins in `page`.
+fn dates(state: State, name: Name, page: PageNumber) -> Text {
+  (earlier, later) = state.saved_around(name, page)
+  var text = ""
+  if earlier is some(reading) { text.add(" after {taken_at(reading)}") }
+  if later is some(reading) { text.add(" before {taken_at(reading)}") }
+  text
+}
+
+fn taken_at(reading: Reading) -> Text { to_the_second(Moment.from_seconds(reading.time)) }
 
 fn flood_mark(gauge: Gauge, level: Level) -> Str {
   if gauge.is_flood(level) { " flood" } else { "" }

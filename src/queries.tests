@@ -85,6 +85,16 @@ test "a record has a line for each lost page's peak, for just the readings that 
   ]
 }
 
+test "a crest or an unknown run is dated by the nearest saved readings, even in its own page" {
+  expect reply(after_outage(), "FLOODS weir") == [
+    "0-9 unknown before 1970-01-01T00:10:00Z",
+    "40-49 crest 2500 lost after 1970-01-01T00:29:00Z before 1970-01-01T01:00:00Z",
+    "60-64 crest 162 saved 62 1970-01-01T01:02:00Z",
+    "65-89 unknown after 1970-01-01T01:02:00Z",
+    "END",
+  ]
+}
+
 test "lost pages' peaks don't divide coverage, even into parts" {
   query = parse("COVERAGE weir 30 89") else panic("it's a query")
   expect answer(after_outage(), query, max_lines: 3) == "30-59 lost\n60-62 saved\n63-89 lost\nEND\n"
@@ -93,11 +103,13 @@ test "lost pages' peaks don't divide coverage, even into parts" {
 test "readings that haven't been reported aren't listed, and nor is an unknown gauge" {
   expect reply(sample(), "RECORD weir 65") == ["END"]
   expect reply(sample(), "RECORD weir 4294967295 4294967295") == ["END"]
-  expect reply(sample(), each("RECORD ford", "COVERAGE Weir")) == ["ERR unknown gauge"]
+  expect reply(sample(), each("RECORD ford", "COVERAGE Weir", "FLOODS Weir"))
+    == ["ERR unknown gauge"]
 }
 
 test "a bad range isn't a query" {
-  expect parse("RECORD weir {each("2 1", "-1", "x", "4294967296", "1 2 3")}") is none
+  expect parse("{each("RECORD", "FLOODS")} weir {each("2 1", "-1", "x", "4294967296", "1 2 3")}")
+    is none
 }
 
 test "the largest memory's record comes in parts, and its times are still dates" {
@@ -114,4 +126,9 @@ test "the largest memory's record comes in parts, and its times are still dates"
   ]
   expect reply(state, "RECORD weir 4294967040")
     == ["4294967040-4294967294 retrievable until 7711-02-10T00:00:00Z peak 65535 flood", "END"]
+  expect reply(state, "FLOODS weir") == [
+    "0-4292870143 unknown",
+    "4292870144-4294967294 crest 65535 retrievable until 1970-01-02T00:00:00Z",
+    "END",
+  ]
 }

@@ -180,6 +180,10 @@ pub fn State.saved_count(self, name: Name, page: PageNumber) -> Size {
   @pages.read((name, page), saved => saved.readings.size) else 0
 }
 
+pub fn State.readings_of(self, name: Name, page: PageNumber) -> List<Reading> {
+  @pages.get((name, page))?.readings else panic("the page is saved")
+}
+
 // Returns a gauge's first page after `after` that has a row. This steps over a long outage at once.
 fn next_row<V: Copy + Owned>(
   rows: store.Table<(Name, PageNumber), V>,
@@ -206,6 +210,16 @@ fn previous_row<V: Copy + Owned>(
 
 pub fn State.next_saved_page(self, name: Name, after: PageNumber) -> PageNumber? {
   next_row(@pages, name, after)
+}
+
+// Returns the saved readings that are nearest to the unsaved ones of a page, on each side.
+pub fn State.saved_around(self, name: Name, page: PageNumber) -> (Reading?, Reading?) {
+  earlier = previous_row(@pages, name, page + 1)
+  later = @next_saved_page(name, page)
+  (
+    if earlier is some(it) { @readings_of(name, it).last() } else { none },
+    if later is some(it) { @readings_of(name, it).first() } else { none },
+  )
 }
 
 // Returns the first page after `after` that has saved readings or a peak.
