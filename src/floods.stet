@@ -52,6 +52,14 @@ pub fn listing(
   Listing { lines, more_from: none }
 }
 
+// Returns a gauge's first flood whose crest can still be fetched.
+pub fn first_retrievable(state: State, name: Name, gauge: Gauge) -> Line? {
+  // Such a flood overlaps the gauge's memory, though it may begin long before.
+  oldest_held = gauge.memory.held_pages(gauge.recorded).first * gauge.memory.page_size
+  held = listing(state, name, gauge, oldest_held, ring.max_count, max_lines: ring.max_count)
+  held.lines.first_where(line => line.crest?.status == :retrievable)
+}
+
 fn line_around(state: State, name: Name, gauge: Gauge, part: Run) -> Line {
   var first = part.first, end = part.end
   while first > 0 {

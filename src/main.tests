@@ -465,6 +465,7 @@ test "a season's floods are listed with their crests, as pages are saved, overwr
     gauge.interval = 3_600
     gauge.record_hourly(38, [(9, 1_500), (14, 2_600), (17, 3_400), (25, 2_000), (37, 2_400)])
     var heard_at = gauge.report()
+    expect ask("FLOODS") == ["g 12-19 crest 3400 retrievable {until(heard_at, 10)}", "END"]
     expect ask("FLOODS g") == [
       "0-7 unknown",
       "12-19 crest 3400 retrievable {until(heard_at, 10)}",
@@ -488,6 +489,7 @@ test "a season's floods are listed with their crests, as pages are saved, overwr
     for page in [11, 16] { gauge.send_page(page) }
     restart_with([entry(1, "g", key_of(1))])
     scenarios.close("desk")
+    expect ask("FLOODS") == ["END"]
     expect ask("FLOODS g") == [
       "0-7 unknown before 2026-03-01T16:00:00Z",
       "12-19 crest 3400 saved 17 2026-03-01T17:00:00Z",

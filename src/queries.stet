@@ -25,7 +25,7 @@ pub const options: listener.Options = listener.Options { idle_timeout: 5m, shutd
 // Both ends are included.
 data Range { first: Count = 0, last: Count = ring.max_count } where first <= last
 
-type Query = gauges | record(Detail, name: Text, Range) | floods(name: Text, Range)
+type Query = gauges | record(Detail, name: Text, Range) | floods(name: Text, Range) | visits
 
 pub fn handle_connection(edit connection: listener.Connection, max_lines: LineLimit) {
   loop {
@@ -40,7 +40,7 @@ pub fn handle_connection(edit connection: listener.Connection, max_lines: LineLi
       :gauges | :record(_, _, _) => answer(state, query, max_lines)
 
       // A limit on lines doesn't limit this work, so it's done in turns with the gauges' calls.
-      :floods(_, _) => cores.compute(() => answer(state, query, max_lines)) else return
+      :floods(_, _) | :visits => cores.compute(() => answer(state, query, max_lines)) else return
     }
 
     connection.send(reply)
@@ -56,6 +56,7 @@ fn parse(line: [u8]) -> Query? {
     ["GAUGES"] => :gauges
     ["COVERAGE", name, ..] => :record(:coverage, name, try parse_range(words[2..]))
     ["RECORD", name, ..] => :record(:readings, name, try parse_range(words[2..]))
+    ["FLOODS"] => :visits
     ["FLOODS", name, ..] => :floods(name, try parse_range(words[2..]))
     else => none
   }
@@ -79,6 +80,7 @@ fn parse_count(word: Str) -> Count? { Count.of(try word.parse_digits(10)) }
 fn answer(state: State, query: Query, max_lines: LineLimit = max_record_lines) -> Text {
   match query {
     :gauges => list_gauges(state)
+    :visits => list_visits(state)
     :record(detail, word, range) => {
       (name, gauge) = find_gauge(state, word) else return "ERR unknown gauge\n"
       list_record(state, name, gauge, detail, range, max_lines)
@@ -111,6 +113,22 @@ fn list_gauges(state: State) -> Text {
   }
 
   reply + "END\n"
+}
+
+// Lists the gauges that still hold a crest, with the one that will lose it soonest first.
+fn list_visits(state: State) -> Text {
+  var visits = List<(Int, Text)>()
+  for row in state.gauges.all() {
+    (name, gauge) = (row.key(), row.value())
+    flood = floods.first_retrievable(state, name, gauge) else continue
+    crest = flood.crest else panic("a flood has a crest")
+    line = "{name} {describe_flood(state, name, gauge, flood)}\n"
+    visits.push((until(gauge, crest.number).seconds(), line))
+  }
+
+  // The sort is stable, so those whose times are printed alike stay in the order of their names.
+  visits.sort_by(visit => visit.0)
+  visits.map(visit => visit.1).join("") + "END\n"
 }
 
 fn list_record(

@@ -95,6 +95,38 @@ test "a crest or an unknown run is dated by the nearest saved readings, even in 
   ]
 }
 
+test "gauges to visit are in the order of their crests' times, to the second, and then by name" {
+  var state = State()
+  state.take_summary("ash", summary(40, [1, 2_000, 1, 3_000]), flood_level, Moment.from_ms(900))
+  state.take_summary("ash-2", summary(40, [1, 2_100, 1, 1]), flood_level, Moment.from_ms(100))
+  state.take_summary("calm", summary(40, [1, 1, 1, 1]), flood_level, Moment.epoch())
+  state.take_summary("ford", summary(40, [2_000, 2_000, 2_200, 1]), flood_level, Moment.epoch())
+  state.take_summary("weir", summary(40, [2_300, 1, 1, 1]), flood_level, Moment.epoch())
+  expect reply(state, "FLOODS") == [
+    "weir 0-9 crest 2300 retrievable until 1970-01-01T00:00:00Z",
+    "ash 10-19 crest 2000 retrievable until 1970-01-01T00:10:00Z",
+    "ash-2 10-19 crest 2100 retrievable until 1970-01-01T00:10:00Z",
+    "ford 0-29 crest 2200 retrievable until 1970-01-01T00:20:00Z",
+    "END",
+  ]
+}
+
+test "a flood is worth a visit only if its crest is retrievable, wherever it began" {
+  (first_peak, line) = each(
+    (Level(2_500), "weir 0-19 crest 2500 retrievable until 1970-01-01T00:05:00Z"),
+    (Level(2_501), "weir 30-39 crest 2000 retrievable until 1970-01-01T00:25:00Z"),
+  )
+  var state = State()
+  state.take_summary(
+    "weir",
+    summary(40, [first_peak, 2_500, 1, 2_000]),
+    flood_level,
+    Moment.epoch(),
+  )
+  state.take_summary("weir", summary(45, [1]), flood_level, Moment.epoch())
+  expect reply(state, "FLOODS") == [line, "END"]
+}
+
 test "lost pages' peaks don't divide coverage, even into parts" {
   query = parse("COVERAGE weir 30 89") else panic("it's a query")
   expect answer(after_outage(), query, max_lines: 3) == "30-59 lost\n60-62 saved\n63-89 lost\nEND\n"
