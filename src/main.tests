@@ -635,7 +635,9 @@ test "gauges that call at once keep their own records, while a hydrologist reads
           var gauge = flooded_gauge(id)
           gauge.call(id + 1, "radio-{id}")
         }),
-        () => for _ in 0..3 { expect ask("GAUGES").last() == "END" },
+        () => for query in ["GAUGES", "FLOODS", "GAUGES", "FLOODS", "GAUGES"] {
+          expect ask(query).last() == "END"
+        },
       ),
     )
     expect asked[0] == [7, 6] and asked[1] == [7, 6, 2]
@@ -708,6 +710,25 @@ test "whatever fails, a page that's no longer asked for is saved, and a later ca
 
     _ = gauge.call(100)
     expect coverage() == "0-7 lost, 8-37 saved, END"
+  })
+}
+
+test "whatever fails, a peak outlasts its page, and so do those of a summary that got a request" {
+  with_server(() => {
+    var gauge = flooded_gauge()
+    expect gauge.call(0) == []
+    gauge.add(2, level: 3_300)
+    gauge.add(28)
+    answer = simulate(() => gauge.summarize(0))
+
+    power_loss()
+    start([])
+    gauge.add(100)
+    expect gauge.call(0) == []
+    expect ask("FLOODS weir 24 24") == ["24-31 crest 2900 lost", "END"]
+    kept = ask("RECORD weir 36 39")
+    expect kept == ["36-39 lost peak 3300 flood", "END"]
+      or (answer is not some(:request(_)) and kept == ["36-37 lost peak 500", "38-39 lost", "END"])
   })
 }
 
@@ -914,30 +935,118 @@ fn Model.lines(self, verb: Str, first: Int, end: Int) -> List<Text> {
     .map(alike => @line(verb, alike))
 }
 
+// Returns the first and last readings of a line.
+fn numbers_of(line: Str) -> (Int, Int) {
+  (first, last) = line.cut(' ').0.cut('-')
+  (some(from), some(to)) = (first.to_int(), last?.to_int()) else panic("the line is garbled")
+  (from, to)
+}
+
 // The harm: a line's peak hides a higher reading. This goes by the river, and not by the summaries.
 fn Model.check_peak(self, line: Str) {
   peak = line.cut_text(" peak ").1?.cut(' ').0 else return
-  (first, last) = line.cut(' ').0.cut('-')
-  (some(from), some(to), some(listed)) =
-    (first.to_int(), last?.to_int(), peak.to_int()) else panic("the line is garbled")
+  (from, to) = numbers_of(line)
+  listed = peak.to_int() else panic("the line is garbled")
   expect @levels[from..to + 1].all(level => level <= listed)
 }
 
-// Asks both kinds of query about a range, follows each MORE, and compares every line.
+// A reading is known if it's saved or a peak covers it.
+fn Model.is_known(self, number: Int) -> Bool { @saved.has(number) or @peaks.has(number) }
+
+// The highest of a page's saved levels and its peak, if that covers a reading that isn't saved.
+fn Model.height(self, page: Int) -> u16? {
+  numbers = List.filled_by(4, i => page * 4 + i)
+  levels = numbers.filter_map(number => @saved.get(number)?.level)
+  peaks = numbers.filter(number => not @saved.has(number)).filter_map(number => @peaks.get(number))
+  (levels + peaks).max()
+}
+
+// The times of the nearest saved readings on each side of some numbers.
+fn Model.dates(self, numbers: [Int]) -> Text {
+  var text = ""
+  if @saved.keys().filter(it => it < numbers[0]).max() is some(earlier) {
+    text.add(" after {date(@saved[earlier].time)}")
+  }
+
+  if @saved.keys().filter(it => it > numbers[numbers.size - 1]).min() is some(later) {
+    text.add(" before {date(@saved[later].time)}")
+  }
+
+  text
+}
+
+// What a line says of a flood or an unknown run, after its numbers.
+fn Model.describe_run(self, numbers: [Int]) -> Text {
+  if not @is_known(numbers[0]) { return "unknown{@dates(numbers)}" }
+
+  crest = numbers.filter_map(number => @height(number / 4)).max() else panic("it's known")
+  if numbers.first_where(number => @saved.get(number)?.level == crest) is some(at) {
+    return "crest {crest} saved {at} {date(@saved[at].time)}"
+  }
+
+  covered = numbers.filter(number => not @saved.has(number) and @peaks.get(number) == crest)
+  first = covered.first_where(number => @status(number) == "retrievable") else covered[0]
+  status = if @status(first) == "lost" { "lost" } else { "retrievable {@until(first)}" }
+  "crest {crest} {status}{@dates(covered.filter(number => number / 4 == first / 4))}"
+}
+
+// The lines of the whole record that overlap the readings from `first` up to `end`.
+fn Model.flood_lines(self, first: Int, end: Int) -> List<Text> {
+  List
+    .filled_by(@reported, number => number)
+    .chunks_by(number => (@is_known(number), @is_known(number) and @is_high(number / 4)))
+    .filter(run => not @is_known(run[0]) or @is_high(run[0] / 4))
+    .filter(run => run.any(number => first <= number < end))
+    .map(run => "{run[0]}-{run[run.size - 1]} {@describe_run(run)}")
+}
+
+fn Model.is_high(self, page: Int) -> Bool { @height(page) is some(height) and height >= 2_000 }
+
+// The harm: the river was in flood at a reading that's in no line. This goes by the river, and not
+// by the summaries. A correction only raises a level, so it can't hide one.
+fn Model.check_nothing_hidden(self, lines: [Text]) {
+  runs = lines.map(line => numbers_of(line))
+  for number in 0..@reported {
+    listings = runs.count(((from, to)) => from <= number <= to)
+    expect listings == 1 or (listings == 0 and @levels[number] < 2_000)
+  }
+}
+
+fn Model.check_floods(self, first: Int, last: Int?) {
+  var lines = List<Text>(), from = first
+  loop {
+    var part = ask("FLOODS weir {range_words(from, last)}")
+    ending = part.pop() else panic("there's no reply")
+    lines.extend(part)
+    expect part.size <= @max_lines
+    if ending == "END" { break }
+
+    more = ending.strip_prefix("MORE ")?.to_int() else panic("the reply has no ending")
+    expect part.size == @max_lines and more > from
+    from = more
+  }
+
+  expect lines == @flood_lines(first, (last else @reported) + 1)
+  if first > 0 or last is not none { return }
+
+  @check_nothing_hidden(lines)
+  visits = lines.filter(line => line.contains("retrievable")).map(line => "weir {line}")
+  expect ask("FLOODS") == visits.first_items(1) + ["END"]
+}
+
+fn range_words(first: Int, last: Int?) -> Text {
+  if last is some(number) { return "{first} {number}" }
+  if first > 0 { "{first}" } else { "" }
+}
+
+// Asks each kind of query about a range, follows each MORE, and compares every line.
 fn Model.check_replies(self, first: Int = 0, last: Int? = none) {
   end = if last is some(number) { min(number + 1, @reported) } else { @reported }
+  @check_floods(first, last)
   for verb in ["RECORD", "COVERAGE"] {
     var from = first
     loop {
-      range = if last is some(number) {
-        "{from} {number}"
-      } else if from > 0 {
-        "{from}"
-      } else {
-        ""
-      }
-
-      var lines = ask("{verb} weir {range}")
+      var lines = ask("{verb} weir {range_words(from, last)}")
       ending = lines.pop() else panic("there's no reply")
       for line in lines { @check_peak(line) }
       next = ending.strip_prefix("MORE ")?.to_int()
@@ -1010,6 +1119,37 @@ test "the record is right when a call breaks off after a page" (
     if model.read_slot(gauge, slot) is some(sent) { model.deliver(sent) }
     model.check_replies()
   })
+}
+
+// A page's water, how many readings it has when the gauge does anything, and what it does then.
+data Stage { water: Water, readings: Place, reports: Bool, sends: Slot? }
+type Season = List<Stage> where 10 <= it.size <= 24
+
+// Generated steps seldom leave many floods among lost, saved and half-known pages.
+test "a season's floods are as the plain model has them, by any range and in parts" (
+  season: Season,
+  outage: (Slot, Back),
+) {
+  with_program(
+    () => main_with_limit(4),
+    () => {
+      var gauge = new_gauge(), model = Model { max_lines: 4 }
+      model.summarize(edit gauge, 0)
+      for at, stage in season {
+        if at == outage.0 { model.record(edit gauge, outage.1, :low) }
+        model.record(edit gauge, stage.readings, stage.water)
+        if stage.reports { model.summarize(edit gauge, 0) }
+        if stage.sends is some(slot) and model.read_slot(gauge, slot) is some(sent) {
+          model.deliver(sent)
+        }
+
+        model.record(edit gauge, 4 - stage.readings, stage.water)
+      }
+
+      model.check_replies()
+      for first in 0..model.reported by 3 { model.check_floods(first, first + 5) }
+    },
+  )
 }
 
 type Versions = List<(Place, Correction)> where 2 <= it.size <= 5
