@@ -73,14 +73,18 @@ fn record_and_call(port: net.Port, id: Int, slots: u16, page_size: u16) -> List<
   call(edit gauge, port, pages: 65_535)
 }
 
-// Returns a reply's lines, including its last.
 fn ask(edit connection: listener.Connection, query: Str) -> List<Text> {
   connection.send("{query}\n")
+  read_reply(edit connection)
+}
+
+// Returns a reply's lines, including its last.
+fn read_reply(edit connection: listener.Connection) -> List<Text> {
   var lines = List<Text>()
   loop {
     line = connection.read_line(256).utf8_lossy()
     lines.push(line)
-    if not line.bytes[0].is_digit() { return lines }
+    if line.bytes[0] is 'A'..='Z' { return lines }
   }
 }
 
@@ -101,6 +105,35 @@ fn check_largest_record(edit connection: listener.Connection) {
   }
 
   if next != 2_621_440 { panic("the largest record is incomplete") }
+}
+
+// One flood of over two million pages is read while another gauge calls. If the query held up the
+// call, the two would end together.
+fn check_longest_flood(port: net.Port) {
+  server = start_server(port, "flooded")
+  var flooded = Gauge(0, key_of(0), largest_slots, page_size: 1)
+  for _ in 0..256 {
+    for _ in 0..largest_slots { flooded.record(Reading { time: 0, level: 3_000 }) }
+    _ = call(edit flooded, port, pages: 0)
+  }
+
+  socket = net.connect("127.0.0.1", port)
+  var connection = listener.wrap_outgoing(socket.id(), 60s), other = Gauge(1, key_of(1), 8, 4)
+  for (query, name) in [("FLOODS g0 1000000 1000000", ""), ("FLOODS", "g0 ")] {
+    asked_at = Clock.monotonic()
+    connection.send("{query}\n")
+    connection.flush()
+    _ = tasks.sleep(20ms)
+    _ = call(edit other, port, pages: 0)
+    call_ended = Clock.monotonic() - asked_at
+    lines = read_reply(edit connection)
+    if call_ended * 2 > Clock.monotonic() - asked_at { panic("a query held up a gauge's call") }
+    if lines.size != 2 or not lines[0].starts_with("{name}0-2097151 crest 3000 retrievable") {
+      panic("the flood isn't given whole")
+    }
+  }
+
+  stop(server)
 }
 
 // A call fails if it's refused, so this shows that peaks are still saved once pages no longer are.
@@ -140,6 +173,12 @@ fn main() {
   socket = net.connect("127.0.0.1", port)
   var connection = listener.wrap_outgoing(socket.id(), 30s)
   check_largest_record(edit connection)
+  flood = "999936-1000191 crest 3000 saved 1000000 1970-01-12T13:46:40Z"
+  if ask(edit connection, "FLOODS g0")
+      != ["0-524287 unknown before 1970-01-07T01:38:08Z", flood, "END"] {
+    panic("the largest record's flood is wrong")
+  }
+
   for id in 1..=small_gauges {
     if ask(edit connection, "COVERAGE g{id}") != ["0-511 lost", "512-2559 saved", "END"] {
       panic("a small gauge's record is incomplete")
@@ -147,5 +186,6 @@ fn main() {
   }
 
   stop(server)
+  check_longest_flood(port)
   check_full_memory(port)
 }
