@@ -50,6 +50,12 @@ spec fn is_one_page_or_lost(gauge: Gauge, span: Span) -> Bool {
   span.status is :lost or span.end <= (span.first / size + 1) * size
 }
 
+// A span's peak covers each of its readings, and RECORD leaves out no peak of an unsaved reading.
+spec fn has_its_peak(state: State, name: Name, gauge: Gauge, span: Span) -> Bool {
+  if span.status is :saved { return span.peak is none }
+  every number in span.first..span.end { span.peak == state.covering_peak(name, gauge, number) }
+}
+
 // Returns what to list of the readings from `first` to `last`, which is included. A reading that
 // the gauge hasn't reported yet has no number, so it isn't listed.
 pub fn listing(
@@ -80,7 +86,9 @@ pub fn listing(
     :coverage => every i in 1..result.spans.size {
       result.spans[i].status != result.spans[i - 1].status
     }
-    :readings => every span in result.spans { is_one_page_or_lost(gauge, span) }
+    :readings => every span in result.spans {
+      is_one_page_or_lost(gauge, span) and has_its_peak(state, name, gauge, span)
+    }
   }
 
   end = min(last + 1, gauge.recorded)
@@ -155,6 +163,9 @@ fn spans(
   }
 
   claim every span in result { is_one_page_or_lost(gauge, span) }
+  claim if detail is :readings {
+    every span in result { has_its_peak(state, name, gauge, span) }
+  }
 
   var found = List<Span>(), next = first
   while next < end and found.size < max_spans {
@@ -178,6 +189,7 @@ fn span_at(
 
   claim result.first == first and result.end <= end and is_one_page_or_lost(gauge, result)
   claim every number in first..result.end { has_status(state, name, gauge, number, result.status) }
+  claim if detail is :readings { has_its_peak(state, name, gauge, result) }
 
   size = gauge.memory.page_size
   page = first / size

@@ -40,6 +40,10 @@ pub fn for_summary(
 
   claim state.gauges.differs_only_at(before.gauges, name) and identical(state.pages, before.pages)
 
+  // Its peaks are kept in the change that plans its request, and no earlier page's peak is lost.
+  claim if succeeds { state.has_kept_peaks(before, name, summary) }
+  claim state.only_adds_old_peaks(before, name)
+
   // It names only pages that the gauge holds and we lack, and each of them once.
   claim if succeeds {
     every at, page in result { state.lacks(name, page) and not result[..at].has(page) }

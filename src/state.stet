@@ -3,7 +3,7 @@ import server/saved_state
 import server/store
 import ./gauges { Filing, Gauge, Level, Name, Peak, Reading, Summary, Upload }
 import ./plan { Missing }
-import ./ring { PageNumber }
+import ./ring { Count, PageNumber }
 
 // A page's first readings. It has fewer than a full page if the gauge was still writing it.
 pub data Page { readings: List<Reading> }
@@ -47,6 +47,39 @@ pub State is saved_state.Stored {
   }
 }
 
+// The peak that's on record for a page, wherever it's stored.
+pub spec fn State.kept_peak(self, name: Name, page: PageNumber) -> Peak? {
+  if @gauges.row(name) is some(gauge) {
+    @peak(name, gauge, page)
+  } else {
+    @old_peaks.row((name, page))
+  }
+}
+
+// Each page that the gauge holds has the peak that was reported for it, which covers its readings
+// as of the summary. Every other page has just the peak that it had before.
+pub spec fn State.has_kept_peaks(self, before: State, name: Name, summary: Summary) -> Bool {
+  every page: PageNumber {
+    if ring.holds(summary.memory, page, summary.recorded) {
+      @kept_peak(name, page) is some(peak)
+        and peak.level == gauges.reported_peak(before.gauges.row(name), summary, page)
+        and peak.end == min((page + 1) * summary.memory.page_size, summary.recorded)
+    } else {
+      @kept_peak(name, page) == before.kept_peak(name, page)
+    }
+  }
+}
+
+// The old peaks are as they were, apart from new ones for this gauge.
+pub spec fn State.only_adds_old_peaks(self, before: State, name: Name) -> Bool {
+  every other: Name {
+    every page: PageNumber {
+      was = before.old_peaks.row((other, page))
+      if other != name or was is not none { @old_peaks.row((other, page)) == was }
+    }
+  }
+}
+
 pub fn State.take_summary(
   edit self,
   name: Name,
@@ -65,6 +98,10 @@ pub fn State.take_summary(
 
   claim @gauges.differs_only_at(old @gauges, name) and identical(@pages, old @pages)
 
+  // **Peaks are kept,** each for its own page, however many pages have been overwritten.
+  claim if succeeds { @has_kept_peaks(old self, name, summary) }
+  claim @only_adds_old_peaks(old self, name)
+
   earlier = @gauges.get(name) else return @gauges.insert(name, Gauge(summary, flood_level, now))
   var gauge = copy earlier
   gauge.take_summary(summary, flood_level, now)
@@ -72,6 +109,15 @@ pub fn State.take_summary(
   // The gauge has dropped the peaks of the pages that have been overwritten since its last summary.
   had = earlier.summarized_pages()
   for page in had.first..min(had.end, gauge.summarized_pages().first) {
+    invariant every other: PageNumber {
+      @old_peaks.row((name, other))
+        == if had.first <= other < page {
+          earlier.summarized_peak(other)
+        } else {
+          (old @old_peaks).row((name, other))
+        }
+    }
+
     peak = earlier.summarized_peak(page) else panic("a summary covers every page that's held")
     @old_peaks.insert((name, page), peak)
   }
@@ -82,6 +128,12 @@ pub fn State.take_summary(
 // Returns the latest peak that was reported for a page, even if the page has been overwritten.
 pub fn State.peak(self, name: Name, gauge: Gauge, page: PageNumber) -> Peak? {
   gauge.summarized_peak(page) else @old_peaks.get((name, page))
+}
+
+// The level of the peak that covers a reading, if one does.
+pub spec fn State.covering_peak(self, name: Name, gauge: Gauge, number: Count) -> Level? {
+  peak = @peak(name, gauge, number / gauge.memory.page_size) else return none
+  if number < peak.end { peak.level } else { none }
 }
 
 // A page is good if it's from the memory on record, its slot still held it by its own count, and
@@ -149,6 +201,11 @@ pub fn State.take_upload(edit self, name: Name, upload: Upload, now: Moment) -> 
     @gauges.row(name) == was.with_count(upload.recorded, now)
   } else {
     @gauges.row(name) == (old @gauges).row(name)
+  }
+
+  // Nor does a page change any peak, even if its count shows that the peak's own page is gone.
+  claim every other: Name {
+    every page: PageNumber { @kept_peak(other, page) == (old self).kept_peak(other, page) }
   }
 
   var gauge = @gauges.get(name) else return :refused(:no_summary)
