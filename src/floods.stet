@@ -21,6 +21,37 @@ pub data Line { first: Count, end: Count, crest: Crest? } where first < end
 // What one reply lists, and the reading to ask from again if that isn't all of its range.
 pub data Listing { lines: List<Line>, more_from: Count? }
 
+// A reading's saved level, or failing that the peak that covers it.
+spec fn level_of(state: State, name: Name, gauge: Gauge, number: Count) -> Level? {
+  page = number / gauge.memory.page_size
+  state.saved_readings(name, page).get(number - page * gauge.memory.page_size)?.level
+    else state.covering_peak(name, gauge, number)
+}
+
+// The page's height is at the flood level or above. Its peak counts if it covers an unsaved
+// reading.
+spec fn is_high(state: State, name: Name, gauge: Gauge, page: PageNumber) -> Bool {
+  saved = state.saved_readings(name, page)
+  (any reading in saved { reading.level >= gauge.flood_level })
+    or (state.peak(name, gauge, page) is some(peak)
+      and peak.end > page * gauge.memory.page_size + saved.size
+      and peak.level >= gauge.flood_level)
+}
+
+spec fn kind_of(state: State, name: Name, gauge: Gauge, number: Count) -> Kind {
+  if level_of(state, name, gauge, number) is none { return :unknown }
+  if is_high(state, name, gauge, number / gauge.memory.page_size) { :flood } else { :low }
+}
+
+// The line is a longest run of readings that are all in flood, or are all unknown.
+spec fn is_whole(state: State, name: Name, gauge: Gauge, line: Line) -> Bool {
+  kind: Kind = if line.crest is none { :unknown } else { :flood }
+  line.end <= gauge.recorded
+    and (every number in line.first..line.end { kind_of(state, name, gauge, number) == kind })
+    and (line.first == 0 or kind_of(state, name, gauge, line.first - 1) != kind)
+    and (line.end == gauge.recorded or kind_of(state, name, gauge, line.end) != kind)
+}
+
 // Returns the floods and unknown runs that overlap the readings from `first` to `last`, which is
 // included. Each is whole, so the work can be as long as the record.
 pub fn listing(
@@ -33,9 +64,56 @@ pub fn listing(
 ) -> Listing {
   require max_lines >= 1
 
+  // A part either ends the range, or is full and says to go on from beyond all of its lines.
+  spec wanted_end = min(last + 1, gauge.recorded)
+  spec listed_end = result.more_from else wanted_end
+
+  claim result.lines.size <= max_lines
+  claim if result.more_from is some(more) {
+    first < more < wanted_end
+      and result.lines.size == max_lines
+      and every line in result.lines { line.end <= more }
+  }
+
+  // **Each line is a whole flood or unknown run** that overlaps the range, and none overlap each
+  // other.
+  claim every line in result.lines {
+    is_whole(state, name, gauge, line) and line.first < listed_end and line.end > first
+  }
+
+  claim every at, line in result.lines {
+    every earlier in 0..at { result.lines[earlier].end <= line.first }
+  }
+
+  // **None is left out.**
+  claim every number in first..listed_end {
+    kind_of(state, name, gauge, number) is :low
+      or any line in result.lines { line.first <= number < line.end }
+  }
+
+  // The harm: a reading that's in no line may have been a flood.
+  claim every number in first..listed_end {
+    (level_of(state, name, gauge, number) is some(level) and level < gauge.flood_level)
+      or any line in result.lines { line.first <= number < line.end }
+  }
+
   end = min(last + 1, gauge.recorded)
   var lines = List<Line>(), next = first
   while next < end {
+    invariant next >= first and lines.size <= max_lines
+    invariant every line in lines {
+      is_whole(state, name, gauge, line) and line.first < end and first < line.end <= next
+    }
+
+    invariant every at, line in lines {
+      every earlier in 0..at { lines[earlier].end <= line.first }
+    }
+
+    invariant every number in first..next {
+      kind_of(state, name, gauge, number) is :low
+        or any line in lines { line.first <= number < line.end }
+    }
+
     part = part_at(state, name, gauge, next)
     if part.kind is :low {
       next = part.end
@@ -60,15 +138,38 @@ pub fn first_retrievable(state: State, name: Name, gauge: Gauge) -> Line? {
   held.lines.first_where(line => line.crest?.status == :retrievable)
 }
 
+spec fn is_alike(
+  state: State,
+  name: Name,
+  gauge: Gauge,
+  first: Count,
+  end: Count,
+  kind: Kind,
+) -> Bool {
+  end <= gauge.recorded
+    and every number in first..end { kind_of(state, name, gauge, number) == kind }
+}
+
 fn line_around(state: State, name: Name, gauge: Gauge, part: Run) -> Line {
+  proved require part.kind is not :low
+    and is_alike(state, name, gauge, part.first, part.end, part.kind)
+
+  claim is_whole(state, name, gauge, result)
+    and result.first <= part.first
+    and result.end >= part.end
+
   var first = part.first, end = part.end
   while first > 0 {
+    invariant first <= part.first and is_alike(state, name, gauge, first, end, part.kind)
+
     before = part_at(state, name, gauge, first - 1)
     if before.kind != part.kind { break }
     first = before.first
   }
 
   while end < gauge.recorded {
+    invariant end >= part.end and is_alike(state, name, gauge, first, end, part.kind)
+
     after = part_at(state, name, gauge, end)
     if after.kind != part.kind { break }
     end = after.end
@@ -82,6 +183,9 @@ fn line_around(state: State, name: Name, gauge: Gauge, part: Run) -> Line {
 // readings of its page. If not, they take in any number of pages of which nothing is known.
 fn part_at(state: State, name: Name, gauge: Gauge, number: Count) -> Run {
   require number < gauge.recorded
+
+  claim result.first <= number < result.end
+  claim is_alike(state, name, gauge, result.first, result.end, result.kind)
 
   size = gauge.memory.page_size
   page = number / size
@@ -107,6 +211,17 @@ fn part_at(state: State, name: Name, gauge: Gauge, number: Count) -> Run {
 data Known { end: Count, top: Crest }
 
 fn known_of(state: State, name: Name, gauge: Gauge, page: PageNumber) -> Known? {
+  spec page_start = page * gauge.memory.page_size
+  spec saved_end = page_start + state.saved_readings(name, page).size
+  spec known_end = max(saved_end, state.peak(name, gauge, page)?.end else 0)
+
+  claim (result is none) == (known_end == page_start)
+  claim if result is some(known) {
+    known.end == known_end
+      and known.end <= min(page_start + gauge.memory.page_size, gauge.recorded)
+      and (known.top.level >= gauge.flood_level) == is_high(state, name, gauge, page)
+  }
+
   size = gauge.memory.page_size
   first = page * size
   limit = min(first + size, gauge.recorded)
@@ -119,6 +234,17 @@ fn known_of(state: State, name: Name, gauge: Gauge, page: PageNumber) -> Known? 
     }
 
     for at, reading in saved.readings {
+      invariant match top {
+        none => at == 0
+        some(best) => best.status is :saved
+          and first <= best.number < first + at
+          and saved.readings[best.number - first].level == best.level
+          and every earlier in 0..at {
+            saved.readings[earlier].level < best.level
+              or (saved.readings[earlier].level == best.level and first + earlier >= best.number)
+          }
+      }
+
       if top is some(best) and best.level >= reading.level { continue }
       top = Crest { level: reading.level, status: :saved, number: first + at }
     }

@@ -11,7 +11,13 @@ pub data Span { first: Count, end: Count, status: Status, peak: Level? = none } 
 
 // What the three words mean, for one reading. Each is defined without the other two's help, apart
 // from "not saved", so the claims also show that exactly one of them is true.
-spec fn has_status(state: State, name: Name, gauge: Gauge, number: Count, status: Status) -> Bool {
+pub spec fn has_status(
+  state: State,
+  name: Name,
+  gauge: Gauge,
+  number: Count,
+  status: Status,
+) -> Bool {
   size = gauge.memory.page_size
   page = number / size
   is_saved = state.pages.row((name, page)) is some(row) and number - page * size < row.readings.size

@@ -148,7 +148,7 @@ spec fn State.is_good(self, name: Name, upload: Upload) -> Bool {
     and page * memory.page_size + upload.readings.size <= upload.recorded
 }
 
-spec fn State.saved_readings(self, name: Name, page: Int) -> [Reading] {
+pub spec fn State.saved_readings(self, name: Name, page: Int) -> [Reading] {
   if @pages.row((name, page)) is some(saved) { saved.readings } else { [] }
 }
 
@@ -261,6 +261,13 @@ fn previous_row<V: Copy + Owned>(
   name: Name,
   before: PageNumber,
 ) -> PageNumber? {
+  claim if result is some(previous) { previous < before }
+  claim every page: PageNumber {
+    if page < before and rows.row((name, page)) is not none {
+      result is some(previous) and previous >= page
+    }
+  }
+
   var earlier = rows.all().under(name).before((name, before)).reversed()
   (try earlier.next()).key().1
 }
@@ -279,8 +286,17 @@ pub fn State.saved_around(self, name: Name, page: PageNumber) -> (Reading?, Read
   )
 }
 
+spec fn State.knows(self, name: Name, gauge: Gauge, page: PageNumber) -> Bool {
+  @pages.row((name, page)) is not none or @peak(name, gauge, page) is not none
+}
+
 // Returns the first page after `after` that has saved readings or a peak.
 pub fn State.next_known_page(self, name: Name, gauge: Gauge, after: PageNumber) -> PageNumber? {
+  claim if result is some(found) { found > after }
+  claim every page: PageNumber {
+    if page > after and @knows(name, gauge, page) { result is some(found) and found <= page }
+  }
+
   summarized = gauge.summarized_pages()
   next = max(after + 1, summarized.first)
   next_summarized: PageNumber? = if next < summarized.end { next } else { none }
@@ -294,6 +310,11 @@ pub fn State.previous_known_page(
   gauge: Gauge,
   before: PageNumber,
 ) -> PageNumber? {
+  claim if result is some(found) { found < before }
+  claim every page: PageNumber {
+    if page < before and @knows(name, gauge, page) { result is some(found) and found >= page }
+  }
+
   summarized = gauge.summarized_pages()
   previous = min(before, summarized.end) - 1
   previous_summarized: PageNumber? = if previous >= summarized.first { previous } else { none }
