@@ -43,13 +43,73 @@ spec fn kind_of(state: State, name: Name, gauge: Gauge, number: Count) -> Kind {
   if is_high(state, name, gauge, number / gauge.memory.page_size) { :flood } else { :low }
 }
 
+spec fn is_longest(
+  state: State,
+  name: Name,
+  gauge: Gauge,
+  first: Count,
+  end: Count,
+  kind: Kind,
+) -> Bool {
+  is_alike(state, name, gauge, first, end, kind)
+    and (first == 0 or kind_of(state, name, gauge, first - 1) != kind)
+    and (end == gauge.recorded or kind_of(state, name, gauge, end) != kind)
+}
+
 // The line is a longest run of readings that are all in flood, or are all unknown.
 spec fn is_whole(state: State, name: Name, gauge: Gauge, line: Line) -> Bool {
-  kind: Kind = if line.crest is none { :unknown } else { :flood }
-  line.end <= gauge.recorded
-    and (every number in line.first..line.end { kind_of(state, name, gauge, number) == kind })
-    and (line.first == 0 or kind_of(state, name, gauge, line.first - 1) != kind)
-    and (line.end == gauge.recorded or kind_of(state, name, gauge, line.end) != kind)
+  is_longest(
+    state,
+    name,
+    gauge,
+    line.first,
+    line.end,
+    if line.crest is none { :unknown } else { :flood },
+  )
+}
+
+// A reading is no higher than the crest. If it's as high, the crest is saved if the reading is, is
+// lost only if the reading is, and comes no later if they have one status.
+spec fn yields_to(state: State, name: Name, gauge: Gauge, number: Count, crest: Crest) -> Bool {
+  level = level_of(state, name, gauge, number) else return false
+  if level != crest.level { return level < crest.level }
+  if record.has_status(state, name, gauge, number, crest.status) { return number >= crest.number }
+  crest.status is :saved or record.has_status(state, name, gauge, number, :lost)
+}
+
+spec fn is_crest(
+  state: State,
+  name: Name,
+  gauge: Gauge,
+  first: Int,
+  end: Int,
+  crest: Crest,
+) -> Bool {
+  first <= crest.number < end
+    and level_of(state, name, gauge, crest.number) == crest.level
+    and record.has_status(state, name, gauge, crest.number, crest.status)
+    and every number: Count {
+      if first <= number < end { yields_to(state, name, gauge, number, crest) }
+    }
+}
+
+spec fn has_its_crest(state: State, name: Name, gauge: Gauge, line: Line) -> Bool {
+  if line.crest is some(crest) {
+    is_crest(state, name, gauge, line.first, line.end, crest)
+  } else {
+    true
+  }
+}
+
+// So a line is the same whatever range it's found by, and no two parts of a reply share a reading.
+proof fn lines_never_overlap(state: State, name: Name, gauge: Gauge, a: Line, b: Line) {
+  claim if is_whole(state, name, gauge, a)
+      and is_whole(state, name, gauge, b)
+      and has_its_crest(state, name, gauge, a)
+      and has_its_crest(state, name, gauge, b)
+      and max(a.first, b.first) < min(a.end, b.end) {
+    a == b
+  }
 }
 
 // Returns the floods and unknown runs that overlap the readings from `first` to `last`, which is
@@ -70,7 +130,7 @@ pub fn listing(
 
   claim result.lines.size <= max_lines
   claim if result.more_from is some(more) {
-    first < more < wanted_end
+    first + max_lines <= more < wanted_end
       and result.lines.size == max_lines
       and every line in result.lines { line.end <= more }
   }
@@ -84,6 +144,9 @@ pub fn listing(
   claim every at, line in result.lines {
     every earlier in 0..at { result.lines[earlier].end <= line.first }
   }
+
+  // **A flood's crest is its greatest height,** at the reading that ties go to, with its status.
+  claim every line in result.lines { has_its_crest(state, name, gauge, line) }
 
   // **None is left out.**
   claim every number in first..listed_end {
@@ -100,7 +163,8 @@ pub fn listing(
   end = min(last + 1, gauge.recorded)
   var lines = List<Line>(), next = first
   while next < end {
-    invariant next >= first and lines.size <= max_lines
+    invariant every line in lines { has_its_crest(state, name, gauge, line) }
+    invariant next >= first + lines.size and lines.size <= max_lines
     invariant every line in lines {
       is_whole(state, name, gauge, line) and line.first < end and first < line.end <= next
     }
@@ -130,11 +194,40 @@ pub fn listing(
   Listing { lines, more_from: none }
 }
 
+spec fn is_retrievable_flood(state: State, name: Name, gauge: Gauge, line: Line) -> Bool {
+  is_whole(state, name, gauge, line)
+    and has_its_crest(state, name, gauge, line)
+    and line.crest?.status == :retrievable
+}
+
 // Returns a gauge's first flood whose crest can still be fetched.
 pub fn first_retrievable(state: State, name: Name, gauge: Gauge) -> Line? {
+  claim if result is some(flood) { is_retrievable_flood(state, name, gauge, flood) }
+  claim every other: Line {
+    if is_retrievable_flood(state, name, gauge, other) {
+      result is some(flood) and flood.first <= other.first
+    }
+  }
+
   // Such a flood overlaps the gauge's memory, though it may begin long before.
   oldest_held = gauge.memory.held_pages(gauge.recorded).first * gauge.memory.page_size
   held = listing(state, name, gauge, oldest_held, ring.max_count, max_lines: ring.max_count)
+  prove every other: Line {
+    if is_retrievable_flood(state, name, gauge, other) { held.lines.has(other) }
+  } by {
+    if is_retrievable_flood(state, name, gauge, other) and other.crest is some(crest) {
+      prove oldest_held <= crest.number < gauge.recorded
+        and kind_of(state, name, gauge, crest.number) is :flood
+      prove held.more_from is none
+      prove any line in held.lines { line.first <= crest.number < line.end }
+      prove every line in held.lines {
+        if line.first <= crest.number < line.end { line == other }
+      } by {
+        lines_never_overlap(state, name, gauge, line, other)
+      }
+    }
+  }
+
   held.lines.first_where(line => line.crest?.status == :retrievable)
 }
 
@@ -157,6 +250,8 @@ fn line_around(state: State, name: Name, gauge: Gauge, part: Run) -> Line {
   claim is_whole(state, name, gauge, result)
     and result.first <= part.first
     and result.end >= part.end
+
+  claim has_its_crest(state, name, gauge, result)
 
   var first = part.first, end = part.end
   while first > 0 {
@@ -220,6 +315,7 @@ fn known_of(state: State, name: Name, gauge: Gauge, page: PageNumber) -> Known? 
     known.end == known_end
       and known.end <= min(page_start + gauge.memory.page_size, gauge.recorded)
       and (known.top.level >= gauge.flood_level) == is_high(state, name, gauge, page)
+      and is_crest(state, name, gauge, page_start, known.end, known.top)
   }
 
   size = gauge.memory.page_size
@@ -271,9 +367,15 @@ fn known_of(state: State, name: Name, gauge: Gauge, page: PageNumber) -> Known? 
 
 // Returns the crest of the flood from `first` up to `end`.
 fn crest_of(state: State, name: Name, gauge: Gauge, first: Count, end: Count) -> Crest {
+  proved require is_longest(state, name, gauge, first, end, :flood) and first < end
+
+  claim is_crest(state, name, gauge, first, end, result)
+
   size = gauge.memory.page_size
   var crest = top_of(state, name, gauge, first / size)
   for page in first / size + 1..end.ceil_div(size) {
+    invariant is_crest(state, name, gauge, first, min(page * size, end), crest)
+
     crest = better(crest, top_of(state, name, gauge, page))
   }
 
