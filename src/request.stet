@@ -127,6 +127,12 @@ pub fn for_summary(
     batch[at] == as_reported(before, name, summary, flood_level, page)
   }
 
+  prove every asked in batch {
+    state.lacking_pages(name).count(other => {
+      plan.outranks(as_reported(before, name, summary, flood_level, other), asked, limit)
+    }) == missing.count(other => plan.outranks(other, asked, limit))
+  }
+
   prove every page: PageNumber {
     reported = as_reported(before, name, summary, flood_level, page)
     if state.lacks(name, page) {
