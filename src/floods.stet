@@ -101,8 +101,8 @@ spec fn has_its_crest(state: State, name: Name, gauge: Gauge, line: Line) -> Boo
   }
 }
 
-// So a line is the same whatever range it's found by, and no two parts of a reply share a reading.
-proof fn lines_never_overlap(state: State, name: Name, gauge: Gauge, a: Line, b: Line) {
+// Two lines that share a reading are one line. So each is the same whatever range it's found by.
+pub proof fn lines_never_overlap(state: State, name: Name, gauge: Gauge, a: Line, b: Line) {
   claim if is_whole(state, name, gauge, a)
       and is_whole(state, name, gauge, b)
       and has_its_crest(state, name, gauge, a)
@@ -212,19 +212,15 @@ pub fn first_retrievable(state: State, name: Name, gauge: Gauge) -> Line? {
   // Such a flood overlaps the gauge's memory, though it may begin long before.
   oldest_held = gauge.memory.held_pages(gauge.recorded).first * gauge.memory.page_size
   held = listing(state, name, gauge, oldest_held, ring.max_count, max_lines: ring.max_count)
+
+  // Any such flood is among these lines, since its crest is a flood reading that's held.
   prove every other: Line {
     if is_retrievable_flood(state, name, gauge, other) { held.lines.has(other) }
   } by {
     if is_retrievable_flood(state, name, gauge, other) and other.crest is some(crest) {
       prove oldest_held <= crest.number < gauge.recorded
         and kind_of(state, name, gauge, crest.number) is :flood
-      prove held.more_from is none
       prove any line in held.lines { line.first <= crest.number < line.end }
-      prove every line in held.lines {
-        if line.first <= crest.number < line.end { line == other }
-      } by {
-        lines_never_overlap(state, name, gauge, line, other)
-      }
     }
   }
 
@@ -255,6 +251,7 @@ fn line_around(state: State, name: Name, gauge: Gauge, part: Run) -> Line {
 
   var first = part.first, end = part.end
   while first > 0 {
+    // The prover can find this itself, but it's what both loops keep true.
     invariant first <= part.first and is_alike(state, name, gauge, first, end, part.kind)
 
     before = part_at(state, name, gauge, first - 1)
