@@ -29,11 +29,16 @@ In another bash shell, have the gauge call after a 20-day outage with two floods
     1792-1983 saved
     1984-2381 retrievable until 2027-01-24T13:11:05Z
     END
+    $ echo 'FLOODS ash-bridge' >&3; sed '/^END/q' <&3
+    0-351 unknown before 2026-12-04T16:00:00Z
+    736-1055 crest 3400 saved 898 2026-12-09T00:00:00Z
+    1792-1983 crest 2500 saved 1896 2026-12-17T00:00:00Z
+    END
 
 ## Running it
 The file in `--gauges` lists the gauges, as demo/gauges.json does, and is read at startup. Each has the `id` that it sends, the `name` that its record is kept under, a random `key` of at least 16 bytes, and a `flood_level` in millimeters. A page is a flood page if its peak is at that level or above. It's endangered if it may vanish within `--horizon` (48h by default) of the call's end.
 
-Records are saved in `--data`, and are also all held in memory, at about 7 bytes a reading or more. Once three quarters of `STET_MEMORY` (by default, the machine's memory) is in use, no more pages are saved, and only the log says so. Queries need no sign-in, so give `--queries` an address that only those who may read the records can reach.
+Records are saved in `--data`, and are also all held in memory, at about 7 bytes a reading or more. Each page's latest peak is kept for good, at about 20 bytes. Data from before peaks were kept opens with the peaks of each gauge's latest summary, but once an overwritten page's peak has been kept, those older builds refuse the data. Once three quarters of `STET_MEMORY` (by default, the machine's memory) is in use, no more pages are saved, and only the log says so. Queries need no sign-in, so give `--queries` an address that only those who may read the records can reach.
 
 ### The log
 The log goes to standard error. A signed datagram gets a line if it's malformed or refused, disagrees with saved readings, or can't be saved. Anyone can replay one that they overheard, so **each gauge gets at most 10 lines a minute for each reason.** The first is written at once and begins the minute, and the first after that minute begins the next. If any were left out, the next line that's written for that gauge and reason says how many, though a restart forgets the count:
@@ -49,9 +54,20 @@ A query is one line, by TCP. The first and last reading numbers are optional, an
 |-|-|
 | `GAUGES` | gauge that has called: `ash-bridge recorded 2382 every 900s heard TIME` |
 | `COVERAGE name first last` | run of readings with one status, as above |
-| `RECORD name first last` | saved reading: `900 saved TIME 3380 flood`<br>retrievable page: `416-447 retrievable until TIME peak 600` (without the peak, for readings that came after the latest summary)<br>lost run: `0-351 lost` |
+| `RECORD name first last` | saved reading: `900 saved TIME 3380 flood`<br>retrievable page: `416-447 retrievable until TIME peak 600` (without the peak, for readings that came after the latest summary)<br>lost page, as far as its peak covers it: `12-15 lost peak 2600 flood`<br>run of other lost readings: `0-351 lost` |
+| `FLOODS name first last` | flood: `12-19 crest 3400 saved 17 TIME`, `24-27 crest 2000 retrievable until TIME` or `36-37 crest 2400 lost`<br>run of unknown readings, where a flood may have passed unseen: `38-43 unknown` |
+| `FLOODS` | gauge that has a retrievable crest, with its first such flood: `ash-bridge 24-27 crest 2000 retrievable until TIME` |
 
-Lines are in the order of the readings' numbers, and the last is `END`. A long reply ends with `MORE n` instead, so ask again from reading n. An `until` is the earliest that the line's first reading will be overwritten, if the gauge keeps its latest rate. It counts from when the gauge's datagram arrived, so any delay on the way makes it that much too late. The errors are `ERR unknown gauge`, and `ERR bad query`, which closes the connection.
+Lines are in the order of the readings' numbers, or for `FLOODS` alone, the soonest `until` first and then by name. The last is `END`. A long reply ends with `MORE n` instead, so ask again from reading n. An `until` is the earliest that the line's first reading, or a flood's crest, will be overwritten, if the gauge keeps its latest rate. It counts from when the gauge's datagram arrived, so any delay on the way makes it that much too late. The errors are `ERR unknown gauge`, and `ERR bad query`, which closes the connection.
+
+### Floods
+A page's peak **covers** its readings as of the summary that gave it, and a reading is **known** if it's saved or covered. A page's **height** is the highest of its saved levels and its peak, but the peak counts only while it covers a reading that isn't saved.
+
+A **flood** is a longest run of known readings whose pages' heights are at the flood level or above. **So two rises in neighboring pages are one flood,** and only the higher crest is listed. The **crest** is the flood's greatest height. It's saved if a saved reading has that level, and the line gives the first such reading's number and time. Otherwise it lies in the unsaved readings that such a peak covers, and has their status. Among equal peaks, a retrievable one is taken before a lost one, and then the first.
+
+Every line but a saved crest's ends with `after TIME` and `before TIME`. These are the times of the nearest saved readings on each side of the unknown run, or of the unsaved readings where the crest lies, and either is left out if there's no such reading.
+
+A flood or run that overlaps the range is given whole, and parts never split or repeat a line. So a reply can take as long as its floods, about half a second for a million pages, but gauges' calls go on meanwhile. Each part shows the record as it is when that part is asked for.
 
 ## What's proved
 The proofs take a gauge's signed word for its trips, counts, peaks and rate. They assume that Stet's store keeps the rows that it's given, and they cover the calls that return, so they don't rule out a panic, which would end just one datagram's or query's work.
@@ -69,7 +85,17 @@ The proofs take a gauge's signed word for its trips, counts, peaks and rate. The
 - A new, complete summary of the memory on record is refused only if the store fails. A copy of the latest one is recognized and changes nothing, whatever pages have come since.
 
 **Records**
-- **Every reading number is exactly one of saved, retrievable or lost.** The runs that a reply is written from have no gap or overlap, even after COVERAGE has joined them, and each reading's status matches the saved pages and the gauge's count. They cover the range that was asked for, or stop just where `MORE` says to go on. Reading the query and writing the runs out as text, with their `until` times and peaks, are only tested.
+- **Every reading number is exactly one of saved, retrievable or lost.** The runs that a reply is written from have no gap or overlap, even after COVERAGE has joined them, and each reading's status matches the saved pages and the gauge's count. They cover the range that was asked for, or stop just where `MORE` says to go on. Reading the query and writing the runs out as text, with their `until` times, are only tested.
+
+**Peaks**
+- **A reported peak is kept, even after its page is overwritten.** A summary that gets a request leaves each held page with its reported peak, covering its readings as of that summary, and every other page with the peak that it had. Filing a page changes no peak. No change to the store alters or drops a peak once a summary has shown its page to be gone, which the store also checks at run time.
+- In RECORD's runs, each unsaved reading has the peak that covers it, or none if none does.
+
+**Floods.** These are about the lines that a reply is written from.
+- **FLOODS never hides a flood.** Each reading in the range, up to where `MORE` says to go on, is in exactly one line, or else its saved level, or failing that the peak that covers it, is below the flood level.
+- Each line is a whole flood or unknown run as defined above, whatever the range. Lines are in order, and `MORE` goes on from beyond all of them.
+- Each crest has its flood's greatest height, is at the reading that ties go to, and has that reading's status.
+- The flood that's chosen for `FLOODS` alone is the gauge's first with a retrievable crest, and one is found whenever there is one.
 
 **Keys**
 - A record is changed only by a message that's signed with that gauge's key, and each of its numbers is read from where PROTOCOL.md puts it. That doesn't say who sent it, so a copy of a signed datagram counts too (see NOTES.md on wiped gauges). Signatures use Stet's own HMAC, which no cryptographer has reviewed.
@@ -87,16 +113,19 @@ The proofs take a gauge's signed word for its trips, counts, peaks and rate. The
 - That a flood page which is about to vanish is moved ahead when there's room, and that over a whole call on a slow link, the highest floods aren't lost to lower ones.
 - That a burst of noise or of overheard datagrams doesn't hold up a gauge's call. Traffic that arrives faster than one core can check it still would.
 - That the operator's keys, flood levels and horizon are the ones used, that predicted times start from when the gauge was heard, and that no key reaches the log or the disk.
-- That saved pages survive crashes, power failures and a failing disk.
+- The text of FLOODS, with all of its times, and that `FLOODS` alone goes through every gauge and puts them in order. Also that the longest flood doesn't hold up a gauge's call.
+- That summaries are still saved when the memory is full.
+- That saved pages and peaks survive crashes, power failures and a failing disk.
 
-The whole server is compared with a plain model: each request's exact order, and every line of COVERAGE and RECORD, by range and in parts. The built one is run with the largest memory and with 100 gauges at once.
+The whole server is compared with a plain model: each request's exact order, and every line of COVERAGE, RECORD and FLOODS, by range and in parts. The built one is run with the largest memory, with 100 gauges at once, and with a flood of two million pages.
 
 ## The code
 | In src/ | |
 |-|-|
 | ring, gauges | a circular memory's arithmetic, and what's known of each gauge |
 | plan, request | which pages to ask for, and the claims from a summary to its request |
-| state, record | the saved tables, filing pages, and each reading's status |
+| state, record | the saved tables, filing pages, keeping peaks, and each reading's status |
+| floods | floods, their crests, and unknown runs |
 | wire, calls, arrivals | the gauges' datagrams, the UDP loop, and the order that they came in |
 | troubles | the log's lines about datagrams, and their limit |
 | queries | the hydrologists' side |
