@@ -1,25 +1,30 @@
 # Notes
 
 ## Open questions
-- **Should `FLOODS` alone list a gauge that can no longer call?** It does, since the ticket says "each gauge". So the old record of a wiped gauge, or one that's off the list, stays at the top of the reply for good if its last call left a crest retrievable. The alternative is to list only the gauges in `--gauges`, which would also hide one that was taken off by mistake and still holds its crest.
+- **Should a wanted routine page go ahead of an endangered flood page?** It doesn't. The ticket asks for wanted pages "as soon as they can be", but rule 3 is in SPEC.md and the ticket doesn't lift it. So a wanted page of low water waits for every endangered flood page, and for no other page that isn't wanted.
+- **Should a wanted flood page go ahead of an endangered flood page that isn't wanted?** It does, since rule 3 is only about routine pages. So on short calls, marking a flood that can wait may cost a higher one that can't. The alternative is to put every endangered flood page first.
 
 ## Rules that must always hold
 1. A page from a later trip around the memory is never filed as the earlier page it replaced.
 2. Every reading number is exactly one of saved, retrievable or lost.
-3. Endangered flood pages are always requested before routine ones.
+3. Endangered flood pages are always requested before routine ones, even wanted ones.
 4. A gauge is asked only for pages that it holds and we lack, once each in a request, and for no more than its call has time for.
 5. A saved reading is never changed or dropped, even by a crash.
 6. Nobody but the gauge itself can add to its record, or have its readings marked as lost.
 7. Once a good page has been filed, we lack none of the readings that it brought.
 8. No stream of datagrams makes the log grow faster than the limit in README.md.
-9. FLOODS never hides a flood. Every reading is in exactly one listed flood or unknown run, or else its saved level, or failing that the peak that covers it, is below the flood level.
+9. A gauge's FLOODS never hides a flood. Every reading is in exactly one listed flood or unknown run, or else its saved level, or failing that the peak that covers it, is below the flood level.
 10. A reported peak outlasts overwriting and crashes, and is never shown for another trip's page, or for readings that it doesn't cover.
+11. A wanted stretch changes only which lacking pages are asked for first. It never wastes a call's time on a page that's saved or gone.
+12. A gauge that has no wanted page gets just the requests that it would get with no stretch.
 
 ## Other rules
-- A flood page that can wait goes before an endangered routine page, even if the routine page is lost by it.
+- A flood page or a wanted page that can wait goes before an endangered routine page that isn't wanted, even if that page is lost by it.
+- A page is wanted only while it has a retrievable reading in its gauge's stretch. Saved, lost and unrecorded readings don't count, even in a page that has others which we lack.
+- A `wanted` of `null` is the same as none.
 - A page is endangered if, at the current rate, it may be gone within the horizon of the call's end. The horizon is 48 hours by default.
 - A page is lost only once the gauge shows it. Till then it's retrievable, even with a time that's in the past, and it's requested even if it's predicted to be gone before its turn.
-- A flood page that's still growing may be fetched more than once in a call, whenever it has a new reading.
+- A flood page or a wanted page that's still growing may be fetched more than once in a call, whenever it has a new reading.
 - A signed count is believed, however far it jumps. So one false count marks readings as lost, and later calls are refused until the gauge gets a new name.
 - For now, a wiped gauge needs a new name, which begins a new record, and its calls are refused until it has one. The old record stays as its last call left it, even the part that's retrievable.
 - A wiped gauge should also have a new key. With the old one, a late or replayed summary from before the wipe could begin the new record with the old memory, and the gauge would be refused again.
@@ -30,11 +35,11 @@
 - A page that disagrees with its saved readings, in times or in levels, is still a good page. The saved readings stay, those beyond them are saved as the gauge gave them, and the log names the gauge, slot and trip. Like any other page, it's requested again only when the gauge holds readings in it that we lack.
 - A page that's refused is refused whole.
 - A summary is answered only after the pages that arrived ahead of it have been filed, so it doesn't ask again for what they brought. A page that the network delays past the summary may be asked for again.
-- A page that may vanish during the call is sent ahead of equally urgent ones, but never takes the place of a higher peak, or makes one wait past its predicted time.
+- A page that may vanish during the call is sent ahead of equally urgent ones, but never takes the place of a higher peak, or makes one wait past its predicted time. A wanted page and one that isn't are never equally urgent, and the time that wanted pages take counts toward the others' wait.
 - One request takes at most half of the call's remaining pages, rounded up, so that there's time to ask again for a flood page that's lost on the way.
 - A reading's time is kept as the gauge gave it, even if its clock was wrong. Predicted times use the server's clock.
 - A new flood level applies to a gauge's whole record, from its next summary on.
-- A gauge that's taken off the list can't call, but its record can still be read.
+- A gauge that's taken off the list can't call, and `FLOODS` alone leaves it out. Every other query still shows it. That goes by name, so it's the same for a wiped gauge's old record.
 - Retrievable readings that no summary has covered yet are listed without a peak, so a page that has grown since the latest summary may take two lines.
 - A page's latest peak is saved before its summary gets a request, and is kept even if it's low or the page is saved. A summary that's refused leaves no peaks.
 - A flood is made of whole pages, as far as their readings are known, so it can include saved readings that are below the flood level. An unknown reading ends it.
