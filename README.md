@@ -56,7 +56,7 @@ A query is one line, by TCP. The first and last reading numbers are optional, an
 | `COVERAGE name first last` | run of readings with one status, as above |
 | `RECORD name first last` | saved reading: `900 saved TIME 3380 flood`<br>retrievable page: `416-447 retrievable until TIME peak 600` (without the peak, for readings that came after the latest summary)<br>lost page, as far as its peak covers it: `12-15 lost peak 2600 flood`<br>run of other lost readings: `0-351 lost` |
 | `FLOODS name first last` | flood: `12-19 crest 3400 saved 17 TIME`, `24-27 crest 2000 retrievable until TIME` or `36-37 crest 2400 lost`<br>run of unknown readings, where a flood may have passed unseen: `38-43 unknown` |
-| `FLOODS` | gauge that has a retrievable crest, with its first such flood: `ash-bridge 24-27 crest 2000 retrievable until TIME` |
+| `FLOODS` | gauge that's on the list and has a retrievable crest, with its first such flood: `ash-bridge 24-27 crest 2000 retrievable until TIME` |
 
 Lines are in the order of the readings' numbers, or for `FLOODS` alone, the soonest `until` first and then by name. The last is `END`. A long reply ends with `MORE n` instead, so ask again from reading n. An `until` is the earliest that the line's first reading, or a flood's crest, will be overwritten, if the gauge keeps its latest rate. It counts from when the gauge's datagram arrived, so any delay on the way makes it that much too late. The errors are `ERR unknown gauge`, and `ERR bad query`, which closes the connection.
 
@@ -113,7 +113,7 @@ The proofs take a gauge's signed word for its trips, counts, peaks and rate. The
 - That a flood page which is about to vanish is moved ahead when there's room, and that over a whole call on a slow link, the highest floods aren't lost to lower ones.
 - That a burst of noise or of overheard datagrams doesn't hold up a gauge's call. Traffic that arrives faster than one core can check it still would.
 - That the operator's keys, flood levels and horizon are the ones used, that predicted times start from when the gauge was heard, and that no key reaches the log or the disk.
-- The text of FLOODS, with all of its times, and that `FLOODS` alone goes through every gauge and puts them in order. Also that the longest flood doesn't hold up a gauge's call.
+- The text of FLOODS, with all of its times, and that `FLOODS` alone goes through just the gauges on the list and puts them in order. Also that the longest flood doesn't hold up a gauge's call.
 - That summaries are still saved when the memory is full.
 - That saved pages and peaks survive crashes, power failures and a failing disk.
 

@@ -36,6 +36,7 @@ fn serve(
   horizon: Duration,
   max_lines: LineLimit,
 ) {
+  listed = Set.of(known.map((_, station) => station.name))
   socket = net.listen_udp(calls_at.host, calls_at.port)
   has_listened = listener.serve(
     queries_at.host,
@@ -44,7 +45,7 @@ fn serve(
     port => Console.line(
       "ready for calls on {calls_at}, and queries on {queries_at.line_with_port(port)}"
     ),
-    connection => queries.handle_connection(edit connection, max_lines),
+    connection => queries.handle_connection(edit connection, listed, max_lines),
     queries.send_goodbye,
     background: () => {
       calls.serve(socket, known, horizon)

@@ -587,6 +587,29 @@ test "a gauge that's off the list can't call, but its record can be read" {
   })
 }
 
+test "FLOODS alone leaves out a name that's off the list, until it's back on" {
+  with_server(() => {
+    var weir = flooded_gauge(1), ford = flooded_gauge(2)
+    expect weir.call(0) == []
+    wait(1m)
+    expect ford.call(0) == []
+    [of_weir, of_ford, _] = ask("FLOODS") else panic("both have a crest")
+    others = ["GAUGES", "FLOODS weir", "COVERAGE weir", "RECORD weir"]
+    replies = others.map(query => ask(query))
+
+    // It's retired, or else wiped and given a new name.
+    successor = each(entry(3, "mill", key_of(3)), entry(1, "weir-2", key_of(1)))
+    restart_with([successor, entry(2, "ford", key_of(2))])
+    scenarios.close("desk")
+    expect ask("FLOODS") == [of_ford, "END"]
+    expect others.map(query => ask(query)) == replies
+
+    restart_with([entry(4, "weir", key_of(4)), entry(2, "ford", key_of(2))])
+    scenarios.close("desk")
+    expect ask("FLOODS") == [of_weir, of_ford, "END"]
+  })
+}
+
 test "with a new key, a copy of a wiped memory's summary can't begin the new record" {
   with_server(() => {
     var gauge = flooded_gauge(), wiped = Gauge(1, "the key that came after", 8, 4)

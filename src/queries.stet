@@ -27,7 +27,12 @@ data Range { first: Count = 0, last: Count = ring.max_count } where first <= las
 
 type Query = gauges | record(Detail, name: Text, Range) | floods(name: Text, Range) | visits
 
-pub fn handle_connection(edit connection: listener.Connection, max_lines: LineLimit) {
+// `listed` has the names in the list of gauges.
+pub fn handle_connection(
+  edit connection: listener.Connection,
+  listed: Set<Name>,
+  max_lines: LineLimit,
+) {
   loop {
     connection.mark_idle()  // A shutdown doesn't wait for a connection that is between queries.
     line = connection.read_line(max_line_size)
@@ -37,10 +42,11 @@ pub fn handle_connection(edit connection: listener.Connection, max_lines: LineLi
     connection.reserve_memory(max_record_bytes)
     state = database.state()
     reply = match query {
-      :gauges | :record(_, _, _) => answer(state, query, max_lines)
+      :gauges | :record(_, _, _) => answer(state, listed, query, max_lines)
 
       // A limit on lines doesn't limit this work, so it's done in turns with the gauges' calls.
-      :floods(_, _) | :visits => cores.compute(() => answer(state, query, max_lines)) else return
+      :floods(_, _) | :visits =>
+        cores.compute(() => answer(state, listed, query, max_lines)) else return
     }
 
     connection.send(reply)
@@ -77,10 +83,15 @@ fn parse_range(words: [Str]) -> Range? {
 
 fn parse_count(word: Str) -> Count? { Count.of(try word.parse_digits(10)) }
 
-fn answer(state: State, query: Query, max_lines: LineLimit = max_record_lines) -> Text {
+fn answer(
+  state: State,
+  listed: Set<Name>,
+  query: Query,
+  max_lines: LineLimit = max_record_lines,
+) -> Text {
   match query {
     :gauges => list_gauges(state)
-    :visits => list_visits(state)
+    :visits => list_visits(state, listed)
     :record(detail, word, range) => {
       (name, gauge) = find_gauge(state, word) else return "ERR unknown gauge\n"
       list_record(state, name, gauge, detail, range, max_lines)
@@ -115,11 +126,13 @@ fn list_gauges(state: State) -> Text {
   reply + "END\n"
 }
 
-// Lists the gauges that still hold a crest, with the one that will lose it soonest first.
-fn list_visits(state: State) -> Text {
+// Lists the gauges that still hold a crest, with the one that will lose it soonest first. One
+// that's off the list can't call, so it's left out, or it would come first for good.
+fn list_visits(state: State, listed: Set<Name>) -> Text {
   var visits = List<(Int, Text)>()
   for row in state.gauges.all() {
     (name, gauge) = (row.key(), row.value())
+    if not listed.has(name) { continue }
     flood = floods.first_retrievable(state, name, gauge) else continue
     crest = flood.crest else panic("a flood has a crest")
     line = "{name} {describe_flood(state, name, gauge, flood)}\n"

@@ -2,12 +2,14 @@ import ./gauges { Summary }
 import ./ring { Memory }
 import ./samples { flood_level, summary, upload }
 
+fn all_names(state: State) -> Set<Name> { Set.of(state.gauges.all().map(row => row.key())) }
+
 test "gauges are listed by name" {
   var state = State()
   state.take_summary("weir", summary(5, [1]), flood_level, Moment.epoch())
   state.take_summary("weir", summary(15, [1, 2]), flood_level, Moment.from_ms(1_500))
   state.take_summary("ford", summary(0, []), flood_level, Moment.epoch())
-  expect answer(state, :gauges).lines() == [
+  expect answer(state, all_names(state), :gauges).lines() == [
     "ford recorded 0 every 60s heard 1970-01-01T00:00:00Z",
     "weir recorded 15 every 60s heard 1970-01-01T00:00:01Z",
     "END",
@@ -27,7 +29,7 @@ fn sample() -> State {
 }
 
 fn reply(state: State, line: Str) -> List<Text> {
-  answer(state, parse(line) else panic("it's a query")).lines().map(it => "{it}")
+  answer(state, all_names(state), parse(line) else panic("it's a query")).lines().map(it => "{it}")
 }
 
 test "coverage has a line for each run of one status" {
@@ -129,7 +131,9 @@ test "a flood is worth a visit only if its crest is retrievable, wherever it beg
 
 test "lost pages' peaks don't divide coverage, even into parts" {
   query = parse("COVERAGE weir 30 89") else panic("it's a query")
-  expect answer(after_outage(), query, max_lines: 3) == "30-59 lost\n60-62 saved\n63-89 lost\nEND\n"
+  state = after_outage()
+  expect answer(state, all_names(state), query, max_lines: 3)
+    == "30-59 lost\n60-62 saved\n63-89 lost\nEND\n"
 }
 
 test "readings that haven't been reported aren't listed, and nor is an unknown gauge" {
