@@ -11,7 +11,8 @@ pub data Missing {
   page: PageNumber,
   peak: Level,
   is_flood: Bool,
-  safe_for: Duration,  // How long it's predicted to last.
+  safe_for: Duration,       // How long it's predicted to last.
+  is_wanted: Bool = false,  // One of those readings is in the gauge's wanted stretch.
 }
 
 pub type PageMillis = Int where 1 <= it <= 0xFFFF_FFFF
@@ -23,18 +24,32 @@ fn Call.time_left(self) -> Duration { Duration.from_ms(@millis_left) }
 
 fn Call.pages_left(self) -> Size { Int(@millis_left) / @millis_per_page }
 
-// The most urgent comes first.
-type Urgency = endangered_flood | flood | endangered | routine
+// The most urgent comes first. Wanted pages lead, but no routine page passes an endangered flood.
+type Urgency =
+  | wanted_endangered_flood
+  | wanted_flood
+  | endangered_flood
+  | wanted_endangered
+  | wanted_routine
+  | flood
+  | endangered
+  | routine
 
-table urgency_of(is_flood: Bool, is_endangered: Bool) -> Urgency {
-  true  | true  => :endangered_flood
-  true  | false => :flood
-  false | true  => :endangered
-  false | false => :routine
+table urgency_of(is_wanted: Bool, is_flood: Bool, is_endangered: Bool) -> Urgency {
+  true  | true  | true  => :wanted_endangered_flood
+  true  | true  | false => :wanted_flood
+  false | true  | true  => :endangered_flood
+  true  | false | true  => :wanted_endangered
+  true  | false | false => :wanted_routine
+  false | true  | false => :flood
+  false | false | true  => :endangered
+  false | false | false => :routine
 }
 
 // Returns a page's place in Urgency. It's endangered if it may vanish within the next `danger`.
-fn Missing.rank(self, danger: Duration) -> Int { Int(urgency_of(@is_flood, @safe_for <= danger)) }
+fn Missing.rank(self, danger: Duration) -> Int {
+  Int(urgency_of(@is_wanted, @is_flood, @safe_for <= danger))
+}
 
 // Among equally urgent pages, the highest flood is worth most, and then the oldest page.
 fn is_worth_more(a: Missing, b: Missing, danger: Duration) -> Bool {
@@ -132,14 +147,24 @@ fn hurry(edit pages: List<Missing>, call: Call, danger: Duration) {
   }
 }
 
-// Both pages are floods or neither is, and both may vanish within `limit` or neither may.
+// The pages are alike in whether they're wanted, are floods, and may vanish within `limit`.
 pub spec fn are_equally_urgent(a: Missing, b: Missing, limit: Duration) -> Bool {
-  a.is_flood == b.is_flood and (a.safe_for <= limit) == (b.safe_for <= limit)
+  a.is_wanted == b.is_wanted
+    and a.is_flood == b.is_flood
+    and (a.safe_for <= limit) == (b.safe_for <= limit)
 }
 
-// The order that README.md gives, for claims: floods, then endangered pages, then the highest
-// flood, and then the oldest page.
+// SPEC.md's rule, which no wanted stretch overrides: `a` is an endangered flood, and `b` is
+// routine.
+spec fn must_precede(a: Missing, b: Missing, limit: Duration) -> Bool {
+  a.is_flood and a.safe_for <= limit and not b.is_flood
+}
+
+// The order that README.md gives, for claims: wanted pages as far as that rule allows, then floods,
+// then endangered pages, then the highest flood, and then the oldest page.
 pub spec fn outranks(a: Missing, b: Missing, limit: Duration) -> Bool {
+  if a.is_wanted and not b.is_wanted { return not must_precede(b, a, limit) }
+  if b.is_wanted and not a.is_wanted { return must_precede(a, b, limit) }
   if a.is_flood != b.is_flood { return a.is_flood }
   if not are_equally_urgent(a, b, limit) { return a.safe_for <= limit }
   if a.is_flood and a.peak != b.peak { a.peak > b.peak } else { a.page < b.page }
@@ -156,20 +181,41 @@ pub fn next_batch(missing: [Missing], call: Call, horizon: Duration) -> List<Mis
   claim every asked in result { missing.has(asked) }
   claim if has_no_repeats(missing) { has_no_repeats(result) }
 
-  // **Floods first.** Ahead of any routine page in a request is every missing flood page.
-  claim every at, asked in result {
-    every other in missing {
-      if other.is_flood and not asked.is_flood { result[..at].has(other) }
-    }
-  }
-
-  // Among flood pages, and among routine ones, a page that can wait never passes an endangered one.
+  // **Endangered floods** are all ahead of any routine page in a request, whatever is wanted.
   spec limit = Duration.from_ms(call.millis_left) + horizon
 
   claim every at, asked in result {
     every other in missing {
-      if other.is_flood == asked.is_flood and other.safe_for <= limit < asked.safe_for {
+      if other.is_flood and other.safe_for <= limit and not asked.is_flood {
         result[..at].has(other)
+      }
+    }
+  }
+
+  // **Wanted pages** wait for no other page, except as that rule requires.
+  claim every at, asked in result {
+    every other in missing {
+      if other.is_wanted and not asked.is_wanted and not must_precede(asked, other, limit) {
+        result[..at].has(other)
+      }
+    }
+  }
+
+  // **Floods first.** A routine page passes a flood page only if it's wanted and the flood isn't.
+  claim every at, asked in result {
+    every other in missing {
+      if other.is_flood and not asked.is_flood {
+        result[..at].has(other) or (asked.is_wanted and not other.is_wanted)
+      }
+    }
+  }
+
+  // Among flood pages, and among routine ones, a page that can wait passes an endangered one only
+  // in that same case.
+  claim every at, asked in result {
+    every other in missing {
+      if other.is_flood == asked.is_flood and other.safe_for <= limit < asked.safe_for {
+        result[..at].has(other) or (asked.is_wanted and not other.is_wanted)
       }
     }
   }

@@ -8,6 +8,8 @@ fn flood(page: PageNumber, safe_for: Duration, peak: Level) -> Missing {
   Missing { page, peak, is_flood: true, safe_for }
 }
 
+fn wanted(page: Missing) -> Missing { Missing { ..page, is_wanted: true } }
+
 // A page takes a second to send.
 fn call_of(seconds: Int) -> Call {
   Call { millis_left: u32(seconds * 1_000), millis_per_page: 1_000 }
@@ -42,6 +44,34 @@ test "endangered floods come first, then other floods, endangered pages and the 
   seconds = each(0..20)
   expect whole_call(missing, seconds) == best_first.first_items(seconds)
   expect whole_call(missing.reversed(), seconds) == best_first.first_items(seconds)
+}
+
+test "wanted pages come first, except that routine ones wait for every endangered flood" {
+  missing = [
+    routine(1, 1h),
+    wanted(routine(2, 2h)),
+    wanted(flood(3, 3h, 2_100)),
+    wanted(flood(4, 4h, 2_200)),
+    flood(5, 5h, 2_900),
+    routine(6, 50h),
+    flood(7, 60h, 3_500),
+    wanted(routine(8, 70h)),
+    wanted(flood(9, 80h, 2_300)),
+    wanted(routine(10, 90h)),
+  ]
+  best_first: List<PageNumber> = [4, 3, 9, 5, 2, 8, 10, 7, 1, 6]
+  seconds = each(0..22)
+  expect whole_call(missing, seconds) == best_first.first_items(seconds)
+  expect whole_call(missing.reversed(), seconds) == best_first.first_items(seconds)
+}
+
+test "a flood that's about to vanish passes higher ones, but not a wanted one unless it's wanted" {
+  (vanishing, highest, other) = (flood(1, 2s, 2_100), flood(2, 1h, 2_900), flood(3, 2h, 2_500))
+  expect whole_call([wanted(vanishing), wanted(highest), other], 9) == [1, 2, 3]
+  expect whole_call([vanishing, highest, wanted(other)], 9) == [3, 1, 2]
+
+  // The wanted page's time leaves room for only the higher of the others.
+  expect whole_call([vanishing, highest, wanted(other)], 2) == [3, 2]
 }
 
 test "a flood that's about to vanish goes ahead of a higher one, if there's time for both" {
