@@ -83,17 +83,18 @@ fn respond(socket: net.Socket, take received: Received, horizon: Duration) {
     name == from.name and said == :upload(upload)
   }
 
-  claim before request.for_summary(_, name, summary, flood_level, call, given_horizon, _) {
+  claim before request.for_summary(_, name, summary, flood_level, wanted, call, given_horizon, _) {
     name == from.name
       and said == :summary(summary, call)
       and flood_level == from.flood_level
+      and wanted == from.wanted
       and given_horizon == horizon
   }
 
   // **What's sent** is the request that was planned for this summary, unless that change failed.
   claim before Udp.reply(_, _, datagram) {
     said is :summary(summary, _)
-      and ((any request.for_summary(_, _, _, _, _, _, _) returned pages {
+      and ((any request.for_summary(_, _, _, _, _, _, _, _) returned pages {
         wire.asks_for(datagram, summary, pages)
       }) or (wire.is_refusal(datagram) and saved_state.Database.change failed _))
   }
@@ -144,6 +145,7 @@ fn answer_summary(station: Station, summary: Summary, call: Call, horizon: Durat
       station.name,
       summary,
       station.flood_level,
+      station.wanted,
       call,
       horizon,
       tx.now,

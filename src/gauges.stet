@@ -1,4 +1,5 @@
 // What the server knows of one gauge, from its calls.
+import json { Json }
 import server/store
 import ./ring { Count, Memory, PageNumber, Pages }
 
@@ -33,6 +34,10 @@ pub data Reading {
 // A page's highest level as of some summary. It covers that page's readings up to `end`, which
 // isn't included.
 pub data Peak { level: Level, end: Count }
+
+// The numbers of some readings that a hydrologist wants soon. Both ends are included.
+pub data Stretch is Json { first: Count, last: Count }
+  where first <= last, "a stretch's first can't be above its last"
 
 // The contents of one slot, as a gauge sends them.
 pub data Upload {

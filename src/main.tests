@@ -530,6 +530,97 @@ test "a season's floods are listed with their crests, as pages are saved, overwr
   })
 }
 
+// The entry of gauge 1, with `wanted` as the JSON of its stretch.
+fn entry_wanting(name: Str, wanted: Str) -> Text {
+  "{entry(1, name, key_of(1)).trim_suffix("}")}, \"wanted\": {wanted}}"
+}
+
+fn restart_wanting(name: Str, first: Int, last: Int) {
+  restart_with([entry_wanting(name, "\{\"first\": {first}, \"last\": {last}}")])
+}
+
+// Records a reading every six hours from 2026-03-01T00:00:00Z.
+fn Gauge.add_six_hourly(edit self, count: Int, level: u16 = 500) {
+  @interval = 21_600
+  for _ in 0..count {
+    @record(Reading { time: 1_772_323_200 + @recorded * 21_600, level })
+  }
+}
+
+test "a stretch's retrievable pages come first, until it's changed or removed" {
+  with_server(() => {
+    var gauge = new_gauge()
+    gauge.add_six_hourly(21)
+    gauge.add_six_hourly(1, level: 3_000)
+    gauge.add_six_hourly(10)
+    restart_with([entry(1, "w", key_of(1))])
+    expect gauge.wanted(16) == [5, 0, 1, 2, 3, 4, 6, 7]
+    restart_wanting("w", 14, 17)
+    expect gauge.wanted(16) == [3, 4, 5, 0, 1, 2, 6, 7]
+    restart_wanting("w", 8, 20)
+    expect gauge.wanted(16) == [5, 2, 3, 4, 0, 1, 6, 7]
+
+    restart_wanting("w", 14, 17)
+    expect gauge.wanted(3) == [3, 4]
+    for page in [3, 4] { gauge.send_page(page) }
+    expect gauge.call(1) == [5]
+    expect ask("COVERAGE w 12 23") == ["12-23 saved", "END"]
+    scenarios.close("desk")
+
+    gauge.add_six_hourly(2)
+    restart_wanting("w", 32, 4_294_967_295)
+    expect gauge.wanted(16) == [8, 1, 2, 6, 7]
+    gauge.send_page(8)
+    expect gauge.wanted(16) == [1, 2, 6, 7]
+
+    gauge.add_six_hourly(1)
+    restart_wanting("w", 32, 33)
+    expect gauge.wanted(16) == [1, 2, 6, 7, 8]
+    restart_wanting("w", 34, 34)
+    expect gauge.wanted(16) == [8, 1, 2, 6, 7]
+
+    for (first, last) in [(0, 3), (100, 200)] {
+      restart_wanting("w", first, last)
+      expect gauge.wanted(16) == [1, 2, 6, 7, 8]
+    }
+
+    restart_with([entry(1, "w", key_of(1))])
+    expect gauge.wanted(16) == [1, 2, 6, 7, 8]
+
+    gauge.add_six_hourly(1, level: 4_000)
+    heard_at = gauge.report()
+    flood = "32-35 crest 4000 retrievable {until(heard_at, 168)} after 2026-03-09T06:00:00Z"
+    expect ask("FLOODS") == ["w {flood}", "END"]
+    restart_with([])
+    scenarios.close("desk")
+    expect ask("FLOODS") == ["END"]
+    expect ask("FLOODS w 32") == [flood, "END"]
+    expect ask("GAUGES") == ["w recorded 36 every 21600s heard {date(heard_at)}", "END"]
+  })
+}
+
+test "a wanted stretch of low water doesn't cost a flood that's about to be overwritten" {
+  with_server(() => {
+    var gauge = new_gauge()
+    gauge.add_six_hourly(4, level: 3_000)
+    gauge.add_six_hourly(28)
+    restart_wanting("weir", 14, 17)
+    expect gauge.call(2) == [0, 3]
+    gauge.add_six_hourly(4)
+    expect gauge.call(2) == [4, 1]
+    expect ask("FLOODS weir") == ["0-3 crest 3000 saved 0 2026-03-01T00:00:00Z", "END"]
+  })
+}
+
+test "a stretch is for its own gauge alone, and null is no stretch" {
+  with_server(() => {
+    (wanted, first_pages) = each((`{"first": 32, "last": 32}`, [7, 6, 8]), ("null", [7, 6, 2]))
+    restart_with([entry_wanting("weir", wanted), entry(2, "ford", key_of(2))])
+    var weir = flooded_gauge(1), ford = flooded_gauge(2)
+    expect weir.call(3) == first_pages and ford.call(3) == [7, 6, 2]
+  })
+}
+
 test "a call carries on after a power failure" {
   with_server(() => {
     var gauge = flooded_gauge()
@@ -1417,5 +1508,23 @@ test "the server doesn't start with a bad list of gauges" {
     ran = scenarios.run_command(arguments)
     expect ran.exit_code == 2 and ran.stderr.contains(complaint)
     expect not ran.stderr.contains("secret key") and not ran.stderr.contains("short")
+  })
+}
+
+test "the server doesn't start with a bad stretch" {
+  (wanted, complaint) = each(
+    (`{"first": 5, "last": 4}`, "first can't be above its last"),
+    (`{"first": 5}`, "last is needed"),
+    (`{"last": 5}`, "first is needed"),
+    (`{"first": -1, "last": 4}`, "first must be 0 to 4294967295"),
+    (`{"first": 0, "last": 4294967296}`, "last must be 0 to 4294967295"),
+    (`{"first": 1.5, "last": 4}`, "first must be a whole number"),
+    (`{"first": "1", "last": 4}`, "first must be a whole number"),
+  )
+  gauges = "[{entry_wanting("weir", wanted)}]"
+  scenarios.run(main, autostart: false, files: [("gauges.json", gauges)], () => {
+    ran = scenarios.run_command(arguments)
+    expect ran.exit_code == 2 and ran.stderr.contains(complaint)
+    expect not ran.stderr.contains("secret key")
   })
 }

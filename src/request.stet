@@ -1,6 +1,6 @@
 // From a gauge's summary to the pages that it's asked for. The claims here start from what the
 // gauge said and what's saved, so they also cover the code that feeds the plan.
-import ./gauges { Level, Name, Summary }
+import ./gauges { Level, Name, Stretch, Summary }
 import ./plan { Call, Missing }
 import ./ring { PageNumber }
 import ./state { State }
@@ -24,6 +24,7 @@ pub fn for_summary(
   name: Name,
   summary: Summary,
   flood_level: Level,
+  wanted: Stretch?,
   call: Call,
   horizon: Duration,
   now: Moment,
@@ -114,7 +115,7 @@ pub fn for_summary(
   }
 
   state.take_summary(name, summary, flood_level, now)
-  missing = state.missing_pages(name)
+  missing = state.missing_pages(name, wanted)
   prove every it in missing {
     it == as_reported(before, name, summary, flood_level, it.page)
   }

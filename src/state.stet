@@ -1,7 +1,7 @@
 // The stored data, and the rules that every change to it has to follow.
 import server/saved_state
 import server/store
-import ./gauges { Filing, Gauge, Level, Name, Peak, Reading, Summary, Upload }
+import ./gauges { Filing, Gauge, Level, Name, Peak, Reading, Stretch, Summary, Upload }
 import ./plan { Missing }
 import ./ring { Count, PageNumber }
 
@@ -349,7 +349,7 @@ pub spec fn State.lacking_pages(self, name: Name) -> [Int] {
 
 // Returns the pages in which a gauge holds readings that aren't saved. Call it only in the change
 // that takes a summary, since a later count may include pages whose peaks aren't known.
-pub fn State.missing_pages(self, name: Name) -> List<Missing> {
+pub fn State.missing_pages(self, name: Name, wanted: Stretch?) -> List<Missing> {
   claim every page: PageNumber { result.any(it => it.page == page) == @lacks(name, page) }
   claim plan.has_no_repeats(result)
   claim result.map(it => Int(it.page)) == @lacking_pages(name)
@@ -373,13 +373,18 @@ pub fn State.missing_pages(self, name: Name) -> List<Missing> {
     invariant missing.map(it => Int(it.page))
       == range_list(held.first, page).filter(it => @lacks(name, it))
 
-    if @saved_count(name, page) < gauge.memory.readings_in(page, gauge.recorded) {
+    // The page's retrievable readings go from `first` up to `end`, which isn't included.
+    start = page * gauge.memory.page_size
+    first = start + @saved_count(name, page)
+    end = start + gauge.memory.readings_in(page, gauge.recorded)
+    if first < end {
       peak = gauge.peak(page) else panic("the summary covers every page that's held")
       missing.push(Missing {
         page,
         peak,
         is_flood: gauge.is_flood(peak),
         safe_for: gauge.safe_for(page),
+        is_wanted: wanted is some(stretch) and stretch.first < end and first <= stretch.last,
       })
     }
   }

@@ -2,14 +2,14 @@
 import json { Json }
 import settings { Secret }
 import system { Setting }
-import ./gauges { Level, Name }
+import ./gauges { Level, Name, Stretch }
 
 const min_key_size = 16
 
 // One entry in the operator's file.
-data Entry is Json { id: u32, name: Name, key: Setting, flood_level: Level }
+data Entry is Json { id: u32, name: Name, key: Setting, flood_level: Level, wanted: Stretch? }
 
-pub data Station { id: u32, name: Name, key: Secret, flood_level: Level }
+pub data Station { id: u32, name: Name, key: Secret, flood_level: Level, wanted: Stretch? }
 
 // The stations, by their ids.
 pub type Stations = Map<u32, Station>
@@ -18,7 +18,7 @@ pub type Stations = Map<u32, Station>
 pub fn read(file: Path) -> Stations {
   var stations = Stations(), names = Set<Text>(), keys = Set<Text>()
   for entry in settings.read_json<List<Entry>>(file) {
-    Entry { id, name, key, flood_level } = entry
+    Entry { id, name, key, flood_level, wanted } = entry
     if stations.has(id) { fail invalid("two gauges have the id {id}") }
     if not names.add(name) { fail invalid("two gauges have the name {name}") }
     if key.size < min_key_size {
@@ -27,7 +27,7 @@ pub fn read(file: Path) -> Stations {
 
     // Two gauges with one key could each write the other's record.
     if not keys.add(key) { fail invalid("{name} has the same key as another gauge") }
-    stations[id] = Station { id, name, key: Secret.of(key), flood_level }
+    stations[id] = Station { id, name, key: Secret.of(key), flood_level, wanted }
   }
 
   stations
