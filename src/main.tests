@@ -886,6 +886,7 @@ type Step =
   | delay(Slot)
   | deliver_delayed
   | read_range(Back, Burst)  // It begins so far back from the newest reading, and is so long.
+  | want(Back, Burst)        // The same, for a stretch that's put in the list at a restart.
   | crash
 
 type Steps = List<Step> where it.size <= 20
@@ -904,6 +905,7 @@ type Model {
   interval: Int = 60,   // The rate in the latest summary.
   heard_at: Int = 0,    // The second of the latest summary, or of a page that raised the count.
   max_lines: Int = queries.max_record_lines,
+  stretch: (Int, Int)? = none,  // The first and last readings that are wanted.
 }
 
 // Reading n is overwritten when the page that's eight after its own begins.
@@ -961,10 +963,57 @@ fn Model.is_flood(self, page: Int) -> Bool { @peak(page) is some(peak) and peak 
 
 fn Model.seconds_left(self, page: Int) -> Int { (page * 4 + 32 - @reported) * @interval }
 
-// The line of README.md's list that a page belongs to. A page takes a second to send.
+// How urgent a page is, from 1 to 4, leaving aside what's wanted. A page takes a second to send.
 fn Model.urgency(self, page: Int, pages_left: Int) -> Int {
   is_endangered = @seconds_left(page) <= pages_left + 48 * 3_600
   (if @is_flood(page) { 1 } else { 3 }) + if is_endangered { 0 } else { 1 }
+}
+
+fn Model.want(edit self, first: Int, last: Int) {
+  @stretch = (first, last)
+  restart_wanting("weir", first, last)
+}
+
+fn Model.is_wanted(self, page: Int) -> Bool {
+  (first, last) = @stretch else return false
+  List
+    .filled_by(4, i => page * 4 + i)
+    .any(
+      number => first <= number <= last and number < @reported and @status(number) == "retrievable"
+    )
+}
+
+// Takes pages in their order without a stretch. The wanted ones and the others each keep theirs,
+// and the next wanted one is taken unless it's routine and the next other is an endangered flood.
+fn Model.move_wanted_up(self, pages: [Int], pages_left: Int) -> List<Int> {
+  var wanted = pages.filter(page => @is_wanted(page))
+  var others = pages.filter(page => not @is_wanted(page))
+  var moved = List<Int>()
+  while not wanted.is_empty() and not others.is_empty() {
+    must_wait = not @is_flood(wanted[0]) and @urgency(others[0], pages_left) == 1
+    moved.push(if must_wait { others.remove(0) } else { wanted.remove(0) })
+  }
+
+  moved + wanted + others
+}
+
+// Each page joins the line behind the last one that it may not pass. Behind wanted pages, a higher
+// flood may have no time left to give.
+fn Model.line_up(self, pages: [Int], pages_left: Int) -> List<Int> {
+  var line = List<Int>()
+  for page in pages {
+    blocker = List.filled_by(line.size, at => at).last_where(at => {
+      ahead = line[at]
+      @is_wanted(ahead) != @is_wanted(page)
+        or @urgency(ahead, pages_left) != @urgency(page, pages_left)
+        or @seconds_left(page) >= min(@seconds_left(ahead), pages_left)
+        or @seconds_left(ahead) <= at
+    })
+
+    line.insert((blocker else -1) + 1, page)
+  }
+
+  line
 }
 
 fn Model.check_request(self, asked: [Int], pages_left: Int) {
@@ -976,7 +1025,10 @@ fn Model.check_request(self, asked: [Int], pages_left: Int) {
   expect asked.size == min(missing.size, (pages_left + 1) / 2) and Set.of(asked).size == asked.size
   for at, page in asked {
     expect missing.has(page)
-    expect @is_flood(page) or missing.all(other => not @is_flood(other) or asked[..at].has(other))
+    for other in missing.filter(it => @is_flood(it) and not @is_flood(page)) {
+      can_wait = @urgency(other, pages_left) == 2
+      expect asked[..at].has(other) or (can_wait and @is_wanted(page) and not @is_wanted(other))
+    }
   }
 
   // The sorts are stable, so the oldest comes first where nothing else decides.
@@ -984,6 +1036,12 @@ fn Model.check_request(self, asked: [Int], pages_left: Int) {
     height = if @is_flood(page) { Int(@peak(page) else 0) } else { 0 }
     (@urgency(page, pages_left), -height)
   })
+
+  if missing.any(page => @is_wanted(page)) {
+    chosen = @move_wanted_up(by_worth, pages_left)
+    expect asked == @line_up(chosen.first_items(pages_left), pages_left).first_items(asked.size)
+    return
+  }
 
   by_deadline = by_worth.first_items(pages_left)
     .sorted_by(page => (@urgency(page, pages_left), min(@seconds_left(page), pages_left)))
@@ -1205,6 +1263,11 @@ test "the server agrees with a plain list of readings, however pages are delayed
           :read_range(back, length) => {
             first = max(model.reported - back, 0)
             model.check_replies(first, last: first + length - 1)
+          }
+          :want(back, length) => {
+            first = max(model.reported - back, 0)
+            model.want(first, last: first + length - 1)
+            scenarios.close("desk")
           }
           :crash => {
             kill()
@@ -1471,6 +1534,29 @@ test "requests come in the plain model's order, at any pace" (pages: Hydrograph,
     var gauge = new_gauge(), model = Model {}
     for water in pages { model.record(edit gauge, 4, water) }
     model.record(edit gauge, last % 4, :low)
+    for pace in Pace.all {
+      gauge.interval = pace.interval
+      for pages_left in [1, 2, 3, 5, 16] { model.summarize(edit gauge, pages_left) }
+    }
+  })
+}
+
+// Generated steps seldom want a part of a memory that has both floods and saved readings.
+test "with a stretch, requests come in the plain model's order too" (
+  pages: Hydrograph,
+  saved: (Slot, Place),
+  back: Back,
+  length: Burst,
+) {
+  with_server(() => {
+    var gauge = new_gauge(), model = Model {}
+    model.summarize(edit gauge, 0)
+    for water in pages { model.record(edit gauge, 4, water) }
+    model.record(edit gauge, saved.1, :low)
+    if model.read_slot(gauge, saved.0) is some(sent) { model.deliver(sent) }
+    model.record(edit gauge, 1, :low)
+    first = max(model.levels.size - back, 0)
+    model.want(first, last: first + length - 1)
     for pace in Pace.all {
       gauge.interval = pace.interval
       for pages_left in [1, 2, 3, 5, 16] { model.summarize(edit gauge, pages_left) }
