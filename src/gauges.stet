@@ -39,6 +39,22 @@ pub data Peak { level: Level, end: Count }
 pub data Stretch is Json { first: Count, last: Count }
   where first <= last, "a stretch's first can't be above its last"
 
+// A held page is wanted if the stretch has one of its readings that's been recorded and isn't among
+// the first `saved`.
+pub spec fn is_wanted(
+  wanted: Stretch?,
+  memory: Memory,
+  recorded: Int,
+  page: Int,
+  saved: Int,
+) -> Bool {
+  stretch = wanted else return false
+  start = page * memory.page_size
+  any number in start + saved..start + memory.page_size {
+    number < recorded and stretch.first <= number <= stretch.last
+  }
+}
+
 // The contents of one slot, as a gauge sends them.
 pub data Upload {
   memory: Memory,

@@ -2,20 +2,30 @@
 // gauge said and what's saved, so they also cover the code that feeds the plan.
 import ./gauges { Level, Name, Stretch, Summary }
 import ./plan { Call, Missing }
-import ./ring { PageNumber }
+import ./record
+import ./ring { Count, PageNumber }
 import ./state { State }
 
-// A held page as the gauge reported it, given what was saved `before` its summary.
+// A held page as the gauge reported it, given what was saved `before` its summary and what's
+// wanted.
 spec fn as_reported(
   before: State,
   name: Name,
   summary: Summary,
   flood_level: Level,
+  wanted: Stretch?,
   page: PageNumber,
 ) -> Missing {
   peak = gauges.reported_peak(before.gauges.row(name), summary, page) else 0
   seconds = gauges.seconds_left(summary.memory, summary.recorded, summary.interval, page)
-  Missing { page, peak, is_flood: peak >= flood_level, safe_for: Duration.from_seconds(seconds) }
+  saved = before.saved_readings(name, page).size
+  Missing {
+    page,
+    peak,
+    is_flood: peak >= flood_level,
+    safe_for: Duration.from_seconds(seconds),
+    is_wanted: gauges.is_wanted(wanted, summary.memory, summary.recorded, page, saved),
+  }
 }
 
 // Takes a summary, and returns the pages to ask for, in order.
@@ -61,8 +71,8 @@ pub fn for_summary(
   claim if succeeds {
     every at, page in result {
       every skipped: PageNumber {
-        asked = as_reported(before, name, summary, flood_level, page)
-        other = as_reported(before, name, summary, flood_level, skipped)
+        asked = as_reported(before, name, summary, flood_level, wanted, page)
+        other = as_reported(before, name, summary, flood_level, wanted, skipped)
         if state.lacks(name, skipped) and not result[..at].has(skipped) {
           not plan.outranks(other, asked, limit)
             or (plan.are_equally_urgent(other, asked, limit)
@@ -75,9 +85,9 @@ pub fn for_summary(
   // Even then it takes no page's place. The call has time for it and for all that outrank it.
   claim if succeeds {
     every page in result {
-      asked = as_reported(before, name, summary, flood_level, page)
+      asked = as_reported(before, name, summary, flood_level, wanted, page)
       state.lacking_pages(name).count(other => {
-        plan.outranks(as_reported(before, name, summary, flood_level, other), asked, limit)
+        plan.outranks(as_reported(before, name, summary, flood_level, wanted, other), asked, limit)
       }) < call.millis_left / call.millis_per_page
     }
   }
@@ -87,8 +97,8 @@ pub fn for_summary(
     every at, page in result {
       every skipped: PageNumber {
         every sent in at + 1..result.size + 1 {
-          asked = as_reported(before, name, summary, flood_level, page)
-          other = as_reported(before, name, summary, flood_level, skipped)
+          asked = as_reported(before, name, summary, flood_level, wanted, page)
+          other = as_reported(before, name, summary, flood_level, wanted, skipped)
           if state.lacks(name, skipped)
               and plan.outranks(other, asked, limit)
               and not result[..sent].has(skipped) {
@@ -100,15 +110,35 @@ pub fn for_summary(
   }
 
   // The harm: no time goes to low water while a flood that the gauge reported is still to be asked
-  // for.
+  // for, unless the low water is wanted, and the flood can wait and isn't wanted.
   claim if succeeds {
     every at, page in result {
       every flood: PageNumber {
+        asked = as_reported(before, name, summary, flood_level, wanted, page)
+        other = as_reported(before, name, summary, flood_level, wanted, flood)
         if state.lacks(name, flood)
             and gauges.reported_peak(before.gauges.row(name), summary, flood) is some(high)
             and gauges.reported_peak(before.gauges.row(name), summary, page) is some(low)
             and low < flood_level <= high {
           result[..at].has(flood)
+            or (asked.is_wanted and not other.is_wanted and other.safe_for > limit)
+        }
+      }
+    }
+  }
+
+  // The other harm: a reading that's wanted, and that RECORD calls retrievable, waits behind a page
+  // that's neither wanted nor an endangered flood.
+  claim if succeeds and wanted is some(stretch) and state.gauges.row(name) is some(gauge) {
+    every at, page in result {
+      every number: Count {
+        asked = as_reported(before, name, summary, flood_level, wanted, page)
+        if stretch.first <= number <= stretch.last
+            and number < gauge.recorded
+            and record.has_status(state, name, gauge, number, :retrievable) {
+          result[..at].has(number / gauge.memory.page_size)
+            or asked.is_wanted
+            or (asked.is_flood and asked.safe_for <= limit)
         }
       }
     }
@@ -117,7 +147,7 @@ pub fn for_summary(
   state.take_summary(name, summary, flood_level, now)
   missing = state.missing_pages(name, wanted)
   prove every it in missing {
-    it == as_reported(before, name, summary, flood_level, it.page)
+    it == as_reported(before, name, summary, flood_level, wanted, it.page)
   }
 
   batch = plan.next_batch(missing, call, horizon)
@@ -125,17 +155,17 @@ pub fn for_summary(
 
   // These steps carry the plan's claims over to the pages' numbers, and spare a long search.
   prove every at, page in pages {
-    batch[at] == as_reported(before, name, summary, flood_level, page)
+    batch[at] == as_reported(before, name, summary, flood_level, wanted, page)
   }
 
   prove every asked in batch {
     state.lacking_pages(name).count(other => {
-      plan.outranks(as_reported(before, name, summary, flood_level, other), asked, limit)
+      plan.outranks(as_reported(before, name, summary, flood_level, wanted, other), asked, limit)
     }) == missing.count(other => plan.outranks(other, asked, limit))
   }
 
   prove every page: PageNumber {
-    reported = as_reported(before, name, summary, flood_level, page)
+    reported = as_reported(before, name, summary, flood_level, wanted, page)
     if state.lacks(name, page) {
       missing.has(reported) and every sent in 0..pages.size + 1 {
         batch[..sent].has(reported) == pages[..sent].has(page)

@@ -365,6 +365,13 @@ pub fn State.missing_pages(self, name: Name, wanted: Stretch?) -> List<Missing> 
         == 1_000_000 * gauges.seconds_left(known.memory, known.recorded, known.interval, it.page)
   }
 
+  // It's wanted just while it has a retrievable reading in the stretch.
+  claim every it in result {
+    saved = @saved_readings(name, it.page).size
+    @gauges.row(name) is some(known)
+      and it.is_wanted == gauges.is_wanted(wanted, known.memory, known.recorded, it.page, saved)
+  }
+
   gauge = @gauges.get(name) else panic("the summary has been taken")
   held = gauge.memory.held_pages(gauge.recorded)
   var missing = List<Missing>()
