@@ -13,12 +13,19 @@ import /demo/simulated { Gauge, Reading, Wanted }
 const largest_slots = 8_192
 const largest_page_size = 256
 const small_gauges = 100
+const marked_gauge = small_gauges + 1  // Only this one has a wanted stretch.
 
 fn key_of(id: Int) -> Text { "the secret key of gauge {id}" }
 
 fn write_gauges() {
-  entries = List.filled_by(small_gauges + 1, id => {
-    "\{\"id\": {id}, \"name\": \"g{id}\", \"key\": \"{key_of(id)}\", \"flood_level\": 2000}"
+  entries = List.filled_by(marked_gauge + 1, id => {
+    wanted = if id == marked_gauge {
+      `, "wanted": {"first": 2000000, "last": 4294967295}`
+    } else {
+      ""
+    }
+
+    "\{\"id\": {id}, \"name\": \"g{id}\", \"key\": \"{key_of(id)}\", \"flood_level\": 2000{wanted}}"
   })
 
   io.save("gauges.json", "[{entries.join(", ")}]")
@@ -107,6 +114,18 @@ fn check_largest_record(edit connection: listener.Connection) {
   if next != 2_621_440 { panic("the largest record is incomplete") }
 }
 
+// The stretch's pages come first, then the flood, which can wait, and then the oldest pages.
+fn check_largest_stretch(port: net.Port) {
+  asked = record_and_call(port, marked_gauge, largest_slots, largest_page_size)
+  held = List.filled_by(largest_slots, i => largest_slots / 4 + i)
+  expected = held.sorted_by(
+    page => (page < 2_000_000 / largest_page_size, page != 1_000_000 / largest_page_size)
+  )
+  if asked.map(it => Int(it.trip) * largest_slots + it.slot) != expected {
+    panic("a stretch of the largest memory is fetched in the wrong order")
+  }
+}
+
 // One flood of over two million pages is read while another gauge calls. If the query held up the
 // call, the two would end together.
 fn check_longest_flood(port: net.Port) {
@@ -185,6 +204,7 @@ fn main() {
     }
   }
 
+  check_largest_stretch(port)
   stop(server)
   check_longest_flood(port)
   check_full_memory(port)
