@@ -53,7 +53,13 @@ fn Missing.rank(self, danger: Duration) -> Int {
 
 // Among equally urgent pages, the highest flood is worth most, and then the oldest page.
 fn is_worth_more(a: Missing, b: Missing, danger: Duration) -> Bool {
-  if a.rank(danger) != b.rank(danger) { return a.rank(danger) < b.rank(danger) }
+  claim result == outranks(a, b, danger)
+
+  // Most pairs in a sort have the same rank, and this finds that faster than the table does.
+  are_alike = a.is_wanted == b.is_wanted
+    and a.is_flood == b.is_flood
+    and (a.safe_for <= danger) == (b.safe_for <= danger)
+  if not are_alike { return a.rank(danger) < b.rank(danger) }
   if a.is_flood and a.peak != b.peak { return a.peak > b.peak }
   a.page < b.page
 }
@@ -251,6 +257,17 @@ pub fn next_batch(missing: [Missing], call: Call, horizon: Duration) -> List<Mis
   danger = call.time_left() + horizon
   var pages = choose(missing, call.pages_left(), danger)
   hurry(edit pages, call, danger)
+
+  // Whatever outranks a chosen page was chosen too, and if it's behind that page, it's in time.
+  prove every at, asked in pages {
+    every other in missing {
+      if outranks(other, asked, limit) {
+        any turn in 0..pages.size {
+          pages[turn] == other and (turn < at or outlasts(other, turn, call))
+        }
+      }
+    }
+  }
 
   // Half of the time is kept back. If a flood page is lost on the way, it can then be asked for
   // again before lesser pages have used up the call.
