@@ -21,7 +21,7 @@
 ## Other rules
 - A flood page or a wanted page that can wait goes before an endangered routine page that isn't wanted, even if that page is lost by it.
 - A page is wanted only while it has a retrievable reading in its gauge's stretch. Saved, lost and unrecorded readings don't count, even in a page that has others which we lack.
-- A `wanted` of `null` is the same as none.
+- A `wanted` of `null` is the same as none, and JSON's `-0` is reading 0.
 - A page is endangered if, at the current rate, it may be gone within the horizon of the call's end. The horizon is 48 hours by default.
 - A page is lost only once the gauge shows it. Till then it's retrievable, even with a time that's in the past, and it's requested even if it's predicted to be gone before its turn.
 - A flood page or a wanted page that's still growing may be fetched more than once in a call, whenever it has a new reading.

@@ -1,10 +1,16 @@
 # Gauge Memory Rescue
 A UDP server that retrieves stream gauges' stored readings during their short calls. A gauge says what its circular memory holds and how fast it's recording. The server predicts when each missing page will be overwritten, and asks for what the call has time for, in this order:
 
-1. flood pages that are endangered, the highest peak first
-2. other flood pages, the highest peak first
-3. routine pages that are endangered, the oldest first
-4. other routine pages, the oldest first
+1. wanted flood pages that are endangered
+2. other wanted flood pages
+3. other flood pages that are endangered
+4. wanted routine pages that are endangered
+5. other wanted routine pages
+6. other flood pages
+7. other routine pages that are endangered
+8. other routine pages
+
+Within each line, the highest flood peak comes first, and then the oldest page. A page is wanted only if it's been [marked](#marking-a-stretch-as-wanted), so most gauges have just lines 3, 6, 7 and 8.
 
 PROTOCOL.md is for whoever programs a gauge, and NOTES.md has the open questions and the finer rules.
 
@@ -39,6 +45,15 @@ In another bash shell, have the gauge call after a 20-day outage with two floods
 The file in `--gauges` lists the gauges, as demo/gauges.json does, and is read at startup. Each has the `id` that it sends, the `name` that its record is kept under, a random `key` of at least 16 bytes, and a `flood_level` in millimeters. A page is a flood page if its peak is at that level or above. It's endangered if it may vanish within `--horizon` (48h by default) of the call's end.
 
 Records are saved in `--data`, and are also all held in memory, at about 7 bytes a reading or more. Each page's latest peak is kept for good, at about 20 bytes. Data from before peaks were kept opens with the peaks of each gauge's latest summary, but once an overwritten page's peak has been kept, those older builds refuse the data. Once three quarters of `STET_MEMORY` (by default, the machine's memory) is in use, no more pages are saved, and only the log says so. Queries need no sign-in, so give `--queries` an address that only those who may read the records can reach.
+
+### Marking a stretch as wanted
+To get particular readings soon, add `wanted` to the gauge's entry, and restart the server:
+
+    {"id": 1, "name": "ash-bridge", "key": "…", "flood_level": 2000, "wanted": {"first": 1100, "last": 1150}}
+
+These are reading numbers, as COVERAGE shows them, and both are included. They may take in readings that are saved, lost or not yet recorded. Both are needed, from 0 to 4294967295, and `first` can't be above `last`, or the server says what's wrong and exits with code 2. The stretch applies from the gauge's next summary, until it's changed or removed.
+
+A page is **wanted** while it has a retrievable reading in the stretch, so the order goes back to normal once those are saved. Wanted pages go ahead of all others, except that **a wanted routine page still waits for every endangered flood page.** A call gets no longer, so the pages that they pass may be overwritten first. That includes an endangered flood page, if a wanted flood page passes it.
 
 ### The log
 The log goes to standard error. A signed datagram gets a line if it's malformed or refused, disagrees with saved readings, or can't be saved. Anyone can replay one that they overheard, so **each gauge gets at most 10 lines a minute for each reason.** The first is written at once and begins the minute, and the first after that minute begins the next. If any were left out, the next line that's written for that gauge and reason says how many, though a restart forgets the count:
@@ -79,9 +94,12 @@ The proofs take a gauge's signed word for its trips, counts, peaks and rate. The
 
 **Requests.** These start from the summary's bytes and what's saved, and end at the slots and trips in the datagram that's sent.
 - Each page is judged by the peak that the gauge reported for it on that trip, and by its time at the latest rate.
-- **Every missing flood page comes before any routine page,** and an endangered page before one of its own kind that can wait.
-- The rest of the order above holds too, with one exception: a page that may vanish during the call can go ahead of equally urgent ones that will last longer. Even then, the call has time for it and for every page that outranks it, and a page that it passes is predicted to last for as long as this request keeps it waiting.
-- A request names only pages that the gauge holds and we lack, names each once, and fits in the time that the gauge gave. It's empty only if nothing is missing or no page fits.
+- A page counts as wanted just when it has a retrievable reading in the stretch.
+- **Every endangered flood page comes before any routine page,** whatever is wanted.
+- **A wanted page waits for no page that isn't wanted,** except as that rule requires.
+- Among wanted pages, and among the others, every missing flood page comes before any routine page, and an endangered page before one of its own kind that can wait.
+- The rest of the order above holds too, with one exception: a page that may vanish during the call can go ahead of others in its own line of the list that will last longer. Even then, the call has time for it and for every page that outranks it, and a page that it passes is predicted to last for as long as this request keeps it waiting.
+- With or without a stretch, a request names only pages that the gauge holds and we lack, names each once, and fits in the time that the gauge gave. It's empty only if nothing is missing or no page fits.
 - A new, complete summary of the memory on record is refused only if the store fails. A copy of the latest one is recognized and changes nothing, whatever pages have come since.
 
 **Records**
@@ -109,15 +127,16 @@ The proofs take a gauge's signed word for its trips, counts, peaks and rate. The
 - That each datagram's line is counted under the right gauge and reason, by a clock that doesn't go back, and what the line says. Also that a failing disk doesn't make the store log each datagram.
 - That a well-formed datagram is accepted, which code a refusal has, that a copy gets no answer, and that an answer goes back to its sender with the gauge's id.
 - That a page which arrives just ahead of a summary isn't asked for again.
+- That a gauge with no wanted page gets exactly the requests that it would with no stretch. The rules above are proved of both, but they leave some freedom.
 - That a request is as long as it may be, and so that a whole call fetches all that it has time for.
 - That a flood page which is about to vanish is moved ahead when there's room, and that over a whole call on a slow link, the highest floods aren't lost to lower ones.
 - That a burst of noise or of overheard datagrams doesn't hold up a gauge's call. Traffic that arrives faster than one core can check it still would.
-- That the operator's keys, flood levels and horizon are the ones used, that predicted times start from when the gauge was heard, and that no key reaches the log or the disk.
+- That the operator's keys, flood levels, stretches and horizon are the ones used, that a bad list stops the server, that predicted times start from when the gauge was heard, and that no key reaches the log or the disk.
 - The text of FLOODS, with all of its times, and that `FLOODS` alone goes through just the gauges on the list and puts them in order. Also that the longest flood doesn't hold up a gauge's call.
 - That summaries are still saved when the memory is full.
 - That saved pages and peaks survive crashes, power failures and a failing disk.
 
-The whole server is compared with a plain model: each request's exact order, and every line of COVERAGE, RECORD and FLOODS, by range and in parts. The built one is run with the largest memory, with 100 gauges at once, and with a flood of two million pages.
+The whole server is compared with a plain model: each request's exact order, with and without a stretch, and every line of COVERAGE, RECORD and FLOODS, by range and in parts. The built one is run with the largest memory and a stretch of it, with 100 gauges at once, and with a flood of two million pages.
 
 ## The code
 | In src/ | |
