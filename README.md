@@ -85,20 +85,20 @@ Every line but a saved crest's ends with `after TIME` and `before TIME`. These a
 A flood or run that overlaps the range is given whole, and parts never split or repeat a line. So a reply can take as long as its floods, about half a second for a million pages, but gauges' calls go on meanwhile. Each part shows the record as it is when that part is asked for.
 
 ## What's proved
-The proofs take a gauge's signed word for its trips, counts, peaks and rate. They assume that Stet's store keeps the rows that it's given, and they cover the calls that return, so they don't rule out a panic, which would end just one datagram's or query's work.
+The proofs take a gauge's signed word for its trips, counts, peaks and rate. They assume that Stet's store keeps the rows that it's given. Where a rule says that the store may fail, that includes a full disk or a full memory. The proofs don't show that every datagram or query gets an answer: a panic or a lack of memory can end its work with none.
 
 **Filing**
 - **No page is filed as the one it replaced.** A page is saved only under the slot and trip that came with it, and only if the slot still held that trip after the gauge had read it.
-- **A good page leaves none of its readings unsaved,** unless the store fails. A page is good if it's from the memory on record, is held and fits. Readings that were already saved stay as they are, even if the page disagrees with them, and the rest are saved as the gauge gave them. Any other page is refused whole. A page's higher count is kept even if the page is refused, unless it's from another memory.
+- **A good page leaves none of its readings unsaved,** unless the store fails. A page is good if it's from the memory on record, and by its own count, its slot still held it and its readings had been recorded and fit in it. Readings that were already saved stay as they are, even if the page disagrees with them, and the rest are saved as the gauge gave them. Any other page is refused whole. A page's higher count is kept even if the page is refused, unless it's from another memory.
 - No change to the store alters or drops a saved reading, or turns a gauge's count back. The store also checks both at run time.
 
-**Requests.** These start from the summary's bytes and what's saved, and end at the slots and trips in the datagram that's sent.
-- Each page is judged by the peak that the gauge reported for it on that trip, and by its time at the latest rate.
+**Requests.** These start from the summary's bytes and what's saved, and end at the slots and trips in the datagram that's sent. They're about one request's order, and don't promise that a page is fetched before it's overwritten, even a wanted page or a flood.
+- Each page is judged by the peak that the gauge reported for it on that trip, and by when it will be overwritten at the latest rate.
 - A page counts as wanted just when it has a retrievable reading in the stretch.
 - **Every endangered flood page comes before any routine page,** whatever is wanted.
-- **A wanted page waits for no page that isn't wanted,** except as that rule requires.
+- **A wanted page goes ahead of every page that isn't wanted,** except that a routine one waits for endangered flood pages.
 - Among wanted pages, and among the others, every missing flood page comes before any routine page, and an endangered page before one of its own kind that can wait.
-- The rest of the order above holds too, with one exception: a page that may vanish during the call can go ahead of others in its own line of the list that will last longer. Even then, the call has time for it and for every page that outranks it, and a page that it passes is predicted to last for as long as this request keeps it waiting.
+- The rest of the order at the top of this page holds too, with one exception. A page that may vanish during the call can pass longer-lasting pages in its own line of that list. It does so only if the call has time for it and for all that would have come before it, and each page that it passes is predicted to last for as long as this request keeps it waiting.
 - With or without a stretch, a request names only pages that the gauge holds and we lack, names each once, and fits in the time that the gauge gave. It's empty only if nothing is missing or no page fits.
 - A new, complete summary of the memory on record is refused only if the store fails. A copy of the latest one is recognized and changes nothing, whatever pages have come since.
 
@@ -109,11 +109,11 @@ The proofs take a gauge's signed word for its trips, counts, peaks and rate. The
 - **A reported peak is kept, even after its page is overwritten.** A summary that gets a request leaves each held page with its reported peak, covering its readings as of that summary, and every other page with the peak that it had. Filing a page changes no peak. No change to the store alters or drops a peak once a summary has shown its page to be gone, which the store also checks at run time.
 - In RECORD's runs, each unsaved reading has the peak that covers it, or none if none does.
 
-**Floods.** These are about the lines that a reply is written from.
-- **FLOODS never hides a flood.** Each reading in the range, up to where `MORE` says to go on, is in exactly one line, or else its saved level, or failing that the peak that covers it, is below the flood level.
+**Floods.** These are about the lines that a reply is written from. They go by the flood level as of the gauge's latest summary, so a new level in the list doesn't count until the gauge calls.
+- **`FLOODS name` never hides a flood.** Each reading in the range, up to where `MORE` says to go on, is in exactly one line, or else its saved level, or failing that the peak that covers it, is below the flood level.
 - Each line is a whole flood or unknown run as defined above, whatever the range. Lines are in order, and `MORE` goes on from beyond all of them.
 - Each crest has its flood's greatest height, is at the reading that ties go to, and has that reading's status.
-- The flood that's chosen for `FLOODS` alone is the gauge's first with a retrievable crest, and one is found whenever there is one.
+- The flood that's chosen for `FLOODS` alone is the gauge's first with a retrievable crest, and one is found whenever there is one. A flood whose crest is saved or lost isn't chosen, even if the rest of it can still be fetched.
 
 **Keys**
 - A record is changed only by a message that's signed with that gauge's key, and each of its numbers is read from where PROTOCOL.md puts it. That doesn't say who sent it, so a copy of a signed datagram counts too (see NOTES.md on wiped gauges). Signatures use Stet's own HMAC, which no cryptographer has reviewed.
@@ -121,7 +121,7 @@ The proofs take a gauge's signed word for its trips, counts, peaks and rate. The
 
 **The log**
 - **A line is left out just when its gauge and reason have had 10 in the current minute,** and each one that's left out is counted once, for the next that's written. However the datagrams are timed, no 60 seconds have more than 20 lines for one gauge and reason. That's the end of one minute and the start of the next.
-- The code that handles datagrams has no other way to write to the log. That leaves out the lines that Stet's own libraries write, about the disk, the memory or a panic.
+- The code that handles datagrams has no other way to write to the log. That leaves out the lines that Stet's own libraries write, such as those about the disk, the memory, an oversized datagram or a panic.
 
 ## What's only tested
 - That each datagram's line is counted under the right gauge and reason, by a clock that doesn't go back, and what the line says. Also that a failing disk doesn't make the store log each datagram.
