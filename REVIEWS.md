@@ -36,3 +36,35 @@ README.md or NOTES.md allows each of these, but they could hurt a user. Unless i
 7. **One false count shuts a gauge out.** After one signed page with its count's top bit set, COVERAGE has `0-2147483647 lost`, and the gauge's true summaries get code 2.
 8. **A replay shuts out a wiped gauge that kept its key.** One old summary begins the new name's record. The gauge gets code 1, and FLOODS lists a crest from the wiped memory as retrievable.
 9. **With the memory full, gauges spend their calls on pages that are discarded,** and only the log says so. At 128MB, a gauge with 500 newly overwritten pages got code 4, so its new peaks weren't kept either.
+
+## 2027-01-07, at 1525be6
+One bug: a call that's timed by a real clock can save a lower flood in place of a higher one. The two bugs above are still open, and I didn't try them again.
+
+### What I tried
+All of it was on the built server, in places that the review above doesn't mention.
+- Whole calls by a real clock, with a delay on each answer, pages that never arrive, and a page that follows its summary at once.
+- A disk that's full, read-only or slow, or whose writes or syncs fail, and then its recovery. No page that was shown as saved was lost.
+- 25 stops and kills while 93 million readings came in, a kill while the journal was being rewritten, and calls during a rewrite.
+- Data from the build before peaks were kept, and a rollback to that build. Both go as README.md says, and so does its demo.
+- Calls beside a client that sends up to 200,000 queries without waiting. No summary waited over 30 ms. Also CRLF, tabs, half-closed connections, and lines of 256 and 257 bytes.
+- IPv6, a sender that has gone or has port 0, 20,000 oversized datagrams, a second server on the same UDP port, a limit of 128 open files, and a log that's full or isn't read.
+- Lists of up to 50,000 gauges, odd keys, and a key in the wrong place in the list, which no error printed. Also a logger that's replaced under the same name.
+- Summaries long after the memory has filled.
+
+### Bugs
+**1. A lower flood takes the place of a higher one, when an answer takes time to arrive.**
+- Input: a gauge has 8 slots of 4 readings and a flood level of 2000, and records every 3,600 s. It has 32 readings, of which reading 1 is 2100 and reading 9 is 5000. A page takes 1 s to send, and each answer takes 300 ms to arrive. The call lasts 2.5 s, so its first summary gives 2,200 ms for pages. The gauge sends what it's asked for, and next calls a day later.
+- Right answer: page 2, with the 5000, is saved. SPEC.md values flood peaks most. NOTES.md says that a page which may vanish during the call "never takes the place of a higher peak", and README.md that over a whole call "the highest floods aren't lost to lower ones". A shorter call, of 1.5 s, does save it.
+- What it did: it asked for page 0 alone. The second summary had 899 ms left, and got an empty request. The next day, FLOODS had `0-3 crest 2100 saved` and `8-11 crest 5000 lost`.
+- It's the same with no added delay, if the first summary gives just 2,000 ms and the second 999. Longer calls do it too. With 2100 in page 0, 4100 to 4700 in pages 1 to 7, and 8,500 ms, it fetched 0, 7, 6, 5, 4, 3, 2, and left the 4100. With low water in page 0, it fetched 7 down to 1.
+
+### For the owner to decide
+These could hurt a user, but I didn't count them as bugs. Unless it says otherwise, the gauge is the ticket's `w`.
+1. **A replacement logger can be merged into the old one's record, and hide a flood.** `w` had 20 readings saved. I gave its entry a new `id` and `key`, for a new logger with the same shape and the same memory id, 1. PROTOCOL.md doesn't say that memory ids differ between gauges. The new logger got code 2 at a count of 8, but was accepted at 30, with nothing in the log. Its first 20 readings were never asked for, and they included a 5000 that its summary reported. COVERAGE gave `0-29 saved`, and FLOODS only `END`. The notes ask for a new name only after a wipe.
+2. **A page that never arrives keeps its place in every request,** as when a gauge can't read one slot. One such flood page took all of three one-page calls, and 4 pages of a ten-page call. With the 16 oldest of 64 pages like that, a 200-page call asked for nothing else, and saved nothing. The log doesn't show it.
+3. **A crest that's already saved can cost one that isn't.** Readings 0 to 6 are saved, and reading 5 is 5000. At a count of 36, reading 13 is 3000, and `FLOODS` alone lists the gauge for it. A one-page call fetches page 1 again, for its last reading of 500, since that page's peak is higher. By a count of 48 the 3000 is lost. That's README.md's order.
+4. **With the memory full, the reserve for summaries runs out.** At 128M, that took about 155,000 more overwritten pages. A small gauge then got code 4 for just one overwritten page, so the 5000 that it reported isn't in FLOODS. NOTES.md's "more than about 50" holds only until then.
+5. **When the disk's writes fail but it isn't full, replays grow the log past its limit.** With I/O errors, or a limit on a file's size, 100 copies of a page in 10 s added over 300 lines. More copies added no more, so that's about 230 MB a day. These are the store library's own lines. But README.md says that "a failing disk doesn't make the store log each datagram", and NOTES.md has rule 8. Both held for a disk that's full or read-only, or whose syncs fail.
+6. **A true summary can get code 2, "hang up", from a page that arrived after it.** The gauge sent a page, a summary, and then, without waiting for the answer, a page with one more reading. 199 of 200 such summaries were refused. A gauge that waits, as in PROTOCOL.md, isn't affected, but NOTES.md allows pages that weren't asked for.
+7. **COVERAGE can split one run, and end a one-line reply with `MORE`.** With 9,216 pages all saved, it gives `0-32767 saved` and `MORE 32768`. README.md says that only a long reply does that, and its example waits for `END`.
+8. **A very long list is slow to start.** It took 0.2 s for 3,000 gauges, 4 s for 12,000 and 78 s for 50,000. No call is answered meanwhile, and marking a stretch needs a restart.
