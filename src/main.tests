@@ -60,7 +60,12 @@ fn transmit(datagram: [u8], link: Str = "radio") -> List<u8> {
 
 // Sends a summary that has time for so many pages.
 fn Gauge.summarize(edit self, pages: Int, link: Str = "radio") -> Answer? {
-  var reply = transmit(@summary(u32(pages * 1_000), 1_000), link)
+  @summarize_with(1s * pages, link)
+}
+
+// A page takes a second to send.
+fn Gauge.summarize_with(edit self, time_left: Duration, link: Str = "radio") -> Answer? {
+  var reply = transmit(@summary(u32(time_left.ms()), 1_000), link)
   while not reply.is_empty() {
     if @read_answer(reply) is some(answer) { return answer }
     reply = transmit([], link)  // That was a late answer to an earlier summary.
@@ -71,7 +76,11 @@ fn Gauge.summarize(edit self, pages: Int, link: Str = "radio") -> Answer? {
 
 // Returns the numbers of the pages that a summary is answered with.
 fn Gauge.wanted(edit self, pages: Int, link: Str = "radio") -> List<Int> {
-  some(:request(wanted)) = @summarize(pages, link) else panic("there's no request")
+  @wanted_with(1s * pages, link)
+}
+
+fn Gauge.wanted_with(edit self, time_left: Duration, link: Str = "radio") -> List<Int> {
+  some(:request(wanted)) = @summarize_with(time_left, link) else panic("there's no request")
   wanted.map(it => Int(it.trip) * 8 + it.slot)
 }
 
@@ -140,6 +149,37 @@ test "on a slow link, a lower flood isn't fetched while the highest is overwritt
     }
 
     expect ask("RECORD weir 4 4") == ["4 saved 1970-01-01T00:04:00Z 3900 flood", "END"]
+  })
+}
+
+// Its readings are 500, apart from those that are given by their numbers.
+fn gauge_with(count: Int, levels: [(Int, u16)], interval: u32 = 21_600) -> Gauge {
+  var gauge = new_gauge()
+  gauge.interval = interval
+  gauge.record_hourly(count, levels)
+  gauge
+}
+
+test "a flood that's about to vanish passes a higher one only if the request has room for both" {
+  with_server(() => {
+    var gauge = gauge_with(32, [(1, 2_100), (9, 5_000)], interval: 3_600)
+    expect gauge.wanted_with(2_200ms) == [2]
+    expect gauge.wanted_with(4_000ms) == [0, 2]
+  })
+}
+
+test "a call whose answers take time fetches the highest floods, and leaves the lowest" {
+  with_server(() => {
+    peaks =
+      List.filled_by(8, page => (page * 4, if page == 0 { 2_100 } else { u16(4_000 + page * 100) }))
+    var gauge = gauge_with(32, peaks, interval: 3_600), requests = List<List<Int>>()
+    for time_left in [8_500ms, 4_200ms, 1_900ms, 600ms] {
+      pages = gauge.wanted_with(time_left)
+      for page in pages { gauge.send_page(page) }
+      requests.push(pages)
+    }
+
+    expect requests == [[7, 6, 5, 4], [3, 2], [1], []]
   })
 }
 
