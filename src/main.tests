@@ -1079,13 +1079,13 @@ fn Model.check_request(self, asked: [Int], pages_left: Int) {
 
   if missing.any(page => @is_wanted(page)) {
     chosen = @move_wanted_up(by_worth, pages_left)
-    expect asked == @line_up(chosen.first_items(pages_left), pages_left).first_items(asked.size)
+    expect asked == @line_up(chosen.first_items(asked.size), pages_left)
     return
   }
 
-  by_deadline = by_worth.first_items(pages_left)
+  by_deadline = by_worth.first_items(asked.size)
     .sorted_by(page => (@urgency(page, pages_left), min(@seconds_left(page), pages_left)))
-  expect asked == by_deadline.first_items(asked.size)
+  expect asked == by_deadline
 }
 
 fn Model.record(edit self, edit gauge: Gauge, count: Int, water: Water) {

@@ -187,9 +187,17 @@ pub fn next_batch(missing: [Missing], call: Call, horizon: Duration) -> List<Mis
   claim every asked in result { missing.has(asked) }
   claim if has_no_repeats(missing) { has_no_repeats(result) }
 
-  // **Endangered floods** are all ahead of any routine page in a request, whatever is wanted.
+  // **No page takes another's place.** This request may be the call's last, so it has every page
+  // that outranks one of its own.
   spec limit = Duration.from_ms(call.millis_left) + horizon
 
+  claim every asked in result {
+    every other in missing {
+      if outranks(other, asked, limit) { result.has(other) }
+    }
+  }
+
+  // **Endangered floods** are all ahead of any routine page in a request, whatever is wanted.
   claim every at, asked in result {
     every other in missing {
       if other.is_flood and other.safe_for <= limit and not asked.is_flood {

@@ -107,6 +107,25 @@ test "a call fetches as many pages as fit, each once, and no endangered flood be
   expect fetched.map(page => peaks[page]).sorted() == highest
 }
 
+type Delay = Int where 0 <= it <= 3_000
+
+// Each delay is the milliseconds that an answer takes, and the call ends when they run out.
+test "however long its answers take, a call fetches no flood while it leaves a higher one" (
+  peaks: List<u8>,
+  seconds: CallSeconds,
+  delays: List<Delay>,
+) {
+  var left = List.filled_by(peaks.size, page => flood(page, 1s * page, peaks[page]))
+  var millis_left = seconds * 1_000
+  for delay in delays {
+    asked =
+      next_batch(left, Call { millis_left: u32(millis_left), millis_per_page: 1_000 }, horizon)
+    left.retain(it => not asked.has(it))
+    expect asked.all(fetched => left.all(it => it.peak <= fetched.peak))
+    millis_left = max(millis_left - delay - asked.size * 1_000, 0)
+  }
+}
+
 // Returns the pages that a whole call saves, if each is overwritten as early as predicted.
 fn saved_in_time(missing: [Missing], seconds: Int) -> List<PageNumber> {
   var saved = List<PageNumber>(), spent = 0

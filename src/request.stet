@@ -66,6 +66,18 @@ pub fn for_summary(
     every page: PageNumber { not state.lacks(name, page) }
   }
 
+  // **No page takes another's place.** The request has every lacking page that outranks one of its
+  // own.
+  claim if succeeds {
+    every page in result {
+      every better: PageNumber {
+        asked = as_reported(before, name, summary, flood_level, wanted, page)
+        other = as_reported(before, name, summary, flood_level, wanted, better)
+        if state.lacks(name, better) and plan.outranks(other, asked, limit) { result.has(better) }
+      }
+    }
+  }
+
   // **The order.** Ahead of each page is every lacking page that outranks it, unless they're
   // equally urgent, and this one may vanish both sooner and during the call.
   claim if succeeds {
