@@ -17,6 +17,7 @@
 10. A reported peak outlasts overwriting and crashes, and is never shown for another trip's page, or for readings that it doesn't cover.
 11. A wanted stretch changes only which lacking pages are asked for first. It never wastes a call's time on a page that's saved or gone.
 12. A gauge that has no wanted page gets just the requests that it would get with no stretch.
+13. No page is asked for while one that comes before it in README.md's order is left out of that request.
 
 ## Other rules
 - A flood page or a wanted page that can wait goes before an endangered routine page that isn't wanted, even if that page is lost by it.
@@ -35,7 +36,7 @@
 - A page that disagrees with its saved readings, in times or in levels, is still a good page. The saved readings stay, those beyond them are saved as the gauge gave them, and the log names the gauge, slot and trip. Like any other page, it's requested again only when the gauge holds readings in it that we lack.
 - A page that's refused is refused whole.
 - A summary is answered only after the pages that arrived ahead of it have been filed, so it doesn't ask again for what they brought. A page that the network delays past the summary may be asked for again.
-- A page that may vanish during the call is sent ahead of equally urgent ones, but never takes the place of a higher peak, or makes one wait past its predicted time. A wanted page and one that isn't are never equally urgent, and the time that wanted pages take counts toward the others' wait.
+- A page that may vanish during the call is sent ahead of equally urgent ones in the same request, but never makes one wait past its predicted time. A wanted page and one that isn't are never equally urgent, and the time that wanted pages take counts toward the others' wait.
 - One request takes at most half of the call's remaining pages, rounded up, so that there's time to ask again for a flood page that's lost on the way.
 - A reading's time is kept as the gauge gave it, even if its clock was wrong. Predicted times use the server's clock.
 - A new flood level applies to a gauge's whole record, from its next summary on.

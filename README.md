@@ -12,6 +12,8 @@ A UDP server that retrieves stream gauges' stored readings during their short ca
 
 Within each line, the highest flood peak comes first, and then the oldest page. A page is wanted only if it's been [marked](#marking-a-stretch-as-wanted), so most gauges have just lines 3, 6, 7 and 8.
 
+A call is a series of requests, and nothing says how long their answers will take, so any of them may be its last. Each has just the missing pages that come first in that order. A page that may vanish during the call can pass others in its own line, but only within its request. **So a lower flood may be lost while higher ones are fetched,** even if the call would have had time for them all.
+
 PROTOCOL.md is for whoever programs a gauge, and NOTES.md has the open questions and the finer rules.
 
 ## Try it
@@ -98,8 +100,9 @@ The proofs take a gauge's signed word for its trips, counts, peaks and rate. The
 - **Every endangered flood page comes before any routine page,** whatever is wanted.
 - **A wanted page goes ahead of every page that isn't wanted,** except that a routine one waits for endangered flood pages.
 - Among wanted pages, and among the others, every missing flood page comes before any routine page, and an endangered page before one of its own kind that can wait.
-- The rest of the order at the top of this page holds too, with one exception. A page that may vanish during the call can pass longer-lasting pages in its own line of that list. It does so only if the call has time for it and for all that would have come before it, and each page that it passes is predicted to last for as long as this request keeps it waiting.
-- With or without a stretch, a request names only pages that the gauge holds and we lack, names each once, and fits in the time that the gauge gave. It's empty only if nothing is missing or no page fits.
+- **No page is asked for while one that comes before it, in the order at the top of this page, is left out of that request.**
+- Within a request that order holds too, with one exception. A page that may vanish during the call can pass longer-lasting pages in its own line of that list. It does so only if each page that it passes is predicted to last for as long as this request keeps it waiting.
+- With or without a stretch, a request names only pages that the gauge holds and we lack, names each once, and fits in the time that the gauge gave. It has half of the pages that there's time for, rounded up, unless that's over 16 or fewer are missing.
 - A new, complete summary of the memory on record is refused only if the store fails. A copy of the latest one is recognized and changes nothing, whatever pages have come since.
 
 **Records**
@@ -128,8 +131,8 @@ The proofs take a gauge's signed word for its trips, counts, peaks and rate. The
 - That a well-formed datagram is accepted, which code a refusal has, that a copy gets no answer, and that an answer goes back to its sender with the gauge's id.
 - That a page which arrives just ahead of a summary isn't asked for again.
 - That a gauge with no wanted page gets exactly the requests that it would with no stretch. The rules above are proved of both, but they leave some freedom.
-- That a request is as long as it may be, and so that a whole call fetches all that it has time for.
-- That a flood page which is about to vanish is moved ahead when there's room, and that over a whole call on a slow link, the highest floods aren't lost to lower ones.
+- That a whole call fetches all that it has time for.
+- That a flood page which is about to vanish is moved ahead within its request, and that over a whole call, with a slow link or slow answers, the highest floods aren't lost to lower ones.
 - That a burst of noise or of overheard datagrams doesn't hold up a gauge's call. Traffic that arrives faster than one core can check it still would.
 - That the operator's keys, flood levels, stretches and horizon are the ones used, that a bad list stops the server, that predicted times start from when the gauge was heard, and that no key reaches the log or the disk.
 - The text of FLOODS, with all of its times, and that `FLOODS` alone goes through just the gauges on the list and puts them in order. Also that the longest flood doesn't hold up a gauge's call.

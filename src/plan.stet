@@ -93,18 +93,9 @@ fn choose(missing: [Missing], count: Size, danger: Duration) -> List<Missing> {
 
   claim if has_no_repeats(missing) { has_no_repeats(result) }
   claim is_best_first(result, danger)
-  claim every chosen in result {
-    missing.count(other => is_worth_more(other, chosen, danger)) < count
-  }
 
   var pages = copy missing
   pages.sort_with((a, b) => is_worth_more(a, b, danger))
-  prove every at in 0..pages.size {
-    missing.count(other => is_worth_more(other, pages[at], danger)) <= at
-  } by {
-    prove pages[at..].count(other => is_worth_more(other, pages[at], danger)) == 0
-  }
-
   pages.truncate(count)
   pages
 }
@@ -176,14 +167,18 @@ pub spec fn outranks(a: Missing, b: Missing, limit: Duration) -> Bool {
   if a.is_flood and a.peak != b.peak { a.peak > b.peak } else { a.page < b.page }
 }
 
+// A request takes half of the pages that there's time for, rounded up, and at most 16.
+pub spec fn batch_size(missing: Int, call: Call) -> Int {
+  min(missing, min((call.millis_left / call.millis_per_page + 1) / 2, 16))
+}
+
 // Returns the pages to ask for next, in order. `horizon` is how long after this call a page has to
 // last, so as not to be endangered.
 pub fn next_batch(missing: [Missing], call: Call, horizon: Duration) -> List<Missing> {
   // **Time.** A request fits in the call, and is empty only if nothing is missing or nothing fits.
   claim result.size * call.millis_per_page <= call.millis_left
   claim result.is_empty() == (missing.is_empty() or call.millis_left < call.millis_per_page)
-  claim result.size <= max_batch_size
-  claim result.size <= (call.millis_left / call.millis_per_page).ceil_div(2)
+  claim result.size == batch_size(missing.size, call)
   claim every asked in result { missing.has(asked) }
   claim if has_no_repeats(missing) { has_no_repeats(result) }
 
@@ -245,11 +240,6 @@ pub fn next_batch(missing: [Missing], call: Call, horizon: Duration) -> List<Mis
     }
   }
 
-  // Even then it takes no page's place. The call has time for it and for all that outrank it.
-  claim every asked in result {
-    missing.count(other => outranks(other, asked, limit)) < call.millis_left / call.millis_per_page
-  }
-
   // The harm: a page is never overwritten while it waits behind one that it outranks. Once it has
   // been passed, it outlasts the sending of each page that's ahead of it.
   claim every at, asked in result {
@@ -262,8 +252,11 @@ pub fn next_batch(missing: [Missing], call: Call, horizon: Duration) -> List<Mis
     }
   }
 
+  // Half of the time is kept back. If a flood page is lost on the way, it can then be asked for
+  // again before lesser pages have used up the call.
+  size = min(call.pages_left().ceil_div(2), max_batch_size)
   danger = call.time_left() + horizon
-  var pages = choose(missing, call.pages_left(), danger)
+  var pages = choose(missing, size, danger)
   hurry(edit pages, call, danger)
 
   // Whatever outranks a chosen page was chosen too, and if it's behind that page, it's in time.
@@ -277,8 +270,5 @@ pub fn next_batch(missing: [Missing], call: Call, horizon: Duration) -> List<Mis
     }
   }
 
-  // Half of the time is kept back. If a flood page is lost on the way, it can then be asked for
-  // again before lesser pages have used up the call.
-  pages.truncate(min(call.pages_left().ceil_div(2), max_batch_size))
   pages
 }

@@ -74,9 +74,11 @@ test "a flood that's about to vanish passes higher ones, but not a wanted one un
   expect whole_call([vanishing, highest, wanted(other)], 2) == [3, 2]
 }
 
-test "a flood that's about to vanish goes ahead of a higher one, if there's time for both" {
+test "a flood that's about to vanish goes ahead of a higher one, if one request has both" {
   missing = [flood(1, 0s, 2_100), flood(2, 1h, 2_900), flood(3, 2h, 2_500)]
-  expect whole_call(missing, 3) == [1, 2, 3]
+  expect whole_call(missing, 5) == [1, 2, 3]
+  expect whole_call(missing, 4) == [2, 3, 1]
+  expect whole_call(missing, 3) == [2, 3, 1]
   expect whole_call(missing, 2) == [2, 3]
 }
 
@@ -158,8 +160,8 @@ test "however slow the link, a call saves the highest floods that can be sent in
 
   saved = saved_in_time(missing, seconds)
   for turn, it in missing.sorted_by(it => -Int(it.peak)).first_items(seconds) {
-    // A link that keeps up with the gauge has time for them all, if the oldest go first.
-    if fill < 10 and it.safe_for < 1s * turn { break }
-    expect saved.has(it.page)
+    // A link that keeps up with the gauge saves all of the first request, if the oldest go first.
+    is_hurried = fill >= 10 and turn < min((seconds + 1) / 2, 16)
+    if is_hurried or it.safe_for >= 1s * turn { expect saved.has(it.page) }
   }
 }

@@ -60,7 +60,12 @@ pub fn for_summary(
     every at, page in result { state.lacks(name, page) and not result[..at].has(page) }
   }
 
-  // It fits in the call, and is empty only if nothing is lacking or no page fits.
+  // It's as long as it may be, fits in the call, and is empty only if nothing is lacking or no page
+  // fits.
+  claim if succeeds {
+    result.size == plan.batch_size(state.lacking_pages(name).size, call)
+  }
+
   claim if succeeds { result.size * call.millis_per_page <= call.millis_left }
   claim if succeeds and result.is_empty() and call.millis_per_page <= call.millis_left {
     every page: PageNumber { not state.lacks(name, page) }
@@ -91,16 +96,6 @@ pub fn for_summary(
               and asked.safe_for < min(other.safe_for, time_left))
         }
       }
-    }
-  }
-
-  // Even then it takes no page's place. The call has time for it and for all that outrank it.
-  claim if succeeds {
-    every page in result {
-      asked = as_reported(before, name, summary, flood_level, wanted, page)
-      state.lacking_pages(name).count(other => {
-        plan.outranks(as_reported(before, name, summary, flood_level, wanted, other), asked, limit)
-      }) < call.millis_left / call.millis_per_page
     }
   }
 
@@ -170,18 +165,14 @@ pub fn for_summary(
     batch[at] == as_reported(before, name, summary, flood_level, wanted, page)
   }
 
-  prove every asked in batch {
-    state.lacking_pages(name).count(other => {
-      plan.outranks(as_reported(before, name, summary, flood_level, wanted, other), asked, limit)
-    }) == missing.count(other => plan.outranks(other, asked, limit))
-  }
-
   prove every page: PageNumber {
     reported = as_reported(before, name, summary, flood_level, wanted, page)
     if state.lacks(name, page) {
-      missing.has(reported) and every sent in 0..pages.size + 1 {
-        batch[..sent].has(reported) == pages[..sent].has(page)
-      }
+      missing.has(reported)
+        and batch.has(reported) == pages.has(page)
+        and every sent in 0..pages.size + 1 {
+          batch[..sent].has(reported) == pages[..sent].has(page)
+        }
     }
   }
 
