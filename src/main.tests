@@ -652,6 +652,23 @@ test "a wanted stretch of low water doesn't cost a flood that's about to be over
   })
 }
 
+test "a wanted flood that can wait doesn't cost one that's about to be overwritten" {
+  with_server(() => {
+    var gauge = gauge_with(32, [(1, 5_000), (29, 2_100)])
+    restart_wanting("w", 28, 31)
+    expect gauge.wanted(1) == [0]
+    expect gauge.wanted(16) == [0, 7, 1, 2, 3, 4, 5, 6]
+  })
+}
+
+test "among endangered floods, a wanted one leads" {
+  with_server(() => {
+    var gauge = gauge_with(32, [(1, 5_000), (5, 2_100), (29, 2_100)])
+    restart_wanting("w", 4, 31)
+    expect gauge.wanted(16) == [1, 0, 7, 2, 3, 4, 5, 6]
+  })
+}
+
 test "a stretch is for its own gauge alone, and null is no stretch" {
   with_server(() => {
     (wanted, first_pages) = each((`{"first": 32, "last": 32}`, [7, 6, 8]), ("null", [7, 6, 2]))
