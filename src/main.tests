@@ -1041,13 +1041,13 @@ fn Model.is_wanted(self, page: Int) -> Bool {
 }
 
 // Takes pages in their order without a stretch. The wanted ones and the others each keep theirs,
-// and the next wanted one is taken unless it's routine and the next other is an endangered flood.
+// and the next wanted one is taken unless only the next other is an endangered flood.
 fn Model.move_wanted_up(self, pages: [Int], pages_left: Int) -> List<Int> {
   var wanted = pages.filter(page => @is_wanted(page))
   var others = pages.filter(page => not @is_wanted(page))
   var moved = List<Int>()
   while not wanted.is_empty() and not others.is_empty() {
-    must_wait = not @is_flood(wanted[0]) and @urgency(others[0], pages_left) == 1
+    must_wait = @urgency(wanted[0], pages_left) > 1 and @urgency(others[0], pages_left) == 1
     moved.push(if must_wait { others.remove(0) } else { wanted.remove(0) })
   }
 

@@ -151,10 +151,9 @@ pub spec fn are_equally_urgent(a: Missing, b: Missing, limit: Duration) -> Bool 
     and (a.safe_for <= limit) == (b.safe_for <= limit)
 }
 
-// SPEC.md's rule, which no wanted stretch overrides: `a` is an endangered flood, and `b` is
-// routine.
+// The rule that no wanted stretch overrides: `a` is an endangered flood, and `b` isn't.
 spec fn must_precede(a: Missing, b: Missing, limit: Duration) -> Bool {
-  a.is_flood and a.safe_for <= limit and not b.is_flood
+  a.is_flood and a.safe_for <= limit and not (b.is_flood and b.safe_for <= limit)
 }
 
 // The order that README.md gives, for claims: wanted pages as far as that rule allows, then floods,
@@ -192,10 +191,12 @@ pub fn next_batch(missing: [Missing], call: Call, horizon: Duration) -> List<Mis
     }
   }
 
-  // **Endangered floods** are all ahead of any routine page in a request, whatever is wanted.
+  // **Endangered floods** are all ahead of any other page in a request, whatever is wanted.
   claim every at, asked in result {
     every other in missing {
-      if other.is_flood and other.safe_for <= limit and not asked.is_flood {
+      if other.is_flood
+          and other.safe_for <= limit
+          and (not asked.is_flood or asked.safe_for > limit) {
         result[..at].has(other)
       }
     }

@@ -46,7 +46,7 @@ test "endangered floods come first, then other floods, endangered pages and the 
   expect whole_call(missing.reversed(), seconds) == best_first.first_items(seconds)
 }
 
-test "wanted pages come first, except that routine ones wait for every endangered flood" {
+test "endangered floods come first, with the wanted ones leading, and then other wanted pages" {
   missing = [
     routine(1, 1h),
     wanted(routine(2, 2h)),
@@ -59,7 +59,7 @@ test "wanted pages come first, except that routine ones wait for every endangere
     wanted(flood(9, 80h, 2_300)),
     wanted(routine(10, 90h)),
   ]
-  best_first: List<PageNumber> = [4, 3, 9, 5, 2, 8, 10, 7, 1, 6]
+  best_first: List<PageNumber> = [4, 3, 5, 9, 2, 8, 10, 7, 1, 6]
   seconds = each(0..22)
   expect whole_call(missing, seconds) == best_first.first_items(seconds)
   expect whole_call(missing.reversed(), seconds) == best_first.first_items(seconds)

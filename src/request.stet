@@ -134,8 +134,24 @@ pub fn for_summary(
     }
   }
 
-  // The other harm: a reading that's wanted, and that RECORD calls retrievable, waits behind a page
-  // that's neither wanted nor an endangered flood.
+  // The harm of a mark: time goes to a page that would outlast the horizon, while a flood that
+  // wouldn't is still to be asked for.
+  claim if succeeds {
+    every at, page in result {
+      every flood: PageNumber {
+        asked = as_reported(before, name, summary, flood_level, wanted, page)
+        other = as_reported(before, name, summary, flood_level, wanted, flood)
+        if state.lacks(name, flood)
+            and other.peak >= flood_level
+            and other.safe_for <= limit < asked.safe_for {
+          result[..at].has(flood)
+        }
+      }
+    }
+  }
+
+  // The opposite harm: a reading that's wanted, and that RECORD calls retrievable, waits behind a
+  // page that's neither wanted nor an endangered flood.
   claim if succeeds and wanted is some(stretch) and state.gauges.row(name) is some(gauge) {
     every at, page in result {
       every number: Count {
