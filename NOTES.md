@@ -1,13 +1,9 @@
 # Notes
 
-## Open questions
-- **Should a wanted routine page go ahead of an endangered flood page?** It doesn't. The ticket asks for wanted pages "as soon as they can be", but rule 3 is in SPEC.md and the ticket doesn't lift it. So a wanted page of low water waits for every endangered flood page, and for no other page that isn't wanted.
-- **Should a wanted flood page go ahead of an endangered flood page that isn't wanted?** It does, since rule 3 is only about routine pages. So on short calls, marking a flood that can wait may cost a higher one that can't. The alternative is to put every endangered flood page first.
-
 ## Rules that must always hold
 1. A page from a later trip around the memory is never filed as the earlier page it replaced.
 2. Every reading number is exactly one of saved, retrievable or lost.
-3. Endangered flood pages are always requested before routine ones, even wanted ones.
+3. Endangered flood pages are always requested before routine ones, and before every other page, even a wanted one.
 4. A gauge is asked only for pages that it holds and we lack, once each in a request, and for no more than its call has time for.
 5. A saved reading is never changed or dropped, even by a crash.
 6. Nobody but the gauge itself can add to its record, or have its readings marked as lost.

@@ -2,19 +2,19 @@
 A UDP server that retrieves stream gauges' stored readings during their short calls. A gauge says what its circular memory holds and how fast it's recording. The server predicts when each missing page will be overwritten, and asks for what the call has time for, in this order:
 
 1. wanted flood pages that are endangered
-2. other wanted flood pages
-3. other flood pages that are endangered
+2. other flood pages that are endangered
+3. other wanted flood pages
 4. wanted routine pages that are endangered
 5. other wanted routine pages
 6. other flood pages
 7. other routine pages that are endangered
 8. other routine pages
 
-Within each line, the highest flood peak comes first, and then the oldest page. A page is wanted only if it's been [marked](#marking-a-stretch-as-wanted), so most gauges have just lines 3, 6, 7 and 8.
+Within each line, the highest flood peak comes first, and then the oldest page. A page is wanted only if it's been [marked](#marking-a-stretch-as-wanted), so most gauges have just lines 2, 6, 7 and 8.
 
 A call is a series of requests, and nothing says how long their answers will take, so any of them may be its last. Each has just the missing pages that come first in that order. A page that may vanish during the call can pass others in its own line, but only within its request. **So a lower flood may be lost while higher ones are fetched,** even if the call would have had time for them all.
 
-PROTOCOL.md is for whoever programs a gauge, and NOTES.md has the open questions and the finer rules.
+PROTOCOL.md is for whoever programs a gauge, and NOTES.md has the finer rules.
 
 ## Try it
 Build the server and a simulated gauge, and start the server:
@@ -55,7 +55,7 @@ To get particular readings soon, add `wanted` to the gauge's entry, and restart 
 
 These are reading numbers, as COVERAGE shows them, and both are included. They may take in readings that are saved, lost or not yet recorded. Both are needed, from 0 to 4294967295, and `first` can't be above `last`, or the server says what's wrong and exits with code 2. The stretch applies from the gauge's next summary, until it's changed or removed.
 
-A page is **wanted** while it has a retrievable reading in the stretch, so the order goes back to normal once those are saved. Wanted pages go ahead of all others, except that **a wanted routine page still waits for every endangered flood page.** A call gets no longer, so the pages that they pass may be overwritten first. That includes an endangered flood page, if a wanted flood page passes it.
+A page is **wanted** while it has a retrievable reading in the stretch, so the order goes back to normal once those are saved. Wanted pages go ahead of all others, except that **every endangered flood page goes first,** with the wanted ones leading. A call gets no longer, so the pages that they pass may be overwritten first. That includes a higher endangered flood, if the wanted page is an endangered flood too.
 
 ### The log
 The log goes to standard error. A signed datagram gets a line if it's malformed or refused, disagrees with saved readings, or can't be saved. Anyone can replay one that they overheard, so **each gauge gets at most 10 lines a minute for each reason.** The first is written at once and begins the minute, and the first after that minute begins the next. If any were left out, the next line that's written for that gauge and reason says how many, though a restart forgets the count:
@@ -97,8 +97,8 @@ The proofs take a gauge's signed word for its trips, counts, peaks and rate. The
 **Requests.** These start from the summary's bytes and what's saved, and end at the slots and trips in the datagram that's sent. They're about one request's order, and don't promise that a page is fetched before it's overwritten, even a wanted page or a flood.
 - Each page is judged by the peak that the gauge reported for it on that trip, and by when it will be overwritten at the latest rate.
 - A page counts as wanted just when it has a retrievable reading in the stretch.
-- **Every endangered flood page comes before any routine page,** whatever is wanted.
-- **A wanted page goes ahead of every page that isn't wanted,** except that a routine one waits for endangered flood pages.
+- **Every endangered flood page comes before any other page,** whatever is wanted.
+- **A wanted page goes ahead of every page that isn't wanted,** except that it waits for endangered flood pages unless it's one itself.
 - Among wanted pages, and among the others, every missing flood page comes before any routine page, and an endangered page before one of its own kind that can wait.
 - **No page is asked for while one that comes before it, in the order at the top of this page, is left out of that request.**
 - Within a request that order holds too, with one exception. A page that may vanish during the call can pass longer-lasting pages in its own line of that list. It does so only if each page that it passes is predicted to last for as long as this request keeps it waiting.

@@ -24,11 +24,11 @@ fn Call.time_left(self) -> Duration { Duration.from_ms(@millis_left) }
 
 fn Call.pages_left(self) -> Size { Int(@millis_left) / @millis_per_page }
 
-// The most urgent comes first. Wanted pages lead, but no routine page passes an endangered flood.
+// The most urgent comes first. Endangered floods lead, and wanted pages come next.
 type Urgency =
   | wanted_endangered_flood
-  | wanted_flood
   | endangered_flood
+  | wanted_flood
   | wanted_endangered
   | wanted_routine
   | flood
@@ -37,8 +37,8 @@ type Urgency =
 
 table urgency_of(is_wanted: Bool, is_flood: Bool, is_endangered: Bool) -> Urgency {
   true  | true  | true  => :wanted_endangered_flood
-  true  | true  | false => :wanted_flood
   false | true  | true  => :endangered_flood
+  true  | true  | false => :wanted_flood
   true  | false | true  => :wanted_endangered
   true  | false | false => :wanted_routine
   false | true  | false => :flood
