@@ -797,6 +797,47 @@ test "a wiped gauge gets a new record under a new name, and its old one stays" {
   })
 }
 
+// Gauge 1 calls as w, and its 20 readings are saved.
+fn save_first_logger() {
+  restart_with([entry(1, "w", key_of(1))])
+  var gauge = gauge_with(20, [])
+  expect gauge.call(16) == [0, 1, 2, 3, 4]
+}
+
+// It has the same memory id and shape as the first, and 30 readings, of which one is a flood.
+fn later_logger(id: u32, key: Str) -> Gauge {
+  var gauge = Gauge(id, key, slots: 8, page_size: 4)
+  gauge.interval = 21_600
+  gauge.record_hourly(30, [(1, 5_000)])
+  gauge
+}
+
+test "a replacement logger is refused under the old name, and begins a record under a new one" {
+  with_server(() => {
+    save_first_logger()
+    restart_with([entry(2, "w", key_of(2))])
+    var replacement = later_logger(2, key_of(2))
+    since = checkpoint()
+    replacement.send_page(6)
+    expect replacement.summarize(16) == :refusal(1)
+    expect since.was_logged(`"w": slot 6 of trip 0 was refused: other_memory`)
+    expect since.was_logged(`"w": a summary was refused: other_memory`)
+    expect ask("COVERAGE w") == ["0-19 saved", "END"]
+
+    restart_with([entry(2, "w2", key_of(2))])
+    expect replacement.wanted(16) == [0, 1, 2, 3, 4, 5, 6, 7]
+  })
+}
+
+test "a new key alone changes nothing" {
+  with_server(() => {
+    save_first_logger()
+    restart_with([entry(1, "w", key_of(2))])
+    var gauge = later_logger(1, key_of(2))
+    expect gauge.wanted(16) == [5, 6, 7]
+  })
+}
+
 test "gauges that call at once keep their own records, while a hydrologist reads" {
   with_server(() => {
     (asked, _) = simulate(
