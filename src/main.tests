@@ -838,6 +838,56 @@ test "a new key alone changes nothing" {
   })
 }
 
+// Each name has a logger, and the operator may swap them, or the power may fail.
+type Turn = swap_names | lose_power | report(is_first: Bool, Burst) | send(is_first: Bool, Slot)
+type Turns = List<Turn> where it.size <= 12
+
+fn all_about(name: Str) -> List<Text> {
+  heard = ask("GAUGES").filter(line => line.starts_with(name))
+  lines = heard + ask("RECORD {name}") + ask("FLOODS {name}")
+  scenarios.close("desk")
+  lines
+}
+
+// The two loggers' memories are alike, and either may have the higher count or serial number.
+test "only the id that began a record changes it, whichever name each logger has" (turns: Turns) {
+  with_server(() => {
+    var loggers = [new_gauge(1), new_gauge(2)], names = ["weir", "ford"]
+    var owners = Map<Text, Int>()
+    for edit logger in loggers { logger.add(32, level: 3_000) }
+    for turn in turns {
+      match turn {
+        :swap_names => {
+          names.swap(0, 1)
+          restart_with([entry(1, names[0], key_of(1)), entry(2, names[1], key_of(2))])
+        }
+        :lose_power => {
+          power_loss()
+          start([])
+        }
+        :report(is_first, count) => {
+          at = if is_first { 0 } else { 1 }
+          before = all_about(names[at])
+          loggers[at].add(count - 1)
+          answer = loggers[at].summarize(1)
+          if owners.get_or_insert(names[at], at) == at {
+            expect answer is some(:request(_))
+          } else {
+            expect answer == :refusal(1) and all_about(names[at]) == before
+          }
+        }
+        :send(is_first, slot) => {
+          at = if is_first { 0 } else { 1 }
+          before = all_about(names[at])
+          loggers[at].add(1)
+          loggers[at].send_page(slot)
+          expect (all_about(names[at]) != before) == (owners.get(names[at]) == at)
+        }
+      }
+    }
+  })
+}
+
 test "gauges that call at once keep their own records, while a hydrologist reads" {
   with_server(() => {
     (asked, _) = simulate(
