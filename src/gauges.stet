@@ -17,6 +17,7 @@ pub type Interval = Int where 1 <= it <= 86_400
 
 // What a gauge says of its memory, at the start of a call and after each batch of pages.
 pub data Summary {
+  gauge_id: u32,
   memory: Memory,
   recorded: Count,
   serial: u32,  // Counts the gauge's summaries, from 1.
@@ -57,6 +58,7 @@ pub spec fn is_wanted(
 
 // The contents of one slot, as a gauge sends them.
 pub data Upload {
+  gauge_id: u32,
   memory: Memory,
   // The gauge takes this count after it has read the slot. So if the slot was reused meanwhile,
   // the count shows that the readings may be a mix of two trips.

@@ -152,7 +152,15 @@ test "the largest memory's record comes in parts, and its times are still dates"
   memory = Memory { id: 1, slots: ring.max_slots, page_size: ring.max_page_size }
   peaks = List.filled(ring.max_slots, Level(65_535))
   var state = State()
-  largest = Summary { memory, recorded: ring.max_count, serial: 1, interval: 86_400, peaks }
+  largest = Summary {
+    gauge_id: 1,
+    memory,
+    recorded: ring.max_count,
+    serial: 1,
+    interval: 86_400,
+    peaks,
+  }
+
   state.take_summary("weir", largest, flood_level, Moment.epoch())
 
   expect reply(state, "COVERAGE weir") == [

@@ -2,12 +2,13 @@
 import ./gauges { Level, Reading, Summary, Upload }
 import ./ring { Count, Memory }
 
+pub const gauge_id: u32 = 42
 pub const small_memory = Memory { id: 7, slots: 4, page_size: 10 }
 pub const flood_level: Level = 2_000
 
 // A summary of `small_memory`, which takes a reading each minute.
 pub fn summary(recorded: Count, peaks: [Level], serial: u32 = 1) -> Summary {
-  Summary { memory: small_memory, recorded, serial, interval: 60, peaks: copy peaks }
+  Summary { gauge_id, memory: small_memory, recorded, serial, interval: 60, peaks: copy peaks }
 }
 
 // Each reading's time and level come from its number, so a misfiled one is noticed.
@@ -18,6 +19,7 @@ pub fn readings(first: Int, count: Size) -> List<Reading> {
 // The first `count` readings of one of `small_memory`'s pages.
 pub fn upload(page: Int, count: Size, recorded: Count) -> Upload {
   Upload {
+    gauge_id,
     memory: small_memory,
     recorded,
     slot: u16(page % 4),

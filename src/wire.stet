@@ -25,7 +25,7 @@ pub type Message = summary(Summary, Call) | upload(Upload)
 pub data Malformed {}
 
 // A datagram that's signed with its gauge's key. Nothing else can be decoded.
-pub check Signed { kind: u8, body: [u8] }
+pub check Signed { kind: u8, gauge_id: u32, body: [u8] }
 
 // Returns the gauge that a datagram says it's from, which only its signature can confirm.
 pub fn claimed_gauge(datagram: [u8]) -> u32? {
@@ -41,12 +41,15 @@ spec fn is_signed(datagram: [u8], key: [u8]) -> Bool {
 pub fn verify(datagram: [u8], key: [u8]) -> Signed? {
   claim (result is not none) == is_signed(datagram, key)
   claim if result is some(signed) {
-    signed.kind == datagram[4] and signed.body == datagram[9..datagram.size - 32]
+    signed.kind == datagram[4]
+      and signed.gauge_id == number_at(datagram, 5, 4)
+      and signed.body == datagram[9..datagram.size - 32]
   }
 
   end = datagram.size - signature_size
   if end < header_size or not sha256.verify(key, datagram[..end], datagram[end..]) { return none }
-  Signed { kind: datagram[4], body: datagram[header_size..end] }
+  gauge_id = datagram.be32(5) else panic("it has a whole header")
+  Signed { kind: datagram[4], gauge_id, body: datagram[header_size..end] }
 }
 
 // The unsigned number in `size` bytes, for claims.
@@ -61,9 +64,10 @@ spec fn begins_with_memory(body: [u8], memory: Memory) -> Bool {
 }
 
 // The two tables in PROTOCOL.md: each of a message's numbers is the one at its place in the body.
-spec fn spells(kind: u8, body: [u8], message: Message) -> Bool {
+spec fn spells(kind: u8, gauge_id: Int, body: [u8], message: Message) -> Bool {
   match message {
     :summary(summary, call) => kind == 1
+      and gauge_id == summary.gauge_id
       and begins_with_memory(body, summary.memory)
       and number_at(body, 8, 4) == summary.recorded
       and number_at(body, 12, 4) == summary.serial
@@ -73,6 +77,7 @@ spec fn spells(kind: u8, body: [u8], message: Message) -> Bool {
       and body.size == 28 + 2 * summary.peaks.size
       and every i, peak in summary.peaks { number_at(body, 28 + 2 * i, 2) == peak }
     :upload(upload) => kind == 2
+      and gauge_id == upload.gauge_id
       and begins_with_memory(body, upload.memory)
       and number_at(body, 8, 4) == upload.recorded
       and number_at(body, 12, 2) == upload.slot
@@ -87,19 +92,20 @@ spec fn spells(kind: u8, body: [u8], message: Message) -> Bool {
 
 // The holder of `key` has signed this very message.
 pub spec fn attests(datagram: [u8], key: [u8], message: Message) -> Bool {
-  is_signed(datagram, key) and spells(datagram[4], datagram[9..datagram.size - 32], message)
+  is_signed(datagram, key)
+    and spells(datagram[4], number_at(datagram, 5, 4), datagram[9..datagram.size - 32], message)
 }
 
 pub fn decode(signed: Signed) -> Message fails Malformed {
-  claim if succeeds { spells(signed.kind, signed.body, result) }
+  claim if succeeds { spells(signed.kind, signed.gauge_id, signed.body, result) }
 
   var body = cursor.new(signed.body)
-  read_message(signed.kind, edit body) catch cursor.Error(_) { fail Malformed {} }
+  read_message(signed.kind, signed.gauge_id, edit body) catch cursor.Error(_) { fail Malformed {} }
 }
 
-fn read_message(kind: u8, edit body: Cursor) -> Message {
-  if kind == Kind.summary.code { return read_summary(edit body) }
-  if kind == Kind.page.code { return :upload(read_upload(edit body)) }
+fn read_message(kind: u8, gauge_id: u32, edit body: Cursor) -> Message {
+  if kind == Kind.summary.code { return read_summary(gauge_id, edit body) }
+  if kind == Kind.page.code { return :upload(read_upload(gauge_id, edit body)) }
   fail Malformed {}
 }
 
@@ -110,7 +116,7 @@ fn read_memory(edit body: Cursor) -> Memory {
   Memory { id, slots, page_size }
 }
 
-fn read_summary(edit body: Cursor) -> Message {
+fn read_summary(gauge_id: u32, edit body: Cursor) -> Message {
   memory = read_memory(edit body)
   recorded = body.be32()
   serial = body.be32()
@@ -121,12 +127,12 @@ fn read_summary(edit body: Cursor) -> Message {
   while not body.is_at_end() { peaks.push(body.be16()) }
 
   :summary(
-    Summary { memory, recorded, serial, interval, peaks },
+    Summary { gauge_id, memory, recorded, serial, interval, peaks },
     Call { millis_left, millis_per_page },
   )
 }
 
-fn read_upload(edit body: Cursor) -> Upload {
+fn read_upload(gauge_id: u32, edit body: Cursor) -> Upload {
   memory = read_memory(edit body)
   recorded = body.be32()
   slot = body.be16()
@@ -137,7 +143,7 @@ fn read_upload(edit body: Cursor) -> Upload {
     readings.push(Reading { time, level: body.be16() })
   }
 
-  Upload { memory, recorded, slot, trip, readings }
+  Upload { gauge_id, memory, recorded, slot, trip, readings }
 }
 
 pub table Refusal | code: u8 {
