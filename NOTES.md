@@ -14,6 +14,7 @@
 11. A wanted stretch changes only which lacking pages are asked for first. It never wastes a call's time on a page that's saved or gone.
 12. A gauge that has no wanted page gets just the requests that it would get with no stretch.
 13. No page is asked for while one that comes before it in README.md's order is left out of that request.
+14. Once a record belongs to an `id`, no other changes it.
 
 ## Other rules
 - A flood page or a wanted page that can wait goes before an endangered routine page that isn't wanted, even if that page is lost by it.
@@ -24,6 +25,7 @@
 - A flood page or a wanted page that's still growing may be fetched more than once in a call, whenever it has a new reading.
 - A signed count is believed, however far it jumps. So one false count marks readings as lost, and later calls are refused until the gauge gets a new name.
 - For now, a wiped gauge needs a new name, which begins a new record, and its calls are refused until it has one. The old record stays as its last call left it, even the part that's retrievable.
+- A record from before ids were kept belongs to nobody until it accepts a summary. Neither a page nor a refused summary gives it an `id`, and till then its pages are filed from whichever `id` has its name.
 - A wiped gauge should also have a new key. With the old one, a late or replayed summary from before the wipe could begin the new record with the old memory, and the gauge would be refused again.
 - With the server's memory full, pages are discarded and logged, as README.md warns. Summaries are still saved, from the store's small reserve, so a gauge goes on being asked for those pages. It gets code 4 only if the peaks of its newly overwritten pages don't fit in that reserve, as when there are more than about 50.
 - A lost reading becomes saved if its page was read in time and arrives late. It never becomes retrievable again.

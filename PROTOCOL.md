@@ -3,6 +3,8 @@
 ## The memory
 A gauge numbers its readings from 0, and never starts again. Its memory has `slots` slots, each for a page of `page size` readings. So reading n is in page p = n / `page size`, which is written to **slot** p % `slots` on **trip** p / `slots`. A slot's old page is erased whole, as the first reading of its new page is recorded.
 
+A memory has an id. **Draw it at random,** for a new logger and whenever its memory is wiped, so that the server can tell one memory from another.
+
 A reading is a time, in seconds since 1970, and a level, in millimeters above a zero that's below the river's bed.
 
 ## A call
@@ -28,7 +30,7 @@ The server ignores a datagram that's malformed or wrongly signed.
 ### Summary (kind 1)
 | Bytes | Field |
 |-|-|
-| 4 | memory id, which changes only if the memory is wiped |
+| 4 | memory id, which is random, and changes only if the memory is wiped |
 | 2 | slots, from 1 to 8,192 |
 | 2 | page size, from 1 to 256 |
 | 4 | count of the readings recorded so far |
@@ -66,7 +68,7 @@ It takes the place of a request, and has the summary's serial number (4 bytes) a
 
 | Code | Meaning | The gauge should |
 |-|-|-|
-| 1 | The memory's id or shape isn't the one on record | hang up |
+| 1 | The gauge's id, or the memory's id or shape, isn't the one on record | hang up |
 | 2 | The gauge has already reported a higher count | hang up |
 | 3 | The peaks leave a gap, or there are too many | send a summary with all of its peaks |
 | 4 | The server can't save anything just now | call again later |

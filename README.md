@@ -48,6 +48,13 @@ The file in `--gauges` lists the gauges, as demo/gauges.json does, and is read a
 
 Records are saved in `--data`, and are also all held in memory, at about 7 bytes a reading or more. Each page's latest peak is kept for good, at about 20 bytes. Data from before peaks were kept opens with the peaks of each gauge's latest summary, but once an overwritten page's peak has been kept, those older builds refuse the data. Once three quarters of `STET_MEMORY` (by default, the machine's memory) is in use, no more pages are saved, and only the log says so. Queries need no sign-in, so give `--queries` an address that only those who may read the records can reach.
 
+### Replacing a logger
+**A replaced logger needs a new name,** which begins a new record. A record belongs to the `id` that began it, and any other `id` under that name is treated as another memory: its summaries get code 1, its pages are refused, the log says `other_memory`, and the record doesn't change. A new `key` alone changes nothing.
+
+**A replacement that keeps the `id` can't be told apart,** if it also has the old one's memory id and shape. Under the old name it's merged into the old record once its count passes the old one's, and its earlier readings are never fetched.
+
+Data from before ids were kept still opens, and each of its records belongs to the `id` of the next summary that it accepts. After that, older builds refuse the data.
+
 ### Marking a stretch as wanted
 To get particular readings soon, add `wanted` to the gauge's entry, and restart the server:
 
@@ -91,8 +98,9 @@ The proofs take a gauge's signed word for its trips, counts, peaks and rate. The
 
 **Filing**
 - **No page is filed as the one it replaced.** A page is saved only under the slot and trip that came with it, and only if the slot still held that trip after the gauge had read it.
-- **A good page leaves none of its readings unsaved,** unless the store fails. A page is good if it's from the memory on record, and by its own count, its slot still held it and its readings had been recorded and fit in it. Readings that were already saved stay as they are, even if the page disagrees with them, and the rest are saved as the gauge gave them. Any other page is refused whole. A page's higher count is kept even if the page is refused, unless it's from another memory.
-- No change to the store alters or drops a saved reading, or turns a gauge's count back. The store also checks both at run time.
+- **A good page leaves none of its readings unsaved,** unless the store fails. A page is good if it's from the `id` and memory on record, and by its own count, its slot still held it and its readings had been recorded and fit in it. Readings that were already saved stay as they are, even if the page disagrees with them, and the rest are saved as the gauge gave them. Any other page is refused whole. A page's higher count is kept even if the page is refused, unless it's from another `id` or memory.
+- **Once a record belongs to an `id`, no other changes it.** A summary that gets a request leaves the record belonging to the `id` in its datagram, and any other `id`'s summaries and pages are then refused as another memory's.
+- No change to the store alters or drops a saved reading, turns a gauge's count back, or takes a record from its `id`. The store also checks those at run time.
 
 **Requests.** These start from the summary's bytes and what's saved, and end at the slots and trips in the datagram that's sent. They're about one request's order, and don't promise that a page is fetched before it's overwritten, even a wanted page or a flood.
 - Each page is judged by the peak that the gauge reported for it on that trip, and by when it will be overwritten at the latest rate.
@@ -103,7 +111,7 @@ The proofs take a gauge's signed word for its trips, counts, peaks and rate. The
 - **No page is asked for while one that comes before it, in the order at the top of this page, is left out of that request.**
 - Within a request that order holds too, with one exception. A page that may vanish during the call can pass longer-lasting pages in its own line of that list. It does so only if each page that it passes is predicted to last for as long as this request keeps it waiting.
 - With or without a stretch, a request names only pages that the gauge holds and we lack, names each once, and fits in the time that the gauge gave. It has half of the pages that there's time for, rounded up, unless that's over 16 or fewer are missing.
-- A new, complete summary of the memory on record is refused only if the store fails. A copy of the latest one is recognized and changes nothing, whatever pages have come since.
+- A new, complete summary from the `id` and memory on record is refused only if the store fails. A copy of the latest one is recognized and changes nothing, whatever pages have come since.
 
 **Records**
 - **Every reading number is exactly one of saved, retrievable or lost.** The runs that a reply is written from have no gap or overlap, even after COVERAGE has joined them, and each reading's status matches the saved pages and the gauge's count. They cover the range that was asked for, or stop just where `MORE` says to go on. Reading the query and writing the runs out as text, with their `until` times, are only tested.
@@ -137,7 +145,7 @@ The proofs take a gauge's signed word for its trips, counts, peaks and rate. The
 - That the operator's keys, flood levels, stretches and horizon are the ones used, that a bad list stops the server, that predicted times start from when the gauge was heard, and that no key reaches the log or the disk.
 - The text of FLOODS, with all of its times, and that `FLOODS` alone goes through just the gauges on the list and puts them in order. Also that the longest flood doesn't hold up a gauge's call.
 - That summaries are still saved when the memory is full.
-- That saved pages and peaks survive crashes, power failures and a failing disk.
+- That saved pages and peaks survive crashes, power failures and a failing disk, that a record's `id` outlasts a restart, and that data from before ids were kept opens.
 
 The whole server is compared with a plain model: each request's exact order, with and without a stretch, and every line of COVERAGE, RECORD and FLOODS, by range and in parts. The built one is run with the largest memory and a stretch of it, with 100 gauges at once, and with a flood of two million pages.
 
@@ -153,4 +161,4 @@ The whole server is compared with a plain model: each request's exact order, wit
 | queries | the hydrologists' side |
 | stations, main | the list of gauges, and startup |
 
-demo/ has the simulated gauge, which the tests also use.
+demo/ has the simulated gauge, which the tests also use. test/before-ids/ is a small store that an older build wrote.

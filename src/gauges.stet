@@ -70,7 +70,7 @@ pub data Upload {
 
 // Why a summary changed nothing.
 pub type SummaryRefusal =
-  | other_memory  // It isn't the memory that the record was begun with.
+  | other_memory  // It isn't the id or the memory that the record was begun with.
   | went_back     // The gauge has already reported more readings.
   | repeated      // It's a copy of the latest summary, or of an earlier one with the same count.
   | wrong_peaks   // It leaves out a peak that we lack, or has more than the memory has pages.
@@ -78,7 +78,7 @@ pub type SummaryRefusal =
 // Why a page wasn't filed.
 pub type UploadRefusal =
   | no_summary    // It came before the gauge's first summary.
-  | other_memory  // It isn't from the memory that the record was begun with.
+  | other_memory  // It isn't from the id or the memory that the record was begun with.
   | not_held      // By the gauge's own count, the slot doesn't hold that page.
   | wrong_size    // It has no readings, or more than the gauge has recorded in it.
 
@@ -89,6 +89,9 @@ pub type Filing =
   | refused(UploadRefusal)
 
 pub type Gauge {
+  // The id that the record belongs to. One that an older build saved has none till its next
+  // summary.
+  pub readonly owner: u32? = none,
   pub readonly memory: Memory,
   pub readonly recorded: Count,   // The most readings that the gauge has reported.
   pub readonly heard_at: Moment,  // When it last reported that many.
@@ -100,6 +103,13 @@ pub type Gauge {
 } where summarized <= recorded and peaks.size == memory.slots
 
 pub Gauge is store.Row
+
+// Two loggers can have the same memory id and shape, so a memory alone doesn't tell them apart.
+pub fn Gauge.belongs_to_another(self, gauge_id: u32) -> Bool {
+  claim result == (@owner is not none and @owner != gauge_id)
+
+  @owner is some(owner) and owner != gauge_id
+}
 
 // The peak that a summary gives for a page, if any. Its last peak is for its newest reading's page.
 pub spec fn Summary.peak_given(self, page: Int) -> Level? {
@@ -120,12 +130,13 @@ pub spec fn reported_peak(known: Gauge?, summary: Summary, page: PageNumber) -> 
   }
 }
 
-// A summary is good if it's a new one from the same memory, leaves no held page's peak unknown, and
-// has no peak to spare.
+// A summary is good if it's a new one from the same id and memory, leaves no held page's peak
+// unknown, and has no peak to spare.
 pub spec fn is_good_summary(known: Gauge?, summary: Summary) -> Bool {
   is_new = match known {
     none => summary.recorded > 0 or summary.serial > 0
     some(earlier) => summary.memory == earlier.memory
+      and not earlier.belongs_to_another(summary.gauge_id)
       and summary.recorded >= earlier.recorded
       and (summary.recorded > earlier.summarized or summary.serial > earlier.serial)
   }
@@ -138,7 +149,8 @@ pub spec fn is_good_summary(known: Gauge?, summary: Summary) -> Bool {
 
 // The gauge has all that `summary` said, and has a peak for just the pages that it holds.
 pub spec fn Gauge.has_taken(self, known: Gauge?, summary: Summary, now: Moment) -> Bool {
-  @memory == summary.memory
+  @owner == summary.gauge_id
+    and @memory == summary.memory
     and @recorded == summary.recorded
     and @summarized == summary.recorded
     and @serial == summary.serial
@@ -191,12 +203,15 @@ pub fn Gauge.take_summary(edit self, summary: Summary, flood_level: Level, now: 
   // **Copies.** What PROTOCOL.md calls a copy is ignored, whatever pages have come since, and
   // nothing else is.
   spec is_copy = summary.memory == old @memory
+    and not (old self).belongs_to_another(summary.gauge_id)
     and summary.recorded == old @summarized
     and summary.serial <= old @serial
 
   claim (fails SummaryRefusal.repeated) == is_copy
 
-  if summary.memory != @memory { fail SummaryRefusal.other_memory }
+  if @belongs_to_another(summary.gauge_id) or summary.memory != @memory {
+    fail SummaryRefusal.other_memory
+  }
 
   // A copy is looked for first, since a page may have raised the count after the original came. A
   // gauge that forgets its serial number is heard again after its next reading.
@@ -219,6 +234,7 @@ pub fn Gauge.take_summary(edit self, summary: Summary, flood_level: Level, now: 
     @peaks[(first_given + index) % @memory.slots] = peak
   }
 
+  @owner = summary.gauge_id
   @recorded = summary.recorded
   @summarized = summary.recorded
   @serial = summary.serial

@@ -838,6 +838,41 @@ test "a new key alone changes nothing" {
   })
 }
 
+// A build that kept no ids wrote this. It has the record that `save_first_logger` leaves.
+const data_before_ids: [(Str, [u8])] = embed "../test/before-ids/"
+
+test "a record from before ids were kept belongs to the id of the next summary that it accepts" {
+  gauges = "[{entry(3, "w", key_of(3))}]"
+  scenarios.run(
+    main,
+    autostart: false,
+    settings: arguments.words().list(),
+    files: [("gauges.json", gauges)],
+    () => {
+      for (file, bytes) in data_before_ids { scenarios.write_file("data/{file}", bytes) }
+      start([])
+
+      // Neither a refused summary nor a page makes it this logger's.
+      var stray = new_gauge(3)
+      stray.add(8)
+      expect stray.summarize(16) == :refusal(2)
+      stray.send_page(0)
+
+      (owner, other) = each((u32(1), u32(2)), (u32(2), u32(1)))
+      restart_with([entry(owner, "w", key_of(4))])
+      var gauge = later_logger(owner, key_of(4))
+      expect gauge.wanted(16) == [5, 6, 7]
+
+      restart_with([entry(other, "w", key_of(4))])
+      var replacement = later_logger(other, key_of(4))
+      replacement.add(1)
+      replacement.send_page(6)
+      expect replacement.summarize(16) == :refusal(1)
+      expect coverage("w") == "0-19 saved, 20-29 retrievable, END"
+    },
+  )
+}
+
 // Each name has a logger, and the operator may swap them, or the power may fail.
 type Turn = swap_names | lose_power | report(is_first: Bool, Burst) | send(is_first: Bool, Slot)
 type Turns = List<Turn> where it.size <= 12

@@ -1,7 +1,9 @@
 // The stored data, and the rules that every change to it has to follow.
 import server/saved_state
 import server/store
-import ./gauges { Filing, Gauge, Level, Name, Peak, Reading, Stretch, Summary, Upload }
+import ./gauges {
+  Filing, Gauge, Level, Name, Peak, Reading, Stretch, Summary, SummaryRefusal, Upload,
+}
 import ./plan { Missing }
 import ./ring { Count, PageNumber }
 
@@ -32,6 +34,14 @@ pub State is saved_state.Stored {
     kept_moving_on =
       tx.keeps_rule("a gauge keeps its memory, and its count never goes back", only_moves_on)
     proved require kept_moving_on
+
+    same_owner = after.gauges.all_changes(before.gauges, (_, was, now) => {
+      owner = was?.owner else return true
+      now?.owner == owner
+    })
+
+    kept_owner = tx.keeps_rule("a record that belongs to an id always will", same_owner)
+    proved require kept_owner
 
     only_grows = after.pages.all_changes(before.pages, (_, was, now) => {
       earlier = was else return true
@@ -102,6 +112,11 @@ pub fn State.take_summary(
   claim if succeeds { @has_kept_peaks(old self, name, summary) }
   claim @only_adds_old_peaks(old self, name)
 
+  // The harm: a logger changes a record that belongs to another.
+  claim if known?.owner is some(owner) and owner != summary.gauge_id {
+    fails SummaryRefusal.other_memory and identical(self, old self)
+  }
+
   earlier = @gauges.get(name) else return @gauges.insert(name, Gauge(summary, flood_level, now))
   var gauge = copy earlier
   gauge.take_summary(summary, flood_level, now)
@@ -136,12 +151,14 @@ pub spec fn State.covering_peak(self, name: Name, gauge: Gauge, number: Count) -
   if number < peak.end { peak.level } else { none }
 }
 
-// A page is good if it's from the memory on record, its slot still held it by its own count, and
-// its readings fit in it and had been recorded. What's already saved of it makes no difference.
+// A page is good if it's from the id and memory on record, its slot still held it by its own count,
+// and its readings fit in it and had been recorded. What's already saved of it makes no difference.
 spec fn State.is_good(self, name: Name, upload: Upload) -> Bool {
   memory = upload.memory
   page = upload.trip * memory.slots + upload.slot
-  @gauges.row(name)?.memory == memory
+  @gauges.row(name) is some(gauge)
+    and gauge.memory == memory
+    and not gauge.belongs_to_another(upload.gauge_id)
     and upload.slot < memory.slots
     and ring.holds(memory, page, upload.recorded)
     and 1 <= upload.readings.size <= memory.page_size
@@ -195,9 +212,11 @@ pub fn State.take_upload(edit self, name: Name, upload: Upload, now: Moment) -> 
     upload.readings.size < known.memory.readings_in(own_page, known.recorded)
   }
 
-  // **A higher count is kept,** even from a refused page, unless that's from another memory.
+  // **A higher count is kept,** even from a refused page, unless that's from another id or memory.
   claim @gauges.differs_only_at(old @gauges, name)
-  claim if (old @gauges).row(name) is some(was) and was.memory == upload.memory {
+  claim if (old @gauges).row(name) is some(was)
+      and was.memory == upload.memory
+      and not was.belongs_to_another(upload.gauge_id) {
     @gauges.row(name) == was.with_count(upload.recorded, now)
   } else {
     @gauges.row(name) == (old @gauges).row(name)
@@ -208,8 +227,16 @@ pub fn State.take_upload(edit self, name: Name, upload: Upload, now: Moment) -> 
     every page: PageNumber { @kept_peak(other, page) == (old self).kept_peak(other, page) }
   }
 
+  // The other harm: a logger changes a record that belongs to another.
+  claim if (old @gauges).row(name)?.owner is some(owner) and owner != upload.gauge_id {
+    result == :refused(:other_memory) and identical(self, old self)
+  }
+
   var gauge = @gauges.get(name) else return :refused(:no_summary)
-  if upload.memory != gauge.memory { return :refused(:other_memory) }
+  if gauge.belongs_to_another(upload.gauge_id) or upload.memory != gauge.memory {
+    return :refused(:other_memory)
+  }
+
   if upload.recorded > gauge.recorded {
     gauge.take_count(upload.recorded, now)
     @gauges.put(name, gauge)

@@ -157,6 +157,15 @@ test "the store refuses to turn a gauge's count back" {
   expect not is_allowed(state => state.gauges.remove("weir"))
 }
 
+test "the store refuses to give a record to another id" {
+  later = summary(45, [2, 3, 4, 5])
+  other = Summary { ..later, gauge_id: later.gauge_id + 1 }
+  expect is_allowed(state => state.gauges.put("weir", Gauge(later, flood_level, Moment.epoch())))
+  expect not is_allowed(
+    state => state.gauges.put("weir", Gauge(other, flood_level, Moment.epoch()))
+  )
+}
+
 test "the store refuses to change or drop an overwritten page's peak" {
   peak = Peak { level: 9, end: 10 }
   expect is_allowed(state => state.old_peaks.put(("weir", 1), Peak { ..peak, end: 20 }))
