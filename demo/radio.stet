@@ -23,7 +23,8 @@ pub fn call(edit gauge: Gauge, socket: net.Socket, pages: u16) -> List<Wanted> {
   }
 }
 
-fn summarize(edit gauge: Gauge, socket: net.Socket, millis_left: u32) -> Answer {
+// Sends summaries until one is answered.
+pub fn summarize(edit gauge: Gauge, socket: net.Socket, millis_left: u32) -> Answer {
   for _ in 0..max_attempts {
     send(socket, gauge.summary(millis_left, millis_per_page))
     if wait_for_answer(edit gauge, socket) is some(answer) { return answer }

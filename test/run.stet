@@ -8,7 +8,7 @@ import settings
 import tasks
 import server/listener
 import /demo/radio
-import /demo/simulated { Gauge, Reading, Wanted }
+import /demo/simulated { Answer, Gauge, Reading, Wanted }
 
 const largest_slots = 8_192
 const largest_page_size = 256
@@ -31,8 +31,9 @@ fn write_gauges() {
   io.save("gauges.json", "[{entries.join(", ")}]")
 }
 
-// Calls use the same port number as queries, but by UDP.
-fn start_server(port: net.Port, folder: Str = "data", memory: Setting = "2G") -> exec.Child {
+// Returns the server once it's ready or has exited, and whether it's ready. Calls use the same port
+// number as queries, but by UDP.
+fn try_to_start(port: net.Port, folder: Str, memory: Setting) -> (exec.Child, Bool) {
   program = Env.get("PROGRAM") else panic("PROGRAM isn't set")
   address = "127.0.0.1:{port}"
   command = exec.any_program(program, [
@@ -52,7 +53,13 @@ fn start_server(port: net.Port, folder: Str = "data", memory: Setting = "2G") ->
     settings: [limit],
   }) else panic("the server didn't start")
 
-  if Exec.stream(server, :output)?.next() is none { panic("the server didn't start") }
+  is_ready = Exec.stream(server, :output)?.next() is not none
+  (server, is_ready)
+}
+
+fn start_server(port: net.Port, folder: Str = "data", memory: Setting = "2G") -> exec.Child {
+  (server, is_ready) = try_to_start(port, folder, memory)
+  if not is_ready { panic("the server didn't start") }
   server
 }
 
@@ -72,6 +79,11 @@ fn call(edit gauge: Gauge, port: net.Port, pages: u16) -> List<Wanted> {
   radio.call(edit gauge, socket, pages)
 }
 
+fn summarize(edit gauge: Gauge, port: net.Port, pages: u16) -> Answer {
+  :ok(socket) = Udp.connect("127.0.0.1", port) else panic("there's no socket")
+  radio.summarize(edit gauge, socket, u32(pages) * 1_000)
+}
+
 // Records one and a quarter trips around the memory, and then calls until everything is fetched.
 // Returns the pages that were asked for.
 fn record_and_call(port: net.Port, id: Int, slots: u16, page_size: u16) -> List<Wanted> {
@@ -83,6 +95,12 @@ fn record_and_call(port: net.Port, id: Int, slots: u16, page_size: u16) -> List<
 fn ask(edit connection: listener.Connection, query: Str) -> List<Text> {
   connection.send("{query}\n")
   read_reply(edit connection)
+}
+
+fn ask_alone(port: net.Port, query: Str) -> List<Text> {
+  socket = net.connect("127.0.0.1", port)
+  var connection = listener.wrap_outgoing(socket.id(), 20s)
+  ask(edit connection, query) catch _ { panic("a query got no reply") }
 }
 
 // Returns a reply's lines, including its last.
@@ -156,19 +174,57 @@ fn check_longest_flood(port: net.Port) {
 }
 
 // A call fails if it's refused, so this shows that peaks are still saved once pages no longer are.
-fn check_full_memory(port: net.Port) {
-  server = start_server(port, "full", memory: "48M")
-  var gauge = Gauge(0, key_of(0), slots: 32, page_size: largest_page_size)
+fn fill_memory(edit gauge: Gauge, port: net.Port) {
   var trips_refused = 0
   for _ in 0..2_000 {
     record(edit gauge, 32 * largest_page_size)
 
     // A page that's discarded is asked for again.
     if call(edit gauge, port, pages: 33).size == 33 { trips_refused += 1 }
-    if trips_refused == 10 { return stop(server) }
+    if trips_refused == 10 { return }
   }
 
   panic("the memory never filled up")
+}
+
+fn record_low_water(edit gauge: Gauge, count: Int) {
+  for _ in 0..count { gauge.record(Reading { time: 0, level: 500 }) }
+}
+
+fn check_full_memory(port: net.Port, memory: Setting) {
+  (server, is_ready) = try_to_start(port, "full-{memory}", memory)
+  if not is_ready {
+    if memory != "96M" and exec.wait_for_end(server) is :exited(2) { return }
+    panic("the server didn't start")
+  }
+
+  var large = Gauge(1, key_of(1), largest_slots, page_size: 4)
+  var filler = Gauge(0, key_of(0), slots: 32, page_size: largest_page_size)
+  record_low_water(edit large, 32_768)
+  _ = call(edit large, port, pages: 0)
+  fill_memory(edit filler, port)
+
+  if ask_alone(port, "GAUGES").map(line => "{line.cut_text(" every").0}")
+        != ["g0 recorded {filler.recorded}", "g1 recorded 32768", "END"]
+      or ask_alone(port, "RECORD g0 0 0") != ["0 saved 1970-01-01T00:00:00Z 0", "END"] {
+    panic("a reply is wrong with the memory full")
+  }
+
+  record_low_water(edit large, 4)
+  if summarize(edit large, port, pages: 4)
+      != :request([Wanted { slot: 1, trip: 0 }, Wanted { slot: 2, trip: 0 }]) {
+    panic("a request is wrong with the memory full")
+  }
+
+  record_low_water(edit large, 8_000)
+  check_answered(edit large, port)
+  stop(server)
+}
+
+fn check_answered(edit gauge: Gauge, port: net.Port) {
+  if summarize(edit gauge, port, pages: 4) is :refusal(code) and code != 4 {
+    panic("a good summary got neither a request nor code 4")
+  }
 }
 
 fn stop(take server: exec.Child) {
@@ -207,5 +263,6 @@ fn main() {
   check_largest_stretch(port)
   stop(server)
   check_longest_flood(port)
-  check_full_memory(port)
+  limits: List<Setting> = ["32M", "48M", "64M", "96M"]
+  for memory in limits { check_full_memory(port, memory) }
 }
