@@ -15,6 +15,12 @@ const largest_page_size = 256
 const small_gauges = 100
 const marked_gauge = small_gauges + 1  // Only this one has a wanted stretch.
 
+const longest_named = 2  // A long name makes its rows take more memory.
+
+fn name_of(id: Int) -> Text {
+  if id == longest_named { "g".repeat(64) } else { "g{id}" }
+}
+
 fn key_of(id: Int) -> Text { "the secret key of gauge {id}" }
 
 fn write_gauges() {
@@ -25,7 +31,7 @@ fn write_gauges() {
       ""
     }
 
-    "\{\"id\": {id}, \"name\": \"g{id}\", \"key\": \"{key_of(id)}\", \"flood_level\": 2000{wanted}}"
+    "\{\"id\": {id}, \"name\": \"{name_of(id)}\", \"key\": \"{key_of(id)}\", \"flood_level\": 2000{wanted}}"
   })
 
   io.save("gauges.json", "[{entries.join(", ")}]")
@@ -221,6 +227,69 @@ fn check_full_memory(port: net.Port, memory: Setting) {
   stop(server)
 }
 
+// Every other page is a flood. They're fetched on the first and last of four trips, and are lost on
+// the others, so that each kind of reply is as long as it can be.
+fn record_many_floods(edit gauge: Gauge, port: net.Port) {
+  for pages in [largest_slots / 2, 0, 0, largest_slots / 2, 0] {
+    for slot in 0..largest_slots {
+      gauge.record(Reading {
+        time: gauge.recorded,
+        level: if slot % 2 == 0 { 65_535 } else { 500 },
+      })
+    }
+
+    _ = call(edit gauge, port, u16(pages))
+  }
+}
+
+// Summaries go on adding peaks once pages are discarded, until the store's reserve is gone too.
+fn use_up_reserve(edit gauge: Gauge, port: net.Port) {
+  for _ in 0..20_000 {
+    record(edit gauge, 32 * largest_page_size)
+    if summarize(edit gauge, port, pages: 0) == :refusal(4) { return }
+  }
+
+  panic("the reserve never ran out")
+}
+
+// The memory is as full as it gets, and the replies and summaries are the largest that there are.
+fn check_fullest_memory(port: net.Port) {
+  var server = start_server(port, "fullest", memory: "96M")
+  var flooded = Gauge(1, key_of(1), largest_slots, page_size: 1)
+  var large = Gauge(longest_named, key_of(longest_named), largest_slots, page_size: 4)
+  var filler = Gauge(0, key_of(0), slots: 32, page_size: largest_page_size)
+  record_many_floods(edit flooded, port)
+  record_low_water(edit large, 32_768)
+  _ = call(edit large, port, pages: 0)
+
+  queries = ["FLOODS g1 8192", "RECORD g1 8192", "RECORD g1 32768", "COVERAGE g1", "FLOODS"]
+  replies = queries.map(query => ask_alone(port, query))
+  if replies.map(lines => lines.size - 1) != [8_192, 8_192, 8_192, 8_192, 1] {
+    panic("a reply isn't of the longest")
+  }
+
+  fill_memory(edit filler, port)
+  use_up_reserve(edit filler, port)
+  for is_restarted in [false, true] {
+    if is_restarted {
+      stop(server)
+      server = start_server(port, "fullest", memory: "96M")
+    }
+
+    if queries.map(query => ask_alone(port, query)) != replies
+        or ask_alone(port, "GAUGES").size != 4 {
+      panic("a full memory changed a reply")
+    }
+
+    for overwritten in [0, 1, 100, 2_000, largest_slots] {
+      record_low_water(edit large, overwritten * 4)
+      check_answered(edit large, port)
+    }
+  }
+
+  stop(server)
+}
+
 fn check_answered(edit gauge: Gauge, port: net.Port) {
   if summarize(edit gauge, port, pages: 4) is :refusal(code) and code != 4 {
     panic("a good summary got neither a request nor code 4")
@@ -255,7 +324,7 @@ fn main() {
   }
 
   for id in 1..=small_gauges {
-    if ask(edit connection, "COVERAGE g{id}") != ["0-511 lost", "512-2559 saved", "END"] {
+    if ask(edit connection, "COVERAGE {name_of(id)}") != ["0-511 lost", "512-2559 saved", "END"] {
       panic("a small gauge's record is incomplete")
     }
   }
@@ -263,6 +332,7 @@ fn main() {
   check_largest_stretch(port)
   stop(server)
   check_longest_flood(port)
+  check_fullest_memory(port)
   limits: List<Setting> = ["32M", "48M", "64M", "96M"]
   for memory in limits { check_full_memory(port, memory) }
 }
