@@ -2,8 +2,9 @@
 // that begins with END, MORE or ERR. No query changes anything.
 import cores
 import net
+import tasks
 import time
-import server/listener
+import server/listener { EndReason }
 import ./floods { Line }
 import ./gauges { Gauge, Level, Name, Reading }
 import ./record { Detail, Span }
@@ -17,10 +18,16 @@ const max_line_size = 256
 pub const max_record_lines = 8_192
 pub type LineLimit = Int where 1 <= it <= max_record_lines
 
-// The longest line is that of a flood with three times.
-const max_record_bytes = 128 * max_record_lines
+// A reply is worked out and sent a piece at a time, so that it can be given when the memory is
+// full. A piece has so many lines, which is room for the readings of the largest page.
+const piece_lines = ring.max_page_size
+const send_size = 16 << 10
 
-pub const options: listener.Options = listener.Options { idle_timeout: 5m, shutdown_timeout: 4s }
+pub const options: listener.Options = listener.Options {
+  idle_timeout: 5m,
+  shutdown_timeout: 4s,
+  memory_per_connection: 64 << 10,
+}
 
 // Both ends are included.
 data Range { first: Count = 0, last: Count = ring.max_count } where first <= last
@@ -39,22 +46,18 @@ pub fn handle_connection(
 
     // A bad line closes the connection, since the client may be speaking some other protocol.
     query = parse(line) else return connection.send("ERR bad query\n")
-    connection.reserve_memory(max_record_bytes)
-    state = database.state()
-    reply = match query {
-      :gauges | :record(_, _, _) => answer(state, listed, query, max_lines)
+    var unsent = ""
+    answer(database.state(), listed, query, max_lines, text => {
+      unsent.add(text)
+      if unsent.size >= send_size { connection.send(replace(edit unsent, "")) }
+    })
 
-      // A limit on lines doesn't limit this work, so it's done in turns with the gauges' calls.
-      :floods(_, _) | :visits =>
-        cores.compute(() => answer(state, listed, query, max_lines)) else return
-    }
-
-    connection.send(reply)
+    connection.send(unsent)
   }
 }
 
 // The protocol has no message for the end of a connection.
-pub fn send_goodbye(_socket: net.Conn, _reason: listener.EndReason) {}
+pub fn send_goodbye(_socket: net.Conn, _reason: EndReason) {}
 
 fn parse(line: [u8]) -> Query? {
   words = (try line.utf8()).words().list()
@@ -83,26 +86,50 @@ fn parse_range(words: [Str]) -> Range? {
 
 fn parse_count(word: Str) -> Count? { Count.of(try word.parse_digits(10)) }
 
+// Passes the reply's lines to `write`. All of its pieces come from the one state.
 fn answer(
   state: State,
   listed: Set<Name>,
   query: Query,
-  max_lines: LineLimit = max_record_lines,
-) -> Text {
+  max_lines: LineLimit,
+  write: fn(Str) fails EndReason,
+) {
   match query {
-    :gauges => list_gauges(state)
-    :visits => list_visits(state, listed)
+    :gauges => list_gauges(state, write)
+    :visits => {
+      for (_, line) in in_turns(() => visits(state, listed)) { write(line) }
+      write("END\n")
+    }
     :record(detail, word, range) => {
-      (name, gauge) = find_gauge(state, word) else return "ERR unknown gauge\n"
-      list_record(state, name, gauge, detail, range, max_lines)
+      (name, gauge) = find_gauge(state, word) else return write("ERR unknown gauge\n")
+      write(last_line(list_record(state, name, gauge, detail, range, max_lines, write)))
     }
     :floods(word, range) => {
-      (name, gauge) = find_gauge(state, word) else return "ERR unknown gauge\n"
-      listing = floods.listing(state, name, gauge, range.first, range.last, max_lines)
-      lines = listing.lines.map(line => "{describe_flood(state, name, gauge, line)}\n")
-      lines.join("") + last_line(listing.more_from)
+      (name, gauge) = find_gauge(state, word) else return write("ERR unknown gauge\n")
+      write(last_line(list_floods(state, name, gauge, range, max_lines, write)))
     }
   }
+}
+
+// Does work that no limit on lines can limit, in turns with the gauges' calls.
+inline fn in_turns<R: Copy + Owned>(work: pure fn() -> R allowing tasks.Pauses) -> R {
+  cores.compute(work) else fail EndReason.aborted
+}
+
+// Lists up to `max_items` from reading `first` on, and returns the reading to go on from, if any.
+// `list_piece` does the same for a few of them.
+fn in_pieces(
+  first: Count,
+  max_items: Size,
+  piece_size: Size,
+  list_piece: fn(Count, Size) -> Count? fails EndReason,
+) -> Count? {
+  var next = first
+  for done in 0..max_items by piece_size {
+    next = try list_piece(next, min(piece_size, max_items - done))
+  }
+
+  next
 }
 
 fn find_gauge(state: State, word: Str) -> (Name, Gauge)? {
@@ -115,33 +142,48 @@ fn last_line(more_from: Count?) -> Text {
   if more_from is some(next) { "MORE {next}\n" } else { "END\n" }
 }
 
-fn list_gauges(state: State) -> Text {
-  var reply = ""
+fn list_gauges(state: State, write: fn(Str) fails EndReason) {
   for row in state.gauges.all() {
     gauge = row.value()
-    reply.add("{row.key()} recorded {gauge.recorded} every {gauge.interval}s")
-    reply.add(" heard {to_the_second(gauge.heard_at)}\n")
+    heard_at = to_the_second(gauge.heard_at)
+    write("{row.key()} recorded {gauge.recorded} every {gauge.interval}s heard {heard_at}\n")
   }
 
-  reply + "END\n"
+  write("END\n")
 }
 
-// Lists the gauges that still hold a crest, with the one that will lose it soonest first. One
-// that's off the list can't call, so it's left out, or it would come first for good.
-fn list_visits(state: State, listed: Set<Name>) -> Text {
-  var visits = List<(Int, Text)>()
+// Returns a time and a line for each gauge that still holds a crest, with the one that will lose it
+// soonest first. One that's off the list can't call, so it's left out, or it would come first for
+// good.
+fn visits(state: State, listed: Set<Name>) -> List<(Int, Text)> {
+  var found = List<(Int, Text)>()
   for row in state.gauges.all() {
     (name, gauge) = (row.key(), row.value())
     if not listed.has(name) { continue }
     flood = floods.first_retrievable(state, name, gauge) else continue
     crest = flood.crest else panic("a flood has a crest")
     line = "{name} {describe_flood(state, name, gauge, flood)}\n"
-    visits.push((until(gauge, crest.number).seconds(), line))
+    found.push((until(gauge, crest.number).seconds(), line))
   }
 
   // The sort is stable, so those whose times are printed alike stay in the order of their names.
-  visits.sort_by(visit => visit.0)
-  visits.map(visit => visit.1).join("") + "END\n"
+  found.sort_by(visit => visit.0)
+  found
+}
+
+fn list_floods(
+  state: State,
+  name: Name,
+  gauge: Gauge,
+  range: Range,
+  max_lines: LineLimit,
+  write: fn(Str) fails EndReason,
+) -> Count? {
+  in_pieces(range.first, max_lines, piece_lines, (first, limit) => {
+    listing = in_turns(() => floods.listing(state, name, gauge, first, range.last, limit))
+    for line in listing.lines { write("{describe_flood(state, name, gauge, line)}\n") }
+    listing.more_from
+  })
 }
 
 fn list_record(
@@ -151,20 +193,28 @@ fn list_record(
   detail: Detail,
   range: Range,
   max_lines: LineLimit,
-) -> Text {
+  write: fn(Str) fails EndReason,
+) -> Count? {
   lines_per_span = match detail {
     :coverage => 1
     :readings => gauge.memory.page_size
   }
 
   max_spans = max(max_lines / lines_per_span, 1)
-  listing = record.listing(state, name, gauge, detail, range.first, range.last, max_spans)
-  lines = listing.spans.map(span => match detail {
-    :coverage => "{describe(gauge, span)}\n"
-    :readings => describe_in_full(state, name, gauge, span)
-  })
 
-  lines.join("") + last_line(listing.more_from)
+  // COVERAGE joins only the spans that it finds together.
+  piece_size = if detail is :coverage { max_spans } else { piece_lines / lines_per_span }
+  in_pieces(range.first, max_spans, piece_size, (first, limit) => {
+    listing = record.listing(state, name, gauge, detail, first, range.last, limit)
+    for span in listing.spans {
+      write(match detail {
+        :coverage => "{describe(gauge, span)}\n"
+        :readings => describe_in_full(state, name, gauge, span)
+      })
+    }
+
+    listing.more_from
+  })
 }
 
 // A retrievable span's time is that of its oldest page.

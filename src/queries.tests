@@ -1,15 +1,21 @@
-import ./gauges { Summary }
+import ./gauges { Summary, Upload }
 import ./ring { Memory }
 import ./samples { flood_level, summary, upload }
 
-fn all_names(state: State) -> Set<Name> { Set.of(state.gauges.all().map(row => row.key())) }
+// Every gauge is on the list.
+fn reply(state: State, line: Str, max_lines: LineLimit = max_record_lines) -> List<Text> {
+  listed = Set.of(state.gauges.all().map(row => row.key()))
+  var text = ""
+  answer(state, listed, parse(line) else panic("it's a query"), max_lines, it => text.add(it))
+  text.lines().map(it => "{it}")
+}
 
 test "gauges are listed by name" {
   var state = State()
   state.take_summary("weir", summary(5, [1]), flood_level, Moment.epoch())
   state.take_summary("weir", summary(15, [1, 2]), flood_level, Moment.from_ms(1_500))
   state.take_summary("ford", summary(0, []), flood_level, Moment.epoch())
-  expect answer(state, all_names(state), :gauges).lines() == [
+  expect reply(state, "GAUGES") == [
     "ford recorded 0 every 60s heard 1970-01-01T00:00:00Z",
     "weir recorded 15 every 60s heard 1970-01-01T00:00:01Z",
     "END",
@@ -26,10 +32,6 @@ fn sample() -> State {
   }
 
   state
-}
-
-fn reply(state: State, line: Str) -> List<Text> {
-  answer(state, all_names(state), parse(line) else panic("it's a query")).lines().map(it => "{it}")
 }
 
 test "coverage has a line for each run of one status" {
@@ -130,10 +132,39 @@ test "a flood is worth a visit only if its crest is retrievable, wherever it beg
 }
 
 test "lost pages' peaks don't divide coverage, even into parts" {
-  query = parse("COVERAGE weir 30 89") else panic("it's a query")
-  state = after_outage()
-  expect answer(state, all_names(state), query, max_lines: 3)
-    == "30-59 lost\n60-62 saved\n63-89 lost\nEND\n"
+  expect reply(after_outage(), "COVERAGE weir 30 89", max_lines: 3)
+    == ["30-59 lost", "60-62 saved", "63-89 lost", "END"]
+}
+
+// A page has one reading. The even ones are floods, and are saved.
+fn checkered(pages: Int) -> State {
+  memory = Memory { id: 1, slots: ring.max_slots, page_size: 1 }
+  peaks = List.filled_by(pages, page => Level(if page % 2 == 0 { 3_000 } else { 500 }))
+  var state = State()
+  state.take_summary(
+    "weir",
+    Summary { ..summary(pages, peaks), memory },
+    flood_level,
+    Moment.epoch(),
+  )
+  for page in 0..pages by 2 {
+    readings: List<Reading> = [Reading { time: 0, level: 3_000 }]
+    sent = Upload { ..upload(0, 0, pages), memory, slot: u16(page), readings }
+    expect state.take_upload("weir", sent, Moment.epoch()) == :filed
+  }
+
+  state
+}
+
+test "a reply's pieces leave no trace in its lines, or in where it ends" {
+  (verb, step) = each(("RECORD", 1), ("COVERAGE", 1), ("FLOODS", 2))
+  state = checkered(600 * step)
+  lines = List.filled_by(600, i => reply(state, "{verb} weir {i * step} {i * step}")[0])
+  for count in [255, 256, 257, 512, 599] {
+    expect reply(state, "{verb} weir", max_lines: count) == lines[..count] + ["MORE {count * step}"]
+    expect reply(state, "{verb} weir 0 {count * step - 1}", max_lines: count)
+      == lines[..count] + ["END"]
+  }
 }
 
 test "readings that haven't been reported aren't listed, and nor is an unknown gauge" {
