@@ -27,7 +27,7 @@
 - For now, a wiped gauge needs a new name, which begins a new record, and its calls are refused until it has one. The old record stays as its last call left it, even the part that's retrievable.
 - A record from before ids were kept belongs to nobody until it accepts a summary. Neither a page nor a refused summary gives it an `id`, and till then its pages are filed from whichever `id` has its name.
 - A wiped gauge should also have a new key. With the old one, a late or replayed summary from before the wipe could begin the new record with the old memory, and the gauge would be refused again.
-- With the server's memory full, pages are discarded and logged, as README.md warns. Summaries are still saved, from the store's small reserve, so a gauge goes on being asked for those pages. It gets code 4 only if the peaks of its newly overwritten pages don't fit in that reserve, as when there are more than about 50.
+- With the server's memory full, pages are discarded and logged, as README.md warns. Summaries are still saved, from the store's small reserve, so a gauge goes on being asked for those pages. It gets code 4 only if the peaks of its newly overwritten pages don't fit in that reserve, as when there are more than about 50, or once earlier summaries have used it up.
 - A lost reading becomes saved if its page was read in time and arrives late. It never becomes retrievable again.
 - A page that was only partly saved when it was overwritten keeps that part, and the rest is lost.
 - A page is filed even if it wasn't asked for.

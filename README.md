@@ -46,7 +46,9 @@ In another bash shell, have the gauge call after a 20-day outage with two floods
 ## Running it
 The file in `--gauges` lists the gauges, as demo/gauges.json does, and is read at startup. Each has the `id` that it sends, the `name` that its record is kept under, a random `key` of at least 16 bytes, and a `flood_level` in millimeters. A page is a flood page if its peak is at that level or above. It's endangered if it may vanish within `--horizon` (48h by default) of the call's end.
 
-Records are saved in `--data`, and are also all held in memory, at about 7 bytes a reading or more. Each page's latest peak is kept for good, at about 20 bytes. Data from before peaks were kept opens with the peaks of each gauge's latest summary, but once an overwritten page's peak has been kept, those older builds refuse the data. Once three quarters of `STET_MEMORY` (by default, the machine's memory) is in use, no more pages are saved, and only the log says so. Queries need no sign-in, so give `--queries` an address that only those who may read the records can reach.
+Records are saved in `--data`, and are also all held in memory, at about 7 bytes a reading or more. Each page's latest peak is kept for good, at about 20 bytes. Data from before peaks were kept opens with the peaks of each gauge's latest summary, but once an overwritten page's peak has been kept, those older builds refuse the data. Queries need no sign-in, so give `--queries` an address that only those who may read the records can reach.
+
+The memory limit is `STET_MEMORY`, or by default the container's or the machine's memory. **The least limit is 96M,** and with less the server says so and exits with code 2. Once three quarters of it is in use, no more pages are saved, and only the log says so. A lone client's queries are still answered then, and a good summary gets a request or code 4.
 
 ### Replacing a logger
 **A replaced logger needs a new name,** which begins a new record. A record belongs to the `id` that began it, and any other `id` under that name is treated as another memory: its summaries get code 1, its pages are refused, the log says `other_memory`, and the record doesn't change. A new `key` alone changes nothing.
@@ -111,16 +113,16 @@ The proofs take a gauge's signed word for its trips, counts, peaks and rate. The
 - **No page is asked for while one that comes before it, in the order at the top of this page, is left out of that request.**
 - Within a request that order holds too, with one exception. A page that may vanish during the call can pass longer-lasting pages in its own line of that list. It does so only if each page that it passes is predicted to last for as long as this request keeps it waiting.
 - With or without a stretch, a request names only pages that the gauge holds and we lack, names each once, and fits in the time that the gauge gave. It has half of the pages that there's time for, rounded up, unless that's over 16 or fewer are missing.
-- A new, complete summary from the `id` and memory on record is refused only if the store fails. A copy of the latest one is recognized and changes nothing, whatever pages have come since.
+- A new, complete summary from the `id` and memory on record is refused only if the store fails, or saving it is stopped, as by a lack of memory. A copy of the latest one is recognized and changes nothing, whatever pages have come since.
 
 **Records**
-- **Every reading number is exactly one of saved, retrievable or lost.** The runs that a reply is written from have no gap or overlap, even after COVERAGE has joined them, and each reading's status matches the saved pages and the gauge's count. They cover the range that was asked for, or stop just where `MORE` says to go on. Reading the query and writing the runs out as text, with their `until` times, are only tested.
+- **Every reading number is exactly one of saved, retrievable or lost.** The runs that a reply is written from have no gap or overlap, even after COVERAGE has joined them, and each reading's status matches the saved pages and the gauge's count. They cover the range that was asked for, or stop just where `MORE` says to go on. A long reply is worked out in pieces of up to 256 lines, and that's proved of each. Reading the query, putting the pieces together and writing the runs out as text, with their `until` times, are only tested.
 
 **Peaks**
 - **A reported peak is kept, even after its page is overwritten.** A summary that gets a request leaves each held page with its reported peak, covering its readings as of that summary, and every other page with the peak that it had. Filing a page changes no peak. No change to the store alters or drops a peak once a summary has shown its page to be gone, which the store also checks at run time.
 - In RECORD's runs, each unsaved reading has the peak that covers it, or none if none does.
 
-**Floods.** These are about the lines that a reply is written from. They go by the flood level as of the gauge's latest summary, so a new level in the list doesn't count until the gauge calls.
+**Floods.** These are about the lines that each piece of a reply is written from. They go by the flood level as of the gauge's latest summary, so a new level in the list doesn't count until the gauge calls.
 - **`FLOODS name` never hides a flood.** Each reading in the range, up to where `MORE` says to go on, is in exactly one line, or else its saved level, or failing that the peak that covers it, is below the flood level.
 - Each line is a whole flood or unknown run as defined above, whatever the range. Lines are in order, and `MORE` goes on from beyond all of them.
 - Each crest has its flood's greatest height, is at the reading that ties go to, and has that reading's status.
@@ -144,10 +146,10 @@ The proofs take a gauge's signed word for its trips, counts, peaks and rate. The
 - That a burst of noise or of overheard datagrams doesn't hold up a gauge's call. Traffic that arrives faster than one core can check it still would.
 - That the operator's keys, flood levels, stretches and horizon are the ones used, that a bad list stops the server, that predicted times start from when the gauge was heard, and that no key reaches the log or the disk.
 - The text of FLOODS, with all of its times, and that `FLOODS` alone goes through just the gauges on the list and puts them in order. Also that the longest flood doesn't hold up a gauge's call.
-- That summaries are still saved when the memory is full.
+- That with the memory full, summaries are still saved while the store's reserve lasts, each good one gets a request or code 4, and the longest replies are still given.
 - That saved pages and peaks survive crashes, power failures and a failing disk, that a record's `id` outlasts a restart, and that data from before ids were kept opens.
 
-The whole server is compared with a plain model: each request's exact order, with and without a stretch, and every line of COVERAGE, RECORD and FLOODS, by range and in parts. The built one is run with the largest memory and a stretch of it, with 100 gauges at once, and with a flood of two million pages.
+The whole server is compared with a plain model: each request's exact order, with and without a stretch, and every line of COVERAGE, RECORD and FLOODS, by range and in parts. The built one is run with the largest memory and a stretch of it, with 100 gauges at once, with its memory full, and with a flood of two million pages.
 
 ## The code
 | In src/ | |

@@ -10,6 +10,7 @@ import ./arrivals { Arrivals, Place }
 import ./gauges { Summary, SummaryRefusal, Upload, UploadRefusal }
 import ./plan { Call }
 import ./request
+import ./ring { PageNumber }
 import ./state { database }
 import ./stations { Station, Stations }
 import ./troubles { Reason, Troubles }
@@ -96,7 +97,7 @@ fn respond(socket: net.Socket, take received: Received, horizon: Duration) {
     said is :summary(summary, _)
       and ((any request.for_summary(_, _, _, _, _, _, _, _) returned pages {
         wire.asks_for(datagram, summary, pages)
-      }) or (wire.is_refusal(datagram) and saved_state.Database.change failed _))
+      }) or (wire.is_refusal(datagram) and save_summary failed _))
   }
 
   // Each page is offered for filing, unless the store fails, and each answer is sent.
@@ -133,12 +134,49 @@ fn sign_answer(station: Station, summary: Summary, answer: Answer) -> List<u8> {
 }
 
 fn answer_summary(station: Station, summary: Summary, call: Call, horizon: Duration) -> Answer? {
-  claim if saved_state.Database.change never failed { result is some(:request(_)) }
+  claim if save_summary never failed { result is some(:request(_)) }
+
+  pages = save_summary(station, summary, call, horizon) catch e {
+    match e {
+      SummaryRefusal(reason) => {
+        (refusal, trouble) = try turn_away(reason)
+        troubles.report(station, trouble, "a summary was refused: {reason.name}")
+        return :refused(refusal)
+      }
+      error.Error(failure) => {
+        troubles.report(station, :cannot_save, "can't save a summary: {failure}")
+        return :refused(:cannot_save)
+      }
+      tasks.StopReport(stop) => {
+        troubles.report(
+          station,
+          :cannot_save,
+          "can't save a summary: it was stopped for {stop.reason.name}",
+        )
+        return :refused(:cannot_save)
+      }
+    }
+  }
+
+  :request(pages)
+}
+
+// Saves a summary, and returns the pages to ask for. If that runs out of memory, it ends only the
+// isolated task, so that the gauge can still be told.
+fn save_summary(
+  station: Station,
+  summary: Summary,
+  call: Call,
+  horizon: Duration,
+) -> List<PageNumber> {
+  claim if fails {
+    saved_state.Database.change failed _ or fails tasks.StopReport
+  }
 
   // A summary adds a little, in peaks, and should be saved even when pages no longer fit in memory.
   // The store's reserve isn't asked for otherwise, so that a full disk still turns a gauge away.
   is_memory_short = not config.has_memory_for_growth()
-  pages = database.change(rules.no_caller(), (state, tx) => {
+  tasks.isolated(() => database.change(rules.no_caller(), (state, tx) => {
     if is_memory_short { tx.allow_when_full() }
     request.for_summary(
       edit state,
@@ -150,21 +188,7 @@ fn answer_summary(station: Station, summary: Summary, call: Call, horizon: Durat
       horizon,
       tx.now,
     )
-  }) catch e {
-    match e {
-      SummaryRefusal(reason) => {
-        (refusal, trouble) = try turn_away(reason)
-        troubles.report(station, trouble, "a summary was refused: {reason.name}")
-        return :refused(refusal)
-      }
-      error.Error(failure) => {
-        troubles.report(station, :cannot_save, "can't save a summary: {failure}")
-        return :refused(:cannot_save)
-      }
-    }
-  }
-
-  :request(pages)
+  }))
 }
 
 // What the gauge is told, and the reason that the log's line is counted under.

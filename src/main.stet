@@ -1,6 +1,7 @@
 // Gauge Memory Rescue: retrieves stream gauges' stored readings during their short calls.
 import cli
 import net
+import runtime
 import settings
 import system
 import tasks
@@ -19,6 +20,10 @@ claim never uses Udp.reply except [calls.respond]
 
 // Once the keys are loaded, they're read only to check a signature or to make one.
 claim never uses settings.Secret.expose except [calls.authenticate, calls.sign_answer]
+
+// Once the memory is full, one task may use about an 80th of the limit. That has to be enough to
+// plan a request for the largest memory.
+const least_memory_mb = 96
 
 // Retrieves stream gauges' stored readings before they're overwritten.
 data Options is cli.Cli {
@@ -65,6 +70,10 @@ fn main() { run(queries.max_record_lines) }
 fn run(max_lines: LineLimit) {
   system.private_file_modes()
   options = cli.read<Options>("gauge-rescue")
+  if runtime.read(:memory_limit) is some(limit) and limit < least_memory_mb << 20 {
+    fail settings.invalid("STET_MEMORY", "the memory limit has to be at least {least_memory_mb}M")
+  }
+
   known = settings.load(() => stations.read(cli.given<Options>().gauges.path()))
   with saved_state.Store = database.open_in(options.data.path(), saved_state.Options {}) {
     database.upkeep()

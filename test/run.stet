@@ -197,13 +197,18 @@ fn record_low_water(edit gauge: Gauge, count: Int) {
   for _ in 0..count { gauge.record(Reading { time: 0, level: 500 }) }
 }
 
-fn check_full_memory(port: net.Port, memory: Setting) {
-  (server, is_ready) = try_to_start(port, "full-{memory}", memory)
-  if not is_ready {
-    if memory != "96M" and exec.wait_for_end(server) is :exited(2) { return }
-    panic("the server didn't start")
+fn check_least_memory(port: net.Port) {
+  limits: List<Setting> = ["32M", "48M", "64M", "95M"]
+  for memory in limits {
+    (server, is_ready) = try_to_start(port, "too-little", memory)
+    if is_ready or exec.wait_for_end(server) is not :exited(2) {
+      panic("too little memory didn't stop the server")
+    }
   }
+}
 
+fn check_full_memory(port: net.Port) {
+  server = start_server(port, "full", memory: "96M")
   var large = Gauge(1, key_of(1), largest_slots, page_size: 4)
   var filler = Gauge(0, key_of(0), slots: 32, page_size: largest_page_size)
   record_low_water(edit large, 32_768)
@@ -332,7 +337,7 @@ fn main() {
   check_largest_stretch(port)
   stop(server)
   check_longest_flood(port)
+  check_least_memory(port)
+  check_full_memory(port)
   check_fullest_memory(port)
-  limits: List<Setting> = ["32M", "48M", "64M", "96M"]
-  for memory in limits { check_full_memory(port, memory) }
 }
