@@ -179,6 +179,23 @@ fn check_longest_flood(port: net.Port) {
   stop(server)
 }
 
+// The run has more pages than a reply has lines.
+fn check_long_run(port: net.Port) {
+  server = start_server(port, "long-run")
+  var gauge = Gauge(0, key_of(0), largest_slots, page_size: 4)
+  for count in [32_768, 4_096] {
+    record(edit gauge, count)
+    _ = call(edit gauge, port, pages: 65_535)
+  }
+
+  if ask_alone(port, "COVERAGE g0") != ["0-36863 saved", "END"]
+      or ask_alone(port, "COVERAGE g0 5 36000") != ["5-36000 saved", "END"] {
+    panic("a run isn't given whole")
+  }
+
+  stop(server)
+}
+
 // A call fails if it's refused, so this shows that peaks are still saved once pages no longer are.
 fn fill_memory(edit gauge: Gauge, port: net.Port) {
   var trips_refused = 0
@@ -337,6 +354,7 @@ fn main() {
   check_largest_stretch(port)
   stop(server)
   check_longest_flood(port)
+  check_long_run(port)
   check_least_memory(port)
   check_full_memory(port)
   check_fullest_memory(port)
