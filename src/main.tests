@@ -1405,6 +1405,10 @@ fn Model.check_replies(self, first: Int = 0, last: Int? = none) {
       ending = lines.pop() else panic("there's no reply")
       for line in lines { @check_peak(line) }
       next = ending.strip_prefix("MORE ")?.to_int()
+      if verb == "COVERAGE" {
+        expect lines == @lines(verb, from, end).first_items(@max_lines)
+      }
+
       expect lines == @lines(verb, from, next else end) and lines.size <= @max_lines
       if next is not some(more) {
         expect ending == "END"

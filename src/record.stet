@@ -87,6 +87,13 @@ pub fn listing(
     lists(state, name, gauge, result.spans, first, wanted_end)
   }
 
+  // **A part that doesn't end the range is full,** and in COVERAGE it stops only where a run does.
+  claim if result.more_from is some(next) {
+    result.spans.size == max_spans
+      and (detail is :readings
+        or not has_status(state, name, gauge, next, result.spans[max_spans - 1].status))
+  }
+
   claim result.spans.size <= max_spans
   claim match detail {
     :coverage => every i in 1..result.spans.size {
