@@ -15,6 +15,7 @@
 12. A gauge that has no wanted page gets just the requests that it would get with no stretch.
 13. No page is asked for while one that comes before it in README.md's order is left out of that request.
 14. Once a record belongs to an `id`, no other changes it.
+15. Each line of COVERAGE is a whole run, as far as the range goes, and a long one doesn't hold up a gauge's call.
 
 ## Other rules
 - A flood page or a wanted page that can wait goes before an endangered routine page that isn't wanted, even if that page is lost by it.

@@ -84,7 +84,7 @@ A query is one line, by TCP. The first and last reading numbers are optional, an
 | `FLOODS name first last` | flood: `12-19 crest 3400 saved 17 TIME`, `24-27 crest 2000 retrievable until TIME` or `36-37 crest 2400 lost`<br>run of unknown readings, where a flood may have passed unseen: `38-43 unknown` |
 | `FLOODS` | gauge that's on the list and has a retrievable crest, with its first such flood: `ash-bridge 24-27 crest 2000 retrievable until TIME` |
 
-Lines are in the order of the readings' numbers, or for `FLOODS` alone, the soonest `until` first and then by name. The last is `END`. A long reply ends with `MORE n` instead, so ask again from reading n. An `until` is the earliest that the line's first reading, or a flood's crest, will be overwritten, if the gauge keeps its latest rate. It counts from when the gauge's datagram arrived, so any delay on the way makes it that much too late. The errors are `ERR unknown gauge`, and `ERR bad query`, which closes the connection.
+Lines are in the order of the readings' numbers, or for `FLOODS` alone, the soonest `until` first and then by name. The last is `END`. A long reply ends with `MORE n` instead, so ask again from reading n. COVERAGE does that only after 8,192 lines, and its parts never split a run. An `until` is the earliest that the line's first reading, or a flood's crest, will be overwritten, if the gauge keeps its latest rate. It counts from when the gauge's datagram arrived, so any delay on the way makes it that much too late. The errors are `ERR unknown gauge`, and `ERR bad query`, which closes the connection.
 
 ### Floods
 A page's peak **covers** its readings as of the summary that gave it, and a reading is **known** if it's saved or covered. A page's **height** is the highest of its saved levels and its peak, but the peak counts only while it covers a reading that isn't saved.
@@ -116,7 +116,7 @@ The proofs take a gauge's signed word for its trips, counts, peaks and rate. The
 - A new, complete summary from the `id` and memory on record is refused only if the store fails, or saving it is stopped, as by a lack of memory. A copy of the latest one is recognized and changes nothing, whatever pages have come since.
 
 **Records**
-- **Every reading number is exactly one of saved, retrievable or lost.** The runs that a reply is written from have no gap or overlap, even after COVERAGE has joined them, and each reading's status matches the saved pages and the gauge's count. They cover the range that was asked for, or stop just where `MORE` says to go on. A long reply is worked out in pieces of up to 256 lines, and that's proved of each. Reading the query, putting the pieces together and writing the runs out as text, with their `until` times, are only tested.
+- **Every reading number is exactly one of saved, retrievable or lost.** The runs that a reply is written from have no gap or overlap, even after COVERAGE has joined them, and each reading's status matches the saved pages and the gauge's count. They cover the range that was asked for, or stop just where `MORE` says to go on. **Each of COVERAGE's runs is whole, as far as the range goes,** and they stop early only at the limit on lines. A long reply is worked out in pieces of up to 256 lines, and that's proved of each. Reading the query, putting the pieces together and writing the runs out as text, with their `until` times, are only tested.
 
 **Peaks**
 - **A reported peak is kept, even after its page is overwritten.** A summary that gets a request leaves each held page with its reported peak, covering its readings as of that summary, and every other page with the peak that it had. Filing a page changes no peak. No change to the store alters or drops a peak once a summary has shown its page to be gone, which the store also checks at run time.
@@ -145,11 +145,11 @@ The proofs take a gauge's signed word for its trips, counts, peaks and rate. The
 - That a flood page which is about to vanish is moved ahead within its request, and that over a whole call, with a slow link or slow answers, the highest floods aren't lost to lower ones.
 - That a burst of noise or of overheard datagrams doesn't hold up a gauge's call. Traffic that arrives faster than one core can check it still would.
 - That the operator's keys, flood levels, stretches and horizon are the ones used, that a bad list stops the server, that predicted times start from when the gauge was heard, and that no key reaches the log or the disk.
-- The text of FLOODS, with all of its times, and that `FLOODS` alone goes through just the gauges on the list and puts them in order. Also that the longest flood doesn't hold up a gauge's call.
+- The text of FLOODS, with all of its times, and that `FLOODS` alone goes through just the gauges on the list and puts them in order. Also that neither the longest flood nor a long run in COVERAGE holds up a gauge's call.
 - That with the memory full, summaries are still saved while the store's reserve lasts, each good one gets a request or code 4, and the longest replies are still given.
 - That saved pages and peaks survive crashes, power failures and a failing disk, that a record's `id` outlasts a restart, and that data from before ids were kept opens.
 
-The whole server is compared with a plain model: each request's exact order, with and without a stretch, and every line of COVERAGE, RECORD and FLOODS, by range and in parts. The built one is run with the largest memory and a stretch of it, with 100 gauges at once, with its memory full, and with a flood of two million pages.
+The whole server is compared with a plain model: each request's exact order, with and without a stretch, and every line of COVERAGE, RECORD and FLOODS, by range and in parts. The built one is run with the largest memory and a stretch of it, with 100 gauges at once, with its memory full, with a run of 100,000 saved pages, and with a flood of two million pages.
 
 ## The code
 | In src/ | |

@@ -201,11 +201,13 @@ fn list_record(
   }
 
   max_spans = max(max_lines / lines_per_span, 1)
+  in_pieces(range.first, max_spans, piece_lines / lines_per_span, (first, limit) => {
+    listing = match detail {
+      :coverage =>
+        in_turns(() => record.listing(state, name, gauge, detail, first, range.last, limit))
+      :readings => record.listing(state, name, gauge, detail, first, range.last, limit)
+    }
 
-  // COVERAGE joins only the spans that it finds together.
-  piece_size = if detail is :coverage { max_spans } else { piece_lines / lines_per_span }
-  in_pieces(range.first, max_spans, piece_size, (first, limit) => {
-    listing = record.listing(state, name, gauge, detail, first, range.last, limit)
     for span in listing.spans {
       write(match detail {
         :coverage => "{describe(gauge, span)}\n"

@@ -179,7 +179,7 @@ test "a bad range isn't a query" {
     is none
 }
 
-test "the largest memory's record comes in parts, and its times are still dates" {
+test "the largest memory is one run, and its times are still dates" {
   memory = Memory { id: 1, slots: ring.max_slots, page_size: ring.max_page_size }
   peaks = List.filled(ring.max_slots, Level(65_535))
   var state = State()
@@ -194,11 +194,8 @@ test "the largest memory's record comes in parts, and its times are still dates"
 
   state.take_summary("weir", largest, flood_level, Moment.epoch())
 
-  expect reply(state, "COVERAGE weir") == [
-    "0-4292870143 lost",
-    "4292870144-4294967039 retrievable until 1970-01-02T00:00:00Z",
-    "MORE 4294967040",
-  ]
+  expect reply(state, "COVERAGE weir")
+    == ["0-4292870143 lost", "4292870144-4294967294 retrievable until 1970-01-02T00:00:00Z", "END"]
   expect reply(state, "RECORD weir 4294967040")
     == ["4294967040-4294967294 retrievable until 7711-02-10T00:00:00Z peak 65535 flood", "END"]
   expect reply(state, "FLOODS weir") == [

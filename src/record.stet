@@ -50,7 +50,7 @@ spec fn lists(state: State, name: Name, gauge: Gauge, spans: [Span], first: Int,
     }
 }
 
-// Only a lost span can have more than one page's readings, until spans are merged.
+// In RECORD, only a lost span can have more than one page's readings.
 spec fn is_one_page_or_lost(gauge: Gauge, span: Span) -> Bool {
   size = gauge.memory.page_size
   span.status is :lost or span.end <= (span.first / size + 1) * size
@@ -109,51 +109,11 @@ pub fn listing(
 
   found = spans(state, name, gauge, detail, first, end, max_spans)
   next = found[found.size - 1].end
-  Listing {
-    spans: match detail {
-      :coverage => merge(found)
-      :readings => found
-    },
-    more_from: if next < end { next } else { none },
-  }
+  Listing { spans: found, more_from: if next < end { next } else { none } }
 }
 
-// The runs cover what the spans do, with the same statuses, and no two neighbors could be joined.
-spec fn is_merged(runs: [Span], spans: [Span]) -> Bool {
-  if spans.is_empty() { return runs.is_empty() }
-  1 <= runs.size <= spans.size
-    and runs[0].first == spans[0].first
-    and runs[runs.size - 1].end == spans[spans.size - 1].end
-    and is_unbroken(runs)
-    and (every i in 1..runs.size { runs[i].status != runs[i - 1].status })
-    and every run in runs {
-      every number in run.first..run.end {
-        any span in spans {
-          span.first <= number < span.end and span.status == run.status
-        }
-      }
-    }
-}
-
-// Joins neighboring spans that have the same status. No one page's peak is for such a run.
-fn merge(spans: [Span]) -> List<Span> {
-  proved require is_unbroken(spans)
-
-  claim is_merged(result, spans)
-
-  var merged = List<Span>()
-  for span in spans {
-    if merged.last() is some(last) and last.status == span.status {
-      merged[merged.size - 1].end = span.end
-    } else {
-      merged.push(Span { ..span, peak: none })
-    }
-  }
-
-  merged
-}
-
-// Returns the spans from `first` up to `end`, in order. It stops early once it has `max_spans`.
+// Returns the spans from `first` up to `end`, in order, or the first `max_spans` of them. For
+// COVERAGE each is a whole run, so the work can be as long as the record.
 fn spans(
   state: State,
   name: Name,
@@ -167,23 +127,38 @@ fn spans(
 
   // **Every reading once.** The spans follow each other with no gap or overlap, and each reading
   // has its span's status.
+  spec last = result[result.size - 1]
+
   claim 1 <= result.size <= max_spans and result[0].first == first
   claim every i in 1..result.size { result[i].first == result[i - 1].end }
-  claim result[result.size - 1].end <= end
-  claim result[result.size - 1].end == end or result.size == max_spans
+  claim last.end <= end
+  claim last.end == end or result.size == max_spans
   claim every span in result {
     every number in span.first..span.end { has_status(state, name, gauge, number, span.status) }
   }
 
-  claim every span in result { is_one_page_or_lost(gauge, span) }
+  claim if detail is :coverage {
+    (every i in 1..result.size { result[i].status != result[i - 1].status })
+      and (last.end == end or not has_status(state, name, gauge, last.end, last.status))
+  }
+
   claim if detail is :readings {
-    every span in result { has_its_peak(state, name, gauge, span) }
+    every span in result {
+      is_one_page_or_lost(gauge, span) and has_its_peak(state, name, gauge, span)
+    }
   }
 
   var found = List<Span>(), next = first
-  while next < end and found.size < max_spans {
+  while next < end {
     span = span_at(state, name, gauge, detail, next, end)
-    found.push(span)
+    if detail is :coverage and found.last()?.status == span.status {
+      found[found.size - 1].end = span.end
+    } else if found.size < max_spans {
+      found.push(span)
+    } else {
+      break
+    }
+
     next = span.end
   }
 
@@ -218,8 +193,8 @@ fn span_at(
   status: Status = if page >= oldest_held { :retrievable } else { :lost }
   page_end = min((page + 1) * size, end)
 
-  // COVERAGE steps over lost pages at once, whatever their peaks, so that its parts stay long.
-  shows_peaks = detail is :readings or status is :retrievable
+  // COVERAGE has no peaks, so it can step over lost pages at once.
+  shows_peaks = detail is :readings
 
   // A page's peak isn't for the readings that came after its summary, so they go apart.
   if shows_peaks and state.peak(name, gauge, page) is some(peak) and first < peak.end {

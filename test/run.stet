@@ -196,6 +196,41 @@ fn check_long_run(port: net.Port) {
   stop(server)
 }
 
+// One run of 100,000 pages is read while another gauge calls. If the query held up the call, the
+// two would end together every time. It's brief, so a busy machine may take a few tries to show
+// that.
+fn check_longest_run(port: net.Port) {
+  server = start_server(port, "longest-run")
+  var gauge = Gauge(0, key_of(0), slots: 16, page_size: 64), other = Gauge(1, key_of(1), 8, 4)
+  for _ in 0..6_250 {
+    record(edit gauge, 16 * 64)
+    _ = call(edit gauge, port, pages: 65_535)
+  }
+
+  // These summaries have gone back, so their answers don't wait for the disk.
+  var earlier = copy other
+  record(edit other, 1)
+  _ = call(edit other, port, pages: 0)
+
+  socket = net.connect("127.0.0.1", port)
+  var connection = listener.wrap_outgoing(socket.id(), 60s)
+  for _ in 0..20 {
+    asked_at = Clock.monotonic()
+    connection.send("COVERAGE g0\n")
+    connection.flush()
+    _ = tasks.sleep(3ms)
+    _ = summarize(edit earlier, port, pages: 0)
+    call_ended = Clock.monotonic() - asked_at
+    if read_reply(edit connection) != ["0-6399999 saved", "END"] {
+      panic("a run isn't given whole")
+    }
+
+    if call_ended * 2 < Clock.monotonic() - asked_at { return stop(server) }
+  }
+
+  panic("a query held up a gauge's call")
+}
+
 // A call fails if it's refused, so this shows that peaks are still saved once pages no longer are.
 fn fill_memory(edit gauge: Gauge, port: net.Port) {
   var trips_refused = 0
@@ -355,6 +390,7 @@ fn main() {
   stop(server)
   check_longest_flood(port)
   check_long_run(port)
+  check_longest_run(port)
   check_least_memory(port)
   check_full_memory(port)
   check_fullest_memory(port)
