@@ -1,93 +1,14 @@
 // Checks the built server, for what a simulation can't show: real sockets, the largest memory, many
-// gauges at once, a real kill and a full memory. It's run in an empty folder, with PROGRAM and a
-// free PORT set.
+// gauges at once and a real kill. It's run in an empty folder, with PROGRAM and a free PORT set.
 import exec
-import io
 import net
 import settings
 import tasks
 import server/listener
-import /demo/radio
-import /demo/simulated { Answer, Gauge, Reading, Wanted }
-
-const largest_slots = 8_192
-const largest_page_size = 256
-const small_gauges = 100
-const marked_gauge = small_gauges + 1  // Only this one has a wanted stretch.
-
-const longest_named = 2  // A long name makes its rows take more memory.
-
-fn name_of(id: Int) -> Text {
-  if id == longest_named { "g".repeat(64) } else { "g{id}" }
-}
-
-fn key_of(id: Int) -> Text { "the secret key of gauge {id}" }
-
-fn write_gauges() {
-  entries = List.filled_by(marked_gauge + 1, id => {
-    wanted = if id == marked_gauge {
-      `, "wanted": {"first": 2000000, "last": 4294967295}`
-    } else {
-      ""
-    }
-
-    "\{\"id\": {id}, \"name\": \"{name_of(id)}\", \"key\": \"{key_of(id)}\", \"flood_level\": 2000{wanted}}"
-  })
-
-  io.save("gauges.json", "[{entries.join(", ")}]")
-}
-
-// Returns the server once it's ready or has exited, and whether it's ready. Calls use the same port
-// number as queries, but by UDP.
-fn try_to_start(port: net.Port, folder: Str, memory: Setting) -> (exec.Child, Bool) {
-  program = Env.get("PROGRAM") else panic("PROGRAM isn't set")
-  address = "127.0.0.1:{port}"
-  command = exec.any_program(program, [
-    "--calls",
-    address,
-    "--queries",
-    address,
-    "--gauges",
-    "gauges.json",
-    "--data",
-    folder,
-  ])
-  limit = exec.EnvVar { name: "STET_MEMORY", value: memory }
-  :started(server) = exec.start(command, exec.Start {
-    output: :pipe,
-    error: :inherit,
-    settings: [limit],
-  }) else panic("the server didn't start")
-
-  is_ready = Exec.stream(server, :output)?.next() is not none
-  (server, is_ready)
-}
-
-fn start_server(port: net.Port, folder: Str = "data", memory: Setting = "2G") -> exec.Child {
-  (server, is_ready) = try_to_start(port, folder, memory)
-  if not is_ready { panic("the server didn't start") }
-  server
-}
-
-// The water is low, apart from a flood in one reading.
-fn level_of(number: Int) -> u16 {
-  if number == 1_000_000 { 3_000 } else { u16(number % 1_999) }
-}
-
-fn record(edit gauge: Gauge, count: Int) {
-  for _ in 0..count {
-    gauge.record(Reading { time: gauge.recorded, level: level_of(gauge.recorded) })
-  }
-}
-
-fn call(edit gauge: Gauge, port: net.Port, pages: u16) -> List<Wanted> {
-  :ok(socket) = Udp.connect("127.0.0.1", port) else panic("there's no socket")
-  radio.call(edit gauge, socket, pages)
-}
-
-fn summarize(edit gauge: Gauge, port: net.Port, pages: u16) -> Answer {
-  :ok(socket) = Udp.connect("127.0.0.1", port) else panic("there's no socket")
-  radio.summarize(edit gauge, socket, u32(pages) * 1_000)
+import /demo/simulated { Gauge, Reading, Wanted }
+import ./support/built {
+  ask, ask_alone, call, key_of, largest_page_size, largest_slots, level_of, marked_gauge, name_of,
+  read_reply, record, small_gauges, start_server, stop, summarize, write_gauges,
 }
 
 // Records one and a quarter trips around the memory, and then calls until everything is fetched.
@@ -96,27 +17,6 @@ fn record_and_call(port: net.Port, id: Int, slots: u16, page_size: u16) -> List<
   var gauge = Gauge(u32(id), key_of(id), slots, page_size)
   record(edit gauge, Int(slots) * page_size * 5 / 4)
   call(edit gauge, port, pages: 65_535)
-}
-
-fn ask(edit connection: listener.Connection, query: Str) -> List<Text> {
-  connection.send("{query}\n")
-  read_reply(edit connection)
-}
-
-fn ask_alone(port: net.Port, query: Str) -> List<Text> {
-  socket = net.connect("127.0.0.1", port)
-  var connection = listener.wrap_outgoing(socket.id(), 20s)
-  ask(edit connection, query) catch _ { panic("a query got no reply") }
-}
-
-// Returns a reply's lines, including its last.
-fn read_reply(edit connection: listener.Connection) -> List<Text> {
-  var lines = List<Text>()
-  loop {
-    line = connection.read_line(256).utf8_lossy()
-    lines.push(line)
-    if line.bytes[0] is 'A'..='Z' { return lines }
-  }
 }
 
 fn check_largest_record(edit connection: listener.Connection) {
@@ -231,132 +131,6 @@ fn check_longest_run(port: net.Port) {
   panic("a query held up a gauge's call")
 }
 
-// A call fails if it's refused, so this shows that peaks are still saved once pages no longer are.
-fn fill_memory(edit gauge: Gauge, port: net.Port) {
-  var trips_refused = 0
-  for _ in 0..2_000 {
-    record(edit gauge, 32 * largest_page_size)
-
-    // A page that's discarded is asked for again.
-    if call(edit gauge, port, pages: 33).size == 33 { trips_refused += 1 }
-    if trips_refused == 10 { return }
-  }
-
-  panic("the memory never filled up")
-}
-
-fn record_low_water(edit gauge: Gauge, count: Int) {
-  for _ in 0..count { gauge.record(Reading { time: 0, level: 500 }) }
-}
-
-fn check_least_memory(port: net.Port) {
-  limits: List<Setting> = ["32M", "48M", "64M", "95M"]
-  for memory in limits {
-    (server, is_ready) = try_to_start(port, "too-little", memory)
-    if is_ready or exec.wait_for_end(server) is not :exited(2) {
-      panic("too little memory didn't stop the server")
-    }
-  }
-}
-
-fn check_full_memory(port: net.Port) {
-  server = start_server(port, "full", memory: "96M")
-  var large = Gauge(1, key_of(1), largest_slots, page_size: 4)
-  var filler = Gauge(0, key_of(0), slots: 32, page_size: largest_page_size)
-  record_low_water(edit large, 32_768)
-  _ = call(edit large, port, pages: 0)
-  fill_memory(edit filler, port)
-
-  if ask_alone(port, "GAUGES").map(line => "{line.cut_text(" every").0}")
-        != ["g0 recorded {filler.recorded}", "g1 recorded 32768", "END"]
-      or ask_alone(port, "RECORD g0 0 0") != ["0 saved 1970-01-01T00:00:00Z 0", "END"] {
-    panic("a reply is wrong with the memory full")
-  }
-
-  record_low_water(edit large, 4)
-  if summarize(edit large, port, pages: 4)
-      != :request([Wanted { slot: 1, trip: 0 }, Wanted { slot: 2, trip: 0 }]) {
-    panic("a request is wrong with the memory full")
-  }
-
-  record_low_water(edit large, 8_000)
-  check_answered(edit large, port)
-  stop(server)
-}
-
-// Every other page is a flood. They're fetched on the first and last of four trips, and are lost on
-// the others, so that each kind of reply is as long as it can be.
-fn record_many_floods(edit gauge: Gauge, port: net.Port) {
-  for pages in [largest_slots / 2, 0, 0, largest_slots / 2, 0] {
-    for slot in 0..largest_slots {
-      gauge.record(Reading {
-        time: gauge.recorded,
-        level: if slot % 2 == 0 { 65_535 } else { 500 },
-      })
-    }
-
-    _ = call(edit gauge, port, u16(pages))
-  }
-}
-
-// Summaries go on adding peaks once pages are discarded, until the store's reserve is gone too.
-fn use_up_reserve(edit gauge: Gauge, port: net.Port) {
-  for _ in 0..20_000 {
-    record(edit gauge, 32 * largest_page_size)
-    if summarize(edit gauge, port, pages: 0) == :refusal(4) { return }
-  }
-
-  panic("the reserve never ran out")
-}
-
-// The memory is as full as it gets, and the replies and summaries are the largest that there are.
-fn check_fullest_memory(port: net.Port) {
-  var server = start_server(port, "fullest", memory: "96M")
-  var flooded = Gauge(1, key_of(1), largest_slots, page_size: 1)
-  var large = Gauge(longest_named, key_of(longest_named), largest_slots, page_size: 4)
-  var filler = Gauge(0, key_of(0), slots: 32, page_size: largest_page_size)
-  record_many_floods(edit flooded, port)
-  record_low_water(edit large, 32_768)
-  _ = call(edit large, port, pages: 0)
-
-  queries = ["FLOODS g1 8192", "RECORD g1 8192", "RECORD g1 32768", "COVERAGE g1", "FLOODS"]
-  replies = queries.map(query => ask_alone(port, query))
-  if replies.map(lines => lines.size - 1) != [8_192, 8_192, 8_192, 8_192, 1] {
-    panic("a reply isn't of the longest")
-  }
-
-  fill_memory(edit filler, port)
-  use_up_reserve(edit filler, port)
-  for is_restarted in [false, true] {
-    if is_restarted {
-      stop(server)
-      server = start_server(port, "fullest", memory: "96M")
-    }
-
-    if queries.map(query => ask_alone(port, query)) != replies
-        or ask_alone(port, "GAUGES").size != 4 {
-      panic("a full memory changed a reply")
-    }
-
-    for overwritten in [0, 1, 100, 2_000, largest_slots] {
-      record_low_water(edit large, overwritten * 4)
-      check_answered(edit large, port)
-    }
-  }
-
-  stop(server)
-}
-
-fn check_answered(edit gauge: Gauge, port: net.Port) {
-  if summarize(edit gauge, port, pages: 4) is :refusal(code) and code != 4 {
-    panic("a good summary got neither a request nor code 4")
-  }
-}
-
-fn stop(take server: exec.Child) {
-  if exec.stop(server, :term, 10s) is not :exited(0) { panic("the server didn't stop cleanly") }
-}
-
 fn main() {
   port = settings.port("PORT") else panic("PORT isn't set")
   write_gauges()
@@ -391,7 +165,4 @@ fn main() {
   check_longest_flood(port)
   check_long_run(port)
   check_longest_run(port)
-  check_least_memory(port)
-  check_full_memory(port)
-  check_fullest_memory(port)
 }
