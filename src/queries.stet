@@ -154,16 +154,16 @@ fn list_gauges(state: State, write: fn(Str) fails EndReason) {
 
 // Returns a time and a line for each gauge that still holds a crest, with the one that will lose it
 // soonest first. One that's off the list can't call, so it's left out, or it would come first for
-// good.
-fn visits(state: State, listed: Set<Name>) -> List<(Int, Text)> {
-  var found = List<(Int, Text)>()
+// good. The sort needs every line at once, and frozen ones don't count toward a task's own memory.
+fn visits(state: State, listed: Set<Name>) -> List<(Int, Frozen<Text>)> {
+  var found = List<(Int, Frozen<Text>)>()
   for row in state.gauges.all() {
     (name, gauge) = (row.key(), row.value())
     if not listed.has(name) { continue }
     flood = floods.first_retrievable(state, name, gauge) else continue
     crest = flood.crest else panic("a flood has a crest")
     line = "{name} {describe_flood(state, name, gauge, flood)}\n"
-    found.push((until(gauge, crest.number).seconds(), line))
+    found.push((until(gauge, crest.number).seconds(), Frozen.of(line)))
   }
 
   // The sort is stable, so those whose times are printed alike stay in the order of their names.

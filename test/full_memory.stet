@@ -27,14 +27,39 @@ fn record_low_water(edit gauge: Gauge, count: Int) {
   for _ in 0..count { gauge.record(Reading { time: 0, level: 500 }) }
 }
 
+fn check_too_little(port: net.Port, folder: Str, memory: Setting) {
+  (server, is_ready) = try_to_start(port, folder, memory)
+  if is_ready or exec.wait_for_end(server) is not :exited(2) {
+    panic("too little memory didn't stop the server")
+  }
+}
+
 fn check_least_memory(port: net.Port) {
   limits: List<Setting> = ["32M", "48M", "64M", "95M"]
-  for memory in limits {
-    (server, is_ready) = try_to_start(port, "too-little", memory)
-    if is_ready or exec.wait_for_end(server) is not :exited(2) {
-      panic("too little memory didn't stop the server")
-    }
+  for memory in limits { check_too_little(port, "too-little", memory) }
+}
+
+// These two replies have a line for each gauge, and are never sent in parts.
+fn check_many_gauges(port: net.Port) {
+  count = 10_000
+  write_gauges(count + 1)
+  server = start_server(port, "many", memory: "96M")
+  for id in 1..=count {
+    var gauge = Gauge(u32(id), key_of(id), slots: 1, page_size: 1)
+    gauge.record(Reading { time: 0, level: 3_000 })
+    _ = summarize(edit gauge, port, pages: 0)
   }
+
+  visits = ask_alone(port, "FLOODS")
+  var filler = Gauge(0, key_of(0), slots: 32, page_size: largest_page_size)
+  fill_memory(edit filler, port)
+  if visits.size != count + 1
+      or ask_alone(port, "GAUGES").size != count + 2
+      or ask_alone(port, "FLOODS").filter(line => not line.starts_with("g0 ")) != visits {
+    panic("a full memory changed a list of gauges")
+  }
+
+  stop(server)
 }
 
 fn check_full_memory(port: net.Port) {
@@ -137,4 +162,5 @@ fn main() {
   check_least_memory(port)
   check_full_memory(port)
   check_fullest_memory(port)
+  check_many_gauges(port)
 }

@@ -18,8 +18,8 @@ pub fn name_of(id: Int) -> Text {
 
 pub fn key_of(id: Int) -> Text { "the secret key of gauge {id}" }
 
-pub fn write_gauges() {
-  entries = List.filled_by(marked_gauge + 1, id => {
+pub fn write_gauges(count: Size = marked_gauge + 1) {
+  entries = List.filled_by(count, id => {
     wanted = if id == marked_gauge {
       `, "wanted": {"first": 2000000, "last": 4294967295}`
     } else {
