@@ -48,7 +48,7 @@ The file in `--gauges` lists the gauges, as demo/gauges.json does, and is read a
 
 Records are saved in `--data`, and are also all held in memory, at about 7 bytes a reading or more. Each page's latest peak is kept for good, at about 20 bytes. Data from before peaks were kept opens with the peaks of each gauge's latest summary, but once an overwritten page's peak has been kept, those older builds refuse the data. Queries need no sign-in, so give `--queries` an address that only those who may read the records can reach.
 
-The memory limit is `STET_MEMORY`, or by default the container's or the machine's memory. **The least limit is 96M,** and with less the server says so and exits with code 2. Once three quarters of it is in use, no more pages are saved, and only the log says so. A lone client's queries are still answered then, and a good summary gets a request or code 4.
+The memory limit is `STET_MEMORY`, or by default the container's or the machine's memory. **The least limit is 96M,** and with less the server says so and exits with code 2. It does the same if the limit has been lowered so far that the saved records take over five sixths of it. Once three quarters of the limit is in use, no more pages are saved, and only the log says so. A lone client's queries are still answered then, and a good summary gets a request or code 4. Only `FLOODS` alone needs more room as the list grows, and 96M is enough for 10,000 gauges.
 
 ### Replacing a logger
 **A replaced logger needs a new name,** which begins a new record. A record belongs to the `id` that began it, and any other `id` under that name is treated as another memory: its summaries get code 1, its pages are refused, the log says `other_memory`, and the record doesn't change. A new `key` alone changes nothing.
@@ -149,7 +149,7 @@ The proofs take a gauge's signed word for its trips, counts, peaks and rate. The
 - That with the memory full, summaries are still saved while the store's reserve lasts, each good one gets a request or code 4, and the longest replies are still given.
 - That saved pages and peaks survive crashes, power failures and a failing disk, that a record's `id` outlasts a restart, and that data from before ids were kept opens.
 
-The whole server is compared with a plain model: each request's exact order, with and without a stretch, and every line of COVERAGE, RECORD and FLOODS, by range and in parts. The built one is run with the largest memory and a stretch of it, with 100 gauges at once, with its memory full, with a run of 100,000 saved pages, and with a flood of two million pages.
+The whole server is compared with a plain model: each request's exact order, with and without a stretch, and every line of COVERAGE, RECORD and FLOODS, by range and in parts. The built one is run with the largest memory and a stretch of it, with 100 gauges at once, with its memory full (also with 10,000 gauges), with a run of 100,000 saved pages, and with a flood of two million pages.
 
 ## The code
 | In src/ | |
@@ -163,4 +163,4 @@ The whole server is compared with a plain model: each request's exact order, wit
 | queries | the hydrologists' side |
 | stations, main | the list of gauges, and startup |
 
-demo/ has the simulated gauge, which the tests also use. test/before-ids/ is a small store that an older build wrote.
+demo/ has the simulated gauge, which the tests also use. test/ has the scripts that run the built server, and test/before-ids/ is a small store that an older build wrote.

@@ -63,6 +63,24 @@ fn serve(
   if not has_listened { tasks.quit(1) }
 }
 
+fn check_memory_limit() {
+  if runtime.read(:memory_limit) is some(limit) and limit < least_memory_mb << 20 {
+    fail settings.invalid("STET_MEMORY", "the memory limit has to be at least {least_memory_mb}M")
+  }
+}
+
+// Records stop growing at just over three quarters of the limit, but may have been saved under a
+// higher one. Past five sixths, too little is left for answers.
+fn check_room_left() {
+  limit = runtime.read(:memory_limit) else return
+  if runtime.read(:memory_long_lived) is some(used) and used > limit / 6 * 5 {
+    fail settings.invalid(
+      "STET_MEMORY",
+      "the records take {used >> 20}M, which is over five sixths of the memory limit",
+    )
+  }
+}
+
 // The exit code is 2 for a bad setting, 3 if the data is in use, 4 if it's damaged, and 1 for any
 // other failure.
 fn main() { run(queries.max_record_lines) }
@@ -70,12 +88,10 @@ fn main() { run(queries.max_record_lines) }
 fn run(max_lines: LineLimit) {
   system.private_file_modes()
   options = cli.read<Options>("gauge-rescue")
-  if runtime.read(:memory_limit) is some(limit) and limit < least_memory_mb << 20 {
-    fail settings.invalid("STET_MEMORY", "the memory limit has to be at least {least_memory_mb}M")
-  }
-
+  check_memory_limit()
   known = settings.load(() => stations.read(cli.given<Options>().gauges.path()))
   with saved_state.Store = database.open_in(options.data.path(), saved_state.Options {}) {
+    check_room_left()
     database.upkeep()
       .run(() => serve(options.calls, options.queries, known, options.horizon, max_lines))
   }

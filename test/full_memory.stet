@@ -39,6 +39,16 @@ fn check_least_memory(port: net.Port) {
   for memory in limits { check_too_little(port, "too-little", memory) }
 }
 
+// Records that filled one limit leave no room for answers under a lower one.
+fn check_lowered_limit(port: net.Port) {
+  server = start_server(port, "lowered", memory: "112M")
+  var filler = Gauge(0, key_of(0), slots: 32, page_size: largest_page_size)
+  fill_memory(edit filler, port)
+  stop(server)
+  check_too_little(port, "lowered", "96M")
+  stop(start_server(port, "lowered", memory: "112M"))
+}
+
 // These two replies have a line for each gauge, and are never sent in parts.
 fn check_many_gauges(port: net.Port) {
   count = 10_000
@@ -162,5 +172,6 @@ fn main() {
   check_least_memory(port)
   check_full_memory(port)
   check_fullest_memory(port)
+  check_lowered_limit(port)
   check_many_gauges(port)
 }
