@@ -169,6 +169,8 @@ pub fn for_summary(
 
   state.take_summary(name, summary, flood_level, now)
   missing = state.missing_pages(name, wanted)
+
+  // The plan is given just what the gauge reported, which is why its claims hold here.
   prove every it in missing {
     it == as_reported(before, name, summary, flood_level, wanted, it.page)
   }
