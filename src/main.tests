@@ -904,7 +904,12 @@ test "only the id that began a record changes it, whichever name each logger has
           at = if is_first { 0 } else { 1 }
           before = all_about(names[at])
           loggers[at].add(count - 1)
-          answer = loggers[at].summarize(1)
+
+          // A copy hears the answer, so the logger always sends all of its peaks, as it has to
+          // for a record that's new to it.
+          var caller = copy loggers[at]
+          answer = caller.summarize(1)
+          loggers[at].serial = caller.serial
           if owners.get_or_insert(names[at], at) == at {
             expect answer is some(:request(_))
           } else {
