@@ -3,19 +3,14 @@
 ## Rules that must always hold
 1. A page from a later trip around the memory is never filed as the earlier page it replaced.
 2. Every reading number is exactly one of saved, retrievable or lost.
-3. Endangered flood pages are always requested before routine ones, and before every other page, even a wanted one.
-4. A gauge is asked only for pages that it holds and we lack, once each in a request, and for no more than its call has time for.
-5. A saved reading is never changed or dropped, even by a crash.
-6. Nobody but the gauge itself can add to its record, or have its readings marked as lost.
-7. Once a good page has been filed, we lack none of the readings that it brought.
-8. No stream of datagrams makes the log grow faster than the limit in README.md.
-9. A gauge's FLOODS never hides a flood. Every reading is in exactly one listed flood or unknown run, or else its saved level, or failing that the peak that covers it, is below the flood level.
-10. A reported peak outlasts overwriting and crashes, and is never shown for another trip's page, or for readings that it doesn't cover.
-11. A wanted stretch changes only which lacking pages are asked for first. It never wastes a call's time on a page that's saved or gone.
-12. A gauge that has no wanted page gets just the requests that it would get with no stretch.
-13. No page is asked for while one that comes before it in README.md's order is left out of that request.
-14. Once a record belongs to an `id`, no other changes it.
-15. Each line of COVERAGE is a whole run, as far as the range goes, and a long one doesn't hold up a gauge's call.
+3. No page is asked for while one that comes before it in README.md's order is left out of that request. Endangered flood pages are always requested before every other page, even a wanted one.
+4. A gauge is asked only for missing pages, once each in a request, and for no more than its call has time for. A wanted stretch changes only which of them come first, and changes nothing while no page is wanted.
+5. Once a good page has been filed, every reading that it brought is saved. A saved reading is never changed or dropped, even by a crash.
+6. Nobody but the gauge itself can add to its record, or have its readings marked as lost. Once a record belongs to an `id`, no other changes it.
+7. No stream of datagrams makes the program's own lines in the log pass the limit in README.md. The lines that Stet's store and its other libraries write aren't covered.
+8. A gauge's FLOODS never hides a flood. Every reading is in exactly one listed flood or unknown run, or else its saved level, or failing that the peak that covers it, is below the flood level.
+9. A reported peak outlasts overwriting and crashes, and is never shown for another trip's page, or for readings that it doesn't cover.
+10. Each line of COVERAGE is a whole run, as far as the range goes, and a long one doesn't hold up a gauge's call.
 
 ## Other rules
 - A flood page or a wanted page that can wait goes before an endangered routine page that isn't wanted, even if that page is lost by it.
