@@ -51,6 +51,6 @@ fn main() {
   :ok(socket) = Udp.connect(options.server.host, options.server.port)
     else fail error.other("the server can't be reached")
   asked = radio.call(edit gauge, socket, options.pages)
-  pages = asked.map(wanted => "{Int(wanted.trip) * slots + wanted.slot}")
+  pages = asked.map(page => "{Int(page.trip) * slots + page.slot}")
   Console.print("recorded {gauge.recorded} readings, and was asked for pages: {pages.join(" ")}")
 }

@@ -2,23 +2,23 @@
 import error
 import net
 import tasks
-import ./simulated { Answer, Gauge, Wanted }
+import ./simulated { Answer, Gauge, PageAddress }
 
 const millis_per_page = 1_000
 const max_attempts = 20
 const answer_timeout = 1s
 
 // Makes a call that has time for so many pages, and returns those that it was asked for.
-pub fn call(edit gauge: Gauge, socket: net.Socket, pages: u16) -> List<Wanted> {
-  var asked = List<Wanted>()
+pub fn call(edit gauge: Gauge, socket: net.Socket, pages: u16) -> List<PageAddress> {
+  var asked = List<PageAddress>()
   loop {
     batch = match summarize(edit gauge, socket, u32((pages - asked.size) * millis_per_page)) {
-      :request(wanted) => wanted
+      :request(addresses) => addresses
       :refusal(code) => fail error.other("the server refused the call, with code {code}")
     }
 
     if batch.is_empty() { return asked }
-    for wanted in batch { send(socket, gauge.page(wanted.slot)) }
+    for address in batch { send(socket, gauge.page(address.slot)) }
     asked.extend(batch)
   }
 }

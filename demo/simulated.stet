@@ -90,9 +90,10 @@ pub fn Gauge.page(self, slot: u16) -> List<u8> {
   @sign(bytes)
 }
 
-pub data Wanted { slot: u16, trip: u32 }
+// How a request names a page.
+pub data PageAddress { slot: u16, trip: u32 }
 
-pub type Answer = request(List<Wanted>) | refusal(u8)
+pub type Answer = request(List<PageAddress>) | refusal(u8)
 
 // Returns none unless the datagram is the server's answer to the latest summary.
 pub fn Gauge.read_answer(edit self, datagram: [u8]) -> Answer? {
@@ -104,9 +105,9 @@ pub fn Gauge.read_answer(edit self, datagram: [u8]) -> Answer? {
 
   match (datagram[4], datagram[13..end]) {
     (3, body) => {
-      wanted = read_request(body) catch cursor.Error(_) { return none }
+      addresses = read_request(body) catch cursor.Error(_) { return none }
       @full_pages_confirmed = @full_pages_reported
-      :request(wanted)
+      :request(addresses)
     }
     (4, [code]) => {
       @full_pages_confirmed = 0
@@ -116,12 +117,12 @@ pub fn Gauge.read_answer(edit self, datagram: [u8]) -> Answer? {
   }
 }
 
-fn read_request(body: [u8]) -> List<Wanted> {
-  var rest = cursor.new(body), wanted = List<Wanted>()
+fn read_request(body: [u8]) -> List<PageAddress> {
+  var rest = cursor.new(body), addresses = List<PageAddress>()
   while not rest.is_at_end() {
     slot = rest.be16()
-    wanted.push(Wanted { slot, trip: rest.be32() })
+    addresses.push(PageAddress { slot, trip: rest.be32() })
   }
 
-  wanted
+  addresses
 }

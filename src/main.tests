@@ -60,11 +60,11 @@ fn transmit(datagram: [u8], link: Str = "radio") -> List<u8> {
 
 // Sends a summary that has time for so many pages.
 fn Gauge.summarize(edit self, pages: Int, link: Str = "radio") -> Answer? {
-  @summarize_with(1s * pages, link)
+  @summarize_within(1s * pages, link)
 }
 
 // A page takes a second to send.
-fn Gauge.summarize_with(edit self, time_left: Duration, link: Str = "radio") -> Answer? {
+fn Gauge.summarize_within(edit self, time_left: Duration, link: Str = "radio") -> Answer? {
   var reply = transmit(@summary(u32(time_left.ms()), 1_000), link)
   while not reply.is_empty() {
     if @read_answer(reply) is some(answer) { return answer }
@@ -75,13 +75,13 @@ fn Gauge.summarize_with(edit self, time_left: Duration, link: Str = "radio") -> 
 }
 
 // Returns the numbers of the pages that a summary is answered with.
-fn Gauge.wanted(edit self, pages: Int, link: Str = "radio") -> List<Int> {
-  @wanted_with(1s * pages, link)
+fn Gauge.asked_for(edit self, pages: Int, link: Str = "radio") -> List<Int> {
+  @asked_for_within(1s * pages, link)
 }
 
-fn Gauge.wanted_with(edit self, time_left: Duration, link: Str = "radio") -> List<Int> {
-  some(:request(wanted)) = @summarize_with(time_left, link) else panic("there's no request")
-  wanted.map(it => Int(it.trip) * 8 + it.slot)
+fn Gauge.asked_for_within(edit self, time_left: Duration, link: Str = "radio") -> List<Int> {
+  some(:request(asked)) = @summarize_within(time_left, link) else panic("there's no request")
+  asked.map(it => Int(it.trip) * 8 + it.slot)
 }
 
 fn Gauge.send_page(self, page: Int, link: Str = "radio") {
@@ -92,7 +92,7 @@ fn Gauge.send_page(self, page: Int, link: Str = "radio") {
 fn Gauge.call(edit self, pages: Int, link: Str = "radio") -> List<Int> {
   var asked = List<Int>()
   loop {
-    batch = @wanted(pages - asked.size, link)
+    batch = @asked_for(pages - asked.size, link)
     if batch.is_empty() { return asked }
     for page in batch { @send_page(page, link) }
     asked.extend(batch)
@@ -127,9 +127,9 @@ test "a faster rate puts a flood in danger, and so ahead of a higher one" {
     // Page 6 has 18 readings to go, and page 7 has 22.
     var gauge = flooded_gauge()
     gauge.interval = 10_000
-    expect gauge.wanted(1) == [7]
+    expect gauge.asked_for(1) == [7]
     gauge.interval = 9_000
-    expect gauge.wanted(1) == [6]
+    expect gauge.asked_for(1) == [6]
   })
 }
 
@@ -142,9 +142,9 @@ test "on a slow link, a lower flood isn't fetched while the highest is overwritt
     gauge.add(4, level: 3_900)
     gauge.add(24)
     reply = transmit(gauge.summary(120_000, 30_000))
-    some(:request(wanted)) = gauge.read_answer(reply) else panic("there's no request")
-    for asked in wanted {
-      gauge.send_page(asked.slot)
+    some(:request(asked)) = gauge.read_answer(reply) else panic("there's no request")
+    for page in asked {
+      gauge.send_page(page.slot)
       gauge.add(6)
     }
 
@@ -163,8 +163,8 @@ fn gauge_with(count: Int, levels: [(Int, u16)], interval: u32 = 21_600) -> Gauge
 test "a flood that's about to vanish passes a higher one only if the request has room for both" {
   with_server(() => {
     var gauge = gauge_with(32, [(1, 2_100), (9, 5_000)], interval: 3_600)
-    expect gauge.wanted_with(2_200ms) == [2]
-    expect gauge.wanted_with(4_000ms) == [0, 2]
+    expect gauge.asked_for_within(2_200ms) == [2]
+    expect gauge.asked_for_within(4_000ms) == [0, 2]
   })
 }
 
@@ -174,7 +174,7 @@ test "a call whose answers take time fetches the highest floods, and leaves the 
       List.filled_by(8, page => (page * 4, if page == 0 { 2_100 } else { u16(4_000 + page * 100) }))
     var gauge = gauge_with(32, peaks, interval: 3_600), requests = List<List<Int>>()
     for time_left in [8_500ms, 4_200ms, 1_900ms, 600ms] {
-      pages = gauge.wanted_with(time_left)
+      pages = gauge.asked_for_within(time_left)
       for page in pages { gauge.send_page(page) }
       requests.push(pages)
     }
@@ -190,16 +190,16 @@ test "the operator's horizon decides which pages are endangered" {
   gauges = "[{entry(1, "weir", key_of(1))}]"
   scenarios.run(main, settings: settings.words().list(), files: [("gauges.json", gauges)], () => {
     var gauge = flooded_gauge()
-    expect gauge.wanted(1) == [first_page]
+    expect gauge.asked_for(1) == [first_page]
   })
 }
 
 test "a flood page that's lost on the way is asked for again in the same call" {
   with_server(() => {
     var gauge = flooded_gauge()
-    expect gauge.wanted(6) == [7, 6, 2]
+    expect gauge.asked_for(6) == [7, 6, 2]
     for page in [6, 2] { gauge.send_page(page) }
-    expect gauge.wanted(3) == [7, 3]
+    expect gauge.asked_for(3) == [7, 3]
   })
 }
 
@@ -223,7 +223,7 @@ test "a stranger's noise doesn't keep a gauge from being answered" {
   with_server(() => {
     var gauge = flooded_gauge()
     send_burst("x")
-    expect gauge.wanted(1) == [7]
+    expect gauge.asked_for(1) == [7]
   })
 }
 
@@ -356,7 +356,7 @@ test "a page that's overwritten during the call is lost, and its replacement is 
   with_server(() => {
     var gauge = new_gauge()
     gauge.add(32)
-    expect gauge.wanted(1) == [0]
+    expect gauge.asked_for(1) == [0]
     gauge.add(2)
     gauge.send_page(0)
     expect coverage() == "0-3 lost, 4-31 retrievable, 32-33 saved, END"
@@ -368,7 +368,7 @@ test "a flood that came after the latest summary isn't listed with that summary'
   with_server(() => {
     var gauge = new_gauge()
     gauge.add(29)
-    expect gauge.wanted(1) == [0]
+    expect gauge.asked_for(1) == [0]
     gauge.add(2, level: 3_500)
     gauge.send_page(0)
     expect not ask("RECORD weir 29 30")[0].contains("peak 500")
@@ -493,7 +493,7 @@ fn Gauge.record_hourly(edit self, count: Int, levels: [(Int, u16)]) {
 // Sends a summary with no time for pages, and returns the second in which it arrived.
 fn Gauge.report(edit self) -> Int {
   heard_at = next_second()
-  expect @wanted(0) == []
+  expect @asked_for(0) == []
   heard_at
 }
 
@@ -516,7 +516,7 @@ test "a season's floods are listed with their crests, as pages are saved, overwr
 
     late_page = gauge.page(6)
     heard_at = next_second()
-    expect gauge.wanted(1) == [4]
+    expect gauge.asked_for(1) == [4]
     gauge.send_page(4)
     expect ask("FLOODS g 19 24") == [
       "12-19 crest 3400 saved 17 2026-03-01T17:00:00Z",
@@ -594,14 +594,14 @@ test "a stretch's retrievable pages come first, until it's changed or removed" {
     gauge.add_six_hourly(1, level: 3_000)
     gauge.add_six_hourly(10)
     restart_with([entry(1, "w", key_of(1))])
-    expect gauge.wanted(16) == [5, 0, 1, 2, 3, 4, 6, 7]
+    expect gauge.asked_for(16) == [5, 0, 1, 2, 3, 4, 6, 7]
     restart_wanting("w", 14, 17)
-    expect gauge.wanted(16) == [3, 4, 5, 0, 1, 2, 6, 7]
+    expect gauge.asked_for(16) == [3, 4, 5, 0, 1, 2, 6, 7]
     restart_wanting("w", 8, 20)
-    expect gauge.wanted(16) == [5, 2, 3, 4, 0, 1, 6, 7]
+    expect gauge.asked_for(16) == [5, 2, 3, 4, 0, 1, 6, 7]
 
     restart_wanting("w", 14, 17)
-    expect gauge.wanted(3) == [3, 4]
+    expect gauge.asked_for(3) == [3, 4]
     for page in [3, 4] { gauge.send_page(page) }
     expect gauge.call(1) == [5]
     expect ask("COVERAGE w 12 23") == ["12-23 saved", "END"]
@@ -609,23 +609,23 @@ test "a stretch's retrievable pages come first, until it's changed or removed" {
 
     gauge.add_six_hourly(2)
     restart_wanting("w", 32, 4_294_967_295)
-    expect gauge.wanted(16) == [8, 1, 2, 6, 7]
+    expect gauge.asked_for(16) == [8, 1, 2, 6, 7]
     gauge.send_page(8)
-    expect gauge.wanted(16) == [1, 2, 6, 7]
+    expect gauge.asked_for(16) == [1, 2, 6, 7]
 
     gauge.add_six_hourly(1)
     restart_wanting("w", 32, 33)
-    expect gauge.wanted(16) == [1, 2, 6, 7, 8]
+    expect gauge.asked_for(16) == [1, 2, 6, 7, 8]
     restart_wanting("w", 34, 34)
-    expect gauge.wanted(16) == [8, 1, 2, 6, 7]
+    expect gauge.asked_for(16) == [8, 1, 2, 6, 7]
 
     for (first, last) in [(0, 3), (100, 200)] {
       restart_wanting("w", first, last)
-      expect gauge.wanted(16) == [1, 2, 6, 7, 8]
+      expect gauge.asked_for(16) == [1, 2, 6, 7, 8]
     }
 
     restart_with([entry(1, "w", key_of(1))])
-    expect gauge.wanted(16) == [1, 2, 6, 7, 8]
+    expect gauge.asked_for(16) == [1, 2, 6, 7, 8]
 
     gauge.add_six_hourly(1, level: 4_000)
     heard_at = gauge.report()
@@ -656,8 +656,8 @@ test "a wanted flood that can wait doesn't cost one that's about to be overwritt
   with_server(() => {
     var gauge = gauge_with(32, [(1, 5_000), (29, 2_100)])
     restart_wanting("w", 28, 31)
-    expect gauge.wanted(1) == [0]
-    expect gauge.wanted(16) == [0, 7, 1, 2, 3, 4, 5, 6]
+    expect gauge.asked_for(1) == [0]
+    expect gauge.asked_for(16) == [0, 7, 1, 2, 3, 4, 5, 6]
   })
 }
 
@@ -665,7 +665,7 @@ test "among endangered floods, a wanted one leads" {
   with_server(() => {
     var gauge = gauge_with(32, [(1, 5_000), (5, 2_100), (29, 2_100)])
     restart_wanting("w", 4, 31)
-    expect gauge.wanted(16) == [1, 0, 7, 2, 3, 4, 5, 6]
+    expect gauge.asked_for(16) == [1, 0, 7, 2, 3, 4, 5, 6]
   })
 }
 
@@ -693,7 +693,7 @@ test "a call carries on after a power failure" {
 test "while the disk is full, a gauge is told so, and nothing unsaved is shown as saved" {
   with_server(() => {
     var gauge = flooded_gauge()
-    expect gauge.wanted(1) == [7]
+    expect gauge.asked_for(1) == [7]
     set_disk_fault(:full)
     gauge.send_page(7)
     expect gauge.summarize(1) == :refusal(4)
@@ -825,7 +825,7 @@ test "a replacement logger is refused under the old name, and begins a record un
     expect ask("COVERAGE w") == ["0-19 saved", "END"]
 
     restart_with([entry(2, "w2", key_of(2))])
-    expect replacement.wanted(16) == [0, 1, 2, 3, 4, 5, 6, 7]
+    expect replacement.asked_for(16) == [0, 1, 2, 3, 4, 5, 6, 7]
   })
 }
 
@@ -834,7 +834,7 @@ test "a new key alone changes nothing" {
     save_first_logger()
     restart_with([entry(1, "w", key_of(2))])
     var gauge = later_logger(1, key_of(2))
-    expect gauge.wanted(16) == [5, 6, 7]
+    expect gauge.asked_for(16) == [5, 6, 7]
   })
 }
 
@@ -861,7 +861,7 @@ test "a record from before ids were kept belongs to the id of the next summary t
       (owner, other) = each((u32(1), u32(2)), (u32(2), u32(1)))
       restart_with([entry(owner, "w", key_of(4))])
       var gauge = later_logger(owner, key_of(4))
-      expect gauge.wanted(16) == [5, 6, 7]
+      expect gauge.asked_for(16) == [5, 6, 7]
 
       restart_with([entry(other, "w", key_of(4))])
       var replacement = later_logger(other, key_of(4))
@@ -952,7 +952,7 @@ test "one slot's datagrams from two trips, arriving at once, are each filed as t
   with_server(() => {
     var gauge = new_gauge(), datagrams = List<List<u8>>()
     gauge.add(32)
-    expect gauge.wanted(1) == [0]
+    expect gauge.asked_for(1) == [0]
     datagrams.push(gauge.page(0))
     for _ in 0..2 {
       gauge.add(2)
@@ -970,7 +970,7 @@ test "of two versions of a page that arrive at once, one is saved first and the 
   with_server(() => {
     var gauge = new_gauge()
     gauge.add(1)
-    expect gauge.wanted(1) == [0]
+    expect gauge.asked_for(1) == [0]
     shorter = gauge.page(0)
     gauge.correct(0, Reading { time: 0, level: 600 })
     gauge.add(1, level: 700)
@@ -979,7 +979,7 @@ test "of two versions of a page that arrive at once, one is saved first and the 
     [first, second, _] = ask("RECORD weir") else panic("the page has two readings")
     expect first.ends_with(" 500") or first.ends_with(" 600")
     expect second == "1 saved 1970-01-01T00:01:00Z 700"
-    expect gauge.wanted(1) == []
+    expect gauge.asked_for(1) == []
   })
 }
 
@@ -1006,7 +1006,7 @@ test "whatever fails, a page that's no longer asked for is saved, and a later ca
 
     power_loss()
     start([])
-    was_confirmed = answer is some(:request([wanted])) and wanted.slot != 6
+    was_confirmed = answer is some(:request([next])) and next.slot != 6
     is_saved = coverage().contains(" 24-31 saved")
     expect is_saved or (coverage().contains(" 28-31 saved") and not was_confirmed)
 
@@ -1255,7 +1255,7 @@ fn Model.summarize(edit self, edit gauge: Gauge, pages_left: Int) {
   }
 
   @heard_at = next_second()
-  @check_request(gauge.wanted(pages_left), pages_left)
+  @check_request(gauge.asked_for(pages_left), pages_left)
 }
 
 fn date(seconds: Int) -> Text {
@@ -1699,7 +1699,7 @@ test "the pages of a gauge that has sent no summary get ten lines, whatever thei
 test "while the disk fails, replays get ten lines a minute, and each summary gets its refusal" {
   with_server(() => {
     var gauge = flooded_gauge()
-    expect gauge.wanted(1) == [7]
+    expect gauge.asked_for(1) == [7]
     since = checkpoint()
     set_disk_fault(each(:full, :error))
     for _ in 0..12 { expect gauge.summarize(1) == :refusal(4) }

@@ -3,7 +3,7 @@
 import exec
 import net
 import settings
-import /demo/simulated { Gauge, Reading, Wanted }
+import /demo/simulated { Gauge, Reading, PageAddress }
 import ./support/built {
   ask_alone, call, key_of, largest_page_size, largest_slots, longest_named, record, start_server,
   stop, summarize, try_to_start, write_gauges,
@@ -88,7 +88,7 @@ fn check_full_memory(port: net.Port) {
 
   record_low_water(edit large, 4)
   if summarize(edit large, port, pages: 4)
-      != :request([Wanted { slot: 1, trip: 0 }, Wanted { slot: 2, trip: 0 }]) {
+      != :request([PageAddress { slot: 1, trip: 0 }, PageAddress { slot: 2, trip: 0 }]) {
     panic("a request is wrong with the memory full")
   }
 

@@ -5,7 +5,7 @@ import net
 import settings
 import tasks
 import server/listener
-import /demo/simulated { Gauge, Reading, Wanted }
+import /demo/simulated { Gauge, Reading, PageAddress }
 import ./support/built {
   ask, ask_alone, call, key_of, largest_page_size, largest_slots, level_of, marked_gauge, name_of,
   read_reply, record, small_gauges, start_server, stop, summarize, write_gauges,
@@ -13,7 +13,7 @@ import ./support/built {
 
 // Records one and a quarter trips around the memory, and then calls until everything is fetched.
 // Returns the pages that were asked for.
-fn record_and_call(port: net.Port, id: Int, slots: u16, page_size: u16) -> List<Wanted> {
+fn record_and_call(port: net.Port, id: Int, slots: u16, page_size: u16) -> List<PageAddress> {
   var gauge = Gauge(u32(id), key_of(id), slots, page_size)
   record(edit gauge, Int(slots) * page_size * 5 / 4)
   call(edit gauge, port, pages: 65_535)

@@ -4,7 +4,7 @@ import io
 import net
 import server/listener
 import /demo/radio
-import /demo/simulated { Answer, Gauge, Reading, Wanted }
+import /demo/simulated { Answer, Gauge, Reading, PageAddress }
 
 pub const largest_slots = 8_192
 pub const largest_page_size = 256
@@ -75,7 +75,7 @@ pub fn record(edit gauge: Gauge, count: Int) {
   }
 }
 
-pub fn call(edit gauge: Gauge, port: net.Port, pages: u16) -> List<Wanted> {
+pub fn call(edit gauge: Gauge, port: net.Port, pages: u16) -> List<PageAddress> {
   :ok(socket) = Udp.connect("127.0.0.1", port) else panic("there's no socket")
   radio.call(edit gauge, socket, pages)
 }
