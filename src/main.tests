@@ -23,16 +23,30 @@ fn signed(bytes: [u8], id: Int) -> List<u8> {
   concat([bytes, sha256.hmac(key_of(id), bytes).to_send()[..]])
 }
 
-fn with_server(scenario: fn()) { with_program(main, scenario) }
+fn weir_and_ford() -> List<Text> { [entry(1, "weir", key_of(1)), entry(2, "ford", key_of(2))] }
 
-fn with_program(program: concurrent fn() -> u8, scenario: fn()) {
-  gauges = "[{entry(1, "weir", key_of(1))}, {entry(2, "ford", key_of(2))}]"
-  scenarios.run(
-    program,
-    settings: arguments.words().list(),
-    files: [("gauges.json", gauges)],
-    scenario,
-  )
+// Runs a scene against a fresh server, whose list of gauges has these entries. A limit on a reply's
+// lines gets parts from a small memory.
+fn with_server(
+  entries: [Text] = weir_and_ford(),
+  flags: Str = "",
+  max_lines: LineLimit? = none,
+  autostart: Bool = true,
+  scene: fn(),
+) {
+  command = "{arguments} {flags}"
+  list = "[{entries.join(", ")}]"
+  settings = command.words().list()
+  files: [(Str, [u8]); 1] = [("gauges.json", list)]
+  match max_lines {
+    none => scenarios.run(main, autostart, settings, files, scene)
+    some(limit) => scenarios.run(() => main_with_limit(limit), autostart, settings, files, scene)
+  }
+}
+
+fn main_with_limit(max_lines: LineLimit) -> u8 {
+  run(max_lines) catch _ { return 1 }
+  0
 }
 
 // Sends a hydrologist's query on the named connection, and returns the lines of the reply.
@@ -186,9 +200,7 @@ test "a call whose answers take time fetches the highest floods, and leaves the 
 test "the operator's horizon decides which pages are endangered" {
   // Page 6 has 18 minutes to go, and page 7 has 22.
   (horizon, first_page) = each(("17m", 7), ("18m", 6), ("22m", 7))
-  settings = "{arguments} --horizon {horizon}"
-  gauges = "[{entry(1, "weir", key_of(1))}]"
-  scenarios.run(main, settings: settings.words().list(), files: [("gauges.json", gauges)], () => {
+  with_server(flags: "--horizon {horizon}", () => {
     var gauge = flooded_gauge()
     expect gauge.asked_for(1) == [first_page]
   })
@@ -311,8 +323,7 @@ test "a copy of a summary is ignored, even after a page has raised the count" {
 // leaves out the signatures, and the times, since two runs may differ by a moment.
 fn overheard(key: Str) -> List<List<u8>> {
   var heard = List<List<u8>>()
-  gauges = "[{entry(1, "weir", key)}]"
-  scenarios.run(main, settings: arguments.words().list(), files: [("gauges.json", gauges)], () => {
+  with_server([entry(1, "weir", key)], () => {
     since = checkpoint()
     var gauge = Gauge(1, key, 8, 4), earlier = copy gauge, forger = Gauge(1, key_of(2), 8, 4)
     gauge.add(38)
@@ -378,16 +389,6 @@ test "a flood that came after the latest summary isn't listed with that summary'
   })
 }
 
-fn with_gauge_g(scenario: fn()) {
-  gauges = "[{entry(1, "g", key_of(1))}, {entry(2, "ford", key_of(2))}]"
-  scenarios.run(
-    main,
-    settings: arguments.words().list(),
-    files: [("gauges.json", gauges)],
-    scenario,
-  )
-}
-
 // A reading every 900 seconds from 2023-11-14T22:13:20Z, by a clock that's so many seconds ahead.
 fn quarter_hourly(number: Int, level: u16, ahead: Int = 60) -> Reading {
   Reading { time: u32(1_700_000_000 + number * 900 + ahead), level }
@@ -449,11 +450,13 @@ fn rescue_corrected_crest() -> (List<u8>, List<u8>) {
 }
 
 test "a crest is saved from a page whose earlier times were corrected, and other pages follow" {
-  with_gauge_g(() => { _ = rescue_corrected_crest() })
+  with_server([entry(1, "g", key_of(1)), entry(2, "ford", key_of(2))], () => {
+    _ = rescue_corrected_crest()
+  })
 }
 
 test "replays get ten lines a minute for each gauge and reason, and are answered as ever" {
-  with_gauge_g(() => {
+  with_server([entry(1, "g", key_of(1)), entry(2, "ford", key_of(2))], () => {
     (first_summary, answer) = rescue_corrected_crest()
     malformed = `"g": a signed datagram is malformed`
     var since = checkpoint()
@@ -500,7 +503,7 @@ fn Gauge.report(edit self) -> Int {
 fn until(heard_at: Int, hours: Int) -> Text { "until {date(heard_at + hours * 3_600)}" }
 
 test "a season's floods are listed with their crests, as pages are saved, overwritten and late" {
-  with_gauge_g(() => {
+  with_server([entry(1, "g", key_of(1)), entry(2, "ford", key_of(2))], () => {
     var gauge = new_gauge()
     gauge.interval = 3_600
     gauge.record_hourly(38, [(9, 1_500), (14, 2_600), (17, 3_400), (25, 2_000), (37, 2_400)])
@@ -842,35 +845,28 @@ test "a new key alone changes nothing" {
 const data_before_ids: [(Str, [u8])] = embed "../test/before-ids/"
 
 test "a record from before ids were kept belongs to the id of the next summary that it accepts" {
-  gauges = "[{entry(3, "w", key_of(3))}]"
-  scenarios.run(
-    main,
-    autostart: false,
-    settings: arguments.words().list(),
-    files: [("gauges.json", gauges)],
-    () => {
-      for (file, bytes) in data_before_ids { scenarios.write_file("data/{file}", bytes) }
-      start([])
+  with_server([entry(3, "w", key_of(3))], autostart: false, () => {
+    for (file, bytes) in data_before_ids { scenarios.write_file("data/{file}", bytes) }
+    start([])
 
-      // Neither a refused summary nor a page makes it this logger's.
-      var stray = new_gauge(3)
-      stray.add(8)
-      expect stray.summarize(16) == :refusal(2)
-      stray.send_page(0)
+    // Neither a refused summary nor a page makes it this logger's.
+    var stray = new_gauge(3)
+    stray.add(8)
+    expect stray.summarize(16) == :refusal(2)
+    stray.send_page(0)
 
-      (owner, other) = each((u32(1), u32(2)), (u32(2), u32(1)))
-      restart_with([entry(owner, "w", key_of(4))])
-      var gauge = later_logger(owner, key_of(4))
-      expect gauge.asked_for(16) == [5, 6, 7]
+    (owner, other) = each((u32(1), u32(2)), (u32(2), u32(1)))
+    restart_with([entry(owner, "w", key_of(4))])
+    var gauge = later_logger(owner, key_of(4))
+    expect gauge.asked_for(16) == [5, 6, 7]
 
-      restart_with([entry(other, "w", key_of(4))])
-      var replacement = later_logger(other, key_of(4))
-      replacement.add(1)
-      replacement.send_page(6)
-      expect replacement.summarize(16) == :refusal(1)
-      expect coverage("w") == "0-19 saved, 20-29 retrievable, END"
-    },
-  )
+    restart_with([entry(other, "w", key_of(4))])
+    var replacement = later_logger(other, key_of(4))
+    replacement.add(1)
+    replacement.send_page(6)
+    expect replacement.summarize(16) == :refusal(1)
+    expect coverage("w") == "0-19 saved, 20-29 retrievable, END"
+  })
 }
 
 // Each name has a logger, and the operator may swap them, or the power may fail.
@@ -1427,51 +1423,43 @@ fn Model.check_replies(self, first: Int = 0, last: Int? = none) {
   }
 }
 
-fn main_with_limit(max_lines: LineLimit) -> u8 {
-  run(max_lines) catch _ { return 1 }
-  0
-}
-
 test "the server agrees with a plain list of readings, however pages are delayed" (steps: Steps) {
   max_lines = each(queries.max_record_lines, 4, 9)
-  with_program(
-    () => main_with_limit(max_lines),
-    () => {
-      var gauge = new_gauge(), model = Model { max_lines }, delayed = List<Sent>()
-      model.summarize(edit gauge, 1)
-      model.check_replies()
-      for step in steps {
-        match step {
-          :record(count, water) => model.record(edit gauge, count, water)
-          :set_pace(pace) => gauge.interval = pace.interval
-          :summarize(pages_left) => model.summarize(edit gauge, pages_left)
-          :send(slot) => if model.read_slot(gauge, slot) is some(sent) { model.deliver(sent) }
-          :send_corrected(slot, correction) => if model.read_slot(gauge, slot, correction)
-              is some(sent) {
-            model.deliver(sent)
-          }
-          :delay(slot) => if model.read_slot(gauge, slot) is some(sent) { delayed.push(sent) }
-          :deliver_delayed => if delayed.pop() is some(sent) { model.deliver(sent) }
-          :read_range(back, length) => {
-            first = max(model.reported - back, 0)
-            model.check_replies(first, last: first + length - 1)
-          }
-          :want(back, length) => {
-            first = max(model.reported - back, 0)
-            model.want(first, last: first + length - 1)
-            scenarios.close("desk")
-          }
-          :crash => {
-            kill()
-            start([])
-            scenarios.close("desk")
-          }
+  with_server(max_lines: max_lines, () => {
+    var gauge = new_gauge(), model = Model { max_lines }, delayed = List<Sent>()
+    model.summarize(edit gauge, 1)
+    model.check_replies()
+    for step in steps {
+      match step {
+        :record(count, water) => model.record(edit gauge, count, water)
+        :set_pace(pace) => gauge.interval = pace.interval
+        :summarize(pages_left) => model.summarize(edit gauge, pages_left)
+        :send(slot) => if model.read_slot(gauge, slot) is some(sent) { model.deliver(sent) }
+        :send_corrected(slot, correction) => if model.read_slot(gauge, slot, correction)
+            is some(sent) {
+          model.deliver(sent)
         }
-
-        model.check_replies()
+        :delay(slot) => if model.read_slot(gauge, slot) is some(sent) { delayed.push(sent) }
+        :deliver_delayed => if delayed.pop() is some(sent) { model.deliver(sent) }
+        :read_range(back, length) => {
+          first = max(model.reported - back, 0)
+          model.check_replies(first, last: first + length - 1)
+        }
+        :want(back, length) => {
+          first = max(model.reported - back, 0)
+          model.want(first, last: first + length - 1)
+          scenarios.close("desk")
+        }
+        :crash => {
+          kill()
+          start([])
+          scenarios.close("desk")
+        }
       }
-    },
-  )
+
+      model.check_replies()
+    }
+  })
 }
 
 // Generated steps seldom end a call just so.
@@ -1499,26 +1487,23 @@ test "a season's floods are as the plain model has them, by any range and in par
   season: Season,
   outage: (Slot, Back),
 ) {
-  with_program(
-    () => main_with_limit(4),
-    () => {
-      var gauge = new_gauge(), model = Model { max_lines: 4 }
-      model.summarize(edit gauge, 0)
-      for at, stage in season {
-        if at == outage.0 { model.record(edit gauge, outage.1, :low) }
-        model.record(edit gauge, stage.readings, stage.water)
-        if stage.reports { model.summarize(edit gauge, 0) }
-        if stage.sends is some(slot) and model.read_slot(gauge, slot) is some(sent) {
-          model.deliver(sent)
-        }
-
-        model.record(edit gauge, 4 - stage.readings, stage.water)
+  with_server(max_lines: 4, () => {
+    var gauge = new_gauge(), model = Model { max_lines: 4 }
+    model.summarize(edit gauge, 0)
+    for at, stage in season {
+      if at == outage.0 { model.record(edit gauge, outage.1, :low) }
+      model.record(edit gauge, stage.readings, stage.water)
+      if stage.reports { model.summarize(edit gauge, 0) }
+      if stage.sends is some(slot) and model.read_slot(gauge, slot) is some(sent) {
+        model.deliver(sent)
       }
 
-      model.check_replies()
-      for first in 0..model.reported by 3 { model.check_floods(first, first + 5) }
-    },
-  )
+      model.record(edit gauge, 4 - stage.readings, stage.water)
+    }
+
+    model.check_replies()
+    for first in 0..model.reported by 3 { model.check_floods(first, first + 5) }
+  })
 }
 
 type Versions = List<(Place, Correction)> where 2 <= it.size <= 5
@@ -1781,8 +1766,7 @@ test "the server doesn't start with a bad list of gauges" {
     (entry(2, "ford", "short"), "is under 16 bytes"),
     (entry(2, "Old Ford", key_of(2)), "lower-case letters, digits or dashes"),
   )
-  gauges = "[{entry(1, "weir", key_of(1))}, {second}]"
-  scenarios.run(main, autostart: false, files: [("gauges.json", gauges)], () => {
+  with_server([entry(1, "weir", key_of(1)), second], autostart: false, () => {
     ran = scenarios.run_command(arguments)
     expect ran.exit_code == 2 and ran.stderr.contains(complaint)
     expect not ran.stderr.contains("secret key") and not ran.stderr.contains("short")
@@ -1799,8 +1783,7 @@ test "the server doesn't start with a bad stretch" {
     (`{"first": 1.5, "last": 4}`, "first must be a whole number"),
     (`{"first": "1", "last": 4}`, "first must be a whole number"),
   )
-  gauges = "[{entry_wanting("weir", wanted)}]"
-  scenarios.run(main, autostart: false, files: [("gauges.json", gauges)], () => {
+  with_server([entry_wanting("weir", wanted)], autostart: false, () => {
     ran = scenarios.run_command(arguments)
     expect ran.exit_code == 2 and ran.stderr.contains(complaint)
     expect not ran.stderr.contains("secret key")
