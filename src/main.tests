@@ -239,55 +239,79 @@ test "a stranger's noise doesn't keep a gauge from being answered" {
   })
 }
 
-// All that someone without a key can send: bytes of their own, or a datagram that they overheard.
-type Noise =
-  | any_bytes
-  | too_long
-  | unlisted_gauge
-  | wrong_key
-  | malformed
-  | servers_answer
-  | latest_summary
-  | earlier_summary
-  | saved_page
-  | disagreeing_page
-  | refused_page
+// The datagrams that someone without a key can send: a stranger's, or a gauge's own that they
+// overheard. One that's logged has the reason that's in its line.
+table Noise       | reason: Str? {
+  too_long        | none
+  unlisted_gauge  | none
+  wrong_key       | none
+  latest_summary  | none
+  saved_page      | none
+  cut_summary     | "malformed"
+  cut_page        | "malformed"
+  servers_answer  | "malformed"
+  earlier_summary | "went_back"
+  spare_peak      | "wrong_peaks"
+  wiped_summary   | "other_memory"
+  wiped_page      | "other_memory"
+  reused_slot     | "not_held"
+  unknown_slot    | "not_held"
+  empty_page      | "wrong_size"
+  corrected_page  | "disagreed"
+}
 
-// Has a gauge call, so that there's something to overhear, and returns the datagram.
-fn Noise.prepare(self, bytes: [u8]) -> List<u8> {
-  var gauge = flooded_gauge(2), wiped = copy gauge
+// Has gauge 1 or 2 call, so that there's something to overhear, and returns each kind of datagram.
+fn noise_from(id: u32) -> Map<Noise, List<u8>> {
+  var gauge = flooded_gauge(id), wiped = copy gauge
   wiped.memory_id = 2
   earlier = gauge.summary(0, 1_000)
   gauge.add(1)
   latest = gauge.summary(1_000, 1_000)
   reply = transmit(latest, "overheard")
+  saved = gauge.page(7)
   gauge.send_page(7, "overheard")
-  match self {
-    :any_bytes => copy bytes
-    :too_long => List.filled(20_000, u8(0))
-    :unlisted_gauge => new_gauge(3).page(0)
-    :wrong_key => Gauge(2, key_of(1), 8, 4).page(0)
-    :malformed => signed(latest[..20], 2)
-    :servers_answer => reply
-    :latest_summary => latest
-    :earlier_summary => earlier
-    :saved_page => gauge.page(7)
-    :disagreeing_page => {
-      gauge.correct(28, Reading { time: 0, level: 0 })
-      gauge.page(7)
+  gauge.correct(28, Reading { time: 0, level: 0 })
+  next = gauge.summary(0, 1_000)
+  page = gauge.page(7)
+
+  var datagrams = Map<Noise, List<u8>>()
+  for noise in Noise.all {
+    datagrams[noise] = match noise {
+      :too_long => List.filled(20_000, u8(0))
+      :unlisted_gauge => new_gauge(3).page(0)
+      :wrong_key => Gauge(id, key_of(3 - id), 8, 4).page(0)
+      :latest_summary => latest
+      :saved_page => saved
+      :cut_summary => signed(latest[..20], id)
+      :cut_page => signed(page[..20], id)
+      :servers_answer => reply
+      :earlier_summary => earlier
+      :spare_peak => signed(concat([next[..next.size - 32], [0, 0]]), id)
+      :wiped_summary => wiped.summary(0, 1_000)
+      :wiped_page => wiped.page(7)
+      :reused_slot => signed(concat([page[..21], [0, 0], page[23..page.size - 32]]), id)
+      :unknown_slot => signed(concat([page[..21], [0, 8], page[23..page.size - 32]]), id)
+      :empty_page => signed(page[..27], id)
+      :corrected_page => page
     }
-    :refused_page => wiped.page(7)
   }
+
+  datagrams
 }
 
 // Work takes no time here, so this looks for a wait. A gauge gives its answer 200 ms to come.
-test "no burst that can be sent without a key holds up another gauge's call" (
-  noise: Noise,
-  bytes: List<u8>,
-) {
+test "no burst that can be sent without a key holds up another gauge's call" {
   with_server(() => {
     var gauge = flooded_gauge(1)
-    send_burst(noise.prepare(bytes))
+    send_burst(noise_from(2)[each(Noise.all)])
+    expect gauge.call(1) == [7]
+  })
+}
+
+test "no burst of a stranger's own bytes holds up a gauge's call" (bytes: List<u8>) {
+  with_server(() => {
+    var gauge = flooded_gauge(1)
+    send_burst(bytes)
     expect gauge.call(1) == [7]
   })
 }
@@ -394,70 +418,64 @@ fn quarter_hourly(number: Int, level: u16, ahead: Int = 60) -> Reading {
   Reading { time: u32(1_700_000_000 + number * 900 + ahead), level }
 }
 
-// Gauge g corrects its clock in the middle of a flood's page. Returns what a stranger overheard:
-// its first summary, and one of the server's answers.
-fn rescue_corrected_crest() -> (List<u8>, List<u8>) {
-  var gauge = Gauge(1, key_of(1), slots: 8, page_size: 4)
-  for number in 0..28 { gauge.record(quarter_hourly(number, 500, ahead: 0)) }
-  gauge.record(quarter_hourly(28, 2_500, ahead: 0))
-  gauge.record(quarter_hourly(29, 2_800, ahead: 0))
-  var at_first = copy gauge
-  expect gauge.call(1) == [7]
-
-  gauge.correct(28, quarter_hourly(28, 2_500))
-  gauge.correct(29, quarter_hourly(29, 2_800))
-  gauge.record(quarter_hourly(30, 3_400))
-  gauge.record(quarter_hourly(31, 3_100))
-  since = checkpoint()
-  expect gauge.call(1) == [7]
-  flood: List<Text> = [
-    "28 saved 2023-11-15T05:13:20Z 2500 flood",
-    "29 saved 2023-11-15T05:28:20Z 2800 flood",
-    "30 saved 2023-11-15T05:44:20Z 3400 flood",
-    "31 saved 2023-11-15T05:59:20Z 3100 flood",
-    "END",
-  ]
-  expect ask("RECORD g 28") == flood
-  expect since.log_lines() == [`"g": slot 7 of trip 0 disagreed with its saved readings`]
-
-  expect gauge.call(10) == [0, 1, 2, 3, 4, 5, 6]
-  expect ask("COVERAGE g") == ["0-31 saved", "END"]
-
-  // This time it has nothing new.
-  gauge.correct(28, quarter_hourly(28, 2_501))
-  gauge.send_page(7)
-  expect ask("RECORD g 28") == flood
-  send_sigterm()
-  start([])
-  scenarios.close("desk")
-  expect ask("RECORD g 28") == flood
-
-  // Slot 0 is reused while it's being read, so this page is refused whole.
-  for number in 32..34 { gauge.record(quarter_hourly(number, 500)) }
-  expect gauge.call(1) == [8]
-  for number in 34..65 { gauge.record(quarter_hourly(number, 500)) }
-  var torn = copy gauge.page(0)[..23]
-  torn.put_be32(1)
-  for number in 32..36 {
-    torn.put_be32(quarter_hourly(number, 900).time)
-    torn.put_be16(900)
-  }
-
-  expect transmit(signed(torn, 1)).is_empty()
-  expect since.was_logged("slot 0 of trip 1 was refused: not_held")
-  expect ask("COVERAGE g 0 35") == ["0-33 saved", "34-35 lost", "END"]
-  (at_first.summary(1_000, 1_000), transmit(gauge.summary(0, 1_000)))
-}
-
+// The gauge corrects its clock in the middle of a flood's page.
 test "a crest is saved from a page whose earlier times were corrected, and other pages follow" {
-  with_server([entry(1, "g", key_of(1)), entry(2, "ford", key_of(2))], () => {
-    _ = rescue_corrected_crest()
+  with_server([entry(1, "g", key_of(1))], () => {
+    var gauge = Gauge(1, key_of(1), slots: 8, page_size: 4)
+    for number in 0..28 { gauge.record(quarter_hourly(number, 500, ahead: 0)) }
+    gauge.record(quarter_hourly(28, 2_500, ahead: 0))
+    gauge.record(quarter_hourly(29, 2_800, ahead: 0))
+    expect gauge.call(1) == [7]
+
+    gauge.correct(28, quarter_hourly(28, 2_500))
+    gauge.correct(29, quarter_hourly(29, 2_800))
+    gauge.record(quarter_hourly(30, 3_400))
+    gauge.record(quarter_hourly(31, 3_100))
+    since = checkpoint()
+    expect gauge.call(1) == [7]
+    flood: List<Text> = [
+      "28 saved 2023-11-15T05:13:20Z 2500 flood",
+      "29 saved 2023-11-15T05:28:20Z 2800 flood",
+      "30 saved 2023-11-15T05:44:20Z 3400 flood",
+      "31 saved 2023-11-15T05:59:20Z 3100 flood",
+      "END",
+    ]
+    expect ask("RECORD g 28") == flood
+    expect since.log_lines() == [`"g": slot 7 of trip 0 disagreed with its saved readings`]
+
+    expect gauge.call(10) == [0, 1, 2, 3, 4, 5, 6]
+    expect ask("COVERAGE g") == ["0-31 saved", "END"]
+
+    // This time it has nothing new.
+    gauge.correct(28, quarter_hourly(28, 2_501))
+    gauge.send_page(7)
+    expect ask("RECORD g 28") == flood
+    send_sigterm()
+    start([])
+    scenarios.close("desk")
+    expect ask("RECORD g 28") == flood
+
+    // Slot 0 is reused while it's being read, so this page is refused whole.
+    for number in 32..34 { gauge.record(quarter_hourly(number, 500)) }
+    expect gauge.call(1) == [8]
+    for number in 34..65 { gauge.record(quarter_hourly(number, 500)) }
+    var torn = copy gauge.page(0)[..23]
+    torn.put_be32(1)
+    for number in 32..36 {
+      torn.put_be32(quarter_hourly(number, 900).time)
+      torn.put_be16(900)
+    }
+
+    expect transmit(signed(torn, 1)).is_empty()
+    expect since.was_logged("slot 0 of trip 1 was refused: not_held")
+    expect ask("COVERAGE g 0 35") == ["0-33 saved", "34-35 lost", "END"]
   })
 }
 
 test "replays get ten lines a minute for each gauge and reason, and are answered as ever" {
   with_server([entry(1, "g", key_of(1)), entry(2, "ford", key_of(2))], () => {
-    (first_summary, answer) = rescue_corrected_crest()
+    noise = noise_from(1)
+    (first_summary, answer) = (noise[:earlier_summary], noise[:servers_answer])
     malformed = `"g": a signed datagram is malformed`
     var since = checkpoint()
     send_burst(answer, copies: 100)
@@ -1564,51 +1582,6 @@ test "no copy of a gauge's own datagrams gets an answer that it would act on" (e
   })
 }
 
-// The datagrams that a gauge on record can have logged, and the reason that's in each one's line.
-table Fault       | reason: Str {
-  cut_short       | "malformed"
-  servers_answer  | "malformed"
-  earlier_summary | "went_back"
-  spare_peak      | "wrong_peaks"
-  wiped_summary   | "other_memory"
-  wiped_page      | "other_memory"
-  reused_slot     | "not_held"
-  unknown_slot    | "not_held"
-  empty_page      | "wrong_size"
-  corrected_page  | "disagreed"
-}
-
-// Has a gauge call, and returns a datagram of its own for each fault.
-fn faulty_datagrams(id: u32) -> Map<Fault, List<u8>> {
-  var gauge = flooded_gauge(id), wiped = copy gauge
-  wiped.memory_id = 2
-  earlier = gauge.summary(0, 1_000)
-  gauge.add(1)
-  reply = transmit(gauge.summary(0, 1_000))
-  gauge.send_page(7)
-  gauge.correct(28, Reading { time: 0, level: 0 })
-  next = gauge.summary(0, 1_000)
-  page = gauge.page(7)
-  Map.of(
-    Fault.all,
-    fault => (
-      fault,
-      match fault {
-        :cut_short => signed(page[..20], id)
-        :servers_answer => copy reply
-        :earlier_summary => copy earlier
-        :spare_peak => signed(concat([next[..next.size - 32], [0, 0]]), id)
-        :wiped_summary => wiped.summary(0, 1_000)
-        :wiped_page => wiped.page(7)
-        :reused_slot => signed(concat([page[..21], [0, 0], page[23..page.size - 32]]), id)
-        :unknown_slot => signed(concat([page[..21], [0, 8], page[23..page.size - 32]]), id)
-        :empty_page => signed(page[..27], id)
-        :corrected_page => copy page
-      },
-    ),
-  )
-}
-
 // Each is a multiple of 7 seconds, so that no burst comes just as a minute ends.
 table Pause | seconds: Int {
   brief     | 7
@@ -1617,6 +1590,7 @@ table Pause | seconds: Int {
   over      | 63
 }
 
+type Fault = Noise where it.reason is not none
 type Copies = Int where 1 <= it <= 15
 data Replay { is_second_fault: Bool, is_ford: Bool, copies: Copies, pause: Pause }
 type Replays = List<Replay> where it.size <= 12
@@ -1641,12 +1615,13 @@ test "the log has just the lines that the limit allows, whatever is replayed and
   replays: Replays,
 ) {
   with_server(() => {
-    (weir, ford) = (faulty_datagrams(1), faulty_datagrams(2))
+    (weir, ford) = (noise_from(1), noise_from(2))
     var histories = Map<(Text, Text), History>(), second = 0
     for replay in replays {
       fault = if replay.is_second_fault { faults.1 } else { faults.0 }
       name = if replay.is_ford { "ford" } else { "weir" }
-      edit history = histories.get_or_insert((name, fault.reason), [])
+      reason = fault.reason else panic("a fault is logged")
+      edit history = histories.get_or_insert((name, reason), [])
       var expected = List<Int>()
       for _ in 0..replay.copies {
         line = expected_line(history, second)
@@ -1659,7 +1634,7 @@ test "the log has just the lines that the limit allows, whatever is replayed and
       wait(Duration.from_seconds(replay.pause.seconds))
       second += replay.pause.seconds
       lines = since.log_lines()
-      expect lines.all(line => line.contains(name) and line.contains(fault.reason))
+      expect lines.all(line => line.contains(name) and line.contains(reason))
       expect lines.map(line => left_out_by(line)) == expected
     }
   })
