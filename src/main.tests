@@ -61,9 +61,17 @@ fn new_gauge(id: u32 = 1) -> Gauge {
   gauge
 }
 
-// A reading's time is its number in minutes, so one that's misfiled is noticed.
-fn Gauge.add(edit self, count: Int, level: u16 = 500) {
-  for _ in 0..count { @record(Reading { time: @recorded * 60, level }) }
+// A reading's time is its number in hours from 2026-03-01T00:00:00Z, whatever rate its gauge
+// reports, so one that's misfiled is noticed. The gauge's clock may be so many seconds ahead.
+fn reading_at(number: Int, level: u16, ahead: Int = 0) -> Reading {
+  Reading { time: u32(1_772_323_200 + number * 3_600 + ahead), level }
+}
+
+// Records so many readings at one level, apart from those that are given by their numbers.
+fn Gauge.add(edit self, count: Int, level: u16 = 500, except: [(Int, u16)] = []) {
+  for number in Int(@recorded)..@recorded + count {
+    @record(reading_at(number, except.first_where(it => it.0 == number)?.1 else level))
+  }
 }
 
 // Sends a datagram on the named link, and returns the reply, which is empty if there isn't one.
@@ -162,7 +170,7 @@ test "on a slow link, a lower flood isn't fetched while the highest is overwritt
       gauge.add(6)
     }
 
-    expect ask("RECORD weir 4 4") == ["4 saved 1970-01-01T00:04:00Z 3900 flood", "END"]
+    expect ask("RECORD weir 4 4") == ["4 saved 2026-03-01T04:00:00Z 3900 flood", "END"]
   })
 }
 
@@ -170,7 +178,7 @@ test "on a slow link, a lower flood isn't fetched while the highest is overwritt
 fn gauge_with(count: Int, levels: [(Int, u16)], interval: u32 = 21_600) -> Gauge {
   var gauge = new_gauge()
   gauge.interval = interval
-  gauge.record_hourly(count, levels)
+  gauge.add(count, except: levels)
   gauge
 }
 
@@ -395,7 +403,7 @@ test "a page that's overwritten during the call is lost, and its replacement is 
     gauge.add(2)
     gauge.send_page(0)
     expect coverage() == "0-3 lost, 4-31 retrievable, 32-33 saved, END"
-    expect ask("RECORD weir 32 32") == ["32 saved 1970-01-01T00:32:00Z 500", "END"]
+    expect ask("RECORD weir 32 32") == ["32 saved 2026-03-02T08:00:00Z 500", "END"]
   })
 }
 
@@ -413,31 +421,24 @@ test "a flood that came after the latest summary isn't listed with that summary'
   })
 }
 
-// A reading every 900 seconds from 2023-11-14T22:13:20Z, by a clock that's so many seconds ahead.
-fn quarter_hourly(number: Int, level: u16, ahead: Int = 60) -> Reading {
-  Reading { time: u32(1_700_000_000 + number * 900 + ahead), level }
-}
-
 // The gauge corrects its clock in the middle of a flood's page.
 test "a crest is saved from a page whose earlier times were corrected, and other pages follow" {
   with_server([entry(1, "g", key_of(1))], () => {
     var gauge = Gauge(1, key_of(1), slots: 8, page_size: 4)
-    for number in 0..28 { gauge.record(quarter_hourly(number, 500, ahead: 0)) }
-    gauge.record(quarter_hourly(28, 2_500, ahead: 0))
-    gauge.record(quarter_hourly(29, 2_800, ahead: 0))
+    gauge.add(30, except: [(28, 2_500), (29, 2_800)])
     expect gauge.call(1) == [7]
 
-    gauge.correct(28, quarter_hourly(28, 2_500))
-    gauge.correct(29, quarter_hourly(29, 2_800))
-    gauge.record(quarter_hourly(30, 3_400))
-    gauge.record(quarter_hourly(31, 3_100))
+    gauge.correct(28, reading_at(28, 2_500, ahead: 60))
+    gauge.correct(29, reading_at(29, 2_800, ahead: 60))
+    gauge.record(reading_at(30, 3_400, ahead: 60))
+    gauge.record(reading_at(31, 3_100, ahead: 60))
     since = checkpoint()
     expect gauge.call(1) == [7]
     flood: List<Text> = [
-      "28 saved 2023-11-15T05:13:20Z 2500 flood",
-      "29 saved 2023-11-15T05:28:20Z 2800 flood",
-      "30 saved 2023-11-15T05:44:20Z 3400 flood",
-      "31 saved 2023-11-15T05:59:20Z 3100 flood",
+      "28 saved 2026-03-02T04:00:00Z 2500 flood",
+      "29 saved 2026-03-02T05:00:00Z 2800 flood",
+      "30 saved 2026-03-02T06:01:00Z 3400 flood",
+      "31 saved 2026-03-02T07:01:00Z 3100 flood",
       "END",
     ]
     expect ask("RECORD g 28") == flood
@@ -447,7 +448,7 @@ test "a crest is saved from a page whose earlier times were corrected, and other
     expect ask("COVERAGE g") == ["0-31 saved", "END"]
 
     // This time it has nothing new.
-    gauge.correct(28, quarter_hourly(28, 2_501))
+    gauge.correct(28, reading_at(28, 2_501, ahead: 60))
     gauge.send_page(7)
     expect ask("RECORD g 28") == flood
     send_sigterm()
@@ -456,13 +457,13 @@ test "a crest is saved from a page whose earlier times were corrected, and other
     expect ask("RECORD g 28") == flood
 
     // Slot 0 is reused while it's being read, so this page is refused whole.
-    for number in 32..34 { gauge.record(quarter_hourly(number, 500)) }
+    gauge.add(2)
     expect gauge.call(1) == [8]
-    for number in 34..65 { gauge.record(quarter_hourly(number, 500)) }
+    gauge.add(31)
     var torn = copy gauge.page(0)[..23]
     torn.put_be32(1)
     for number in 32..36 {
-      torn.put_be32(quarter_hourly(number, 900).time)
+      torn.put_be32(reading_at(number, 900).time)
       torn.put_be16(900)
     }
 
@@ -503,14 +504,6 @@ test "replays get ten lines a minute for each gauge and reason, and are answered
   })
 }
 
-// Records a reading an hour from 2026-03-01T00:00:00Z, up to a count. Those not given are 500.
-fn Gauge.record_hourly(edit self, count: Int, levels: [(Int, u16)]) {
-  for number in Int(@recorded)..count {
-    level = levels.first_where(it => it.0 == number)?.1 else 500
-    @record(Reading { time: u32(1_772_323_200 + number * 3_600), level })
-  }
-}
-
 // Sends a summary with no time for pages, and returns the second in which it arrived.
 fn Gauge.report(edit self) -> Int {
   heard_at = next_second()
@@ -524,7 +517,7 @@ test "a season's floods are listed with their crests, as pages are saved, overwr
   with_server([entry(1, "g", key_of(1)), entry(2, "ford", key_of(2))], () => {
     var gauge = new_gauge()
     gauge.interval = 3_600
-    gauge.record_hourly(38, [(9, 1_500), (14, 2_600), (17, 3_400), (25, 2_000), (37, 2_400)])
+    gauge.add(38, except: [(9, 1_500), (14, 2_600), (17, 3_400), (25, 2_000), (37, 2_400)])
     var heard_at = gauge.report()
     expect ask("FLOODS") == ["g 12-19 crest 3400 retrievable {until(heard_at, 10)}", "END"]
     expect ask("FLOODS g") == [
@@ -545,7 +538,7 @@ test "a season's floods are listed with their crests, as pages are saved, overwr
       "END",
     ]
 
-    gauge.record_hourly(74, [(38, 5_000), (61, 3_000), (65, 3_000)])
+    gauge.add(36, except: [(38, 5_000), (61, 3_000), (65, 3_000)])
     _ = gauge.report()
     for page in [11, 16] { gauge.send_page(page) }
     restart_with([entry(1, "g", key_of(1))])
@@ -575,13 +568,13 @@ test "a season's floods are listed with their crests, as pages are saved, overwr
     _ = gauge.report()
     expect ask("FLOODS g 8 8") == ["8-19 crest 3400 saved 17 2026-03-01T17:00:00Z", "END"]
 
-    gauge.record_hourly(75, [(74, 4_000)])
+    gauge.add(1, level: 4_000)
     gauge.send_page(12)
     expect ask("FLOODS g 68") == ["74-74 unknown after 2026-03-03T19:00:00Z", "END"]
     gauge.send_page(18)
     expect ask("FLOODS g 68") == ["72-74 crest 4000 saved 74 2026-03-04T02:00:00Z", "END"]
 
-    gauge.record_hourly(76, [(75, 4_200)])
+    gauge.add(1, level: 4_200)
     heard_at = gauge.report()
     expect ask("FLOODS g 68")
       == ["72-75 crest 4200 retrievable {until(heard_at, 28)} after 2026-03-04T02:00:00Z", "END"]
@@ -600,20 +593,9 @@ fn restart_wanting(name: Str, first: Int, last: Int) {
   restart_with([entry_wanting(name, "\{\"first\": {first}, \"last\": {last}}")])
 }
 
-// Records a reading every six hours from 2026-03-01T00:00:00Z.
-fn Gauge.add_six_hourly(edit self, count: Int, level: u16 = 500) {
-  @interval = 21_600
-  for _ in 0..count {
-    @record(Reading { time: 1_772_323_200 + @recorded * 21_600, level })
-  }
-}
-
 test "a stretch's retrievable pages come first, until it's changed or removed" {
   with_server(() => {
-    var gauge = new_gauge()
-    gauge.add_six_hourly(21)
-    gauge.add_six_hourly(1, level: 3_000)
-    gauge.add_six_hourly(10)
+    var gauge = gauge_with(32, [(21, 3_000)])
     restart_with([entry(1, "w", key_of(1))])
     expect gauge.asked_for(16) == [5, 0, 1, 2, 3, 4, 6, 7]
     restart_wanting("w", 14, 17)
@@ -628,13 +610,13 @@ test "a stretch's retrievable pages come first, until it's changed or removed" {
     expect ask("COVERAGE w 12 23") == ["12-23 saved", "END"]
     scenarios.close("desk")
 
-    gauge.add_six_hourly(2)
+    gauge.add(2)
     restart_wanting("w", 32, 4_294_967_295)
     expect gauge.asked_for(16) == [8, 1, 2, 6, 7]
     gauge.send_page(8)
     expect gauge.asked_for(16) == [1, 2, 6, 7]
 
-    gauge.add_six_hourly(1)
+    gauge.add(1)
     restart_wanting("w", 32, 33)
     expect gauge.asked_for(16) == [1, 2, 6, 7, 8]
     restart_wanting("w", 34, 34)
@@ -648,9 +630,9 @@ test "a stretch's retrievable pages come first, until it's changed or removed" {
     restart_with([entry(1, "w", key_of(1))])
     expect gauge.asked_for(16) == [1, 2, 6, 7, 8]
 
-    gauge.add_six_hourly(1, level: 4_000)
+    gauge.add(1, level: 4_000)
     heard_at = gauge.report()
-    flood = "32-35 crest 4000 retrievable {until(heard_at, 168)} after 2026-03-09T06:00:00Z"
+    flood = "32-35 crest 4000 retrievable {until(heard_at, 168)} after 2026-03-02T09:00:00Z"
     expect ask("FLOODS") == ["w {flood}", "END"]
     restart_with([])
     scenarios.close("desk")
@@ -663,11 +645,12 @@ test "a stretch's retrievable pages come first, until it's changed or removed" {
 test "a wanted stretch of low water doesn't cost a flood that's about to be overwritten" {
   with_server(() => {
     var gauge = new_gauge()
-    gauge.add_six_hourly(4, level: 3_000)
-    gauge.add_six_hourly(28)
+    gauge.interval = 21_600
+    gauge.add(4, level: 3_000)
+    gauge.add(28)
     restart_wanting("weir", 14, 17)
     expect gauge.call(2) == [0, 3]
-    gauge.add_six_hourly(4)
+    gauge.add(4)
     expect gauge.call(2) == [4, 1]
     expect ask("FLOODS weir") == ["0-3 crest 3000 saved 0 2026-03-01T00:00:00Z", "END"]
   })
@@ -736,11 +719,11 @@ test "each gauge has its own flood level, and a new one applies from its next su
     var weir = flooded_gauge(1), ford = flooded_gauge(2)
     expect weir.call(2) == [7, 6]
     restart_with([entry(1, "weir", key_of(1), 2_101), entry(2, "ford", key_of(2), 2_901)])
-    expect ask("RECORD weir 24 24") == ["24 saved 1970-01-01T00:24:00Z 2100 flood", "END"]
+    expect ask("RECORD weir 24 24") == ["24 saved 2026-03-02T00:00:00Z 2100 flood", "END"]
 
     expect weir.call(0) == [] and ford.call(1) == [2]
     expect ask("RECORD weir 27 28")
-      == ["27 saved 1970-01-01T00:27:00Z 2100", "28 saved 1970-01-01T00:28:00Z 2900 flood", "END"]
+      == ["27 saved 2026-03-02T03:00:00Z 2100", "28 saved 2026-03-02T04:00:00Z 2900 flood", "END"]
   })
 }
 
@@ -829,7 +812,7 @@ fn save_first_logger() {
 fn later_logger(id: u32, key: Str) -> Gauge {
   var gauge = Gauge(id, key, slots: 8, page_size: 4)
   gauge.interval = 21_600
-  gauge.record_hourly(30, [(1, 5_000)])
+  gauge.add(30, except: [(1, 5_000)])
   gauge
 }
 
@@ -976,7 +959,7 @@ test "one slot's datagrams from two trips, arriving at once, are each filed as t
     datagrams.push(gauge.summary(0, 1_000))
     _ = simulate(only: [], () => tasks.map_index(4, i => transmit(datagrams[i], "radio-{i}")))
     expect coverage() == "0-3 saved, 4-31 retrievable, 32-35 saved, END"
-    expect ask("RECORD weir 0 0") == ["0 saved 1970-01-01T00:00:00Z 500", "END"]
+    expect ask("RECORD weir 0 0") == ["0 saved 2026-03-01T00:00:00Z 500", "END"]
   })
 }
 
@@ -986,13 +969,13 @@ test "of two versions of a page that arrive at once, one is saved first and the 
     gauge.add(1)
     expect gauge.asked_for(1) == [0]
     shorter = gauge.page(0)
-    gauge.correct(0, Reading { time: 0, level: 600 })
+    gauge.correct(0, reading_at(0, 600))
     gauge.add(1, level: 700)
     datagrams = [shorter, gauge.page(0)]
     _ = simulate(only: [], () => tasks.map_index(2, i => transmit(datagrams[i], "radio-{i}")))
     [first, second, _] = ask("RECORD weir") else panic("the page has two readings")
     expect first.ends_with(" 500") or first.ends_with(" 600")
-    expect second == "1 saved 1970-01-01T00:01:00Z 700"
+    expect second == "1 saved 2026-03-01T01:00:00Z 700"
     expect gauge.asked_for(1) == []
   })
 }
@@ -1126,7 +1109,7 @@ fn Model.read_slot(
   first = try List.filled_by(@levels.size, n => n).last_where(n => n % 32 == slot * 4)
   var readings = Map<Int, Reading>()
   for number in first..min(first + 4, @levels.size) {
-    var reading = Reading { time: u32(number * 60), level: @levels[number] }
+    var reading = reading_at(number, @levels[number])
     if number - first >= correction.from {
       reading.time += correction.seconds
       reading.level += correction.millimeters
