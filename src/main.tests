@@ -3,31 +3,41 @@ import sha256
 import tasks
 import time
 import server/scenarios {
-  checkpoint, kill, power_loss, send_sigterm, set_disk_fault, start, udp_connect_to, wait,
-  write_bytes,
+  checkpoint, kill, power_loss, send_sigterm, set_disk_fault, start, wait, write_bytes,
 }
 import /demo/radio
-import /demo/simulated { Answer, Gauge, Reading }
+import /demo/simulated { Gauge, Reading }
+import ./scenes/actors {
+  add, ask, asked_for, asked_for_within, Burst, call, coverage, date, flooded_gauge, gauge_with,
+  new_gauge, next_second, reading_at, report, send_burst, send_page, signed, Slot, summarize,
+  transmit, until,
+}
 
 with scenarios
 
 const arguments = "--calls 127.0.0.1:8091 --queries 127.0.0.1:8090 --gauges gauges.json --data data"
 
-fn entry(id: Int, name: Str, key: Str, flood_level: Int = 2_000) -> Text {
+pub fn key_of(id: Int) -> Text { "the secret key of gauge {id}" }
+
+pub fn entry(id: Int, name: Str, key: Str, flood_level: Int = 2_000) -> Text {
   "\{\"id\": {id}, \"name\": \"{name}\", \"key\": \"{key}\", \"flood_level\": {flood_level}}"
 }
 
-fn key_of(id: Int) -> Text { "the secret key of gauge {id}" }
-
-fn signed(bytes: [u8], id: Int) -> List<u8> {
-  concat([bytes, sha256.hmac(key_of(id), bytes).to_send()[..]])
+// The entry of gauge 1, with `wanted` as the JSON of its stretch.
+pub fn entry_wanting(name: Str, wanted: Str) -> Text {
+  "{entry(1, name, key_of(1)).trim_suffix("}")}, \"wanted\": {wanted}}"
 }
 
 fn weir_and_ford() -> List<Text> { [entry(1, "weir", key_of(1)), entry(2, "ford", key_of(2))] }
 
+fn main_with_limit(max_lines: LineLimit) -> u8 {
+  run(max_lines) catch _ { return 1 }
+  0
+}
+
 // Runs a scene against a fresh server, whose list of gauges has these entries. A limit on a reply's
 // lines gets parts from a small memory.
-fn with_server(
+pub fn with_server(
   entries: [Text] = weir_and_ford(),
   flags: Str = "",
   max_lines: LineLimit? = none,
@@ -44,103 +54,26 @@ fn with_server(
   }
 }
 
-fn main_with_limit(max_lines: LineLimit) -> u8 {
-  run(max_lines) catch _ { return 1 }
-  0
+pub fn restart_with(entries: [Text]) {
+  send_sigterm()
+  scenarios.write_file("gauges.json", "[{entries.join(", ")}]")
+  start([])
 }
 
-// Sends a hydrologist's query on the named connection, and returns the lines of the reply.
-fn ask(query: Str, connection: Str = "desk") -> List<Text> {
-  write_bytes(connection, "{query}\n", 1s).bytes().utf8_lossy().lines().map(line => "{line}")
-}
-
-// It has 8 slots of 4 readings, and takes one a minute.
-fn new_gauge(id: u32 = 1) -> Gauge {
-  var gauge = Gauge(id, key_of(id), slots: 8, page_size: 4)
-  gauge.interval = 60
-  gauge
-}
-
-// A reading's time is its number in hours from 2026-03-01T00:00:00Z, whatever rate its gauge
-// reports, so one that's misfiled is noticed. The gauge's clock may be so many seconds ahead.
-fn reading_at(number: Int, level: u16, ahead: Int = 0) -> Reading {
-  Reading { time: u32(1_772_323_200 + number * 3_600 + ahead), level }
-}
-
-// Records so many readings at one level, apart from those that are given by their numbers.
-fn Gauge.add(edit self, count: Int, level: u16 = 500, except: [(Int, u16)] = []) {
-  for number in Int(@recorded)..@recorded + count {
-    @record(reading_at(number, except.first_where(it => it.0 == number)?.1 else level))
-  }
-}
-
-// Sends a datagram on the named link, and returns the reply, which is empty if there isn't one.
-fn transmit(datagram: [u8], link: Str = "radio") -> List<u8> {
-  udp_connect_to(link, 8091)
-  write_bytes(link, datagram, 200ms).bytes()
-}
-
-// Sends a summary that has time for so many pages.
-fn Gauge.summarize(edit self, pages: Int, link: Str = "radio") -> Answer? {
-  @summarize_within(1s * pages, link)
-}
-
-// A page takes a second to send.
-fn Gauge.summarize_within(edit self, time_left: Duration, link: Str = "radio") -> Answer? {
-  var reply = transmit(@summary(u32(time_left.ms()), 1_000), link)
-  while not reply.is_empty() {
-    if @read_answer(reply) is some(answer) { return answer }
-    reply = transmit([], link)  // That was a late answer to an earlier summary.
-  }
-
-  none
-}
-
-// Returns the numbers of the pages that a summary is answered with.
-fn Gauge.asked_for(edit self, pages: Int, link: Str = "radio") -> List<Int> {
-  @asked_for_within(1s * pages, link)
-}
-
-fn Gauge.asked_for_within(edit self, time_left: Duration, link: Str = "radio") -> List<Int> {
-  some(:request(asked)) = @summarize_within(time_left, link) else panic("there's no request")
-  asked.map(it => Int(it.trip) * 8 + it.slot)
-}
-
-fn Gauge.send_page(self, page: Int, link: Str = "radio") {
-  expect transmit(@page(u16(page % 8)), link).is_empty()
-}
-
-// Makes a call that has time for so many pages, and returns those that it was asked for.
-fn Gauge.call(edit self, pages: Int, link: Str = "radio") -> List<Int> {
-  var asked = List<Int>()
-  loop {
-    batch = @asked_for(pages - asked.size, link)
-    if batch.is_empty() { return asked }
-    for page in batch { @send_page(page, link) }
-    asked.extend(batch)
-  }
-}
-
-// It holds pages 2 to 9, of which 6 and 7 are floods, and 7 is the higher.
-fn flooded_gauge(id: u32 = 1) -> Gauge {
-  var gauge = new_gauge(id)
-  gauge.add(24)
-  gauge.add(4, level: 2_100)
-  gauge.add(4, level: 2_900)
-  gauge.add(6)
-  gauge
+pub fn restart_wanting(name: Str, first: Int, last: Int) {
+  restart_with([entry_wanting(name, "\{\"first\": {first}, \"last\": {last}}")])
 }
 
 test "short calls fetch the floods, then the oldest pages, and nothing twice" {
   with_server(() => {
     var gauge = flooded_gauge()
-    expect gauge.call(3) == [7, 6, 2]
-    expect gauge.call(0) == []
-    expect gauge.call(100) == [3, 4, 5, 8, 9]
-    expect gauge.call(100) == []
+    expect call(edit gauge, 3) == [7, 6, 2]
+    expect call(edit gauge, 0) == []
+    expect call(edit gauge, 100) == [3, 4, 5, 8, 9]
+    expect call(edit gauge, 100) == []
 
-    gauge.add(1)
-    expect gauge.call(100) == [9]
+    add(edit gauge, 1)
+    expect call(edit gauge, 100) == [9]
   })
 }
 
@@ -149,9 +82,9 @@ test "a faster rate puts a flood in danger, and so ahead of a higher one" {
     // Page 6 has 18 readings to go, and page 7 has 22.
     var gauge = flooded_gauge()
     gauge.interval = 10_000
-    expect gauge.asked_for(1) == [7]
+    expect asked_for(edit gauge, 1) == [7]
     gauge.interval = 9_000
-    expect gauge.asked_for(1) == [6]
+    expect asked_for(edit gauge, 1) == [6]
   })
 }
 
@@ -160,33 +93,25 @@ test "on a slow link, a lower flood isn't fetched while the highest is overwritt
     // Page 0 may vanish at once, and page 1 in 20 s. A page takes 30 s to send.
     var gauge = new_gauge()
     gauge.interval = 5
-    gauge.add(4, level: 2_100)
-    gauge.add(4, level: 3_900)
-    gauge.add(24)
+    add(edit gauge, 4, level: 2_100)
+    add(edit gauge, 4, level: 3_900)
+    add(edit gauge, 24)
     reply = transmit(gauge.summary(120_000, 30_000))
     some(:request(asked)) = gauge.read_answer(reply) else panic("there's no request")
     for page in asked {
-      gauge.send_page(page.slot)
-      gauge.add(6)
+      send_page(gauge, page.slot)
+      add(edit gauge, 6)
     }
 
     expect ask("RECORD weir 4 4") == ["4 saved 2026-03-01T04:00:00Z 3900 flood", "END"]
   })
 }
 
-// Its readings are 500, apart from those that are given by their numbers.
-fn gauge_with(count: Int, levels: [(Int, u16)], interval: u32 = 21_600) -> Gauge {
-  var gauge = new_gauge()
-  gauge.interval = interval
-  gauge.add(count, except: levels)
-  gauge
-}
-
 test "a flood that's about to vanish passes a higher one only if the request has room for both" {
   with_server(() => {
     var gauge = gauge_with(32, [(1, 2_100), (9, 5_000)], interval: 3_600)
-    expect gauge.asked_for_within(2_200ms) == [2]
-    expect gauge.asked_for_within(4_000ms) == [0, 2]
+    expect asked_for_within(edit gauge, 2_200ms) == [2]
+    expect asked_for_within(edit gauge, 4_000ms) == [0, 2]
   })
 }
 
@@ -196,8 +121,8 @@ test "a call whose answers take time fetches the highest floods, and leaves the 
       List.filled_by(8, page => (page * 4, if page == 0 { 2_100 } else { u16(4_000 + page * 100) }))
     var gauge = gauge_with(32, peaks, interval: 3_600), requests = List<List<Int>>()
     for time_left in [8_500ms, 4_200ms, 1_900ms, 600ms] {
-      pages = gauge.asked_for_within(time_left)
-      for page in pages { gauge.send_page(page) }
+      pages = asked_for_within(edit gauge, time_left)
+      for page in pages { send_page(gauge, page) }
       requests.push(pages)
     }
 
@@ -210,40 +135,34 @@ test "the operator's horizon decides which pages are endangered" {
   (horizon, first_page) = each(("17m", 7), ("18m", 6), ("22m", 7))
   with_server(flags: "--horizon {horizon}", () => {
     var gauge = flooded_gauge()
-    expect gauge.asked_for(1) == [first_page]
+    expect asked_for(edit gauge, 1) == [first_page]
   })
 }
 
 test "a flood page that's lost on the way is asked for again in the same call" {
   with_server(() => {
     var gauge = flooded_gauge()
-    expect gauge.asked_for(6) == [7, 6, 2]
-    for page in [6, 2] { gauge.send_page(page) }
-    expect gauge.asked_for(3) == [7, 3]
+    expect asked_for(edit gauge, 6) == [7, 6, 2]
+    for page in [6, 2] { send_page(gauge, page) }
+    expect asked_for(edit gauge, 3) == [7, 3]
   })
 }
 
 test "a stranger gets no reply, and changes nothing" {
   with_server(() => {
     var forger = each(Gauge(1, key_of(2), 8, 4), Gauge(3, key_of(3), 8, 4))
-    forger.add(100)
+    add(edit forger, 100)
     expect transmit(forger.summary(9_000, 1_000)).is_empty()
     expect transmit(forger.page(0)).is_empty() and transmit("GMR1").is_empty()
     expect ask("GAUGES") == ["END"]
   })
 }
 
-// Sends copies of a datagram, all at once.
-fn send_burst(datagram: [u8], copies: Int = 500) {
-  :ok(socket) = Udp.connect("127.0.0.1", 8091) else panic("there's no socket")
-  for _ in 0..copies { expect Udp.write(socket, datagram) is :sent }
-}
-
 test "a stranger's noise doesn't keep a gauge from being answered" {
   with_server(() => {
     var gauge = flooded_gauge()
     send_burst("x")
-    expect gauge.asked_for(1) == [7]
+    expect asked_for(edit gauge, 1) == [7]
   })
 }
 
@@ -273,11 +192,11 @@ fn noise_from(id: u32) -> Map<Noise, List<u8>> {
   var gauge = flooded_gauge(id), wiped = copy gauge
   wiped.memory_id = 2
   earlier = gauge.summary(0, 1_000)
-  gauge.add(1)
+  add(edit gauge, 1)
   latest = gauge.summary(1_000, 1_000)
   reply = transmit(latest, "overheard")
   saved = gauge.page(7)
-  gauge.send_page(7, "overheard")
+  send_page(gauge, 7, "overheard")
   gauge.correct(28, Reading { time: 0, level: 0 })
   next = gauge.summary(0, 1_000)
   page = gauge.page(7)
@@ -312,7 +231,7 @@ test "no burst that can be sent without a key holds up another gauge's call" {
   with_server(() => {
     var gauge = flooded_gauge(1)
     send_burst(noise_from(2)[each(Noise.all)])
-    expect gauge.call(1) == [7]
+    expect call(edit gauge, 1) == [7]
   })
 }
 
@@ -320,7 +239,7 @@ test "no burst of a stranger's own bytes holds up a gauge's call" (bytes: List<u
   with_server(() => {
     var gauge = flooded_gauge(1)
     send_burst(bytes)
-    expect gauge.call(1) == [7]
+    expect call(edit gauge, 1) == [7]
   })
 }
 
@@ -332,11 +251,11 @@ test "a copy of a summary is ignored, and a late one or another memory's is refu
     expect transmit(summary).is_empty()
 
     var earlier = new_gauge()
-    earlier.add(5)
-    expect earlier.summarize(9) == :refusal(2)
+    add(edit earlier, 5)
+    expect summarize(edit earlier, 9) == :refusal(2)
 
     gauge.memory_id = 2
-    expect gauge.summarize(9) == :refusal(1)
+    expect summarize(edit gauge, 9) == :refusal(1)
   })
 }
 
@@ -345,8 +264,8 @@ test "a copy of a summary is ignored, even after a page has raised the count" {
     var gauge = flooded_gauge()
     summary = gauge.summary(9_000, 1_000)
     expect gauge.read_answer(transmit(summary)) is some(:request(_))
-    gauge.add(1)
-    gauge.send_page(7)
+    add(edit gauge, 1)
+    send_page(gauge, 7)
     expect gauge.read_answer(transmit(summary)) == none
   })
 }
@@ -358,7 +277,7 @@ fn overheard(key: Str) -> List<List<u8>> {
   with_server([entry(1, "weir", key)], () => {
     since = checkpoint()
     var gauge = Gauge(1, key, 8, 4), earlier = copy gauge, forger = Gauge(1, key_of(2), 8, 4)
-    gauge.add(38)
+    add(edit gauge, 38)
     var wiped = copy gauge
     wiped.memory_id = 2
     summary = gauge.summary(9_000, 1_000)
@@ -390,18 +309,13 @@ test "no reply or log line depends on a gauge's key, apart from its signature" {
   expect overheard("one key, for one run") == overheard("a longer and quite different secret")
 }
 
-// Returns a gauge's coverage, without the predicted times.
-fn coverage(name: Str = "weir", connection: Str = "desk") -> Text {
-  ask("COVERAGE {name}", connection).map(line => line.cut_text(" until").0).join(", ")
-}
-
 test "a page that's overwritten during the call is lost, and its replacement is saved" {
   with_server(() => {
     var gauge = new_gauge()
-    gauge.add(32)
-    expect gauge.asked_for(1) == [0]
-    gauge.add(2)
-    gauge.send_page(0)
+    add(edit gauge, 32)
+    expect asked_for(edit gauge, 1) == [0]
+    add(edit gauge, 2)
+    send_page(gauge, 0)
     expect coverage() == "0-3 lost, 4-31 retrievable, 32-33 saved, END"
     expect ask("RECORD weir 32 32") == ["32 saved 2026-03-02T08:00:00Z 500", "END"]
   })
@@ -410,10 +324,10 @@ test "a page that's overwritten during the call is lost, and its replacement is 
 test "a flood that came after the latest summary isn't listed with that summary's low peak" {
   with_server(() => {
     var gauge = new_gauge()
-    gauge.add(29)
-    expect gauge.asked_for(1) == [0]
-    gauge.add(2, level: 3_500)
-    gauge.send_page(0)
+    add(edit gauge, 29)
+    expect asked_for(edit gauge, 1) == [0]
+    add(edit gauge, 2, level: 3_500)
+    send_page(gauge, 0)
     expect not ask("RECORD weir 29 30")[0].contains("peak 500")
     [summarized, later, _] = ask("RECORD weir 28") else panic("the page has two lines")
     expect summarized.starts_with("28-28 retrievable") and summarized.ends_with("peak 500")
@@ -425,15 +339,15 @@ test "a flood that came after the latest summary isn't listed with that summary'
 test "a crest is saved from a page whose earlier times were corrected, and other pages follow" {
   with_server([entry(1, "g", key_of(1))], () => {
     var gauge = Gauge(1, key_of(1), slots: 8, page_size: 4)
-    gauge.add(30, except: [(28, 2_500), (29, 2_800)])
-    expect gauge.call(1) == [7]
+    add(edit gauge, 30, except: [(28, 2_500), (29, 2_800)])
+    expect call(edit gauge, 1) == [7]
 
     gauge.correct(28, reading_at(28, 2_500, ahead: 60))
     gauge.correct(29, reading_at(29, 2_800, ahead: 60))
     gauge.record(reading_at(30, 3_400, ahead: 60))
     gauge.record(reading_at(31, 3_100, ahead: 60))
     since = checkpoint()
-    expect gauge.call(1) == [7]
+    expect call(edit gauge, 1) == [7]
     flood: List<Text> = [
       "28 saved 2026-03-02T04:00:00Z 2500 flood",
       "29 saved 2026-03-02T05:00:00Z 2800 flood",
@@ -444,12 +358,12 @@ test "a crest is saved from a page whose earlier times were corrected, and other
     expect ask("RECORD g 28") == flood
     expect since.log_lines() == [`"g": slot 7 of trip 0 disagreed with its saved readings`]
 
-    expect gauge.call(10) == [0, 1, 2, 3, 4, 5, 6]
+    expect call(edit gauge, 10) == [0, 1, 2, 3, 4, 5, 6]
     expect ask("COVERAGE g") == ["0-31 saved", "END"]
 
     // This time it has nothing new.
     gauge.correct(28, reading_at(28, 2_501, ahead: 60))
-    gauge.send_page(7)
+    send_page(gauge, 7)
     expect ask("RECORD g 28") == flood
     send_sigterm()
     start([])
@@ -457,9 +371,9 @@ test "a crest is saved from a page whose earlier times were corrected, and other
     expect ask("RECORD g 28") == flood
 
     // Slot 0 is reused while it's being read, so this page is refused whole.
-    gauge.add(2)
-    expect gauge.call(1) == [8]
-    gauge.add(31)
+    add(edit gauge, 2)
+    expect call(edit gauge, 1) == [8]
+    add(edit gauge, 31)
     var torn = copy gauge.page(0)[..23]
     torn.put_be32(1)
     for number in 32..36 {
@@ -504,21 +418,12 @@ test "replays get ten lines a minute for each gauge and reason, and are answered
   })
 }
 
-// Sends a summary with no time for pages, and returns the second in which it arrived.
-fn Gauge.report(edit self) -> Int {
-  heard_at = next_second()
-  expect @asked_for(0) == []
-  heard_at
-}
-
-fn until(heard_at: Int, hours: Int) -> Text { "until {date(heard_at + hours * 3_600)}" }
-
 test "a season's floods are listed with their crests, as pages are saved, overwritten and late" {
   with_server([entry(1, "g", key_of(1)), entry(2, "ford", key_of(2))], () => {
     var gauge = new_gauge()
     gauge.interval = 3_600
-    gauge.add(38, except: [(9, 1_500), (14, 2_600), (17, 3_400), (25, 2_000), (37, 2_400)])
-    var heard_at = gauge.report()
+    add(edit gauge, 38, except: [(9, 1_500), (14, 2_600), (17, 3_400), (25, 2_000), (37, 2_400)])
+    var heard_at = report(edit gauge)
     expect ask("FLOODS") == ["g 12-19 crest 3400 retrievable {until(heard_at, 10)}", "END"]
     expect ask("FLOODS g") == [
       "0-7 unknown",
@@ -530,17 +435,17 @@ test "a season's floods are listed with their crests, as pages are saved, overwr
 
     late_page = gauge.page(6)
     heard_at = next_second()
-    expect gauge.asked_for(1) == [4]
-    gauge.send_page(4)
+    expect asked_for(edit gauge, 1) == [4]
+    send_page(gauge, 4)
     expect ask("FLOODS g 19 24") == [
       "12-19 crest 3400 saved 17 2026-03-01T17:00:00Z",
       "24-27 crest 2000 retrievable {until(heard_at, 18)} after 2026-03-01T19:00:00Z",
       "END",
     ]
 
-    gauge.add(36, except: [(38, 5_000), (61, 3_000), (65, 3_000)])
-    _ = gauge.report()
-    for page in [11, 16] { gauge.send_page(page) }
+    add(edit gauge, 36, except: [(38, 5_000), (61, 3_000), (65, 3_000)])
+    _ = report(edit gauge)
+    for page in [11, 16] { send_page(gauge, page) }
     restart_with([entry(1, "g", key_of(1))])
     scenarios.close("desk")
     expect ask("FLOODS") == ["END"]
@@ -565,17 +470,17 @@ test "a season's floods are listed with their crests, as pages are saved, overwr
     restart_with([entry(1, "g", key_of(1), 1_500)])
     scenarios.close("desk")
     expect ask("FLOODS g 8 8") == ["END"]
-    _ = gauge.report()
+    _ = report(edit gauge)
     expect ask("FLOODS g 8 8") == ["8-19 crest 3400 saved 17 2026-03-01T17:00:00Z", "END"]
 
-    gauge.add(1, level: 4_000)
-    gauge.send_page(12)
+    add(edit gauge, 1, level: 4_000)
+    send_page(gauge, 12)
     expect ask("FLOODS g 68") == ["74-74 unknown after 2026-03-03T19:00:00Z", "END"]
-    gauge.send_page(18)
+    send_page(gauge, 18)
     expect ask("FLOODS g 68") == ["72-74 crest 4000 saved 74 2026-03-04T02:00:00Z", "END"]
 
-    gauge.add(1, level: 4_200)
-    heard_at = gauge.report()
+    add(edit gauge, 1, level: 4_200)
+    heard_at = report(edit gauge)
     expect ask("FLOODS g 68")
       == ["72-75 crest 4200 retrievable {until(heard_at, 28)} after 2026-03-04T02:00:00Z", "END"]
     expect ask("FLOODS g 76") == ["END"]
@@ -584,54 +489,45 @@ test "a season's floods are listed with their crests, as pages are saved, overwr
   })
 }
 
-// The entry of gauge 1, with `wanted` as the JSON of its stretch.
-fn entry_wanting(name: Str, wanted: Str) -> Text {
-  "{entry(1, name, key_of(1)).trim_suffix("}")}, \"wanted\": {wanted}}"
-}
-
-fn restart_wanting(name: Str, first: Int, last: Int) {
-  restart_with([entry_wanting(name, "\{\"first\": {first}, \"last\": {last}}")])
-}
-
 test "a stretch's retrievable pages come first, until it's changed or removed" {
   with_server(() => {
     var gauge = gauge_with(32, [(21, 3_000)])
     restart_with([entry(1, "w", key_of(1))])
-    expect gauge.asked_for(16) == [5, 0, 1, 2, 3, 4, 6, 7]
+    expect asked_for(edit gauge, 16) == [5, 0, 1, 2, 3, 4, 6, 7]
     restart_wanting("w", 14, 17)
-    expect gauge.asked_for(16) == [3, 4, 5, 0, 1, 2, 6, 7]
+    expect asked_for(edit gauge, 16) == [3, 4, 5, 0, 1, 2, 6, 7]
     restart_wanting("w", 8, 20)
-    expect gauge.asked_for(16) == [5, 2, 3, 4, 0, 1, 6, 7]
+    expect asked_for(edit gauge, 16) == [5, 2, 3, 4, 0, 1, 6, 7]
 
     restart_wanting("w", 14, 17)
-    expect gauge.asked_for(3) == [3, 4]
-    for page in [3, 4] { gauge.send_page(page) }
-    expect gauge.call(1) == [5]
+    expect asked_for(edit gauge, 3) == [3, 4]
+    for page in [3, 4] { send_page(gauge, page) }
+    expect call(edit gauge, 1) == [5]
     expect ask("COVERAGE w 12 23") == ["12-23 saved", "END"]
     scenarios.close("desk")
 
-    gauge.add(2)
+    add(edit gauge, 2)
     restart_wanting("w", 32, 4_294_967_295)
-    expect gauge.asked_for(16) == [8, 1, 2, 6, 7]
-    gauge.send_page(8)
-    expect gauge.asked_for(16) == [1, 2, 6, 7]
+    expect asked_for(edit gauge, 16) == [8, 1, 2, 6, 7]
+    send_page(gauge, 8)
+    expect asked_for(edit gauge, 16) == [1, 2, 6, 7]
 
-    gauge.add(1)
+    add(edit gauge, 1)
     restart_wanting("w", 32, 33)
-    expect gauge.asked_for(16) == [1, 2, 6, 7, 8]
+    expect asked_for(edit gauge, 16) == [1, 2, 6, 7, 8]
     restart_wanting("w", 34, 34)
-    expect gauge.asked_for(16) == [8, 1, 2, 6, 7]
+    expect asked_for(edit gauge, 16) == [8, 1, 2, 6, 7]
 
     for (first, last) in [(0, 3), (100, 200)] {
       restart_wanting("w", first, last)
-      expect gauge.asked_for(16) == [1, 2, 6, 7, 8]
+      expect asked_for(edit gauge, 16) == [1, 2, 6, 7, 8]
     }
 
     restart_with([entry(1, "w", key_of(1))])
-    expect gauge.asked_for(16) == [1, 2, 6, 7, 8]
+    expect asked_for(edit gauge, 16) == [1, 2, 6, 7, 8]
 
-    gauge.add(1, level: 4_000)
-    heard_at = gauge.report()
+    add(edit gauge, 1, level: 4_000)
+    heard_at = report(edit gauge)
     flood = "32-35 crest 4000 retrievable {until(heard_at, 168)} after 2026-03-02T09:00:00Z"
     expect ask("FLOODS") == ["w {flood}", "END"]
     restart_with([])
@@ -646,12 +542,12 @@ test "a wanted stretch of low water doesn't cost a flood that's about to be over
   with_server(() => {
     var gauge = new_gauge()
     gauge.interval = 21_600
-    gauge.add(4, level: 3_000)
-    gauge.add(28)
+    add(edit gauge, 4, level: 3_000)
+    add(edit gauge, 28)
     restart_wanting("weir", 14, 17)
-    expect gauge.call(2) == [0, 3]
-    gauge.add(4)
-    expect gauge.call(2) == [4, 1]
+    expect call(edit gauge, 2) == [0, 3]
+    add(edit gauge, 4)
+    expect call(edit gauge, 2) == [4, 1]
     expect ask("FLOODS weir") == ["0-3 crest 3000 saved 0 2026-03-01T00:00:00Z", "END"]
   })
 }
@@ -660,8 +556,8 @@ test "a wanted flood that can wait doesn't cost one that's about to be overwritt
   with_server(() => {
     var gauge = gauge_with(32, [(1, 5_000), (29, 2_100)])
     restart_wanting("w", 28, 31)
-    expect gauge.asked_for(1) == [0]
-    expect gauge.asked_for(16) == [0, 7, 1, 2, 3, 4, 5, 6]
+    expect asked_for(edit gauge, 1) == [0]
+    expect asked_for(edit gauge, 16) == [0, 7, 1, 2, 3, 4, 5, 6]
   })
 }
 
@@ -669,7 +565,7 @@ test "among endangered floods, a wanted one leads" {
   with_server(() => {
     var gauge = gauge_with(32, [(1, 5_000), (5, 2_100), (29, 2_100)])
     restart_wanting("w", 4, 31)
-    expect gauge.asked_for(16) == [1, 0, 7, 2, 3, 4, 5, 6]
+    expect asked_for(edit gauge, 16) == [1, 0, 7, 2, 3, 4, 5, 6]
   })
 }
 
@@ -678,50 +574,44 @@ test "a stretch is for its own gauge alone, and null is no stretch" {
     (wanted, first_pages) = each((`{"first": 32, "last": 32}`, [7, 6, 8]), ("null", [7, 6, 2]))
     restart_with([entry_wanting("weir", wanted), entry(2, "ford", key_of(2))])
     var weir = flooded_gauge(1), ford = flooded_gauge(2)
-    expect weir.call(3) == first_pages and ford.call(3) == [7, 6, 2]
+    expect call(edit weir, 3) == first_pages and call(edit ford, 3) == [7, 6, 2]
   })
 }
 
 test "a call carries on after a power failure" {
   with_server(() => {
     var gauge = flooded_gauge()
-    expect gauge.call(3) == [7, 6, 2]
+    expect call(edit gauge, 3) == [7, 6, 2]
     power_loss()
     start([])
     expect coverage()
       == "0-7 lost, 8-11 saved, 12-23 retrievable, 24-31 saved, 32-37 retrievable, END"
-    expect gauge.call(100) == [3, 4, 5, 8, 9]
+    expect call(edit gauge, 100) == [3, 4, 5, 8, 9]
   })
 }
 
 test "while the disk is full, a gauge is told so, and nothing unsaved is shown as saved" {
   with_server(() => {
     var gauge = flooded_gauge()
-    expect gauge.asked_for(1) == [7]
+    expect asked_for(edit gauge, 1) == [7]
     set_disk_fault(:full)
-    gauge.send_page(7)
-    expect gauge.summarize(1) == :refusal(4)
+    send_page(gauge, 7)
+    expect summarize(edit gauge, 1) == :refusal(4)
     expect coverage() == "0-7 lost, 8-37 retrievable, END"
 
     set_disk_fault(:ok)
-    expect gauge.call(1) == [7]
+    expect call(edit gauge, 1) == [7]
   })
-}
-
-fn restart_with(entries: [Text]) {
-  send_sigterm()
-  scenarios.write_file("gauges.json", "[{entries.join(", ")}]")
-  start([])
 }
 
 test "each gauge has its own flood level, and a new one applies from its next summary" {
   with_server(() => {
     var weir = flooded_gauge(1), ford = flooded_gauge(2)
-    expect weir.call(2) == [7, 6]
+    expect call(edit weir, 2) == [7, 6]
     restart_with([entry(1, "weir", key_of(1), 2_101), entry(2, "ford", key_of(2), 2_901)])
     expect ask("RECORD weir 24 24") == ["24 saved 2026-03-02T00:00:00Z 2100 flood", "END"]
 
-    expect weir.call(0) == [] and ford.call(1) == [2]
+    expect call(edit weir, 0) == [] and call(edit ford, 1) == [2]
     expect ask("RECORD weir 27 28")
       == ["27 saved 2026-03-02T03:00:00Z 2100", "28 saved 2026-03-02T04:00:00Z 2900 flood", "END"]
   })
@@ -730,11 +620,11 @@ test "each gauge has its own flood level, and a new one applies from its next su
 test "a gauge that's off the list can't call, but its record can be read" {
   with_server(() => {
     var gauge = flooded_gauge()
-    expect gauge.call(1) == [7]
+    expect call(edit gauge, 1) == [7]
     restart_with([entry(2, "ford", key_of(2))])
-    gauge.add(40)
-    gauge.send_page(6)
-    expect gauge.summarize(9) is none
+    add(edit gauge, 40)
+    send_page(gauge, 6)
+    expect summarize(edit gauge, 9) is none
     expect coverage() == "0-7 lost, 8-27 retrievable, 28-31 saved, 32-37 retrievable, END"
   })
 }
@@ -742,9 +632,9 @@ test "a gauge that's off the list can't call, but its record can be read" {
 test "FLOODS alone leaves out a name that's off the list, until it's back on" {
   with_server(() => {
     var weir = flooded_gauge(1), ford = flooded_gauge(2)
-    expect weir.call(0) == []
+    expect call(edit weir, 0) == []
     wait(1m)
-    expect ford.call(0) == []
+    expect call(edit ford, 0) == []
     [of_weir, of_ford, _] = ask("FLOODS") else panic("both have a crest")
     others = ["GAUGES", "FLOODS weir", "COVERAGE weir", "RECORD weir"]
     replies = others.map(query => ask(query))
@@ -766,21 +656,21 @@ test "with a new key, a copy of a wiped memory's summary can't begin the new rec
   with_server(() => {
     var gauge = flooded_gauge(), wiped = Gauge(1, "the key that came after", 8, 4)
     wiped.memory_id = 2
-    wiped.add(5)
+    add(edit wiped, 5)
     overheard_summary = gauge.summary(9_000, 1_000)
     expect not transmit(overheard_summary).is_empty()
 
     restart_with([entry(1, "weir-2", "the key that came after")])
     expect transmit(overheard_summary).is_empty()
-    expect wiped.call(9) == [0, 1] and coverage("weir-2") == "0-4 saved, END"
+    expect call(edit wiped, 9) == [0, 1] and coverage("weir-2") == "0-4 saved, END"
   })
 }
 
 test "a record of the largest pages comes in parts of 32 pages" {
   with_server(() => {
     var gauge = Gauge(1, key_of(1), slots: 33, page_size: 256)
-    gauge.add(32 * 256 + 1)
-    expect gauge.call(0) == []
+    add(edit gauge, 32 * 256 + 1)
+    expect call(edit gauge, 0) == []
     expect ask("RECORD weir").last() == "MORE 8192" and ask("RECORD weir 256").last() == "END"
   })
 }
@@ -788,14 +678,14 @@ test "a record of the largest pages comes in parts of 32 pages" {
 test "a wiped gauge gets a new record under a new name, and its old one stays" {
   with_server(() => {
     var gauge = flooded_gauge(), wiped = new_gauge()
-    _ = gauge.call(100)
+    _ = call(edit gauge, 100)
     wiped.memory_id = 2
-    wiped.add(50)
-    wiped.send_page(9)
-    expect wiped.summarize(9) == :refusal(1)
+    add(edit wiped, 50)
+    send_page(wiped, 9)
+    expect summarize(edit wiped, 9) == :refusal(1)
 
     restart_with([entry(1, "weir-2", key_of(1))])
-    _ = wiped.call(100)
+    _ = call(edit wiped, 100)
     expect coverage("weir") == "0-7 lost, 8-37 saved, END"
     expect coverage("weir-2") == "0-19 lost, 20-49 saved, END"
   })
@@ -805,14 +695,14 @@ test "a wiped gauge gets a new record under a new name, and its old one stays" {
 fn save_first_logger() {
   restart_with([entry(1, "w", key_of(1))])
   var gauge = gauge_with(20, [])
-  expect gauge.call(16) == [0, 1, 2, 3, 4]
+  expect call(edit gauge, 16) == [0, 1, 2, 3, 4]
 }
 
 // It has the same memory id and shape as the first, and 30 readings, of which one is a flood.
 fn later_logger(id: u32, key: Str) -> Gauge {
   var gauge = Gauge(id, key, slots: 8, page_size: 4)
   gauge.interval = 21_600
-  gauge.add(30, except: [(1, 5_000)])
+  add(edit gauge, 30, except: [(1, 5_000)])
   gauge
 }
 
@@ -822,14 +712,14 @@ test "a replacement logger is refused under the old name, and begins a record un
     restart_with([entry(2, "w", key_of(2))])
     var replacement = later_logger(2, key_of(2))
     since = checkpoint()
-    replacement.send_page(6)
-    expect replacement.summarize(16) == :refusal(1)
+    send_page(replacement, 6)
+    expect summarize(edit replacement, 16) == :refusal(1)
     expect since.was_logged(`"w": slot 6 of trip 0 was refused: other_memory`)
     expect since.was_logged(`"w": a summary was refused: other_memory`)
     expect ask("COVERAGE w") == ["0-19 saved", "END"]
 
     restart_with([entry(2, "w2", key_of(2))])
-    expect replacement.asked_for(16) == [0, 1, 2, 3, 4, 5, 6, 7]
+    expect asked_for(edit replacement, 16) == [0, 1, 2, 3, 4, 5, 6, 7]
   })
 }
 
@@ -838,7 +728,7 @@ test "a new key alone changes nothing" {
     save_first_logger()
     restart_with([entry(1, "w", key_of(2))])
     var gauge = later_logger(1, key_of(2))
-    expect gauge.asked_for(16) == [5, 6, 7]
+    expect asked_for(edit gauge, 16) == [5, 6, 7]
   })
 }
 
@@ -852,20 +742,20 @@ test "a record from before ids were kept belongs to the id of the next summary t
 
     // Neither a refused summary nor a page makes it this logger's.
     var stray = new_gauge(3)
-    stray.add(8)
-    expect stray.summarize(16) == :refusal(2)
-    stray.send_page(0)
+    add(edit stray, 8)
+    expect summarize(edit stray, 16) == :refusal(2)
+    send_page(stray, 0)
 
     (owner, other) = each((u32(1), u32(2)), (u32(2), u32(1)))
     restart_with([entry(owner, "w", key_of(4))])
     var gauge = later_logger(owner, key_of(4))
-    expect gauge.asked_for(16) == [5, 6, 7]
+    expect asked_for(edit gauge, 16) == [5, 6, 7]
 
     restart_with([entry(other, "w", key_of(4))])
     var replacement = later_logger(other, key_of(4))
-    replacement.add(1)
-    replacement.send_page(6)
-    expect replacement.summarize(16) == :refusal(1)
+    add(edit replacement, 1)
+    send_page(replacement, 6)
+    expect summarize(edit replacement, 16) == :refusal(1)
     expect coverage("w") == "0-19 saved, 20-29 retrievable, END"
   })
 }
@@ -886,7 +776,7 @@ test "only the id that began a record changes it, whichever name each logger has
   with_server(() => {
     var loggers = [new_gauge(1), new_gauge(2)], names = ["weir", "ford"]
     var owners = Map<Text, Int>()
-    for edit logger in loggers { logger.add(32, level: 3_000) }
+    for edit logger in loggers { add(edit logger, 32, level: 3_000) }
     for turn in turns {
       match turn {
         :swap_names => {
@@ -900,12 +790,12 @@ test "only the id that began a record changes it, whichever name each logger has
         :report(is_first, count) => {
           at = if is_first { 0 } else { 1 }
           before = all_about(names[at])
-          loggers[at].add(count - 1)
+          add(edit loggers[at], count - 1)
 
           // A copy hears the answer, so the logger always sends all of its peaks, as it has to
           // for a record that's new to it.
           var caller = copy loggers[at]
-          answer = caller.summarize(1)
+          answer = summarize(edit caller, 1)
           loggers[at].serial = caller.serial
           if owners.get_or_insert(names[at], at) == at {
             expect answer is some(:request(_))
@@ -916,8 +806,8 @@ test "only the id that began a record changes it, whichever name each logger has
         :send(is_first, slot) => {
           at = if is_first { 0 } else { 1 }
           before = all_about(names[at])
-          loggers[at].add(1)
-          loggers[at].send_page(slot)
+          add(edit loggers[at], 1)
+          send_page(loggers[at], slot)
           expect (all_about(names[at]) != before) == (owners.get(names[at]) == at)
         }
       }
@@ -932,7 +822,7 @@ test "gauges that call at once keep their own records, while a hydrologist reads
       () => tasks.all(
         () => tasks.map([u32(1), 2], id => {
           var gauge = flooded_gauge(id)
-          gauge.call(id + 1, "radio-{id}")
+          call(edit gauge, id + 1, "radio-{id}")
         }),
         () => for query in ["GAUGES", "FLOODS", "GAUGES", "FLOODS", "GAUGES"] {
           expect ask(query).last() == "END"
@@ -948,11 +838,11 @@ test "gauges that call at once keep their own records, while a hydrologist reads
 test "one slot's datagrams from two trips, arriving at once, are each filed as their own" {
   with_server(() => {
     var gauge = new_gauge(), datagrams = List<List<u8>>()
-    gauge.add(32)
-    expect gauge.asked_for(1) == [0]
+    add(edit gauge, 32)
+    expect asked_for(edit gauge, 1) == [0]
     datagrams.push(gauge.page(0))
     for _ in 0..2 {
-      gauge.add(2)
+      add(edit gauge, 2)
       datagrams.push(gauge.page(0))
     }
 
@@ -966,17 +856,17 @@ test "one slot's datagrams from two trips, arriving at once, are each filed as t
 test "of two versions of a page that arrive at once, one is saved first and the other adds to it" {
   with_server(() => {
     var gauge = new_gauge()
-    gauge.add(1)
-    expect gauge.asked_for(1) == [0]
+    add(edit gauge, 1)
+    expect asked_for(edit gauge, 1) == [0]
     shorter = gauge.page(0)
     gauge.correct(0, reading_at(0, 600))
-    gauge.add(1, level: 700)
+    add(edit gauge, 1, level: 700)
     datagrams = [shorter, gauge.page(0)]
     _ = simulate(only: [], () => tasks.map_index(2, i => transmit(datagrams[i], "radio-{i}")))
     [first, second, _] = ask("RECORD weir") else panic("the page has two readings")
     expect first.ends_with(" 500") or first.ends_with(" 600")
     expect second == "1 saved 2026-03-01T01:00:00Z 700"
-    expect gauge.asked_for(1) == []
+    expect asked_for(edit gauge, 1) == []
   })
 }
 
@@ -984,7 +874,7 @@ test "of two versions of a page that arrive at once, one is saved first and the 
 test "a page that arrives just ahead of a summary isn't asked for again" {
   with_server(() => {
     var gauge = Gauge(1, key_of(1), slots: 18, page_size: 256)
-    gauge.add(18 * 256)
+    add(edit gauge, 18 * 256)
     :ok(socket) = Udp.connect("127.0.0.1", 8091) else panic("there's no socket")
     asked = simulate(only: [], () => radio.call(edit gauge, socket, pages: 100))
     expect asked.map(it => Int(it.slot)) == List.filled_by(18, page => page)
@@ -995,10 +885,10 @@ test "a page that arrives just ahead of a summary isn't asked for again" {
 test "whatever fails, a page that's no longer asked for is saved, and a later call gets the rest" {
   with_server(() => {
     var gauge = flooded_gauge()
-    expect gauge.call(1) == [7]
+    expect call(edit gauge, 1) == [7]
     answer = simulate(() => {
       _ = transmit(gauge.page(6))
-      gauge.summarize(1)
+      summarize(edit gauge, 1)
     })
 
     power_loss()
@@ -1007,7 +897,7 @@ test "whatever fails, a page that's no longer asked for is saved, and a later ca
     is_saved = coverage().contains(" 24-31 saved")
     expect is_saved or (coverage().contains(" 28-31 saved") and not was_confirmed)
 
-    _ = gauge.call(100)
+    _ = call(edit gauge, 100)
     expect coverage() == "0-7 lost, 8-37 saved, END"
   })
 }
@@ -1015,15 +905,15 @@ test "whatever fails, a page that's no longer asked for is saved, and a later ca
 test "whatever fails, a peak outlasts its page, and so do those of a summary that got a request" {
   with_server(() => {
     var gauge = flooded_gauge()
-    expect gauge.call(0) == []
-    gauge.add(2, level: 3_300)
-    gauge.add(28)
-    answer = simulate(() => gauge.summarize(0))
+    expect call(edit gauge, 0) == []
+    add(edit gauge, 2, level: 3_300)
+    add(edit gauge, 28)
+    answer = simulate(() => summarize(edit gauge, 0))
 
     power_loss()
     start([])
-    gauge.add(100)
-    expect gauge.call(0) == []
+    add(edit gauge, 100)
+    expect call(edit gauge, 0) == []
     expect ask("FLOODS weir 24 24") == ["24-31 crest 2900 lost", "END"]
     kept = ask("RECORD weir 36 39")
     expect kept == ["36-39 lost peak 3300 flood", "END"]
@@ -1031,8 +921,6 @@ test "whatever fails, a peak outlasts its page, and so do those of a summary tha
   })
 }
 
-type Burst = Int where 1 <= it <= 40
-type Slot = Int where 0 <= it < 8
 type PagesLeft = Int where 0 <= it <= 12
 type Back = Int where 0 <= it <= 50
 
@@ -1120,12 +1008,6 @@ fn Model.read_slot(
   }
 
   Sent { bytes: gauge.page(u16(slot)), readings, recorded: @levels.size }
-}
-
-// Waits for a new second to begin, so that a datagram that's sent at once arrives within it.
-fn next_second() -> Int {
-  _ = tasks.sleep(1s - Duration.from_ms(Clock.now().ms() % 1_000))
-  Clock.now().seconds()
 }
 
 fn Model.deliver(edit self, sent: Sent) {
@@ -1236,7 +1118,7 @@ fn Model.check_request(self, asked: [Int], pages_left: Int) {
 fn Model.record(edit self, edit gauge: Gauge, count: Int, water: Water) {
   for _ in 0..count {
     level = water.level(@levels.size)
-    gauge.add(1, level)
+    add(edit gauge, 1, level)
     @levels.push(level)
   }
 }
@@ -1252,11 +1134,7 @@ fn Model.summarize(edit self, edit gauge: Gauge, pages_left: Int) {
   }
 
   @heard_at = next_second()
-  @check_request(gauge.asked_for(pages_left), pages_left)
-}
-
-fn date(seconds: Int) -> Text {
-  time.Timestamp.of(Moment.from_seconds(seconds)).format_fixed(0)
+  @check_request(asked_for(edit gauge, pages_left), pages_left)
 }
 
 fn with_mark(level: u16) -> Text {
@@ -1549,10 +1427,10 @@ test "no copy of a gauge's own datagrams gets an answer that it would act on" (e
     var gauge = flooded_gauge(), sent = List<List<u8>>()
     for event in [Event.summarize][..] + events[..] + [Event.repeat_all][..] {
       match event {
-        :take_readings(count) => gauge.add(count)
+        :take_readings(count) => add(edit gauge, count)
         :send_page(slot) => {
           sent.push(gauge.page(u16(slot)))
-          gauge.send_page(slot)
+          send_page(gauge, slot)
         }
         :summarize => {
           summary = gauge.summary(9_000, 1_000)
@@ -1633,7 +1511,7 @@ test "the pages of a gauge that has sent no summary get ten lines, whatever thei
     gauge = flooded_gauge()
     wait(1s)  // Startup has lines of its own.
     since = checkpoint()
-    for page in 0..16 { gauge.send_page(page) }
+    for page in 0..16 { send_page(gauge, page) }
     expect since.log_lines().size == 10
     expect since.log_lines().all(line => line.ends_with("no_summary"))
   })
@@ -1642,10 +1520,10 @@ test "the pages of a gauge that has sent no summary get ten lines, whatever thei
 test "while the disk fails, replays get ten lines a minute, and each summary gets its refusal" {
   with_server(() => {
     var gauge = flooded_gauge()
-    expect gauge.asked_for(1) == [7]
+    expect asked_for(edit gauge, 1) == [7]
     since = checkpoint()
     set_disk_fault(each(:full, :error))
-    for _ in 0..12 { expect gauge.summarize(1) == :refusal(4) }
+    for _ in 0..12 { expect summarize(edit gauge, 1) == :refusal(4) }
     expect since.log_lines().count(line => line.contains("can't save")) == 10
 
     // The store has said its own piece by now, and doesn't repeat it for each datagram.
@@ -1655,7 +1533,7 @@ test "while the disk fails, replays get ten lines a minute, and each summary get
     expect later.log_lines() == []
 
     wait(1m)
-    gauge.send_page(7)
+    send_page(gauge, 7)
     expect later.log_lines().filter(line => line.contains("can't save")).map(it => left_out_by(it))
       == [102]
   })
