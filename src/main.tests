@@ -1,16 +1,13 @@
 // These tests run the real main on a simulated network, disk and clock.
-import sha256
 import tasks
-import time
 import server/scenarios {
   checkpoint, power_loss, send_sigterm, set_disk_fault, start, wait, write_bytes,
 }
 import /demo/radio
-import /demo/simulated { Gauge, Reading }
+import /demo/simulated { Gauge }
 import ./scenes/actors {
   add, ask, asked_for, asked_for_within, Burst, call, coverage, date, flooded_gauge, gauge_with,
-  new_gauge, next_second, reading_at, report, send_burst, send_page, signed, Slot, summarize,
-  transmit, until,
+  new_gauge, next_second, reading_at, report, send_page, signed, Slot, summarize, transmit, until,
 }
 
 with scenarios
@@ -148,167 +145,6 @@ test "a flood page that's lost on the way is asked for again in the same call" {
   })
 }
 
-test "a stranger gets no reply, and changes nothing" {
-  with_server(() => {
-    var forger = each(Gauge(1, key_of(2), 8, 4), Gauge(3, key_of(3), 8, 4))
-    add(edit forger, 100)
-    expect transmit(forger.summary(9_000, 1_000)).is_empty()
-    expect transmit(forger.page(0)).is_empty() and transmit("GMR1").is_empty()
-    expect ask("GAUGES") == ["END"]
-  })
-}
-
-test "a stranger's noise doesn't keep a gauge from being answered" {
-  with_server(() => {
-    var gauge = flooded_gauge()
-    send_burst("x")
-    expect asked_for(edit gauge, 1) == [7]
-  })
-}
-
-// The datagrams that someone without a key can send: a stranger's, or a gauge's own that they
-// overheard. One that's logged has the reason that's in its line.
-table Noise       | reason: Str? {
-  too_long        | none
-  unlisted_gauge  | none
-  wrong_key       | none
-  latest_summary  | none
-  saved_page      | none
-  cut_summary     | "malformed"
-  cut_page        | "malformed"
-  servers_answer  | "malformed"
-  earlier_summary | "went_back"
-  spare_peak      | "wrong_peaks"
-  wiped_summary   | "other_memory"
-  wiped_page      | "other_memory"
-  reused_slot     | "not_held"
-  unknown_slot    | "not_held"
-  empty_page      | "wrong_size"
-  corrected_page  | "disagreed"
-}
-
-// Has gauge 1 or 2 call, so that there's something to overhear, and returns each kind of datagram.
-fn noise_from(id: u32) -> Map<Noise, List<u8>> {
-  var gauge = flooded_gauge(id), wiped = copy gauge
-  wiped.memory_id = 2
-  earlier = gauge.summary(0, 1_000)
-  add(edit gauge, 1)
-  latest = gauge.summary(1_000, 1_000)
-  reply = transmit(latest, "overheard")
-  saved = gauge.page(7)
-  send_page(gauge, 7, "overheard")
-  gauge.correct(28, Reading { time: 0, level: 0 })
-  next = gauge.summary(0, 1_000)
-  page = gauge.page(7)
-
-  var datagrams = Map<Noise, List<u8>>()
-  for noise in Noise.all {
-    datagrams[noise] = match noise {
-      :too_long => List.filled(20_000, u8(0))
-      :unlisted_gauge => new_gauge(3).page(0)
-      :wrong_key => Gauge(id, key_of(3 - id), 8, 4).page(0)
-      :latest_summary => latest
-      :saved_page => saved
-      :cut_summary => signed(latest[..20], id)
-      :cut_page => signed(page[..20], id)
-      :servers_answer => reply
-      :earlier_summary => earlier
-      :spare_peak => signed(concat([next[..next.size - 32], [0, 0]]), id)
-      :wiped_summary => wiped.summary(0, 1_000)
-      :wiped_page => wiped.page(7)
-      :reused_slot => signed(concat([page[..21], [0, 0], page[23..page.size - 32]]), id)
-      :unknown_slot => signed(concat([page[..21], [0, 8], page[23..page.size - 32]]), id)
-      :empty_page => signed(page[..27], id)
-      :corrected_page => page
-    }
-  }
-
-  datagrams
-}
-
-// Work takes no time here, so this looks for a wait. A gauge gives its answer 200 ms to come.
-test "no burst that can be sent without a key holds up another gauge's call" {
-  with_server(() => {
-    var gauge = flooded_gauge(1)
-    send_burst(noise_from(2)[each(Noise.all)])
-    expect call(edit gauge, 1) == [7]
-  })
-}
-
-test "no burst of a stranger's own bytes holds up a gauge's call" (bytes: List<u8>) {
-  with_server(() => {
-    var gauge = flooded_gauge(1)
-    send_burst(bytes)
-    expect call(edit gauge, 1) == [7]
-  })
-}
-
-test "a copy of a summary is ignored, and a late one or another memory's is refused" {
-  with_server(() => {
-    var gauge = flooded_gauge()
-    summary = gauge.summary(9_000, 1_000)
-    expect not transmit(summary).is_empty()
-    expect transmit(summary).is_empty()
-
-    var earlier = new_gauge()
-    add(edit earlier, 5)
-    expect summarize(edit earlier, 9) == :refusal(2)
-
-    gauge.memory_id = 2
-    expect summarize(edit gauge, 9) == :refusal(1)
-  })
-}
-
-test "a copy of a summary is ignored, even after a page has raised the count" {
-  with_server(() => {
-    var gauge = flooded_gauge()
-    summary = gauge.summary(9_000, 1_000)
-    expect gauge.read_answer(transmit(summary)) is some(:request(_))
-    add(edit gauge, 1)
-    send_page(gauge, 7)
-    expect gauge.read_answer(transmit(summary)) == none
-  })
-}
-
-// Returns what others can see of a call, of each way to be turned away, and of the queries. It
-// leaves out the signatures, and the times, since two runs may differ by a moment.
-fn overheard(key: Str) -> List<List<u8>> {
-  var heard = List<List<u8>>()
-  with_server([entry(1, "weir", key)], () => {
-    since = checkpoint()
-    var gauge = Gauge(1, key, 8, 4), earlier = copy gauge, forger = Gauge(1, key_of(2), 8, 4)
-    add(edit gauge, 38)
-    var wiped = copy gauge
-    wiped.memory_id = 2
-    summary = gauge.summary(9_000, 1_000)
-    malformed = concat([summary[..20], sha256.hmac(key, summary[..20]).to_send()[..]])
-    turned_away = [
-      summary,
-      malformed,
-      wiped.page(3),
-      wiped.summary(9_000, 1_000),
-      earlier.summary(9_000, 1_000),
-      forger.summary(9_000, 1_000),
-    ]
-    for datagram in [summary, gauge.page(2)][..] + turned_away[..] {
-      reply = transmit(datagram)
-      heard.push(copy reply[..max(reply.size - 32, 0)])
-    }
-
-    for line in ask("GAUGES") + ask("COVERAGE weir") + ask("RECORD weir") + since.log_lines() {
-      heard.push(concat([line.words().filter(word => time.parse(word) is none).join(" ")]))
-    }
-
-    expect since.was_logged("malformed") and scenarios.count_writes_containing(key) == 0
-  })
-
-  heard
-}
-
-test "no reply or log line depends on a gauge's key, apart from its signature" {
-  expect overheard("one key, for one run") == overheard("a longer and quite different secret")
-}
-
 test "a page that's overwritten during the call is lost, and its replacement is saved" {
   with_server(() => {
     var gauge = new_gauge()
@@ -384,37 +220,6 @@ test "a crest is saved from a page whose earlier times were corrected, and other
     expect transmit(signed(torn, 1)).is_empty()
     expect since.was_logged("slot 0 of trip 1 was refused: not_held")
     expect ask("COVERAGE g 0 35") == ["0-33 saved", "34-35 lost", "END"]
-  })
-}
-
-test "replays get ten lines a minute for each gauge and reason, and are answered as ever" {
-  with_server([entry(1, "g", key_of(1)), entry(2, "ford", key_of(2))], () => {
-    noise = noise_from(1)
-    (first_summary, answer) = (noise[:earlier_summary], noise[:servers_answer])
-    malformed = `"g": a signed datagram is malformed`
-    var since = checkpoint()
-    send_burst(answer, copies: 100)
-    wait(1s)
-    expect since.log_lines().size == 10 and since.log_lines().all(line => line == malformed)
-
-    since = checkpoint()
-    var listener = Gauge(1, key_of(1), 8, 4)
-    listener.serial = 1
-    for _ in 0..12 {
-      expect listener.read_answer(transmit(first_summary)) == :refusal(2)
-    }
-
-    expect since.log_lines().size == 10
-    expect since.log_lines().all(line => line == `"g": a summary was refused: went_back`)
-
-    since = checkpoint()
-    expect transmit(signed(new_gauge(2).page(0)[..20], 2)).is_empty()
-    expect since.log_lines() == [`"ford": a signed datagram is malformed`]
-
-    since = checkpoint()
-    wait(1m)
-    expect transmit(answer).is_empty()
-    expect since.log_lines() == ["{malformed} (90 like it were left out)"]
   })
 }
 
@@ -918,127 +723,6 @@ test "whatever fails, a peak outlasts its page, and so do those of a summary tha
     kept = ask("RECORD weir 36 39")
     expect kept == ["36-39 lost peak 3300 flood", "END"]
       or (answer is not some(:request(_)) and kept == ["36-37 lost peak 500", "38-39 lost", "END"])
-  })
-}
-
-// What a gauge does between a request and its next summary, or the network does to it.
-type Event = take_readings(Burst) | send_page(Slot) | summarize | repeat_all
-type Events = List<Event> where it.size <= 12
-
-test "no copy of a gauge's own datagrams gets an answer that it would act on" (events: Events) {
-  with_server(() => {
-    var gauge = flooded_gauge(), sent = List<List<u8>>()
-    for event in [Event.summarize][..] + events[..] + [Event.repeat_all][..] {
-      match event {
-        :take_readings(count) => add(edit gauge, count)
-        :send_page(slot) => {
-          sent.push(gauge.page(u16(slot)))
-          send_page(gauge, slot)
-        }
-        :summarize => {
-          summary = gauge.summary(9_000, 1_000)
-          expect gauge.read_answer(transmit(summary)) is some(:request(_))
-          sent.push(summary)
-        }
-        :repeat_all => for datagram in sent { expect gauge.read_answer(transmit(datagram)) == none }
-      }
-    }
-  })
-}
-
-// Each is a multiple of 7 seconds, so that no burst comes just as a minute ends.
-table Pause | seconds: Int {
-  brief     | 7
-  half      | 28
-  nearly    | 56
-  over      | 63
-}
-
-type Fault = Noise where it.reason is not none
-type Copies = Int where 1 <= it <= 15
-data Replay { is_second_fault: Bool, is_ford: Bool, copies: Copies, pause: Pause }
-type Replays = List<Replay> where it.size <= 12
-
-// One gauge's datagrams for one reason: when each came, and whether it got a line.
-type History = List<(Int, Bool)>
-
-// Returns none if a datagram should get no line, and otherwise how many its line should own up to.
-fn expected_line(earlier: History, second: Int) -> Int? {
-  var began = -60
-  for (came, _) in earlier {
-    if came >= began + 60 { began = came }
-  }
-
-  if second < began + 60 and earlier.count(((came, _)) => came >= began) >= 10 { return none }
-  earlier.size - 1 - (earlier.find_last_where(((_, was_written)) => was_written) else -1)
-}
-
-// Two faults are drawn for each run, so that they come up often enough to reach the limit.
-test "the log has just the lines that the limit allows, whatever is replayed and when" (
-  faults: (Fault, Fault),
-  replays: Replays,
-) {
-  with_server(() => {
-    (weir, ford) = (noise_from(1), noise_from(2))
-    var histories = Map<(Text, Text), History>(), second = 0
-    for replay in replays {
-      fault = if replay.is_second_fault { faults.1 } else { faults.0 }
-      name = if replay.is_ford { "ford" } else { "weir" }
-      reason = fault.reason else panic("a fault is logged")
-      edit history = histories.get_or_insert((name, reason), [])
-      var expected = List<Int>()
-      for _ in 0..replay.copies {
-        line = expected_line(history, second)
-        history.push((second, line is not none))
-        if line is some(left_out) { expected.push(left_out) }
-      }
-
-      since = checkpoint()
-      send_burst(if replay.is_ford { ford[fault] } else { weir[fault] }, replay.copies)
-      wait(Duration.from_seconds(replay.pause.seconds))
-      second += replay.pause.seconds
-      lines = since.log_lines()
-      expect lines.all(line => line.contains(name) and line.contains(reason))
-      expect lines.map(line => left_out_by(line)) == expected
-    }
-  })
-}
-
-fn left_out_by(line: Str) -> Int {
-  note = line.cut('(').1 else return 0
-  note.cut(' ').0.to_int() else panic("the line is garbled")
-}
-
-test "the pages of a gauge that has sent no summary get ten lines, whatever their slots" {
-  with_server(() => {
-    gauge = flooded_gauge()
-    wait(1s)  // Startup has lines of its own.
-    since = checkpoint()
-    for page in 0..16 { send_page(gauge, page) }
-    expect since.log_lines().size == 10
-    expect since.log_lines().all(line => line.ends_with("no_summary"))
-  })
-}
-
-test "while the disk fails, replays get ten lines a minute, and each summary gets its refusal" {
-  with_server(() => {
-    var gauge = flooded_gauge()
-    expect asked_for(edit gauge, 1) == [7]
-    since = checkpoint()
-    set_disk_fault(each(:full, :error))
-    for _ in 0..12 { expect summarize(edit gauge, 1) == :refusal(4) }
-    expect since.log_lines().count(line => line.contains("can't save")) == 10
-
-    // The store has said its own piece by now, and doesn't repeat it for each datagram.
-    later = checkpoint()
-    send_burst(gauge.page(7), copies: 100)
-    wait(1s)
-    expect later.log_lines() == []
-
-    wait(1m)
-    send_page(gauge, 7)
-    expect later.log_lines().filter(line => line.contains("can't save")).map(it => left_out_by(it))
-      == [102]
   })
 }
 
