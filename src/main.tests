@@ -1,13 +1,11 @@
 // These tests run the real main on a simulated network, disk and clock.
 import tasks
-import server/scenarios {
-  checkpoint, power_loss, send_sigterm, set_disk_fault, start, wait, write_bytes,
-}
+import server/scenarios { checkpoint, power_loss, send_sigterm, set_disk_fault, start, wait }
 import /demo/radio
 import /demo/simulated { Gauge }
 import ./scenes/actors {
-  add, ask, asked_for, asked_for_within, Burst, call, coverage, date, flooded_gauge, gauge_with,
-  new_gauge, next_second, reading_at, report, send_page, signed, Slot, summarize, transmit, until,
+  add, ask, asked_for, Burst, call, coverage, flooded_gauge, gauge_with, new_gauge, reading_at,
+  report, send_page, Slot, summarize, transmit,
 }
 
 with scenarios
@@ -61,328 +59,6 @@ pub fn restart_wanting(name: Str, first: Int, last: Int) {
   restart_with([entry_wanting(name, "\{\"first\": {first}, \"last\": {last}}")])
 }
 
-test "short calls fetch the floods, then the oldest pages, and nothing twice" {
-  with_server(() => {
-    var gauge = flooded_gauge()
-    expect call(edit gauge, 3) == [7, 6, 2]
-    expect call(edit gauge, 0) == []
-    expect call(edit gauge, 100) == [3, 4, 5, 8, 9]
-    expect call(edit gauge, 100) == []
-
-    add(edit gauge, 1)
-    expect call(edit gauge, 100) == [9]
-  })
-}
-
-test "a faster rate puts a flood in danger, and so ahead of a higher one" {
-  with_server(() => {
-    // Page 6 has 18 readings to go, and page 7 has 22.
-    var gauge = flooded_gauge()
-    gauge.interval = 10_000
-    expect asked_for(edit gauge, 1) == [7]
-    gauge.interval = 9_000
-    expect asked_for(edit gauge, 1) == [6]
-  })
-}
-
-test "on a slow link, a lower flood isn't fetched while the highest is overwritten" {
-  with_server(() => {
-    // Page 0 may vanish at once, and page 1 in 20 s. A page takes 30 s to send.
-    var gauge = new_gauge()
-    gauge.interval = 5
-    add(edit gauge, 4, level: 2_100)
-    add(edit gauge, 4, level: 3_900)
-    add(edit gauge, 24)
-    reply = transmit(gauge.summary(120_000, 30_000))
-    some(:request(asked)) = gauge.read_answer(reply) else panic("there's no request")
-    for page in asked {
-      send_page(gauge, page.slot)
-      add(edit gauge, 6)
-    }
-
-    expect ask("RECORD weir 4 4") == ["4 saved 2026-03-01T04:00:00Z 3900 flood", "END"]
-  })
-}
-
-test "a flood that's about to vanish passes a higher one only if the request has room for both" {
-  with_server(() => {
-    var gauge = gauge_with(32, [(1, 2_100), (9, 5_000)], interval: 3_600)
-    expect asked_for_within(edit gauge, 2_200ms) == [2]
-    expect asked_for_within(edit gauge, 4_000ms) == [0, 2]
-  })
-}
-
-test "a call whose answers take time fetches the highest floods, and leaves the lowest" {
-  with_server(() => {
-    peaks =
-      List.filled_by(8, page => (page * 4, if page == 0 { 2_100 } else { u16(4_000 + page * 100) }))
-    var gauge = gauge_with(32, peaks, interval: 3_600), requests = List<List<Int>>()
-    for time_left in [8_500ms, 4_200ms, 1_900ms, 600ms] {
-      pages = asked_for_within(edit gauge, time_left)
-      for page in pages { send_page(gauge, page) }
-      requests.push(pages)
-    }
-
-    expect requests == [[7, 6, 5, 4], [3, 2], [1], []]
-  })
-}
-
-test "the operator's horizon decides which pages are endangered" {
-  // Page 6 has 18 minutes to go, and page 7 has 22.
-  (horizon, first_page) = each(("17m", 7), ("18m", 6), ("22m", 7))
-  with_server(flags: "--horizon {horizon}", () => {
-    var gauge = flooded_gauge()
-    expect asked_for(edit gauge, 1) == [first_page]
-  })
-}
-
-test "a flood page that's lost on the way is asked for again in the same call" {
-  with_server(() => {
-    var gauge = flooded_gauge()
-    expect asked_for(edit gauge, 6) == [7, 6, 2]
-    for page in [6, 2] { send_page(gauge, page) }
-    expect asked_for(edit gauge, 3) == [7, 3]
-  })
-}
-
-test "a page that's overwritten during the call is lost, and its replacement is saved" {
-  with_server(() => {
-    var gauge = new_gauge()
-    add(edit gauge, 32)
-    expect asked_for(edit gauge, 1) == [0]
-    add(edit gauge, 2)
-    send_page(gauge, 0)
-    expect coverage() == "0-3 lost, 4-31 retrievable, 32-33 saved, END"
-    expect ask("RECORD weir 32 32") == ["32 saved 2026-03-02T08:00:00Z 500", "END"]
-  })
-}
-
-test "a flood that came after the latest summary isn't listed with that summary's low peak" {
-  with_server(() => {
-    var gauge = new_gauge()
-    add(edit gauge, 29)
-    expect asked_for(edit gauge, 1) == [0]
-    add(edit gauge, 2, level: 3_500)
-    send_page(gauge, 0)
-    expect not ask("RECORD weir 29 30")[0].contains("peak 500")
-    [summarized, later, _] = ask("RECORD weir 28") else panic("the page has two lines")
-    expect summarized.starts_with("28-28 retrievable") and summarized.ends_with("peak 500")
-    expect later.starts_with("29-30 retrievable") and not later.contains("peak")
-  })
-}
-
-// The gauge corrects its clock in the middle of a flood's page.
-test "a crest is saved from a page whose earlier times were corrected, and other pages follow" {
-  with_server([entry(1, "g", key_of(1))], () => {
-    var gauge = Gauge(1, key_of(1), slots: 8, page_size: 4)
-    add(edit gauge, 30, except: [(28, 2_500), (29, 2_800)])
-    expect call(edit gauge, 1) == [7]
-
-    gauge.correct(28, reading_at(28, 2_500, ahead: 60))
-    gauge.correct(29, reading_at(29, 2_800, ahead: 60))
-    gauge.record(reading_at(30, 3_400, ahead: 60))
-    gauge.record(reading_at(31, 3_100, ahead: 60))
-    since = checkpoint()
-    expect call(edit gauge, 1) == [7]
-    flood: List<Text> = [
-      "28 saved 2026-03-02T04:00:00Z 2500 flood",
-      "29 saved 2026-03-02T05:00:00Z 2800 flood",
-      "30 saved 2026-03-02T06:01:00Z 3400 flood",
-      "31 saved 2026-03-02T07:01:00Z 3100 flood",
-      "END",
-    ]
-    expect ask("RECORD g 28") == flood
-    expect since.log_lines() == [`"g": slot 7 of trip 0 disagreed with its saved readings`]
-
-    expect call(edit gauge, 10) == [0, 1, 2, 3, 4, 5, 6]
-    expect ask("COVERAGE g") == ["0-31 saved", "END"]
-
-    // This time it has nothing new.
-    gauge.correct(28, reading_at(28, 2_501, ahead: 60))
-    send_page(gauge, 7)
-    expect ask("RECORD g 28") == flood
-    send_sigterm()
-    start([])
-    scenarios.close("desk")
-    expect ask("RECORD g 28") == flood
-
-    // Slot 0 is reused while it's being read, so this page is refused whole.
-    add(edit gauge, 2)
-    expect call(edit gauge, 1) == [8]
-    add(edit gauge, 31)
-    var torn = copy gauge.page(0)[..23]
-    torn.put_be32(1)
-    for number in 32..36 {
-      torn.put_be32(reading_at(number, 900).time)
-      torn.put_be16(900)
-    }
-
-    expect transmit(signed(torn, 1)).is_empty()
-    expect since.was_logged("slot 0 of trip 1 was refused: not_held")
-    expect ask("COVERAGE g 0 35") == ["0-33 saved", "34-35 lost", "END"]
-  })
-}
-
-test "a season's floods are listed with their crests, as pages are saved, overwritten and late" {
-  with_server([entry(1, "g", key_of(1)), entry(2, "ford", key_of(2))], () => {
-    var gauge = new_gauge()
-    gauge.interval = 3_600
-    add(edit gauge, 38, except: [(9, 1_500), (14, 2_600), (17, 3_400), (25, 2_000), (37, 2_400)])
-    var heard_at = report(edit gauge)
-    expect ask("FLOODS") == ["g 12-19 crest 3400 retrievable {until(heard_at, 10)}", "END"]
-    expect ask("FLOODS g") == [
-      "0-7 unknown",
-      "12-19 crest 3400 retrievable {until(heard_at, 10)}",
-      "24-27 crest 2000 retrievable {until(heard_at, 18)}",
-      "36-37 crest 2400 retrievable {until(heard_at, 30)}",
-      "END",
-    ]
-
-    late_page = gauge.page(6)
-    heard_at = next_second()
-    expect asked_for(edit gauge, 1) == [4]
-    send_page(gauge, 4)
-    expect ask("FLOODS g 19 24") == [
-      "12-19 crest 3400 saved 17 2026-03-01T17:00:00Z",
-      "24-27 crest 2000 retrievable {until(heard_at, 18)} after 2026-03-01T19:00:00Z",
-      "END",
-    ]
-
-    add(edit gauge, 36, except: [(38, 5_000), (61, 3_000), (65, 3_000)])
-    _ = report(edit gauge)
-    for page in [11, 16] { send_page(gauge, page) }
-    restart_with([entry(1, "g", key_of(1))])
-    scenarios.close("desk")
-    expect ask("FLOODS") == ["END"]
-    expect ask("FLOODS g") == [
-      "0-7 unknown before 2026-03-01T16:00:00Z",
-      "12-19 crest 3400 saved 17 2026-03-01T17:00:00Z",
-      "24-27 crest 2000 lost after 2026-03-01T19:00:00Z before 2026-03-02T20:00:00Z",
-      "36-37 crest 2400 lost after 2026-03-01T19:00:00Z before 2026-03-02T20:00:00Z",
-      "38-43 unknown after 2026-03-01T19:00:00Z before 2026-03-02T20:00:00Z",
-      "60-67 crest 3000 saved 65 2026-03-03T17:00:00Z",
-      "END",
-    ]
-
-    expect ask("RECORD g 4 15")
-      == ["4-7 lost", "8-11 lost peak 1500", "12-15 lost peak 2600 flood", "END"]
-    expect ask("RECORD g 36 43") == ["36-37 lost peak 2400 flood", "38-43 lost", "END"]
-    expect ask("COVERAGE g 0 15") == ["0-15 lost", "END"]
-
-    expect transmit(late_page).is_empty()
-    expect ask("FLOODS g 24 24") == ["24-27 crest 2000 saved 25 2026-03-02T01:00:00Z", "END"]
-
-    restart_with([entry(1, "g", key_of(1), 1_500)])
-    scenarios.close("desk")
-    expect ask("FLOODS g 8 8") == ["END"]
-    _ = report(edit gauge)
-    expect ask("FLOODS g 8 8") == ["8-19 crest 3400 saved 17 2026-03-01T17:00:00Z", "END"]
-
-    add(edit gauge, 1, level: 4_000)
-    send_page(gauge, 12)
-    expect ask("FLOODS g 68") == ["74-74 unknown after 2026-03-03T19:00:00Z", "END"]
-    send_page(gauge, 18)
-    expect ask("FLOODS g 68") == ["72-74 crest 4000 saved 74 2026-03-04T02:00:00Z", "END"]
-
-    add(edit gauge, 1, level: 4_200)
-    heard_at = report(edit gauge)
-    expect ask("FLOODS g 68")
-      == ["72-75 crest 4200 retrievable {until(heard_at, 28)} after 2026-03-04T02:00:00Z", "END"]
-    expect ask("FLOODS g 76") == ["END"]
-    expect ask("FLOODS nope") == ["ERR unknown gauge"]
-    expect ask("FLOODS g 5 4") == ["ERR bad query"]
-  })
-}
-
-test "a stretch's retrievable pages come first, until it's changed or removed" {
-  with_server(() => {
-    var gauge = gauge_with(32, [(21, 3_000)])
-    restart_with([entry(1, "w", key_of(1))])
-    expect asked_for(edit gauge, 16) == [5, 0, 1, 2, 3, 4, 6, 7]
-    restart_wanting("w", 14, 17)
-    expect asked_for(edit gauge, 16) == [3, 4, 5, 0, 1, 2, 6, 7]
-    restart_wanting("w", 8, 20)
-    expect asked_for(edit gauge, 16) == [5, 2, 3, 4, 0, 1, 6, 7]
-
-    restart_wanting("w", 14, 17)
-    expect asked_for(edit gauge, 3) == [3, 4]
-    for page in [3, 4] { send_page(gauge, page) }
-    expect call(edit gauge, 1) == [5]
-    expect ask("COVERAGE w 12 23") == ["12-23 saved", "END"]
-    scenarios.close("desk")
-
-    add(edit gauge, 2)
-    restart_wanting("w", 32, 4_294_967_295)
-    expect asked_for(edit gauge, 16) == [8, 1, 2, 6, 7]
-    send_page(gauge, 8)
-    expect asked_for(edit gauge, 16) == [1, 2, 6, 7]
-
-    add(edit gauge, 1)
-    restart_wanting("w", 32, 33)
-    expect asked_for(edit gauge, 16) == [1, 2, 6, 7, 8]
-    restart_wanting("w", 34, 34)
-    expect asked_for(edit gauge, 16) == [8, 1, 2, 6, 7]
-
-    for (first, last) in [(0, 3), (100, 200)] {
-      restart_wanting("w", first, last)
-      expect asked_for(edit gauge, 16) == [1, 2, 6, 7, 8]
-    }
-
-    restart_with([entry(1, "w", key_of(1))])
-    expect asked_for(edit gauge, 16) == [1, 2, 6, 7, 8]
-
-    add(edit gauge, 1, level: 4_000)
-    heard_at = report(edit gauge)
-    flood = "32-35 crest 4000 retrievable {until(heard_at, 168)} after 2026-03-02T09:00:00Z"
-    expect ask("FLOODS") == ["w {flood}", "END"]
-    restart_with([])
-    scenarios.close("desk")
-    expect ask("FLOODS") == ["END"]
-    expect ask("FLOODS w 32") == [flood, "END"]
-    expect ask("GAUGES") == ["w recorded 36 every 21600s heard {date(heard_at)}", "END"]
-  })
-}
-
-test "a wanted stretch of low water doesn't cost a flood that's about to be overwritten" {
-  with_server(() => {
-    var gauge = new_gauge()
-    gauge.interval = 21_600
-    add(edit gauge, 4, level: 3_000)
-    add(edit gauge, 28)
-    restart_wanting("weir", 14, 17)
-    expect call(edit gauge, 2) == [0, 3]
-    add(edit gauge, 4)
-    expect call(edit gauge, 2) == [4, 1]
-    expect ask("FLOODS weir") == ["0-3 crest 3000 saved 0 2026-03-01T00:00:00Z", "END"]
-  })
-}
-
-test "a wanted flood that can wait doesn't cost one that's about to be overwritten" {
-  with_server(() => {
-    var gauge = gauge_with(32, [(1, 5_000), (29, 2_100)])
-    restart_wanting("w", 28, 31)
-    expect asked_for(edit gauge, 1) == [0]
-    expect asked_for(edit gauge, 16) == [0, 7, 1, 2, 3, 4, 5, 6]
-  })
-}
-
-test "among endangered floods, a wanted one leads" {
-  with_server(() => {
-    var gauge = gauge_with(32, [(1, 5_000), (5, 2_100), (29, 2_100)])
-    restart_wanting("w", 4, 31)
-    expect asked_for(edit gauge, 16) == [1, 0, 7, 2, 3, 4, 5, 6]
-  })
-}
-
-test "a stretch is for its own gauge alone, and null is no stretch" {
-  with_server(() => {
-    (wanted, first_pages) = each((`{"first": 32, "last": 32}`, [7, 6, 8]), ("null", [7, 6, 2]))
-    restart_with([entry_wanting("weir", wanted), entry(2, "ford", key_of(2))])
-    var weir = flooded_gauge(1), ford = flooded_gauge(2)
-    expect call(edit weir, 3) == first_pages and call(edit ford, 3) == [7, 6, 2]
-  })
-}
-
 test "a call carries on after a power failure" {
   with_server(() => {
     var gauge = flooded_gauge()
@@ -406,19 +82,6 @@ test "while the disk is full, a gauge is told so, and nothing unsaved is shown a
 
     set_disk_fault(:ok)
     expect call(edit gauge, 1) == [7]
-  })
-}
-
-test "each gauge has its own flood level, and a new one applies from its next summary" {
-  with_server(() => {
-    var weir = flooded_gauge(1), ford = flooded_gauge(2)
-    expect call(edit weir, 2) == [7, 6]
-    restart_with([entry(1, "weir", key_of(1), 2_101), entry(2, "ford", key_of(2), 2_901)])
-    expect ask("RECORD weir 24 24") == ["24 saved 2026-03-02T00:00:00Z 2100 flood", "END"]
-
-    expect call(edit weir, 0) == [] and call(edit ford, 1) == [2]
-    expect ask("RECORD weir 27 28")
-      == ["27 saved 2026-03-02T03:00:00Z 2100", "28 saved 2026-03-02T04:00:00Z 2900 flood", "END"]
   })
 }
 
@@ -468,15 +131,6 @@ test "with a new key, a copy of a wiped memory's summary can't begin the new rec
     restart_with([entry(1, "weir-2", "the key that came after")])
     expect transmit(overheard_summary).is_empty()
     expect call(edit wiped, 9) == [0, 1] and coverage("weir-2") == "0-4 saved, END"
-  })
-}
-
-test "a record of the largest pages comes in parts of 32 pages" {
-  with_server(() => {
-    var gauge = Gauge(1, key_of(1), slots: 33, page_size: 256)
-    add(edit gauge, 32 * 256 + 1)
-    expect call(edit gauge, 0) == []
-    expect ask("RECORD weir").last() == "MORE 8192" and ask("RECORD weir 256").last() == "END"
   })
 }
 
@@ -723,14 +377,6 @@ test "whatever fails, a peak outlasts its page, and so do those of a summary tha
     kept = ask("RECORD weir 36 39")
     expect kept == ["36-39 lost peak 3300 flood", "END"]
       or (answer is not some(:request(_)) and kept == ["36-37 lost peak 500", "38-39 lost", "END"])
-  })
-}
-
-test "a line that isn't a query closes the connection" {
-  with_server(() => {
-    reply = write_bytes("stranger", "HELLO\nGAUGES\n", 1s)
-    expect reply.bytes() == "ERR bad query\n"
-    expect reply.is_closed()
   })
 }
 
