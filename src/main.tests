@@ -63,6 +63,14 @@ test "a shutdown doesn't wait for an idle hydrologist" {
   })
 }
 
+test "a second server on the same data exits with code 3, and the first carries on" {
+  with_server(() => {
+    on_other_ports = arguments.replace(":809", ":909")
+    expect scenarios.run_command(on_other_ports).exit_code == 3
+    expect ask("GAUGES") == ["END"]
+  })
+}
+
 test "the server doesn't start with a bad list of gauges" {
   (second, complaint) = each(
     (entry(1, "ford", key_of(2)), "two gauges have the id 1"),

@@ -106,6 +106,17 @@ test "a replacement logger is refused under the old name, and begins a record un
   })
 }
 
+test "a replacement that keeps the id, memory id and shape is merged once its count is higher" {
+  with_server(() => {
+    save_first_logger()
+    var replacement = gauge_with(8, [(1, 5_000)])
+    expect summarize(edit replacement, 16) == :refusal(2)
+    add(edit replacement, 22)
+    expect asked_for(edit replacement, 16) == [5, 6, 7]
+    expect ask("FLOODS w") == ["END"]
+  })
+}
+
 test "a new key alone changes nothing" {
   with_server(() => {
     save_first_logger()

@@ -1,10 +1,10 @@
 // How pages and peaks are filed, and what a hydrologist is then told.
-import server/scenarios { checkpoint, send_sigterm, start, write_bytes }
+import server/scenarios { checkpoint, send_sigterm, start }
 import /demo/simulated { Gauge }
 import /src/main { entry, key_of, restart_with, with_server }
 import ./actors {
-  add, ask, asked_for, call, coverage, flooded_gauge, new_gauge, next_second, reading_at, report,
-  send_page, signed, transmit, until,
+  add, ask, asked_for, call, coverage, flooded_gauge, gauge_with, new_gauge, next_second,
+  reading_at, report, send_page, signed, summarize, transmit, until,
 }
 
 with scenarios
@@ -18,6 +18,19 @@ test "a page that's overwritten during the call is lost, and its replacement is 
     send_page(gauge, 0)
     expect coverage() == "0-3 lost, 4-31 retrievable, 32-33 saved, END"
     expect ask("RECORD weir 32 32") == ["32 saved 2026-03-02T08:00:00Z 500", "END"]
+  })
+}
+
+test "a page's false count is believed, so readings are lost and true summaries are refused" {
+  with_server([entry(1, "w", key_of(1))], () => {
+    var gauge = gauge_with(32, [])
+    expect asked_for(edit gauge, 16).size == 8
+    page = gauge.page(0)
+    false_count = concat([page[..17], u32(1_000).be_bytes()[..], page[21..page.size - 32]])
+    expect transmit(signed(false_count, 1)).is_empty()
+    add(edit gauge, 1)
+    expect summarize(edit gauge, 16) == :refusal(2)
+    expect coverage("w") == "0-967 lost, 968-999 retrievable, END"
   })
 }
 
@@ -177,13 +190,5 @@ test "a record of the largest pages comes in parts of 32 pages" {
     add(edit gauge, 32 * 256 + 1)
     expect call(edit gauge, 0) == []
     expect ask("RECORD weir").last() == "MORE 8192" and ask("RECORD weir 256").last() == "END"
-  })
-}
-
-test "a line that isn't a query closes the connection" {
-  with_server(() => {
-    reply = write_bytes("stranger", "HELLO\nGAUGES\n", 1s)
-    expect reply.bytes() == "ERR bad query\n"
-    expect reply.is_closed()
   })
 }

@@ -1,9 +1,9 @@
 // Which pages a gauge is asked for, without a wanted stretch and then with one.
-import server/scenarios
+import server/scenarios { checkpoint, wait }
 import /src/main { entry, entry_wanting, key_of, restart_wanting, restart_with, with_server }
 import ./actors {
   add, ask, asked_for, asked_for_within, call, date, flooded_gauge, gauge_with, new_gauge, report,
-  send_page, transmit, until,
+  send_page, signed, transmit, until,
 }
 
 with scenarios
@@ -89,6 +89,38 @@ test "a flood page that's lost on the way is asked for again in the same call" {
     expect asked_for(edit gauge, 6) == [7, 6, 2]
     for page in [6, 2] { send_page(gauge, page) }
     expect asked_for(edit gauge, 3) == [7, 3]
+  })
+}
+
+test "a first summary that leaves out a peak begins no record, and a complete one then does" {
+  with_server([entry(1, "w", key_of(1))], () => {
+    var gauge = gauge_with(32, [])
+    whole = gauge.summary(16_000, 1_000)
+    without_oldest = signed(concat([whole[..37], whole[39..whole.size - 32]]), 1)
+    expect gauge.read_answer(transmit(without_oldest)) == :refusal(3)
+    expect ask("COVERAGE w") == ["ERR unknown gauge"]
+    expect asked_for(edit gauge, 16) == [0, 1, 2, 3, 4, 5, 6, 7]
+  })
+}
+
+test "a page that never arrives keeps its place in each request, and isn't logged" {
+  with_server([entry(1, "w", key_of(1))], () => {
+    var gauge = gauge_with(32, [(9, 3_000)])
+    wait(1s)  // Startup has lines of its own.
+    since = checkpoint()
+    for _ in 0..3 { expect asked_for(edit gauge, 1) == [2] }
+    expect since.log_lines() == []
+  })
+}
+
+test "a partly saved page goes by its peak, even if the peak's own reading is saved" {
+  with_server([entry(1, "w", key_of(1))], () => {
+    var gauge = gauge_with(7, [(5, 5_000)])
+    expect call(edit gauge, 16) == [1, 0]
+    add(edit gauge, 29, except: [(13, 3_000)])
+    expect asked_for(edit gauge, 16) == [1, 3, 2, 4, 5, 6, 7, 8]
+    [line, "END"] = ask("FLOODS") else panic("one gauge has a crest")
+    expect line.starts_with("w 12-15 crest 3000 retrievable")
   })
 }
 
@@ -178,5 +210,12 @@ test "a stretch is for its own gauge alone, and null is no stretch" {
     restart_with([entry_wanting("weir", wanted), entry(2, "ford", key_of(2))])
     var weir = flooded_gauge(1), ford = flooded_gauge(2)
     expect call(edit weir, 3) == first_pages and call(edit ford, 3) == [7, 6, 2]
+  })
+}
+
+test "-0 in a stretch is reading 0" {
+  with_server([entry_wanting("w", `{"first": -0, "last": 0}`)], () => {
+    var gauge = gauge_with(32, [(21, 3_000)])
+    expect asked_for(edit gauge, 16) == [0, 5, 1, 2, 3, 4, 6, 7]
   })
 }
