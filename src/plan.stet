@@ -1,5 +1,6 @@
-// Decides which pages to ask a gauge for, and in what order.
+// Decides which pages to ask a gauge for, and in what order. order.stet has the rule for that.
 import ./gauges { Level }
+import ./order { has_no_repeats, outlasts, outranks }
 import ./ring { PageNumber }
 
 // A gauge sends a summary again after each batch, so this limits the size of a burst, and not how
@@ -69,12 +70,6 @@ fn is_due_sooner(a: Missing, b: Missing, call: Call, danger: Duration) -> Bool {
   a.rank(danger) == b.rank(danger) and a.safe_for < min(b.safe_for, call.time_left())
 }
 
-pub spec fn has_no_repeats(pages: [Missing]) -> Bool {
-  every at in 0..pages.size {
-    every earlier in 0..at { pages[earlier].page != pages[at].page }
-  }
-}
-
 spec fn is_best_first(pages: [Missing], danger: Duration) -> Bool {
   every at in 0..pages.size {
     every later in at..pages.size { not is_worth_more(pages[later], pages[at], danger) }
@@ -98,11 +93,6 @@ fn choose(missing: [Missing], count: Size, danger: Duration) -> List<Missing> {
   pages.sort_with((a, b) => is_worth_more(a, b, danger))
   pages.truncate(count)
   pages
-}
-
-// The page is predicted to be there still, once so many pages have been sent.
-pub spec fn outlasts(page: Missing, sent: Int, call: Call) -> Bool {
-  page.safe_for.micros() >= 1_000 * sent * call.millis_per_page
 }
 
 fn Missing.can_wait_for(self, pages: Size, call: Call) -> Bool {
@@ -144,114 +134,12 @@ fn hurry(edit pages: List<Missing>, call: Call, danger: Duration) {
   }
 }
 
-// The pages are alike in whether they're wanted, are floods, and may vanish within `limit`.
-pub spec fn are_equally_urgent(a: Missing, b: Missing, limit: Duration) -> Bool {
-  a.is_wanted == b.is_wanted
-    and a.is_flood == b.is_flood
-    and (a.safe_for <= limit) == (b.safe_for <= limit)
-}
-
-// The rule that no wanted stretch overrides: `a` is an endangered flood, and `b` isn't.
-spec fn must_precede(a: Missing, b: Missing, limit: Duration) -> Bool {
-  a.is_flood and a.safe_for <= limit and not (b.is_flood and b.safe_for <= limit)
-}
-
-// The order that README.md gives, for claims: wanted pages as far as that rule allows, then floods,
-// then endangered pages, then the highest flood, and then the oldest page.
-pub spec fn outranks(a: Missing, b: Missing, limit: Duration) -> Bool {
-  if a.is_wanted and not b.is_wanted { return not must_precede(b, a, limit) }
-  if b.is_wanted and not a.is_wanted { return must_precede(a, b, limit) }
-  if a.is_flood != b.is_flood { return a.is_flood }
-  if not are_equally_urgent(a, b, limit) { return a.safe_for <= limit }
-  if a.is_flood and a.peak != b.peak { a.peak > b.peak } else { a.page < b.page }
-}
-
-// A request takes half of the pages that there's time for, rounded up, and at most 16.
-pub spec fn batch_size(missing: Int, call: Call) -> Int {
-  min(missing, min((call.millis_left / call.millis_per_page + 1) / 2, 16))
-}
-
 // Returns the pages to ask for next, in order. `horizon` is how long after this call a page has to
 // last, so as not to be endangered.
 pub fn next_batch(missing: [Missing], call: Call, horizon: Duration) -> List<Missing> {
-  // **Time.** A request fits in the call, and is empty only if nothing is missing or nothing fits.
-  claim result.size * call.millis_per_page <= call.millis_left
-  claim result.is_empty() == (missing.is_empty() or call.millis_left < call.millis_per_page)
-  claim result.size == batch_size(missing.size, call)
-  claim every asked in result { missing.has(asked) }
-  claim if has_no_repeats(missing) { has_no_repeats(result) }
+  spec request = order.Request { pages: result, missing, call, horizon }
 
-  // **No page takes another's place.** This request may be the call's last, so it has every page
-  // that outranks one of its own.
-  spec limit = Duration.from_ms(call.millis_left) + horizon
-
-  claim every asked in result {
-    every other in missing {
-      if outranks(other, asked, limit) { result.has(other) }
-    }
-  }
-
-  // **Endangered floods** are all ahead of any other page in a request, whatever is wanted.
-  claim every at, asked in result {
-    every other in missing {
-      if other.is_flood
-          and other.safe_for <= limit
-          and (not asked.is_flood or asked.safe_for > limit) {
-        result[..at].has(other)
-      }
-    }
-  }
-
-  // **Wanted pages** wait for no other page, except as that rule requires.
-  claim every at, asked in result {
-    every other in missing {
-      if other.is_wanted and not asked.is_wanted and not must_precede(asked, other, limit) {
-        result[..at].has(other)
-      }
-    }
-  }
-
-  // **Floods first.** A routine page passes a flood page only if it's wanted and the flood isn't.
-  claim every at, asked in result {
-    every other in missing {
-      if other.is_flood and not asked.is_flood {
-        result[..at].has(other) or (asked.is_wanted and not other.is_wanted)
-      }
-    }
-  }
-
-  // Among flood pages, and among routine ones, a page that can wait passes an endangered one only
-  // in that same case.
-  claim every at, asked in result {
-    every other in missing {
-      if other.is_flood == asked.is_flood and other.safe_for <= limit < asked.safe_for {
-        result[..at].has(other) or (asked.is_wanted and not other.is_wanted)
-      }
-    }
-  }
-
-  // **Peaks.** A page passes a higher flood, or anything else that outranks it, only if they're
-  // equally urgent, and it may vanish both sooner and during this call.
-  claim every at, asked in result {
-    every other in missing {
-      if outranks(other, asked, limit) and not result[..at].has(other) {
-        are_equally_urgent(other, asked, limit)
-          and asked.safe_for < min(other.safe_for, Duration.from_ms(call.millis_left))
-      }
-    }
-  }
-
-  // The harm: a page is never overwritten while it waits behind one that it outranks. Once it has
-  // been passed, it outlasts the sending of each page that's ahead of it.
-  claim every at, asked in result {
-    every other in missing {
-      every sent in at + 1..result.size + 1 {
-        if outranks(other, asked, limit) and not result[..sent].has(other) {
-          outlasts(other, sent, call)
-        }
-      }
-    }
-  }
+  claim request.follows_the_rule()
 
   // Half of the time is kept back. If a flood page is lost on the way, it can then be asked for
   // again before lesser pages have used up the call.
@@ -263,7 +151,7 @@ pub fn next_batch(missing: [Missing], call: Call, horizon: Duration) -> List<Mis
   // Whatever outranks a chosen page was chosen too, and if it's behind that page, it's in time.
   prove every at, asked in pages {
     every other in missing {
-      if outranks(other, asked, limit) {
+      if outranks(other, asked, danger) {
         any turn in 0..pages.size {
           pages[turn] == other and (turn < at or outlasts(other, turn, call))
         }

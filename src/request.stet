@@ -1,6 +1,7 @@
 // From a gauge's summary to the pages that it's asked for. The claims here start from what the
 // gauge said and what's saved, so they also cover the code that feeds the plan.
 import ./gauges { Level, Name, Stretch, Summary }
+import ./order
 import ./plan { Call, Missing }
 import ./record
 import ./ring { Count, PageNumber }
@@ -41,7 +42,7 @@ pub fn for_summary(
 ) -> List<PageNumber> {
   spec before = old state
   spec time_left = Duration.from_ms(call.millis_left)
-  spec limit = time_left + horizon
+  spec danger = time_left + horizon
 
   // A good summary always gets a request, and becomes what's known of the gauge.
   claim succeeds == gauges.is_good_summary(before.gauges.row(name), summary)
@@ -57,42 +58,44 @@ pub fn for_summary(
 
   // It names only pages that the gauge holds and we lack, and each of them once.
   claim if succeeds {
-    every at, page in result { state.lacks(name, page) and not result[..at].has(page) }
+    every at, page in result { state.is_missing(name, page) and not result[..at].has(page) }
   }
 
-  // It's as long as it may be, fits in the call, and is empty only if nothing is lacking or no page
+  // It's as long as it may be, fits in the call, and is empty only if nothing is missing or no page
   // fits.
   claim if succeeds {
-    result.size == plan.batch_size(state.lacking_pages(name).size, call)
+    result.size == order.batch_size(state.missing_numbers(name).size, call)
   }
 
   claim if succeeds { result.size * call.millis_per_page <= call.millis_left }
   claim if succeeds and result.is_empty() and call.millis_per_page <= call.millis_left {
-    every page: PageNumber { not state.lacks(name, page) }
+    every page: PageNumber { not state.is_missing(name, page) }
   }
 
-  // **No page takes another's place.** The request has every lacking page that outranks one of its
+  // **No page takes another's place.** The request has every missing page that outranks one of its
   // own.
   claim if succeeds {
     every page in result {
       every better: PageNumber {
         asked = as_reported(before, name, summary, flood_level, wanted, page)
         other = as_reported(before, name, summary, flood_level, wanted, better)
-        if state.lacks(name, better) and plan.outranks(other, asked, limit) { result.has(better) }
+        if state.is_missing(name, better) and order.outranks(other, asked, danger) {
+          result.has(better)
+        }
       }
     }
   }
 
-  // **The order.** Ahead of each page is every lacking page that outranks it, unless they're
+  // **The order.** Ahead of each page is every missing page that outranks it, unless they're
   // equally urgent, and this one may vanish both sooner and during the call.
   claim if succeeds {
     every at, page in result {
       every skipped: PageNumber {
         asked = as_reported(before, name, summary, flood_level, wanted, page)
         other = as_reported(before, name, summary, flood_level, wanted, skipped)
-        if state.lacks(name, skipped) and not result[..at].has(skipped) {
-          not plan.outranks(other, asked, limit)
-            or (plan.are_equally_urgent(other, asked, limit)
+        if state.is_missing(name, skipped) and not result[..at].has(skipped) {
+          not order.outranks(other, asked, danger)
+            or (order.are_equally_urgent(other, asked, danger)
               and asked.safe_for < min(other.safe_for, time_left))
         }
       }
@@ -106,10 +109,10 @@ pub fn for_summary(
         every sent in at + 1..result.size + 1 {
           asked = as_reported(before, name, summary, flood_level, wanted, page)
           other = as_reported(before, name, summary, flood_level, wanted, skipped)
-          if state.lacks(name, skipped)
-              and plan.outranks(other, asked, limit)
+          if state.is_missing(name, skipped)
+              and order.outranks(other, asked, danger)
               and not result[..sent].has(skipped) {
-            plan.outlasts(other, sent, call)
+            order.outlasts(other, sent, call)
           }
         }
       }
@@ -123,12 +126,12 @@ pub fn for_summary(
       every flood: PageNumber {
         asked = as_reported(before, name, summary, flood_level, wanted, page)
         other = as_reported(before, name, summary, flood_level, wanted, flood)
-        if state.lacks(name, flood)
+        if state.is_missing(name, flood)
             and gauges.reported_peak(before.gauges.row(name), summary, flood) is some(high)
             and gauges.reported_peak(before.gauges.row(name), summary, page) is some(low)
             and low < flood_level <= high {
           result[..at].has(flood)
-            or (asked.is_wanted and not other.is_wanted and other.safe_for > limit)
+            or (asked.is_wanted and not other.is_wanted and other.safe_for > danger)
         }
       }
     }
@@ -141,9 +144,9 @@ pub fn for_summary(
       every flood: PageNumber {
         asked = as_reported(before, name, summary, flood_level, wanted, page)
         other = as_reported(before, name, summary, flood_level, wanted, flood)
-        if state.lacks(name, flood)
+        if state.is_missing(name, flood)
             and other.peak >= flood_level
-            and other.safe_for <= limit < asked.safe_for {
+            and other.safe_for <= danger < asked.safe_for {
           result[..at].has(flood)
         }
       }
@@ -161,7 +164,7 @@ pub fn for_summary(
             and record.has_status(state, name, gauge, number, :retrievable) {
           result[..at].has(number / gauge.memory.page_size)
             or asked.is_wanted
-            or (asked.is_flood and asked.safe_for <= limit)
+            or (asked.is_flood and asked.safe_for <= danger)
         }
       }
     }
@@ -185,7 +188,7 @@ pub fn for_summary(
 
   prove every page: PageNumber {
     reported = as_reported(before, name, summary, flood_level, wanted, page)
-    if state.lacks(name, page) {
+    if state.is_missing(name, page) {
       missing.has(reported)
         and batch.has(reported) == pages.has(page)
         and every sent in 0..pages.size + 1 {

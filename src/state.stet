@@ -4,6 +4,7 @@ import server/store
 import ./gauges {
   Filing, Gauge, Level, Name, Peak, Reading, Stretch, Summary, SummaryRefusal, Upload,
 }
+import ./order
 import ./plan { Missing }
 import ./ring { Count, PageNumber }
 
@@ -208,7 +209,7 @@ pub fn State.take_upload(edit self, name: Name, upload: Upload, now: Moment) -> 
       and not upload.readings.is_prefix_of(had))
 
   // The harm: a gauge has sent all that it's known to hold of a page, and is asked for it again.
-  claim if was_good and @gauges.row(name) is some(known) and @lacks(name, own_page) {
+  claim if was_good and @gauges.row(name) is some(known) and @is_missing(name, own_page) {
     upload.readings.size < known.memory.readings_in(own_page, known.recorded)
   }
 
@@ -357,9 +358,9 @@ fn lower(a: PageNumber?, b: PageNumber?) -> PageNumber? {
   if a is some(x) and b is some(y) { min(x, y) } else { a else b }
 }
 
-// A page is lacking if the gauge holds it, and the first of its readings that isn't saved has been
+// A page is missing if the gauge holds it, and the first of its readings that isn't saved has been
 // recorded.
-pub spec fn State.lacks(self, name: Name, page: PageNumber) -> Bool {
+pub spec fn State.is_missing(self, name: Name, page: PageNumber) -> Bool {
   gauge = @gauges.row(name) else return false
   saved = @pages.row((name, page))?.readings.size else 0
   ring.holds(gauge.memory, page, gauge.recorded)
@@ -367,19 +368,19 @@ pub spec fn State.lacks(self, name: Name, page: PageNumber) -> Bool {
     and page * gauge.memory.page_size + saved < gauge.recorded
 }
 
-// All of a gauge's lacking pages, oldest first.
-pub spec fn State.lacking_pages(self, name: Name) -> [Int] {
+// The numbers of all of a gauge's missing pages, oldest first.
+pub spec fn State.missing_numbers(self, name: Name) -> [Int] {
   gauge = @gauges.row(name) else return []
   held = gauge.memory.held_pages(gauge.recorded)
-  range_list(held.first, held.end).filter(page => @lacks(name, page))
+  range_list(held.first, held.end).filter(page => @is_missing(name, page))
 }
 
 // Returns the pages in which a gauge holds readings that aren't saved. Call it only in the change
 // that takes a summary, since a later count may include pages whose peaks aren't known.
 pub fn State.missing_pages(self, name: Name, wanted: Stretch?) -> List<Missing> {
-  claim every page: PageNumber { result.any(it => it.page == page) == @lacks(name, page) }
-  claim plan.has_no_repeats(result)
-  claim result.map(it => Int(it.page)) == @lacking_pages(name)
+  claim every page: PageNumber { result.any(it => it.page == page) == @is_missing(name, page) }
+  claim order.has_no_repeats(result)
+  claim result.map(it => Int(it.page)) == @missing_numbers(name)
   claim every it in result {
     @gauges.row(name) is some(known) and it.is_flood == (it.peak >= known.flood_level)
   }
@@ -403,9 +404,9 @@ pub fn State.missing_pages(self, name: Name, wanted: Stretch?) -> List<Missing> 
   held = gauge.memory.held_pages(gauge.recorded)
   var missing = List<Missing>()
   for page in held.first..held.end {
-    invariant plan.has_no_repeats(missing) and every it in missing { it.page < page }
+    invariant order.has_no_repeats(missing) and every it in missing { it.page < page }
     invariant missing.map(it => Int(it.page))
-      == range_list(held.first, page).filter(it => @lacks(name, it))
+      == range_list(held.first, page).filter(it => @is_missing(name, it))
 
     // The page's retrievable readings go from `first` up to `end`, which isn't included.
     start = page * gauge.memory.page_size
