@@ -5,7 +5,7 @@
 import ./plan { Call, Missing }
 
 // The pages are alike in whether they're wanted, are floods, and may vanish within `danger`.
-pub spec fn are_equally_urgent(a: Missing, b: Missing, danger: Duration) -> Bool {
+spec fn are_equally_urgent(a: Missing, b: Missing, danger: Duration) -> Bool {
   a.is_wanted == b.is_wanted
     and a.is_flood == b.is_flood
     and (a.safe_for <= danger) == (b.safe_for <= danger)
@@ -27,7 +27,7 @@ pub spec fn outranks(a: Missing, b: Missing, danger: Duration) -> Bool {
 }
 
 // A request takes half of the pages that there's time for, rounded up, and at most 16.
-pub spec fn batch_size(missing: Int, call: Call) -> Int {
+spec fn batch_size(missing: Int, call: Call) -> Int {
   min(missing, min((call.millis_left / call.millis_per_page + 1) / 2, 16))
 }
 

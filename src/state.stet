@@ -369,7 +369,7 @@ pub spec fn State.is_missing(self, name: Name, page: PageNumber) -> Bool {
 }
 
 // The numbers of all of a gauge's missing pages, oldest first.
-pub spec fn State.missing_numbers(self, name: Name) -> [Int] {
+pub spec fn State.missing_numbers(self, name: Name) -> [PageNumber] {
   gauge = @gauges.row(name) else return []
   held = gauge.memory.held_pages(gauge.recorded)
   range_list(held.first, held.end).filter(page => @is_missing(name, page))
