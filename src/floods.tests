@@ -1,16 +1,13 @@
 import ./gauges { Reading, Upload }
-import ./samples { flood_level, summary, upload }
+import ./samples { file, hear, heard, upload }
 
 // The gauge has 4 slots of 10 readings, and a flood level of 2,000.
-fn State.hear(edit self, recorded: Int, peaks: [Level]) {
-  @take_summary("weir", summary(recorded, peaks), flood_level, Moment.epoch())
-}
 
 // Saves a page's first readings, which the gauge sent as soon as it had them.
 fn State.save(edit self, page: Int, levels: [Level]) {
   readings = levels.map(level => Reading { time: 0, level })
   sent = Upload { ..upload(page, 0, recorded: page * 10 + levels.size), readings }
-  expect @take_upload("weir", sent, Moment.epoch()) == :filed
+  expect file(edit self, sent) == :filed
 }
 
 fn State.listed(
@@ -29,12 +26,6 @@ fn State.listed(
   lines.join(", ") + if found.more_from is some(next) { ", more from {next}" } else { "" }
 }
 
-fn heard(recorded: Int, peaks: [Level]) -> State {
-  var state = State()
-  state.hear(recorded, peaks)
-  state
-}
-
 test "rises in neighboring pages are one flood, and a low page ends it" {
   expect heard(35, [2_000, 3_000, 1_999, 2_500]).listed()
     == "0..20 3000 retrievable at 10, 30..35 2500 retrievable at 30"
@@ -43,7 +34,7 @@ test "rises in neighboring pages are one flood, and a low page ends it" {
 
 test "among equal heights, a saved one comes first, then a retrievable one, and then the earliest" {
   var state = heard(40, [3_000, 3_000, 3_000, 3_000])
-  state.hear(55, [3_000, 3_000])
+  hear(edit state, 55, [3_000, 3_000])
   expect state.listed() == "0..55 3000 retrievable at 20"
   state.save(4, [1, 3_000, 3_000])
   expect state.listed() == "0..55 3000 saved at 41"
@@ -68,7 +59,7 @@ test "a saved level counts even if it's above the page's peak" {
 // Page 0 is gone, and its peak covers just half of it. The gauge then recorded a great deal.
 fn after_outage() -> State {
   var state = heard(5, [2_100])
-  state.hear(4_000_000_000, [2_200, 1, 2_300, 1])
+  hear(edit state, 4_000_000_000, [2_200, 1, 2_300, 1])
   state
 }
 

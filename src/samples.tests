@@ -1,6 +1,7 @@
 // Values that several modules' tests start from.
-import ./gauges { Level, Reading, Summary, Upload }
+import ./gauges { Filing, Level, Reading, Summary, Upload }
 import ./ring { Count, Memory }
+import ./state { State }
 
 pub const gauge_id: u32 = 42
 pub const small_memory = Memory { id: 7, slots: 4, page_size: 10 }
@@ -26,4 +27,21 @@ pub fn upload(page: Int, count: Size, recorded: Count) -> Upload {
     trip: u32(page / 4),
     readings: readings(page * 10, count),
   }
+}
+
+// Takes a summary from the gauge that's called weir.
+pub fn hear(edit state: State, recorded: Count, peaks: [Level], serial: u32 = 1) {
+  state.take_summary("weir", summary(recorded, peaks, serial), flood_level, Moment.epoch())
+}
+
+// A state that has had just that gauge's first summary.
+pub fn heard(recorded: Count, peaks: [Level]) -> State {
+  var state = State()
+  hear(edit state, recorded, peaks)
+  state
+}
+
+// Offers one of that gauge's pages for filing.
+pub fn file(edit state: State, sent: Upload) -> Filing {
+  state.take_upload("weir", sent, Moment.epoch())
 }

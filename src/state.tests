@@ -1,41 +1,35 @@
 import ./ring { Memory }
-import ./samples { flood_level, readings, small_memory, summary, upload }
+import ./samples { file, flood_level, hear, heard, readings, small_memory, summary, upload }
 
 // The gauge holds pages 0 to 3, and the last has five readings.
-fn sample() -> State {
-  var state = State()
-  state.take_summary("weir", summary(35, [1, 2, 3, 4]), flood_level, Moment.epoch())
-  state
-}
-
-fn State.file(edit self, sent: Upload) -> Filing { @take_upload("weir", sent, Moment.epoch()) }
+fn sample() -> State { heard(35, [1, 2, 3, 4]) }
 
 fn State.saved(self, page: PageNumber) -> List<Reading>? { @pages.get(("weir", page))?.readings }
 
 test "a page that replaced the one that was asked for is filed as itself" {
   var state = sample()
-  expect state.file(upload(4, 2, recorded: 42)) == :filed
+  expect file(edit state, upload(4, 2, recorded: 42)) == :filed
   expect state.saved(0) is none and state.saved(4) == readings(40, 2)
 }
 
 test "a page whose slot was reused while it was read isn't filed, but its count is kept" {
   var state = sample()
   torn = Upload { ..upload(0, 10, recorded: 41), readings: readings(40, 1) + readings(1, 9) }
-  expect state.file(torn) == :refused(:not_held)
+  expect file(edit state, torn) == :refused(:not_held)
   expect state.pages.size() == 0 and state.gauges.get("weir")?.recorded == 41
 }
 
 test "a page that was read in time is filed, even if news of its overwriting came first" {
   var state = sample()
-  state.take_summary("weir", summary(41, [4, 5]), flood_level, Moment.epoch())
-  expect state.file(upload(0, 10, recorded: 40)) == :filed
+  hear(edit state, 41, [4, 5])
+  expect file(edit state, upload(0, 10, recorded: 40)) == :filed
   expect state.saved(0) == readings(0, 10) and state.gauges.get("weir")?.recorded == 41
 }
 
 test "a page that's still being written grows, and a late copy doesn't shrink it" {
   var state = sample()
   for count in [5, 8, 8, 5] {
-    expect state.file(upload(3, count, recorded: 30 + count)) == :filed
+    expect file(edit state, upload(3, count, recorded: 30 + count)) == :filed
   }
 
   expect state.saved(3) == readings(30, 8)
@@ -43,22 +37,22 @@ test "a page that's still being written grows, and a late copy doesn't shrink it
 
 test "a page that differs from what's saved adds only the readings beyond it" {
   var state = sample()
-  expect state.file(upload(3, 5, recorded: 35)) == :filed
+  expect file(edit state, upload(3, 5, recorded: 35)) == :filed
   (sent, added) = each((3, 0), (5, 0), (8, 3))
   different = Upload { ..upload(3, 0, recorded: 38), readings: readings(70, sent) }
-  expect state.file(different) == :disagreed
+  expect file(edit state, different) == :disagreed
   expect state.saved(3) == readings(30, 5) + readings(75, added)
 }
 
 test "a page that can't be in the gauge's memory is refused" {
   var state = sample()
-  expect state.file(upload(0, 0, recorded: 35)) == :refused(:wrong_size)
-  expect state.file(upload(0, 11, recorded: 35)) == :refused(:wrong_size)
-  expect state.file(upload(3, 6, recorded: 35)) == :refused(:wrong_size)
-  expect state.file(upload(4, 1, recorded: 35)) == :refused(:not_held)
+  expect file(edit state, upload(0, 0, recorded: 35)) == :refused(:wrong_size)
+  expect file(edit state, upload(0, 11, recorded: 35)) == :refused(:wrong_size)
+  expect file(edit state, upload(3, 6, recorded: 35)) == :refused(:wrong_size)
+  expect file(edit state, upload(4, 1, recorded: 35)) == :refused(:not_held)
 
   wiped = Upload { ..upload(0, 10, recorded: 36), memory: Memory { ..small_memory, id: 8 } }
-  expect state.file(wiped) == :refused(:other_memory)
+  expect file(edit state, wiped) == :refused(:other_memory)
   expect state.take_upload("ford", upload(0, 10, recorded: 35), Moment.epoch())
     == :refused(:no_summary)
   expect state.pages.size() == 0 and state.gauges.get("weir")?.recorded == 35
@@ -66,11 +60,11 @@ test "a page that can't be in the gauge's memory is refused" {
 
 test "a page is missing while the gauge holds a reading of it that isn't saved" {
   var state = sample()
-  expect state.file(upload(2, 10, recorded: 35)) == :filed
-  expect state.file(upload(3, 5, recorded: 35)) == :filed
+  expect file(edit state, upload(2, 10, recorded: 35)) == :filed
+  expect file(edit state, upload(3, 5, recorded: 35)) == :filed
   expect state.missing_pages("weir", wanted: none).map(it => it.page) == [0, 1]
 
-  state.take_summary("weir", summary(42, [2_000, 5]), flood_level, Moment.epoch())
+  hear(edit state, 42, [2_000, 5])
   expect state.missing_pages("weir", wanted: none) == [
     Missing { page: 1, peak: 2, is_flood: false, safe_for: 8m },
     Missing { page: 3, peak: 2_000, is_flood: true, safe_for: 28m },
@@ -81,9 +75,9 @@ test "a page is missing while the gauge holds a reading of it that isn't saved" 
 test "a page is wanted just while it has a retrievable reading in the stretch" {
   // Readings 0 to 9 are lost, 20 to 34 are saved, and 42 hasn't been recorded.
   var state = sample()
-  expect state.file(upload(2, 10, recorded: 35)) == :filed
-  expect state.file(upload(3, 5, recorded: 35)) == :filed
-  state.hear(42, [4, 5])
+  expect file(edit state, upload(2, 10, recorded: 35)) == :filed
+  expect file(edit state, upload(3, 5, recorded: 35)) == :filed
+  hear(edit state, 42, [4, 5])
   retrievable = List.filled_by(42, number => number).filter(it => 10 <= it < 20 or it >= 35)
   for last in 0..52 {
     for first in 0..=last {
@@ -95,10 +89,6 @@ test "a page is wanted just while it has a retrievable reading in the stretch" {
       }
     }
   }
-}
-
-fn State.hear(edit self, recorded: Int, peaks: [Level], serial: u32 = 1) {
-  @take_summary("weir", summary(recorded, peaks, serial), flood_level, Moment.epoch())
 }
 
 // Each page's peak, and the first reading that it doesn't cover.
@@ -114,29 +104,29 @@ fn State.first_peaks(self, pages: Size) -> Text {
 
 test "a page keeps its latest peak when it's overwritten, and its slot's next page has its own" {
   var state = sample()
-  state.hear(35, [12, 13, 14], serial: 2)
-  state.hear(52, [24, 25, 26])
+  hear(edit state, 35, [12, 13, 14], serial: 2)
+  hear(edit state, 52, [24, 25, 26])
   expect state.first_peaks(7) == "1 to 10, 12 to 20, 13 to 30, 24 to 40, 25 to 50, 26 to 52, none"
 }
 
 test "after a long outage, a peak covers just what it did, and unreported pages have none" {
   var state = sample()
-  state.hear(81, [6, 7, 8, 9])
+  hear(edit state, 81, [6, 7, 8, 9])
   expect state.first_peaks(6) == "1 to 10, 2 to 20, 3 to 30, 4 to 35, none, 6 to 60"
 }
 
 test "neither a page's count nor a refused summary changes a peak" {
   var state = sample()
-  expect state.file(upload(7, 10, recorded: 81)) == :filed
-  expect state.hear(90, [9]) fails :wrong_peaks
+  expect file(edit state, upload(7, 10, recorded: 81)) == :filed
+  expect hear(edit state, 90, [9]) fails :wrong_peaks
   expect state.first_peaks(5) == "1 to 10, 2 to 20, 3 to 30, 4 to 35, none"
 }
 
 // Returns whether the store's rules allow an edit, once half of page 3 is saved and page 0 is gone.
 fn is_allowed(make_edit: fn(edit State)) -> Bool {
   var before = sample()
-  expect before.file(upload(3, 5, recorded: 35)) == :filed
-  before.hear(41, [4, 5])
+  expect file(edit before, upload(3, 5, recorded: 35)) == :filed
+  hear(edit before, 41, [4, 5])
 
   var after = copy before, tx = saved_state.fake_tx("", Moment.epoch())
   make_edit(edit after)
