@@ -1,6 +1,7 @@
 // Finds a gauge's floods, and the runs of readings in which one may have passed unseen. Like a
 // status, a flood is never stored, so it follows late pages and a new flood level.
 import ./gauges { Gauge, Level, Name }
+import ./nearest
 import ./record { Status }
 import ./ring { Count, PageNumber }
 import ./state { State }
@@ -289,13 +290,13 @@ fn part_at(state: State, name: Name, gauge: Gauge, number: Count) -> Run {
 
   first = if known is some(it) {
     it.end
-  } else if state.previous_known_page(name, gauge, page) is some(previous) {
+  } else if nearest.previous_known_page(state, name, gauge, page) is some(previous) {
     (previous + 1) * size
   } else {
     0
   }
 
-  next = state.next_known_page(name, gauge, page) else ring.max_count
+  next = nearest.next_known_page(state, name, gauge, page) else ring.max_count
   Run { first, end: min(next * size, gauge.recorded), kind: :unknown }
 }
 

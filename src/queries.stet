@@ -7,6 +7,7 @@ import time
 import server/listener { EndReason }
 import ./floods { Line }
 import ./gauges { Gauge, Level, Name, Reading }
+import ./nearest
 import ./record { Detail, Span }
 import ./ring { Count, PageNumber }
 import ./state { database, State }
@@ -269,7 +270,7 @@ fn describe_flood(state: State, name: Name, gauge: Gauge, line: Line) -> Text {
 
 // Dates a run of unsaved readings that begins in `page`.
 fn dates(state: State, name: Name, page: PageNumber) -> Text {
-  (earlier, later) = state.saved_around(name, page)
+  (earlier, later) = nearest.saved_around(state, name, page)
   var text = ""
   if earlier is some(reading) { text.add(" after {taken_at(reading)}") }
   if later is some(reading) { text.add(" before {taken_at(reading)}") }

@@ -1,6 +1,7 @@
 // Divides a gauge's reading numbers into those that are saved, retrievable and lost. A status is
 // never stored. It's worked out from the saved pages and the gauge's count, so it can't go stale.
 import ./gauges { Gauge, Level, Name }
+import ./nearest
 import ./ring { Count }
 import ./state { State }
 
@@ -204,9 +205,9 @@ fn span_at(
   if status is :retrievable { return Span { first, end: page_end, status } }
 
   next_page = if shows_peaks {
-    state.next_known_page(name, gauge, page)
+    nearest.next_known_page(state, name, gauge, page)
   } else {
-    state.next_saved_page(name, page)
+    nearest.next_saved_page(state, name, page)
   }
 
   Span { first, end: min(min(next_page else oldest_held, oldest_held) * size, end), status }

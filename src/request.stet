@@ -68,7 +68,7 @@ pub fn for_summary(
   // follows from it there.
   claim if succeeds {
     pages = report.pages(result)
-    missing = report.pages(state.missing_numbers(name))
+    missing = report.pages(missing_numbers(state, name))
     order.Request { pages, missing, call, horizon }.follows_the_rule()
   }
 
@@ -133,11 +133,11 @@ pub fn for_summary(
   }
 
   state.take_summary(name, summary, flood_level, now)
-  missing = state.missing_pages(name, wanted)
+  missing = missing_pages(state, name, wanted)
 
   // The plan is given just what the gauge reported, which is why its rule holds here.
   prove every it in missing { it == report.page(it.page) }
-  prove missing == report.pages(state.missing_numbers(name))
+  prove missing == report.pages(missing_numbers(state, name))
 
   batch = plan.next_batch(missing, call, horizon)
   pages = batch.map(asked => asked.page)
@@ -160,4 +160,66 @@ pub fn for_summary(
   proof order.endangered_floods_come_first(request)
   proof order.wanted_pages_come_next(request)
   pages
+}
+
+// The numbers of all of a gauge's missing pages, oldest first.
+spec fn missing_numbers(state: State, name: Name) -> [PageNumber] {
+  gauge = state.gauges.row(name) else return []
+  held = gauge.memory.held_pages(gauge.recorded)
+  range_list(held.first, held.end).filter(page => state.is_missing(name, page))
+}
+
+// Returns the pages in which a gauge holds readings that aren't saved. Call it only in the change
+// that takes a summary, since a later count may include pages whose peaks aren't known.
+fn missing_pages(state: State, name: Name, wanted: Stretch?) -> List<Missing> {
+  claim every page: PageNumber {
+    result.any(it => it.page == page) == state.is_missing(name, page)
+  }
+
+  claim order.has_no_repeats(result)
+  claim result.map(it => Int(it.page)) == missing_numbers(state, name)
+  claim every it in result {
+    state.gauges.row(name) is some(known) and it.is_flood == (it.peak >= known.flood_level)
+  }
+
+  // Each has its own peak, and its time at the gauge's latest rate.
+  claim every it in result {
+    state.gauges.row(name) is some(known)
+      and known.peak(it.page) == it.peak
+      and it.safe_for.micros()
+        == 1_000_000 * gauges.seconds_left(known.memory, known.recorded, known.interval, it.page)
+  }
+
+  // It's wanted just while it has a retrievable reading in the stretch.
+  claim every it in result {
+    saved = state.saved_readings(name, it.page).size
+    state.gauges.row(name) is some(known)
+      and it.is_wanted == gauges.is_wanted(wanted, known.memory, known.recorded, it.page, saved)
+  }
+
+  gauge = state.gauges.get(name) else panic("the summary has been taken")
+  held = gauge.memory.held_pages(gauge.recorded)
+  var missing = List<Missing>()
+  for page in held.first..held.end {
+    invariant order.has_no_repeats(missing) and every it in missing { it.page < page }
+    invariant missing.map(it => Int(it.page))
+      == range_list(held.first, page).filter(it => state.is_missing(name, it))
+
+    // The page's retrievable readings go from `first` up to `end`, which isn't included.
+    start = page * gauge.memory.page_size
+    first = start + state.saved_count(name, page)
+    end = start + gauge.memory.readings_in(page, gauge.recorded)
+    if first < end {
+      peak = gauge.peak(page) else panic("the summary covers every page that's held")
+      missing.push(Missing {
+        page,
+        peak,
+        is_flood: gauge.is_flood(peak),
+        safe_for: gauge.safe_for(page),
+        is_wanted: wanted is some(stretch) and stretch.first < end and first <= stretch.last,
+      })
+    }
+  }
+
+  missing
 }

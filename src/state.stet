@@ -1,11 +1,7 @@
 // The stored data, and the rules that every change to it has to follow.
 import server/saved_state
 import server/store
-import ./gauges {
-  Filing, Gauge, Level, Name, Peak, Reading, Stretch, Summary, SummaryRefusal, Upload,
-}
-import ./order
-import ./plan { Missing }
+import ./gauges { Filing, Gauge, Level, Name, Peak, Reading, Summary, SummaryRefusal, Upload }
 import ./ring { Count, PageNumber }
 
 // A page's first readings. It has fewer than a full page if the gauge was still writing it.
@@ -15,7 +11,7 @@ pub type State {
   pub readonly gauges: store.Table<Name, Gauge> = store.Table(),
   pub readonly pages: store.Table<(Name, PageNumber), Page> = store.Table(),
   // The peaks of pages that were gone by their gauge's latest summary. The Gauge has the others.
-  old_peaks: store.Table<(Name, PageNumber), Peak> = store.Table(),
+  pub readonly old_peaks: store.Table<(Name, PageNumber), Peak> = store.Table(),
 }
 
 pub State is store.Tables
@@ -269,95 +265,6 @@ pub fn State.readings_of(self, name: Name, page: PageNumber) -> List<Reading> {
   @pages.get((name, page))?.readings else panic("the page is saved")
 }
 
-// Returns a gauge's first page after `after` that has a row. This steps over a long outage at once.
-fn next_row<V: Copy + Owned>(
-  rows: store.Table<(Name, PageNumber), V>,
-  name: Name,
-  after: PageNumber,
-) -> PageNumber? {
-  claim if result is some(next) { next > after }
-  claim every page: PageNumber {
-    if page > after and rows.row((name, page)) is not none { result is some(next) and next <= page }
-  }
-
-  var later = rows.all().under(name).after((name, after))
-  (try later.next()).key().1
-}
-
-fn previous_row<V: Copy + Owned>(
-  rows: store.Table<(Name, PageNumber), V>,
-  name: Name,
-  before: PageNumber,
-) -> PageNumber? {
-  claim if result is some(previous) { previous < before }
-  claim every page: PageNumber {
-    if page < before and rows.row((name, page)) is not none {
-      result is some(previous) and previous >= page
-    }
-  }
-
-  var earlier = rows.all().under(name).before((name, before)).reversed()
-  (try earlier.next()).key().1
-}
-
-pub fn State.next_saved_page(self, name: Name, after: PageNumber) -> PageNumber? {
-  next_row(@pages, name, after)
-}
-
-// Returns the saved readings that are nearest to the unsaved ones of a page, on each side.
-pub fn State.saved_around(self, name: Name, page: PageNumber) -> (Reading?, Reading?) {
-  earlier = previous_row(@pages, name, page + 1)
-  later = @next_saved_page(name, page)
-  (
-    if earlier is some(it) { @readings_of(name, it).last() } else { none },
-    if later is some(it) { @readings_of(name, it).first() } else { none },
-  )
-}
-
-spec fn State.knows(self, name: Name, gauge: Gauge, page: PageNumber) -> Bool {
-  @pages.row((name, page)) is not none or @peak(name, gauge, page) is not none
-}
-
-// Returns the first page after `after` that has saved readings or a peak.
-pub fn State.next_known_page(self, name: Name, gauge: Gauge, after: PageNumber) -> PageNumber? {
-  claim if result is some(found) { found > after }
-  claim every page: PageNumber {
-    if page > after and @knows(name, gauge, page) { result is some(found) and found <= page }
-  }
-
-  summarized = gauge.summarized_pages()
-  next = max(after + 1, summarized.first)
-  next_summarized: PageNumber? = if next < summarized.end { next } else { none }
-  lower(lower(next_row(@pages, name, after), next_row(@old_peaks, name, after)), next_summarized)
-}
-
-// Returns the last page before `before` that has saved readings or a peak.
-pub fn State.previous_known_page(
-  self,
-  name: Name,
-  gauge: Gauge,
-  before: PageNumber,
-) -> PageNumber? {
-  claim if result is some(found) { found < before }
-  claim every page: PageNumber {
-    if page < before and @knows(name, gauge, page) { result is some(found) and found >= page }
-  }
-
-  summarized = gauge.summarized_pages()
-  previous = min(before, summarized.end) - 1
-  previous_summarized: PageNumber? = if previous >= summarized.first { previous } else { none }
-  stored = higher(previous_row(@pages, name, before), previous_row(@old_peaks, name, before))
-  higher(stored, previous_summarized)
-}
-
-fn higher(a: PageNumber?, b: PageNumber?) -> PageNumber? {
-  if a is some(x) and b is some(y) { max(x, y) } else { a else b }
-}
-
-fn lower(a: PageNumber?, b: PageNumber?) -> PageNumber? {
-  if a is some(x) and b is some(y) { min(x, y) } else { a else b }
-}
-
 // A page is missing if the gauge holds it, and the first of its readings that isn't saved has been
 // recorded.
 pub spec fn State.is_missing(self, name: Name, page: PageNumber) -> Bool {
@@ -366,63 +273,4 @@ pub spec fn State.is_missing(self, name: Name, page: PageNumber) -> Bool {
   ring.holds(gauge.memory, page, gauge.recorded)
     and saved < gauge.memory.page_size
     and page * gauge.memory.page_size + saved < gauge.recorded
-}
-
-// The numbers of all of a gauge's missing pages, oldest first.
-pub spec fn State.missing_numbers(self, name: Name) -> [PageNumber] {
-  gauge = @gauges.row(name) else return []
-  held = gauge.memory.held_pages(gauge.recorded)
-  range_list(held.first, held.end).filter(page => @is_missing(name, page))
-}
-
-// Returns the pages in which a gauge holds readings that aren't saved. Call it only in the change
-// that takes a summary, since a later count may include pages whose peaks aren't known.
-pub fn State.missing_pages(self, name: Name, wanted: Stretch?) -> List<Missing> {
-  claim every page: PageNumber { result.any(it => it.page == page) == @is_missing(name, page) }
-  claim order.has_no_repeats(result)
-  claim result.map(it => Int(it.page)) == @missing_numbers(name)
-  claim every it in result {
-    @gauges.row(name) is some(known) and it.is_flood == (it.peak >= known.flood_level)
-  }
-
-  // Each has its own peak, and its time at the gauge's latest rate.
-  claim every it in result {
-    @gauges.row(name) is some(known)
-      and known.peak(it.page) == it.peak
-      and it.safe_for.micros()
-        == 1_000_000 * gauges.seconds_left(known.memory, known.recorded, known.interval, it.page)
-  }
-
-  // It's wanted just while it has a retrievable reading in the stretch.
-  claim every it in result {
-    saved = @saved_readings(name, it.page).size
-    @gauges.row(name) is some(known)
-      and it.is_wanted == gauges.is_wanted(wanted, known.memory, known.recorded, it.page, saved)
-  }
-
-  gauge = @gauges.get(name) else panic("the summary has been taken")
-  held = gauge.memory.held_pages(gauge.recorded)
-  var missing = List<Missing>()
-  for page in held.first..held.end {
-    invariant order.has_no_repeats(missing) and every it in missing { it.page < page }
-    invariant missing.map(it => Int(it.page))
-      == range_list(held.first, page).filter(it => @is_missing(name, it))
-
-    // The page's retrievable readings go from `first` up to `end`, which isn't included.
-    start = page * gauge.memory.page_size
-    first = start + @saved_count(name, page)
-    end = start + gauge.memory.readings_in(page, gauge.recorded)
-    if first < end {
-      peak = gauge.peak(page) else panic("the summary covers every page that's held")
-      missing.push(Missing {
-        page,
-        peak,
-        is_flood: gauge.is_flood(peak),
-        safe_for: gauge.safe_for(page),
-        is_wanted: wanted is some(stretch) and stretch.first < end and first <= stretch.last,
-      })
-    }
-  }
-
-  missing
 }
