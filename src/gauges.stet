@@ -104,11 +104,16 @@ pub type Gauge {
 
 pub Gauge is store.Row
 
-// Two loggers can have the same memory id and shape, so a memory alone doesn't tell them apart.
-pub fn Gauge.belongs_to_another(self, gauge_id: u32) -> Bool {
-  claim result == (@owner is not none and @owner != gauge_id)
+pub spec fn Gauge.belongs_to_another(self, gauge_id: u32) -> Bool {
+  @owner is not none and @owner != gauge_id
+}
 
-  @owner is some(owner) and owner != gauge_id
+// Whether a message is from the id and memory on record. Two loggers can have the same memory id
+// and shape, so a memory alone doesn't tell them apart.
+pub fn Gauge.is_same_logger(self, gauge_id: u32, memory: Memory) -> Bool {
+  claim result == (memory == @memory and not @belongs_to_another(gauge_id))
+
+  (@owner else gauge_id) == gauge_id and memory == @memory
 }
 
 // The peak that a summary gives for a page, if any. Its last peak is for its newest reading's page.
@@ -124,7 +129,7 @@ pub spec fn reported_peak(known: Gauge?, summary: Summary, page: PageNumber) -> 
   if summary.peak_given(page) is some(peak) { return peak }
   earlier = known else return none
   if (page + 1) * earlier.memory.page_size <= earlier.summarized {
-    earlier.peak(page)
+    earlier.peak_level(page)
   } else {
     none
   }
@@ -158,9 +163,9 @@ pub spec fn Gauge.has_taken(self, known: Gauge?, summary: Summary, now: Moment) 
     and @heard_at == now
     and every page: PageNumber {
       if ring.holds(summary.memory, page, summary.recorded) {
-        @peak(page) is not none and @peak(page) == reported_peak(known, summary, page)
+        @peak_level(page) is not none and @peak_level(page) == reported_peak(known, summary, page)
       } else {
-        @peak(page) is none
+        @peak_level(page) is none
       }
     }
 }
@@ -209,9 +214,7 @@ pub fn Gauge.take_summary(edit self, summary: Summary, flood_level: Level, now: 
 
   claim (fails SummaryRefusal.repeated) == is_copy
 
-  if @belongs_to_another(summary.gauge_id) or summary.memory != @memory {
-    fail SummaryRefusal.other_memory
-  }
+  if not @is_same_logger(summary.gauge_id, summary.memory) { fail SummaryRefusal.other_memory }
 
   // A copy is looked for first, since a page may have raised the count after the original came. A
   // gauge that forgets its serial number is heard again after its next reading.
@@ -249,28 +252,28 @@ pub spec fn Gauge.with_count(self, recorded: Count, now: Moment) -> Gauge {
 }
 
 // A page's count can be ahead of the latest summary's, and so show that older pages are gone.
-pub fn Gauge.take_count(edit self, recorded: Count, now: Moment) {
-  claim @memory == old @memory and @recorded == max(old @recorded, recorded)
-  claim self == (old self).with_count(recorded, now)
+// Returns whether it was, since the gauge needn't be saved again otherwise.
+pub fn Gauge.take_count(edit self, recorded: Count, now: Moment) -> Bool {
+  claim self == (old self).with_count(recorded, now) and result == (self != old self)
 
-  if recorded > @recorded {
-    @recorded = recorded
-    @heard_at = now
-  }
+  if recorded <= @recorded { return false }
+  @recorded = recorded
+  @heard_at = now
+  true
 }
 
 // Returns the pages that were held at the latest summary.
 pub fn Gauge.summarized_pages(self) -> Pages { @memory.held_pages(@summarized) }
 
 // Returns a page's highest level, if the latest summary covers that page.
-pub fn Gauge.peak(self, page: PageNumber) -> Level? {
+pub fn Gauge.peak_level(self, page: PageNumber) -> Level? {
   covered = @summarized_pages()
   if covered.first <= page < covered.end { @peaks[page % @memory.slots] } else { none }
 }
 
 // The same, with the readings that it covers.
 pub fn Gauge.summarized_peak(self, page: PageNumber) -> Peak? {
-  level = try @peak(page)
+  level = try @peak_level(page)
   Peak { level, end: min((page + 1) * @memory.page_size, @summarized) }
 }
 

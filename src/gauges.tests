@@ -7,7 +7,7 @@ fn sample() -> Gauge {
 
 fn Gauge.hear(edit self, next: Summary) { @take_summary(next, @flood_level, @heard_at + 1m) }
 
-fn Gauge.first_peaks(self) -> List<Level?> { List.filled_by(7, page => @peak(page)) }
+fn Gauge.first_peaks(self) -> List<Level?> { List.filled_by(7, page => @peak_level(page)) }
 
 test "a page's time depends on its age and on the current rate" {
   var gauge = sample()

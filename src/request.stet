@@ -185,7 +185,7 @@ fn missing_pages(state: State, name: Name, wanted: Stretch?) -> List<Missing> {
   // Each has its own peak, and its time at the gauge's latest rate.
   claim every it in result {
     state.gauges.row(name) is some(known)
-      and known.peak(it.page) == it.peak
+      and known.peak_level(it.page) == it.peak
       and it.safe_for.micros()
         == 1_000_000 * gauges.seconds_left(known.memory, known.recorded, known.interval, it.page)
   }
@@ -210,7 +210,7 @@ fn missing_pages(state: State, name: Name, wanted: Stretch?) -> List<Missing> {
     first = start + state.saved_count(name, page)
     end = start + gauge.memory.readings_in(page, gauge.recorded)
     if first < end {
-      peak = gauge.peak(page) else panic("the summary covers every page that's held")
+      peak = gauge.peak_level(page) else panic("the summary covers every page that's held")
       missing.push(Missing {
         page,
         peak,

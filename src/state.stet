@@ -230,14 +230,8 @@ pub fn State.take_upload(edit self, name: Name, upload: Upload, now: Moment) -> 
   }
 
   var gauge = @gauges.get(name) else return :refused(:no_summary)
-  if gauge.belongs_to_another(upload.gauge_id) or upload.memory != gauge.memory {
-    return :refused(:other_memory)
-  }
-
-  if upload.recorded > gauge.recorded {
-    gauge.take_count(upload.recorded, now)
-    @gauges.put(name, gauge)
-  }
+  if not gauge.is_same_logger(upload.gauge_id, upload.memory) { return :refused(:other_memory) }
+  if gauge.take_count(upload.recorded, now) { @gauges.put(name, gauge) }
 
   page =
     upload.memory.page_in(upload.slot, upload.trip, upload.recorded) else return :refused(:not_held)
