@@ -19,7 +19,8 @@ pub data Crest { level: Level, status: Status, number: Count }
 // A flood, or if it has no crest, a run of unknown readings.
 pub data Line { first: Count, end: Count, crest: Crest? } where first < end
 
-// What one reply lists, and the reading to ask from again if that isn't all of its range.
+// What one piece of a reply lists, and the reading to ask from again if that isn't all of its
+// range.
 pub data Listing { lines: List<Line>, more_from: Count? }
 
 // A reading's saved level, or failing that the peak that covers it.
@@ -125,13 +126,13 @@ pub fn listing(
 ) -> Listing {
   require max_lines >= 1
 
-  // A part either ends the range, or is full and says to go on from beyond all of its lines.
-  spec wanted_end = min(last + 1, gauge.recorded)
-  spec listed_end = result.more_from else wanted_end
+  // A piece either ends the range, or is full and says to go on from beyond all of its lines.
+  spec range_end = min(last + 1, gauge.recorded)
+  spec listed_end = result.more_from else range_end
 
   claim result.lines.size <= max_lines
   claim if result.more_from is some(more) {
-    first + max_lines <= more < wanted_end
+    first + max_lines <= more < range_end
       and result.lines.size == max_lines
       and every line in result.lines { line.end <= more }
   }

@@ -8,16 +8,16 @@ import server/listener { EndReason }
 import ./floods { Line }
 import ./gauges { Gauge, Level, Name, Reading }
 import ./nearest
-import ./record { Detail, Span }
+import ./record { Span }
 import ./ring { Count, PageNumber }
 import ./state { database, State }
 
 const max_line_size = 256
 
-// A longer record is sent in parts. Each but the last ends with MORE and the next reading's number.
+// A longer reply is sent in parts. Each but the last ends with MORE and the next reading's number.
 // Tests pass a lower limit, to get parts from a small memory.
-pub const max_record_lines = 8_192
-pub type LineLimit = Int where 1 <= it <= max_record_lines
+pub const max_reply_lines = 8_192
+pub type LineLimit = Int where 1 <= it <= max_reply_lines
 
 // A reply is worked out and sent a piece at a time, so that it can be given when the memory is
 // full. A piece has so many lines, which is room for the readings of the largest page.
@@ -33,7 +33,10 @@ pub const options: listener.Options = listener.Options {
 // Both ends are included.
 data Range { first: Count = 0, last: Count = ring.max_count } where first <= last
 
-type Query = gauges | record(Detail, name: Text, Range) | floods(name: Text, Range) | visits
+// What a query about one gauge asks for.
+type Verb = coverage | record | floods
+
+type Query = gauges | floods_alone | about(Verb, name: Text, Range)
 
 // `listed` has the names in the list of gauges.
 pub fn handle_connection(
@@ -64,10 +67,10 @@ fn parse(line: [u8]) -> Query? {
   words = (try line.utf8()).words().list()
   match words {
     ["GAUGES"] => :gauges
-    ["COVERAGE", name, ..] => :record(:coverage, name, try parse_range(words[2..]))
-    ["RECORD", name, ..] => :record(:readings, name, try parse_range(words[2..]))
-    ["FLOODS"] => :visits
-    ["FLOODS", name, ..] => :floods(name, try parse_range(words[2..]))
+    ["COVERAGE", name, ..] => :about(:coverage, name, try parse_range(words[2..]))
+    ["RECORD", name, ..] => :about(:record, name, try parse_range(words[2..]))
+    ["FLOODS"] => :floods_alone
+    ["FLOODS", name, ..] => :about(:floods, name, try parse_range(words[2..]))
     else => none
   }
 }
@@ -97,17 +100,19 @@ fn answer(
 ) {
   match query {
     :gauges => list_gauges(state, write)
-    :visits => {
-      for (_, line) in in_turns(() => visits(state, listed)) { write(line) }
+    :floods_alone => {
+      for (_, line) in in_turns(() => retrievable_crests(state, listed)) { write(line) }
       write("END\n")
     }
-    :record(detail, word, range) => {
+    :about(verb, word, range) => {
       (name, gauge) = find_gauge(state, word) else return write("ERR unknown gauge\n")
-      write(last_line(list_record(state, name, gauge, detail, range, max_lines, write)))
-    }
-    :floods(word, range) => {
-      (name, gauge) = find_gauge(state, word) else return write("ERR unknown gauge\n")
-      write(last_line(list_floods(state, name, gauge, range, max_lines, write)))
+      more_from = match verb {
+        :coverage => list_coverage(state, name, gauge, range, max_lines, write)
+        :record => list_record(state, name, gauge, range, max_lines, write)
+        :floods => list_floods(state, name, gauge, range, max_lines, write)
+      }
+
+      write(if more_from is some(next) { "MORE {next}\n" } else { "END\n" })
     }
   }
 }
@@ -139,10 +144,6 @@ fn find_gauge(state: State, word: Str) -> (Name, Gauge)? {
   (name, gauge)
 }
 
-fn last_line(more_from: Count?) -> Text {
-  if more_from is some(next) { "MORE {next}\n" } else { "END\n" }
-}
-
 fn list_gauges(state: State, write: fn(Str) fails EndReason) {
   for row in state.gauges.all() {
     gauge = row.value()
@@ -156,19 +157,19 @@ fn list_gauges(state: State, write: fn(Str) fails EndReason) {
 // Returns a time and a line for each gauge that still holds a crest, with the one that will lose it
 // soonest first. One that's off the list can't call, so it's left out, or it would come first for
 // good. The sort needs every line at once, and frozen ones don't count toward a task's own memory.
-fn visits(state: State, listed: Set<Name>) -> List<(Int, Frozen<Text>)> {
+fn retrievable_crests(state: State, listed: Set<Name>) -> List<(Int, Frozen<Text>)> {
   var found = List<(Int, Frozen<Text>)>()
   for row in state.gauges.all() {
     (name, gauge) = (row.key(), row.value())
     if not listed.has(name) { continue }
     flood = floods.first_retrievable(state, name, gauge) else continue
     crest = flood.crest else panic("a flood has a crest")
-    line = "{name} {describe_flood(state, name, gauge, flood)}\n"
+    line = "{name} {describe_flood_or_unknown(state, name, gauge, flood)}\n"
     found.push((until(gauge, crest.number).seconds(), Frozen.of(line)))
   }
 
   // The sort is stable, so those whose times are printed alike stay in the order of their names.
-  found.sort_by(visit => visit.0)
+  found.sort_by(((seconds, _)) => seconds)
   found
 }
 
@@ -182,40 +183,43 @@ fn list_floods(
 ) -> Count? {
   in_pieces(range.first, max_lines, piece_lines, (first, limit) => {
     listing = in_turns(() => floods.listing(state, name, gauge, first, range.last, limit))
-    for line in listing.lines { write("{describe_flood(state, name, gauge, line)}\n") }
+    for line in listing.lines {
+      write("{describe_flood_or_unknown(state, name, gauge, line)}\n")
+    }
+
     listing.more_from
   })
 }
 
-fn list_record(
+fn list_coverage(
   state: State,
   name: Name,
   gauge: Gauge,
-  detail: Detail,
   range: Range,
   max_lines: LineLimit,
   write: fn(Str) fails EndReason,
 ) -> Count? {
-  lines_per_span = match detail {
-    :coverage => 1
-    :readings => gauge.memory.page_size
-  }
+  in_pieces(range.first, max_lines, piece_lines, (first, limit) => {
+    listing =
+      in_turns(() => record.listing(state, name, gauge, :coverage, first, range.last, limit))
+    for span in listing.spans { write("{describe(gauge, span)}\n") }
+    listing.more_from
+  })
+}
 
-  max_spans = max(max_lines / lines_per_span, 1)
-  in_pieces(range.first, max_spans, piece_lines / lines_per_span, (first, limit) => {
-    listing = match detail {
-      :coverage =>
-        in_turns(() => record.listing(state, name, gauge, detail, first, range.last, limit))
-      :readings => record.listing(state, name, gauge, detail, first, range.last, limit)
-    }
-
-    for span in listing.spans {
-      write(match detail {
-        :coverage => "{describe(gauge, span)}\n"
-        :readings => describe_in_full(state, name, gauge, span)
-      })
-    }
-
+// A saved span has a line for each reading, so each span counts as a page's worth of lines.
+fn list_record(
+  state: State,
+  name: Name,
+  gauge: Gauge,
+  range: Range,
+  max_lines: LineLimit,
+  write: fn(Str) fails EndReason,
+) -> Count? {
+  size = gauge.memory.page_size
+  in_pieces(range.first, max(max_lines / size, 1), piece_lines / size, (first, limit) => {
+    listing = record.listing(state, name, gauge, :readings, first, range.last, limit)
+    for span in listing.spans { write(describe_in_full(state, name, gauge, span)) }
     listing.more_from
   })
 }
@@ -255,7 +259,7 @@ fn describe_in_full(state: State, name: Name, gauge: Gauge, span: Span) -> Text 
   }
 }
 
-fn describe_flood(state: State, name: Name, gauge: Gauge, line: Line) -> Text {
+fn describe_flood_or_unknown(state: State, name: Name, gauge: Gauge, line: Line) -> Text {
   size = gauge.memory.page_size
   numbers = "{line.first}-{line.end - 1}"
   crest = line.crest else return "{numbers} unknown{dates(state, name, line.first / size)}"

@@ -3,7 +3,7 @@ import ./ring { Memory }
 import ./samples { flood_level, summary, upload }
 
 // Every gauge is on the list.
-fn reply(state: State, line: Str, max_lines: LineLimit = max_record_lines) -> List<Text> {
+fn reply(state: State, line: Str, max_lines: LineLimit = max_reply_lines) -> List<Text> {
   listed = Set.of(state.gauges.all().map(row => row.key()))
   var text = ""
   answer(state, listed, parse(line) else panic("it's a query"), max_lines, it => text.add(it))

@@ -33,7 +33,8 @@ pub spec fn has_status(
 // Whether a reply shows just the runs of one status, or each page's readings or peak as well.
 pub type Detail = coverage | readings
 
-// What one reply lists, and the reading to ask from again if that isn't all of its range.
+// What one piece of a reply lists, and the reading to ask from again if that isn't all of its
+// range.
 pub data Listing { spans: List<Span>, more_from: Count? }
 
 spec fn is_unbroken(spans: [Span]) -> Bool {
@@ -76,19 +77,19 @@ pub fn listing(
 ) -> Listing {
   require max_spans >= 1
 
-  // **Every reading once, over all of a reply's parts.** Each part lists at least one reading, and
-  // either ends the range or says to go on from just where it stopped.
-  spec wanted_end = min(last + 1, gauge.recorded)
+  // **Every reading once, over all of a reply's pieces.** Each piece lists at least one reading,
+  // and either ends the range or says to go on from just where it stopped.
+  spec range_end = min(last + 1, gauge.recorded)
 
-  claim if first >= wanted_end {
+  claim if first >= range_end {
     result.spans.is_empty() and result.more_from is none
   } else if result.more_from is some(next) {
-    first < next < wanted_end and lists(state, name, gauge, result.spans, first, next)
+    first < next < range_end and lists(state, name, gauge, result.spans, first, next)
   } else {
-    lists(state, name, gauge, result.spans, first, wanted_end)
+    lists(state, name, gauge, result.spans, first, range_end)
   }
 
-  // **A part that doesn't end the range is full,** and in COVERAGE it stops only where a run does.
+  // **A piece that doesn't end the range is full,** and in COVERAGE it stops only where a run does.
   claim if result.more_from is some(next) {
     result.spans.size == max_spans
       and (detail is :readings

@@ -33,7 +33,7 @@ type Step =
 type Steps = List<Step> where it.size <= 20
 
 test "the server agrees with a plain list of readings, however pages are delayed" (steps: Steps) {
-  max_lines = each(queries.max_record_lines, 4, 9)
+  max_lines = each(queries.max_reply_lines, 4, 9)
   with_server(max_lines: max_lines, () => {
     var gauge = new_gauge(), model = Model { max_lines }, delayed = List<Sent>()
     model.summarize(edit gauge, 1)
