@@ -8,7 +8,8 @@ import tasks
 import server/listener
 import server/saved_state
 import ./calls
-import ./queries { LineLimit }
+import ./connections
+import ./replies { LineLimit }
 import ./request
 import ./state { database }
 import ./stations { Stations }
@@ -46,12 +47,12 @@ fn serve(
   has_listened = listener.serve(
     queries_at.host,
     queries_at.port,
-    queries.options,
+    connections.options,
     port => Console.line(
       "ready for calls on {calls_at}, and queries on {queries_at.line_with_port(port)}"
     ),
-    connection => queries.handle_connection(edit connection, listed, max_lines),
-    queries.send_goodbye,
+    connection => connections.handle_connection(edit connection, listed, max_lines),
+    connections.send_goodbye,
     background: () => {
       calls.serve(socket, known, horizon)
       if not tasks.is_canceled() {
@@ -83,7 +84,7 @@ fn check_room_left() {
 
 // The exit code is 2 for a bad setting, 3 if the data is in use, 4 if it's damaged, and 1 for any
 // other failure.
-fn main() { run(queries.max_reply_lines) }
+fn main() { run(replies.max_reply_lines) }
 
 fn run(max_lines: LineLimit) {
   system.private_file_modes()

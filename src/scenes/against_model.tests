@@ -1,7 +1,7 @@
 // Compares the whole server with the plain model, on generated steps.
 import server/scenarios { checkpoint, kill, start }
 import /src/main { with_server }
-import /src/queries
+import /src/replies
 import ./actors { Burst, new_gauge, Slot, summarize }
 import ./model { Correction, Model, Place, Sent, Water }
 
@@ -33,7 +33,7 @@ type Step =
 type Steps = List<Step> where it.size <= 20
 
 test "the server agrees with a plain list of readings, however pages are delayed" (steps: Steps) {
-  max_lines = each(queries.max_reply_lines, 4, 9)
+  max_lines = each(replies.max_reply_lines, 4, 9)
   with_server(max_lines: max_lines, () => {
     var gauge = new_gauge(), model = Model { max_lines }, delayed = List<Sent>()
     model.summarize(edit gauge, 1)

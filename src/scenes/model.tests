@@ -2,7 +2,7 @@
 // and shares no code with the server. against_model.tests compares the two.
 import /demo/simulated { Gauge, Reading }
 import /src/main { restart_wanting }
-import /src/queries
+import /src/replies
 import ./actors { add, ask, asked_for, date, next_second, reading_at, transmit }
 
 // The flood level is 2,000.
@@ -36,7 +36,7 @@ pub data Model {
   summarized: Int = 0,  // The count in the latest summary.
   interval: Int = 60,   // The rate in the latest summary.
   heard_at: Int = 0,    // The second of the latest summary, or of a page that raised the count.
-  max_lines: Int = queries.max_reply_lines,
+  max_lines: Int = replies.max_reply_lines,
   stretch: (Int, Int)? = none,  // The first and last readings that are wanted.
 }
 
@@ -365,7 +365,7 @@ pub fn Model.check_replies(self, first: Int = 0, last: Int? = none) {
       }
 
       // The model's records are far too short to need parts at the real limit.
-      expect from < more < end and @max_lines < queries.max_reply_lines
+      expect from < more < end and @max_lines < replies.max_reply_lines
       from = more
     }
   }
