@@ -65,7 +65,8 @@ spec fn has_its_peak(state: State, name: Name, gauge: Gauge, span: Span) -> Bool
 }
 
 // Returns what to list of the readings from `first` to `last`, which is included. A reading that
-// the gauge hasn't reported yet has no number, so it isn't listed.
+// the gauge hasn't reported yet has no number, so it isn't listed. For COVERAGE each span is a
+// whole run, so the work can be as long as the record.
 pub fn listing(
   state: State,
   name: Name,
@@ -107,64 +108,21 @@ pub fn listing(
   }
 
   end = min(last + 1, gauge.recorded)
-  if first >= end { return Listing { spans: [], more_from: none } }
-
-  found = spans(state, name, gauge, detail, first, end, max_spans)
-  next = found[found.size - 1].end
-  Listing { spans: found, more_from: if next < end { next } else { none } }
-}
-
-// Returns the spans from `first` up to `end`, in order, or the first `max_spans` of them. For
-// COVERAGE each is a whole run, so the work can be as long as the record.
-fn spans(
-  state: State,
-  name: Name,
-  gauge: Gauge,
-  detail: Detail,
-  first: Count,
-  end: Count,
-  max_spans: Size,
-) -> List<Span> {
-  require first < end <= gauge.recorded, max_spans >= 1
-
-  // **Every reading once.** The spans follow each other with no gap or overlap, and each reading
-  // has its span's status.
-  spec last = result[result.size - 1]
-
-  claim 1 <= result.size <= max_spans and result[0].first == first
-  claim every i in 1..result.size { result[i].first == result[i - 1].end }
-  claim last.end <= end
-  claim last.end == end or result.size == max_spans
-  claim every span in result {
-    every number in span.first..span.end { has_status(state, name, gauge, number, span.status) }
-  }
-
-  claim if detail is :coverage {
-    (every i in 1..result.size { result[i].status != result[i - 1].status })
-      and (last.end == end or not has_status(state, name, gauge, last.end, last.status))
-  }
-
-  claim if detail is :readings {
-    every span in result {
-      is_one_page_or_lost(gauge, span) and has_its_peak(state, name, gauge, span)
-    }
-  }
-
-  var found = List<Span>(), next = first
+  var spans = List<Span>(), next = first
   while next < end {
     span = span_at(state, name, gauge, detail, next, end)
-    if detail is :coverage and found.last()?.status == span.status {
-      found[found.size - 1].end = span.end
-    } else if found.size < max_spans {
-      found.push(span)
+    if detail is :coverage and spans.last()?.status == span.status {
+      spans[spans.size - 1].end = span.end
+    } else if spans.size < max_spans {
+      spans.push(span)
     } else {
-      break
+      return Listing { spans, more_from: next }
     }
 
     next = span.end
   }
 
-  found
+  Listing { spans, more_from: none }
 }
 
 fn span_at(

@@ -20,7 +20,7 @@ fn sample() -> State {
 fn listed(first: Count, end: Count, max_spans: Size = 100) -> Text {
   state = sample()
   gauge = state.gauges.get("weir") else panic("the sample has it")
-  spans(state, "weir", gauge, :readings, first, end, max_spans)
+  listing(state, "weir", gauge, :readings, first, last: end - 1, max_spans).spans
     .map(span => "{span.first}..{span.end} {span.status.name}")
     .join(", ")
 }
