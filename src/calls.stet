@@ -127,8 +127,12 @@ fn respond(socket: net.Socket, take received: Received, horizon: Duration) {
   }
 }
 
+// main.stet's claims let only this function and `authenticate` read a key. It's apart from
+// `respond` so that the exception covers no more than signing.
 fn sign_answer(station: Station, summary: Summary, answer: Answer) -> List<u8> {
-  claim result == wire.encode_answer(station.id, summary, answer, station.key.expose())
+  // The key goes into the signature, and the rest doesn't depend on it.
+  claim wire.is_signed(result, station.key.expose())
+  claim result[..result.size - 32] == wire.unsigned_answer(station.id, summary, answer)
 
   wire.encode_answer(station.id, summary, answer, station.key.expose())
 }
@@ -137,25 +141,14 @@ fn answer_summary(station: Station, summary: Summary, call: Call, horizon: Durat
   claim if save_summary never failed { result is some(:request(_)) }
 
   pages = save_summary(station, summary, call, horizon) catch e {
-    match e {
-      SummaryRefusal(reason) => {
-        (refusal, trouble) = try turn_away(reason)
-        troubles.report(station, trouble, "a summary was refused: {reason.name}")
-        return :refused(refusal)
-      }
-      error.Error(failure) => {
-        troubles.report(station, :cannot_save, "can't save a summary: {failure}")
-        return :refused(:cannot_save)
-      }
-      tasks.StopReport(stop) => {
-        troubles.report(
-          station,
-          :cannot_save,
-          "can't save a summary: it was stopped for {stop.reason.name}",
-        )
-        return :refused(:cannot_save)
-      }
+    why: LogLine = match e {
+      SummaryRefusal(reason) => return refuse(station, reason)
+      error.Error(failure) => "{failure}"
+      tasks.StopReport(stop) => "it was stopped for {stop.reason.name}"
     }
+
+    troubles.report(station, :cannot_save, "can't save a summary: {why}")
+    return :refused(:cannot_save)
   }
 
   :request(pages)
@@ -189,6 +182,13 @@ fn save_summary(
       tx.now,
     )
   }))
+}
+
+// Logs why a summary was refused, and returns its answer. A copy gets neither.
+fn refuse(station: Station, reason: SummaryRefusal) -> Answer? {
+  (refusal, trouble) = try turn_away(reason)
+  troubles.report(station, trouble, "a summary was refused: {reason.name}")
+  :refused(refusal)
 }
 
 // What the gauge is told, and the reason that the log's line is counted under.

@@ -33,7 +33,7 @@ pub fn claimed_gauge(datagram: [u8]) -> u32? {
 }
 
 // The datagram has a header, and ends with the HMAC of all the rest.
-spec fn is_signed(datagram: [u8], key: [u8]) -> Bool {
+pub spec fn is_signed(datagram: [u8], key: [u8]) -> Bool {
   end = datagram.size - 32
   end >= 9 and key.size > 0 and sha256.hmac_of(key, datagram[..end]) == datagram[end..]
 }
@@ -190,7 +190,7 @@ pub fn encode_answer(gauge_id: u32, summary: Summary, answer: Answer, key: [u8])
   bytes
 }
 
-fn unsigned_answer(gauge_id: u32, summary: Summary, answer: Answer) -> List<u8> {
+pub fn unsigned_answer(gauge_id: u32, summary: Summary, answer: Answer) -> List<u8> {
   claim if answer is :request(pages) { is_unsigned_request(result, summary, pages) }
 
   var bytes = copy magic.bytes
