@@ -5,8 +5,8 @@ import net
 import settings
 import /demo/simulated { Gauge, Reading, PageAddress }
 import ./support/built {
-  ask_alone, call, key_of, largest_page_size, largest_slots, longest_named, record, start_server,
-  stop, summarize, try_to_start, write_gauges,
+  ask_alone, call, entry, key_of, largest_page_size, largest_slots, longest_name, numbered, record,
+  start_server, stop, summarize, try_to_start, write_gauges,
 }
 
 // A call fails if it's refused, so this shows that peaks are still saved once pages no longer are.
@@ -35,12 +35,14 @@ fn check_too_little(port: net.Port, folder: Str, memory: Setting) {
 }
 
 fn check_least_memory(port: net.Port) {
+  write_gauges(numbered(1))
   limits: List<Setting> = ["32M", "48M", "64M", "95M"]
   for memory in limits { check_too_little(port, "too-little", memory) }
 }
 
 // Records that filled one limit leave no room for answers under a lower one.
 fn check_lowered_limit(port: net.Port) {
+  write_gauges(numbered(1))
   server = start_server(port, "lowered", memory: "112M")
   var filler = Gauge(0, key_of(0), slots: 32, page_size: largest_page_size)
   fill_memory(edit filler, port)
@@ -52,7 +54,7 @@ fn check_lowered_limit(port: net.Port) {
 // These two replies have a line for each gauge, and are never sent in parts.
 fn check_many_gauges(port: net.Port) {
   count = 10_000
-  write_gauges(count + 1)
+  write_gauges(numbered(count) + [entry(count, longest_name)])
   server = start_server(port, "many", memory: "96M")
   for id in 1..=count {
     var gauge = Gauge(u32(id), key_of(id), slots: 1, page_size: 1)
@@ -60,12 +62,12 @@ fn check_many_gauges(port: net.Port) {
     _ = summarize(edit gauge, port, pages: 0)
   }
 
-  visits = ask_alone(port, "FLOODS")
+  crests = ask_alone(port, "FLOODS")
   var filler = Gauge(0, key_of(0), slots: 32, page_size: largest_page_size)
   fill_memory(edit filler, port)
-  if visits.size != count + 1
+  if crests.size != count + 1
       or ask_alone(port, "GAUGES").size != count + 2
-      or ask_alone(port, "FLOODS").filter(line => not line.starts_with("g0 ")) != visits {
+      or ask_alone(port, "FLOODS").filter(line => not line.starts_with("g0 ")) != crests {
     panic("a full memory changed a list of gauges")
   }
 
@@ -73,6 +75,7 @@ fn check_many_gauges(port: net.Port) {
 }
 
 fn check_full_memory(port: net.Port) {
+  write_gauges(numbered(2))
   server = start_server(port, "full", memory: "96M")
   var large = Gauge(1, key_of(1), largest_slots, page_size: 4)
   var filler = Gauge(0, key_of(0), slots: 32, page_size: largest_page_size)
@@ -124,9 +127,10 @@ fn use_up_reserve(edit gauge: Gauge, port: net.Port) {
 
 // The memory is as full as it gets, and the replies and summaries are the largest that there are.
 fn check_fullest_memory(port: net.Port) {
+  write_gauges(numbered(2) + [entry(2, longest_name)])  // Its rows take more memory.
   var server = start_server(port, "fullest", memory: "96M")
   var flooded = Gauge(1, key_of(1), largest_slots, page_size: 1)
-  var large = Gauge(longest_named, key_of(longest_named), largest_slots, page_size: 4)
+  var large = Gauge(2, key_of(2), largest_slots, page_size: 4)
   var filler = Gauge(0, key_of(0), slots: 32, page_size: largest_page_size)
   record_many_floods(edit flooded, port)
   record_low_water(edit large, 32_768)
@@ -168,7 +172,6 @@ fn check_answered(edit gauge: Gauge, port: net.Port) {
 
 fn main() {
   port = settings.port("PORT") else panic("PORT isn't set")
-  write_gauges()
   check_least_memory(port)
   check_full_memory(port)
   check_fullest_memory(port)

@@ -7,9 +7,11 @@ import tasks
 import server/listener
 import /demo/simulated { Gauge, Reading, PageAddress }
 import ./support/built {
-  ask, ask_alone, call, key_of, largest_page_size, largest_slots, level_of, marked_gauge, name_of,
-  read_reply, record, small_gauges, start_server, stop, summarize, write_gauges,
+  ask, ask_alone, call, entry, key_of, largest_page_size, largest_slots, level_of, longest_name,
+  numbered, read_reply, record, start_server, stop, summarize, write_gauges,
 }
+
+const small_gauges = 100
 
 // Records one and a quarter trips around the memory, and then calls until everything is fetched.
 // Returns the pages that were asked for.
@@ -17,6 +19,14 @@ fn record_and_call(port: net.Port, id: Int, slots: u16, page_size: u16) -> List<
   var gauge = Gauge(u32(id), key_of(id), slots, page_size)
   record(edit gauge, Int(slots) * page_size * 5 / 4)
   call(edit gauge, port, pages: 65_535)
+}
+
+fn check_largest_call(port: net.Port) {
+  asked = record_and_call(port, 0, largest_slots, largest_page_size)
+  if asked[0].slot != 1_000_000 / largest_page_size { panic("the flood wasn't asked for first") }
+
+  // One gauge's batch fits in the socket's buffer, so nothing was lost on the way.
+  if asked.size != largest_slots { panic("a page was asked for twice") }
 }
 
 fn check_largest_record(edit connection: listener.Connection) {
@@ -38,9 +48,44 @@ fn check_largest_record(edit connection: listener.Connection) {
   if next != 2_621_440 { panic("the largest record is incomplete") }
 }
 
+fn check_largest_floods(edit connection: listener.Connection) {
+  flood = "999936-1000191 crest 3000 saved 1000000 1970-01-12T13:46:40Z"
+  if ask(edit connection, "FLOODS g0")
+      != ["0-524287 unknown before 1970-01-07T01:38:08Z", flood, "END"] {
+    panic("the largest record's flood is wrong")
+  }
+}
+
+fn check_small_record(edit connection: listener.Connection, name: Str) {
+  if ask(edit connection, "COVERAGE {name}") != ["0-511 lost", "512-2559 saved", "END"] {
+    panic("a small gauge's record is incomplete")
+  }
+}
+
+// Gauge 0 has the largest memory. The small ones call all at once, and the last has the longest
+// name.
+fn check_records_outlast_a_kill(port: net.Port) {
+  write_gauges(numbered(small_gauges) + [entry(small_gauges, longest_name)])
+  killed = start_server(port, "killed")
+  check_largest_call(port)
+  _ = tasks.map_index(small_gauges, i => record_and_call(port, i + 1, 64, 32))
+  _ = exec.stop(killed, :kill, 10s)
+
+  server = start_server(port, "killed")
+  socket = net.connect("127.0.0.1", port)
+  var connection = listener.wrap_outgoing(socket.id(), 30s)
+  check_largest_record(edit connection)
+  check_largest_floods(edit connection)
+  for id in 1..small_gauges { check_small_record(edit connection, "g{id}") }
+  check_small_record(edit connection, longest_name)
+  stop(server)
+}
+
 // The stretch's pages come first, then the flood, which can wait, and then the oldest pages.
 fn check_largest_stretch(port: net.Port) {
-  asked = record_and_call(port, marked_gauge, largest_slots, largest_page_size)
+  write_gauges([entry(0, "g0", wanted: `{"first": 2000000, "last": 4294967295}`)])
+  server = start_server(port, "marked")
+  asked = record_and_call(port, 0, largest_slots, largest_page_size)
   held = List.filled_by(largest_slots, i => largest_slots / 4 + i)
   expected = held.sorted_by(
     page => (page < 2_000_000 / largest_page_size, page != 1_000_000 / largest_page_size)
@@ -48,11 +93,14 @@ fn check_largest_stretch(port: net.Port) {
   if asked.map(it => Int(it.trip) * largest_slots + it.slot) != expected {
     panic("a stretch of the largest memory is fetched in the wrong order")
   }
+
+  stop(server)
 }
 
 // One flood of over two million pages is read while another gauge calls. If the query held up the
 // call, the two would end together.
 fn check_longest_flood(port: net.Port) {
+  write_gauges(numbered(2))
   server = start_server(port, "flooded")
   var flooded = Gauge(0, key_of(0), largest_slots, page_size: 1)
   for _ in 0..256 {
@@ -81,6 +129,7 @@ fn check_longest_flood(port: net.Port) {
 
 // The run has more pages than a reply has lines.
 fn check_long_run(port: net.Port) {
+  write_gauges(numbered(1))
   server = start_server(port, "long-run")
   var gauge = Gauge(0, key_of(0), largest_slots, page_size: 4)
   for count in [32_768, 4_096] {
@@ -100,6 +149,7 @@ fn check_long_run(port: net.Port) {
 // two would end together every time. It's brief, so a busy machine may take a few tries to show
 // that.
 fn check_longest_run(port: net.Port) {
+  write_gauges(numbered(2))
   server = start_server(port, "longest-run")
   var gauge = Gauge(0, key_of(0), slots: 16, page_size: 64), other = Gauge(1, key_of(1), 8, 4)
   for _ in 0..6_250 {
@@ -133,35 +183,8 @@ fn check_longest_run(port: net.Port) {
 
 fn main() {
   port = settings.port("PORT") else panic("PORT isn't set")
-  write_gauges()
-  first_server = start_server(port)
-
-  asked = record_and_call(port, 0, largest_slots, largest_page_size)
-  if asked[0].slot != 1_000_000 / largest_page_size { panic("the flood wasn't asked for first") }
-
-  // One gauge's batch fits in the socket's buffer, so nothing was lost on the way.
-  if asked.size != largest_slots { panic("a page was asked for twice") }
-  _ = tasks.map_index(small_gauges, i => record_and_call(port, i + 1, 64, 32))
-
-  _ = exec.stop(first_server, :kill, 10s)
-  server = start_server(port)
-  socket = net.connect("127.0.0.1", port)
-  var connection = listener.wrap_outgoing(socket.id(), 30s)
-  check_largest_record(edit connection)
-  flood = "999936-1000191 crest 3000 saved 1000000 1970-01-12T13:46:40Z"
-  if ask(edit connection, "FLOODS g0")
-      != ["0-524287 unknown before 1970-01-07T01:38:08Z", flood, "END"] {
-    panic("the largest record's flood is wrong")
-  }
-
-  for id in 1..=small_gauges {
-    if ask(edit connection, "COVERAGE {name_of(id)}") != ["0-511 lost", "512-2559 saved", "END"] {
-      panic("a small gauge's record is incomplete")
-    }
-  }
-
+  check_records_outlast_a_kill(port)
   check_largest_stretch(port)
-  stop(server)
   check_longest_flood(port)
   check_long_run(port)
   check_longest_run(port)

@@ -8,29 +8,19 @@ import /demo/simulated { Answer, Gauge, Reading, PageAddress }
 
 pub const largest_slots = 8_192
 pub const largest_page_size = 256
-pub const small_gauges = 100
-pub const marked_gauge = small_gauges + 1  // Only this one has a wanted stretch.
-pub const longest_named = 2                // A long name makes its rows take more memory.
-
-pub fn name_of(id: Int) -> Text {
-  if id == longest_named { "g".repeat(64) } else { "g{id}" }
-}
+pub const longest_name: Text = "g".repeat(64)
 
 pub fn key_of(id: Int) -> Text { "the secret key of gauge {id}" }
 
-pub fn write_gauges(count: Size = marked_gauge + 1) {
-  entries = List.filled_by(count, id => {
-    wanted = if id == marked_gauge {
-      `, "wanted": {"first": 2000000, "last": 4294967295}`
-    } else {
-      ""
-    }
-
-    "\{\"id\": {id}, \"name\": \"{name_of(id)}\", \"key\": \"{key_of(id)}\", \"flood_level\": 2000{wanted}}"
-  })
-
-  io.save("gauges.json", "[{entries.join(", ")}]")
+// A gauge's entry in the list, with `wanted` as the JSON of its stretch.
+pub fn entry(id: Int, name: Str, wanted: Str = "null") -> Text {
+  "\{\"id\": {id}, \"name\": \"{name}\", \"key\": \"{key_of(id)}\", \"flood_level\": 2000, \"wanted\": {wanted}}"
 }
+
+// The entries of so many gauges, whose ids count from 0, and whose names are g0, g1 and so on.
+pub fn numbered(count: Size) -> List<Text> { List.filled_by(count, id => entry(id, "g{id}")) }
+
+pub fn write_gauges(entries: [Text]) { io.save("gauges.json", "[{entries.join(", ")}]") }
 
 // Returns the server once it's ready or has exited, and whether it's ready. Calls use the same port
 // number as queries, but by UDP.
@@ -58,7 +48,7 @@ pub fn try_to_start(port: net.Port, folder: Str, memory: Setting) -> (exec.Child
   (server, is_ready)
 }
 
-pub fn start_server(port: net.Port, folder: Str = "data", memory: Setting = "2G") -> exec.Child {
+pub fn start_server(port: net.Port, folder: Str, memory: Setting = "2G") -> exec.Child {
   (server, is_ready) = try_to_start(port, folder, memory)
   if not is_ready { panic("the server didn't start") }
   server
