@@ -5,7 +5,7 @@ import net
 import settings
 import tasks
 import server/listener
-import /demo/simulated { Gauge, Reading, PageAddress }
+import /demo/simulated { Answer, Gauge, Reading, PageAddress }
 import ./support/built {
   ask, ask_alone, call, entry, key_of, largest_page_size, largest_slots, level_of, longest_name,
   numbered, read_reply, record, start_server, stop, summarize, write_gauges,
@@ -97,40 +97,10 @@ fn check_largest_stretch(port: net.Port) {
   stop(server)
 }
 
-// One flood of over two million pages is read while another gauge calls. If the query held up the
-// call, the two would end together.
-fn check_longest_flood(port: net.Port) {
-  write_gauges(numbered(2))
-  server = start_server(port, "flooded")
-  var flooded = Gauge(0, key_of(0), largest_slots, page_size: 1)
-  for _ in 0..256 {
-    for _ in 0..largest_slots { flooded.record(Reading { time: 0, level: 3_000 }) }
-    _ = call(edit flooded, port, pages: 0)
-  }
-
-  socket = net.connect("127.0.0.1", port)
-  var connection = listener.wrap_outgoing(socket.id(), 60s), other = Gauge(1, key_of(1), 8, 4)
-  for (query, name) in [("FLOODS g0 1000000 1000000", ""), ("FLOODS", "g0 ")] {
-    asked_at = Clock.monotonic()
-    connection.send("{query}\n")
-    connection.flush()
-    _ = tasks.sleep(20ms)
-    _ = call(edit other, port, pages: 0)
-    call_ended = Clock.monotonic() - asked_at
-    lines = read_reply(edit connection)
-    if call_ended * 2 > Clock.monotonic() - asked_at { panic("a query held up a gauge's call") }
-    if lines.size != 2 or not lines[0].starts_with("{name}0-2097151 crest 3000 retrievable") {
-      panic("the flood isn't given whole")
-    }
-  }
-
-  stop(server)
-}
-
 // The run has more pages than a reply has lines.
-fn check_long_run(port: net.Port) {
+fn check_run_is_one_line(port: net.Port) {
   write_gauges(numbered(1))
-  server = start_server(port, "long-run")
+  server = start_server(port, "one-line")
   var gauge = Gauge(0, key_of(0), largest_slots, page_size: 4)
   for count in [32_768, 4_096] {
     record(edit gauge, count)
@@ -145,10 +115,54 @@ fn check_long_run(port: net.Port) {
   stop(server)
 }
 
-// One run of 100,000 pages is read while another gauge calls. If the query held up the call, the
-// two would end together every time. It's brief, so a busy machine may take a few tries to show
-// that.
-fn check_longest_run(port: net.Port) {
+// What came of a query and a summary that were under way together.
+data Overlap { reply: List<Text>, answer: Answer, was_held_up: Bool }
+
+// Sends a query, and a gauge's summary `head_start` after it. If the query held up the summary, the
+// two would end together.
+fn overlap(
+  edit connection: listener.Connection,
+  query: Str,
+  head_start: Duration,
+  edit gauge: Gauge,
+  port: net.Port,
+) -> Overlap {
+  asked_at = Clock.monotonic()
+  connection.send("{query}\n")
+  connection.flush()
+  _ = tasks.sleep(head_start)
+  answer = summarize(edit gauge, port, pages: 0)
+  answered_after = Clock.monotonic() - asked_at
+  reply = read_reply(edit connection)
+  Overlap { reply, answer, was_held_up: answered_after * 2 >= Clock.monotonic() - asked_at }
+}
+
+// One flood of over two million pages is read while another gauge calls.
+fn check_call_beside_floods(port: net.Port) {
+  write_gauges(numbered(2))
+  server = start_server(port, "flooded")
+  var flooded = Gauge(0, key_of(0), largest_slots, page_size: 1)
+  for _ in 0..256 {
+    for _ in 0..largest_slots { flooded.record(Reading { time: 0, level: 3_000 }) }
+    _ = call(edit flooded, port, pages: 0)
+  }
+
+  socket = net.connect("127.0.0.1", port)
+  var connection = listener.wrap_outgoing(socket.id(), 60s), other = Gauge(1, key_of(1), 8, 4)
+  for (query, name) in [("FLOODS g0 1000000 1000000", ""), ("FLOODS", "g0 ")] {
+    Overlap { reply, answer, was_held_up } = overlap(edit connection, query, 20ms, edit other, port)
+    if was_held_up or answer != :request([]) { panic("a query held up a gauge's call") }
+    if reply.size != 2 or not reply[0].starts_with("{name}0-2097151 crest 3000 retrievable") {
+      panic("the flood isn't given whole")
+    }
+  }
+
+  stop(server)
+}
+
+// One run of 100,000 pages is read while another gauge calls. That's brief, so a busy machine may
+// take a few tries to show that the call wasn't held up.
+fn check_call_beside_coverage(port: net.Port) {
   write_gauges(numbered(2))
   server = start_server(port, "longest-run")
   var gauge = Gauge(0, key_of(0), slots: 16, page_size: 64), other = Gauge(1, key_of(1), 8, 4)
@@ -165,17 +179,10 @@ fn check_longest_run(port: net.Port) {
   socket = net.connect("127.0.0.1", port)
   var connection = listener.wrap_outgoing(socket.id(), 60s)
   for _ in 0..20 {
-    asked_at = Clock.monotonic()
-    connection.send("COVERAGE g0\n")
-    connection.flush()
-    _ = tasks.sleep(3ms)
-    _ = summarize(edit earlier, port, pages: 0)
-    call_ended = Clock.monotonic() - asked_at
-    if read_reply(edit connection) != ["0-6399999 saved", "END"] {
-      panic("a run isn't given whole")
-    }
-
-    if call_ended * 2 < Clock.monotonic() - asked_at { return stop(server) }
+    Overlap { reply, was_held_up, .. } =
+      overlap(edit connection, "COVERAGE g0", 3ms, edit earlier, port)
+    if reply != ["0-6399999 saved", "END"] { panic("a run isn't given whole") }
+    if not was_held_up { return stop(server) }
   }
 
   panic("a query held up a gauge's call")
@@ -185,7 +192,7 @@ fn main() {
   port = settings.port("PORT") else panic("PORT isn't set")
   check_records_outlast_a_kill(port)
   check_largest_stretch(port)
-  check_longest_flood(port)
-  check_long_run(port)
-  check_longest_run(port)
+  check_run_is_one_line(port)
+  check_call_beside_floods(port)
+  check_call_beside_coverage(port)
 }
