@@ -38,6 +38,4 @@
 - Retrievable readings that no summary has covered yet are listed without a peak, so a page that has grown since the latest summary may take two lines.
 - A page's latest peak is saved before its summary gets a request, and is kept even if it's low or the page is saved. A summary that's refused leaves no peaks.
 - A flood is made of whole pages, as far as their readings are known, so it can include saved readings that are below the flood level. An unknown reading ends it.
-- `FLOODS` alone orders gauges by `until` as it's printed, to the second, and is never sent in parts.
 - A summary and a page that fail in the same way share one reason in the log's limit.
-- A query that's over 256 bytes, or has no line ending, gets no reply, and its connection is closed.

@@ -1,5 +1,5 @@
-// A plain model of the server, for one `new_gauge` that's called weir. It's written from README.md,
-// and shares no code with the server. against_model.tests compares the two.
+// A plain model of the server, for one `new_gauge` that's called weir. It's written from README.md
+// and QUERIES.md, and shares no code with the server. against_model.tests compares the two.
 import /demo/simulated { Gauge, Reading }
 import /src/main { restart_wanting }
 import /src/replies
