@@ -82,8 +82,7 @@ fn check_room_left() {
   }
 }
 
-// The exit code is 2 for a bad setting, 3 if the data is in use, 4 if it's damaged, and 1 for any
-// other failure.
+// README.md has the exit codes.
 fn main() { run(replies.max_reply_lines) }
 
 fn run(max_lines: LineLimit) {

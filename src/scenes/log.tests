@@ -66,7 +66,7 @@ test "while the disk fails, replays get ten lines a minute, and each summary get
     for _ in 0..12 { expect summarize(edit gauge, 1) == :refusal(4) }
     expect since.log_lines().count(line => line.contains("can't save")) == 10
 
-    // The store has said its own piece by now, and doesn't repeat it for each datagram.
+    // With a full disk or failing syncs, the store doesn't repeat its own lines for each datagram.
     later = checkpoint()
     send_burst(gauge.page(7), copies: 100)
     wait(1s)
