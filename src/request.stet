@@ -144,7 +144,6 @@ pub fn for_summary(
 
   // These steps carry the plan's rule over to the pages' numbers, and spare a long search.
   prove every at, page in pages { batch[at] == report.page(page) }
-  prove batch == report.pages(pages)
   prove every page: PageNumber {
     reported = report.page(page)
     if state.is_missing(name, page) {
